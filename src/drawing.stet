@@ -1,0 +1,176 @@
+// Reads the text of a drawing into lines, words and arrows on a grid of squares.
+import unicode
+import ./flat { Heading, Spot }
+
+// Terminal characters are about twice as tall as they're wide, so this looks square.
+pub const columns_per_square = 4
+pub const rows_per_square = 2
+
+pub type Line = cut | fold
+pub type Mark = word(Text) | arrow(Heading)
+
+// A place in the file, counted from 1 as an editor does.
+pub data Position { line: Int, column: Int }
+
+Position is Shown {
+  fn text(self) -> Text { "line {@line}, column {@column}" }
+}
+
+pub data Writing { mark: Mark, square: Spot, position: Position }
+
+pub data Drawing {
+  origin: Position,        // Where the spot (0, 0) is in the file.
+  lines: Map<Spot, Line>,  // By edge, in reading order.
+  writings: List<Writing>,
+}
+
+pub table Mistake | message: Str {
+  no_pattern      | "there's no pattern here: draw its corners with +"
+  odd_width       | "this character isn't one column wide: use spaces, and not tabs"
+  off_grid        | "this isn't on the grid: corners are 4 columns and 2 lines apart"
+}
+
+pub data BadDrawing { mistake: Mistake, position: Position }
+
+pub fn Drawing.position_of(self, spot: Spot) -> Position {
+  Position {
+    line: @origin.line + spot.y * rows_per_square / 2,
+    column: @origin.column + spot.x * columns_per_square / 2,
+  }
+}
+
+// The first corner in the text sets the grid.
+pub fn parse(text: Str) -> Drawing {
+  var rows = List<List<Char>>()
+  for index, line in text.trim_prefix("\u{feff}").lines() {
+    is_comment = line.trim_start().starts_with("#")
+    rows.push(if is_comment { [] } else { characters(line, index + 1) })
+  }
+
+  var drawing = Drawing { origin: first_corner(rows), lines: Map(), writings: [] }
+  for index, edit row in rows { drawing.take_lines(edit row, index + 1) }
+  for index, edit row in rows {
+    drawing.take_corners(edit row, index + 1)
+    drawing.read_writings(row, index + 1)
+  }
+
+  drawing
+}
+
+fn characters(text: Str, line: Int) -> List<Char> {
+  row = text.trim_end().char_list()
+  if row.find_where(c => c.is_unsafe_to_print() or c == '\t' or unicode.char_width(c) != 1)
+      is some(at) {
+    fail BadDrawing { mistake: :odd_width, position: Position { line, column: at + 1 } }
+  }
+
+  row
+}
+
+fn first_corner(rows: [List<Char>]) -> Position {
+  for index, row in rows {
+    if row.find('+') is some(at) { return Position { line: index + 1, column: at + 1 } }
+  }
+
+  fail BadDrawing { mistake: :no_pattern, position: Position { line: 1, column: 1 } }
+}
+
+// The corner, edge or square that a character is drawn on.
+fn Drawing.spot_at(self, position: Position) -> Spot {
+  columns = position.column - @origin.column
+  between_corners = if columns % columns_per_square == 0 { 0 } else { 1 }
+  Spot {
+    x: 2 * columns.floor_div(columns_per_square) + between_corners,
+    y: position.line - @origin.line,
+  }
+}
+
+table level_line(stroke: Str) -> Line? {
+  "---"                   => :cut
+  "..." or " . " or ". ." => :fold
+  else                    => none
+}
+
+table upright_line(stroke: Char) -> Line? {
+  '|'  => :cut
+  ':'  => :fold
+  else => none
+}
+
+// Records the lines in a row, and blanks them out.
+fn Drawing.take_lines(edit self, edit row: List<Char>, line: Int) {
+  for at in 0..row.size {
+    spot = @spot_at(Position { line, column: at + 1 })
+    if spot.x % 2 != 0 { continue }
+
+    if spot.y % 2 != 0 {
+      @lines[spot] = upright_line(row[at]) else continue
+      row[at] = ' '
+    } else {
+      end = min(at + columns_per_square, row.size)
+      @lines[spot.step(:right)] = level_line(text_of(row[at + 1..end])) else continue
+      for stroke in at + 1..end { row[stroke] = ' ' }
+    }
+  }
+}
+
+// Blanks out the corners that lines run into, where any line character will do.
+fn Drawing.take_corners(self, edit row: List<Char>, line: Int) {
+  for at in 0..row.size {
+    position = Position { line, column: at + 1 }
+    spot = @spot_at(position)
+    is_corner = spot.x % 2 == 0 and spot.y % 2 == 0
+    if not is_corner or not Heading.all.any(heading => @lines.has(spot.step(heading))) { continue }
+
+    if row[at] is not ' ' | '+' | '-' | '.' | '|' | ':' {
+      fail BadDrawing { mistake: :off_grid, position }
+    }
+
+    row[at] = ' '
+  }
+}
+
+table arrow_sign(sign: Char) -> Heading? {
+  '^' or '↑' => :up
+  '>' or '→' => :right
+  '↓'        => :down
+  '<' or '←' => :left
+  else       => none
+}
+
+// Reads what's left of a row once its lines are gone.
+fn Drawing.read_writings(edit self, row: [Char], line: Int) {
+  var at = 0
+  while at < row.size {
+    start = at
+    at += 1
+    if row[start] == ' ' { continue }
+
+    position = Position { line, column: start + 1 }
+    mark: Mark = if arrow_sign(row[start]) is some(heading) {
+      :arrow(heading)
+    } else {
+      while at < row.size and row[at] != ' ' and arrow_sign(row[at]) is none { at += 1 }
+      read_word(text_of(row[start..at])) else fail BadDrawing { mistake: :off_grid, position }
+    }
+
+    // Writing on the grid belongs to the square after it, since no line runs through writing.
+    spot = @spot_at(position)
+    @writings.push(Writing { mark, square: Spot { x: spot.x | 1, y: spot.y | 1 }, position })
+  }
+}
+
+// Returns none for what looks like a piece of a line, so that a line which is drawn in the wrong
+// place can't pass for a name.
+fn read_word(word: Str) -> Mark? {
+  if word.bytes.all(c => c is 'v' | 'V') { return :arrow(:down) }
+  if word.bytes.all(c => c is '-' | '.') { return none }
+  if ["+", "|", ":", "--", ".."].any(stroke => word.contains(stroke)) { return none }
+  :word(word)
+}
+
+pub fn text_of(row: [Char]) -> Text {
+  var text = ""
+  for c in row { text.push_char(c) }
+  text
+}
