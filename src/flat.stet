@@ -31,3 +31,65 @@ pub fn Spot.ends(self) -> [Spot; 2] {
 pub fn Spot.squares_beside(self) -> [Spot; 2] {
   if @is_level_edge() { [@step(:up), @step(:down)] } else { [@step(:left), @step(:right)] }
 }
+
+// A rectangle of whole squares, given by two of its corners.
+pub data Rectangle { low: Spot, high: Spot }
+
+// The smallest rectangle that holds the spots.
+pub fn Rectangle.around(spots: [Spot]) -> Rectangle {
+  require not spots.is_empty()
+
+  var low = spots[0], high = spots[0]
+  for spot in spots {
+    low = Spot { x: min(low.x, spot.x), y: min(low.y, spot.y) }
+    high = Spot { x: max(high.x, spot.x), y: max(high.y, spot.y) }
+  }
+
+  Rectangle {
+    low: Spot { x: low.x - low.x.floor_mod(2), y: low.y - low.y.floor_mod(2) },
+    high: Spot { x: high.x + high.x.floor_mod(2), y: high.y + high.y.floor_mod(2) },
+  }
+}
+
+pub fn Rectangle.width(self) -> Int { (@high.x - @low.x) / 2 }
+pub fn Rectangle.height(self) -> Int { (@high.y - @low.y) / 2 }
+
+// Its squares, in reading order.
+pub fn Rectangle.squares(self) -> List<Spot> {
+  var squares = List<Spot>()
+  for row in 0..@height() {
+    for column in 0..@width() {
+      squares.push(Spot { x: @low.x + 2 * column + 1, y: @low.y + 2 * row + 1 })
+    }
+  }
+
+  squares
+}
+
+// Splits squares into the groups that hang together by edges which aren't barriers. Each group
+// begins with the square of it that came first, and the groups are in that order too.
+pub fn connected(squares: [Spot], is_barrier: fn(Spot) -> Bool) -> List<List<Spot>> {
+  wanted = Set.of(squares)
+  var groups = List<List<Spot>>(), seen = Set<Spot>()
+  for first in squares {
+    if seen.has(first) { continue }
+
+    var group: List<Spot> = [first], done = 0
+    seen.add(first)
+    while done < group.size {
+      square = group[done]
+      done += 1
+      for heading in Heading.all {
+        next = square.next(heading)
+        if wanted.has(next) and not seen.has(next) and not is_barrier(square.step(heading)) {
+          seen.add(next)
+          group.push(next)
+        }
+      }
+    }
+
+    groups.push(group)
+  }
+
+  groups
+}

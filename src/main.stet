@@ -3,6 +3,8 @@ import cli
 import io
 import system
 import ./drawing
+import ./pattern { Pattern }
+import ./report
 
 // Folds a flat carton pattern, and reports what's wrong with it.
 data Options {
@@ -27,11 +29,11 @@ fn main() -> u8 {
   options = cli.read<Options>("carton") catch e { return cli.report(e) }
   input = read_input(options.file) catch e { return complain(unusable_input, "{e}") }
   text = input.utf8() else return complain(unusable_input, "the drawing isn't UTF-8 text")
-  sketch = drawing.parse(text) catch e {
+  pattern = Pattern.of(drawing.parse(text)) catch e {
     return complain(unusable_input, "{e.position}: {e.mistake.message}")
   }
 
-  io.write_stdout("{sketch.lines.size.with_noun("edge")}\n") catch e {
+  io.write_stdout(report.write(pattern)) catch e {
     return complain(lost_output, "the report is incomplete: {e}")
   }
 

@@ -13,7 +13,8 @@ fn refused(message: Str) -> CommandResult {
 
 test "the drawing comes from a file or from standard input" with scenarios {
   with_tool(() => {
-    expect run_command("square") == CommandResult { stdout: "4 edges\n" }
+    expect run_command("square")
+      == CommandResult { stdout: "Panels\n  1 a  1 x 1  line 2, column 3\n" }
     expect run_command("", input: square) == run_command("square")
     expect run_command("-", input: square) == run_command("square")
   })

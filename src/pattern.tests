@@ -1,0 +1,57 @@
+import ./drawing { Position, parse }
+
+fn refusal(text: Str) -> (Mistake, Int, Int)? {
+  _ = Pattern.of(parse(text)) catch BadDrawing { mistake, position: Position { line, column } } {
+    return (mistake, line, column)
+  }
+
+  none
+}
+
+test "lines divide the card into panels, in reading order" {
+  pattern = Pattern.of(parse("""
+        +---+
+        |   |
+    +---+...+
+    | long  |
+    +   +---+
+    |^ >| a |
+    +---+---+
+    """))
+  expect pattern.panels.map(panel => panel.squares.size) == [1, 3, 1]
+  expect [pattern.title(0), pattern.title(1), pattern.title(2)] == ["1", "2 long", "3 a"]
+  expect pattern.panels[1].arrows == [:up, :right]
+  expect pattern.panels[0].borders.map(border => (border.heading, border.line, border.neighbor))
+    == [(:up, :cut, none), (:right, :cut, none), (:down, :fold, 1), (:left, :cut, none)]
+}
+
+test "a blank piece that's cut all round drops out, and a slit leaves a panel whole" {
+  pattern = Pattern.of(parse("""
+    +---------------+
+    | wall          |
+    +   +---+   +   +
+    |   |   |   |   |
+    +   +---+   +   +
+    |               |
+    +---------------+
+    """))
+  expect pattern.panels.map(panel => panel.squares.size) == [11]
+  expect pattern.cutouts == [[Spot { x: 3, y: 3 }]]
+  expect pattern.panels[0].borders.count(border => border.neighbor == 0) == 2
+}
+
+test "a gap in the outline is reported where the line stops" {
+  expect refusal("+---+---+\n|   :   |\n+---+   +") == (:outline_gap, 3, 9)
+  expect refusal("+---+\n| a :\n+---+") == (:fold_on_outline, 2, 5)
+}
+
+test "a fold has to divide two panels" {
+  expect refusal("+---+---+\n|   :   |\n+   +   +\n|       |\n+-------+")
+    == (:fold_stops_short, 3, 5)
+}
+
+test "writing belongs in a panel" {
+  expect refusal("+---+\n| a |   a far note\n+---+") == (:stray_writing, 2, 9)
+}
+
+test "a drawing needs a panel" { expect refusal("+---+\n|   |\n+---+") == (:no_panels, 1, 1) }
