@@ -1,0 +1,104 @@
+// Geometry in three dimensions: where a flat panel can be put, and what a fold does to it.
+import ./flat { Heading, Spot }
+
+// A place in space, in half squares as on the sheet, with x to the right, y to the back and z up.
+// Two panels touch on a square, or along an edge, just when they put its middle at the same point.
+pub data Point { x: Int, y: Int, z: Int }
+
+// A side of the carton, and the direction in which it faces.
+pub table Side | dx: Int | dy: Int | dz: Int {
+  front        | 0       | -1      | 0
+  right        | 1       | 0       | 0
+  back         | 0       | 1       | 0
+  left         | -1      | 0       | 0
+  top          | 0       | 0       | 1
+  bottom       | 0       | 0       | -1
+}
+
+pub table opposite(side: Side) -> Side {
+  :front  => :back
+  :right  => :left
+  :back   => :front
+  :left   => :right
+  :top    => :bottom
+  :bottom => :top
+}
+
+pub fn Side.is_upright(self) -> Bool { @dz == 0 }
+
+pub fn is_right_angle(a: Side, b: Side) -> Bool { a != b and a != opposite(b) }
+
+pub fn Point.moved(self, side: Side, distance: Int) -> Point {
+  Point { x: @x + side.dx * distance, y: @y + side.dy * distance, z: @z + side.dz * distance }
+}
+
+// Where the sheet lies in space, for one panel.
+pub data Pose {
+  origin: Point,  // Where the spot (0, 0) goes.
+  across: Side,   // Where the drawing's right points.
+  down: Side,     // Where the drawing's down points.
+} where is_right_angle(across, down)
+
+pub fn Pose.place(self, spot: Spot) -> Point { @origin.moved(@across, spot.x).moved(@down, spot.y) }
+
+spec fn squared(n: Int) -> Int { n * n }
+
+spec fn squared_distance(p: Point, q: Point) -> Int {
+  squared(p.x - q.x) + squared(p.y - q.y) + squared(p.z - q.z)
+}
+
+// Wherever a panel is put, any two spots on it are as far apart as they were drawn.
+pub proof fn keeps_distances(pose: Pose, a: Spot, b: Spot) {
+  claim squared_distance(pose.place(a), pose.place(b)) == squared(a.x - b.x) + squared(a.y - b.y)
+}
+
+pub fn Pose.toward(self, heading: Heading) -> Side {
+  match heading {
+    :up => opposite(@down)
+    :right => @across
+    :down => @down
+    :left => opposite(@across)
+  }
+}
+
+// The way that the printed face looks. It's the cross product of down and across.
+pub fn Pose.facing(self) -> Side {
+  claim is_right_angle(result, @across) and is_right_angle(result, @down)
+
+  x = @down.dy * @across.dz - @down.dz * @across.dy
+  y = @down.dz * @across.dx - @down.dx * @across.dz
+  z = @down.dx * @across.dy - @down.dy * @across.dx
+  if x != 0 {
+    return if x > 0 { :right } else { :left }
+  }
+
+  if y != 0 {
+    return if y > 0 { :back } else { :front }
+  }
+
+  if z > 0 { :top } else { :bottom }
+}
+
+// Whether a panel at `far` hangs from one at `near` by a right-angle fold on this edge, with the
+// print on the outside of the bend. `heading` leads from the near panel to the far one.
+pub spec fn is_hinged(near: Pose, far: Pose, edge: Spot, heading: Heading) -> Bool {
+  along: Heading = if heading is :up | :down { :right } else { :down }
+  near.place(edge) == far.place(edge)
+    and near.toward(along) == far.toward(along)
+    and far.toward(heading) == opposite(near.facing())
+    and far.facing() == near.toward(heading)
+}
+
+// The pose of the panel beyond a fold on this edge.
+pub fn Pose.folded(self, edge: Spot, heading: Heading) -> Pose {
+  claim is_hinged(self, result, edge, heading)
+
+  (across, down) = match heading {
+    :up => (@across, @facing())
+    :right => (opposite(@facing()), @down)
+    :down => (@across, opposite(@facing()))
+    :left => (@facing(), @down)
+  }
+
+  Pose { origin: @place(edge).moved(across, -edge.x).moved(down, -edge.y), across, down }
+}
