@@ -2,17 +2,25 @@
 import cli
 import io
 import system
-import ./drawing
+import ./carton { Carton }
+import ./drawing { BadDrawing }
+import ./inspection
 import ./pattern { Pattern }
-import ./report
+import ./report { Report }
+import ./stance { BadChoice, Choice }
 
 // Folds a flat carton pattern, and reports what's wrong with it.
 data Options {
   file: cli.FileOrDash?,  // the drawing, or standard input if it's left out
+  base: Text?,            // the name or number of the panel that the carton stands on
+  front: Text?,           // the name or number of the panel that faces the front
 }
 
-Options is cli.Cli { file as "FILE" }
+Options is cli.Cli {
+  file as "FILE", base as "--base PANEL", front as "--front PANEL"
+}
 
+const has_problems: u8 = 1
 const unusable_input: u8 = 2
 const lost_output: u8 = 3
 
@@ -25,17 +33,26 @@ fn read_input(file: cli.FileOrDash?) -> List<u8> {
   reader.read_all()
 }
 
+fn examine(text: Str, choice: Choice) -> Report {
+  pattern = Pattern.of(drawing.parse(text))
+  carton = Carton.of(pattern, stance.choose(pattern, choice))
+  report.write(carton, inspection.inspect(carton))
+}
+
 fn main() -> u8 {
   options = cli.read<Options>("carton") catch e { return cli.report(e) }
   input = read_input(options.file) catch e { return complain(unusable_input, "{e}") }
   text = input.utf8() else return complain(unusable_input, "the drawing isn't UTF-8 text")
-  pattern = Pattern.of(drawing.parse(text)) catch e {
-    return complain(unusable_input, "{e.position}: {e.mistake.message}")
+  answer = examine(text, Choice { base: options.base, front: options.front }) catch e {
+    return match e {
+      BadDrawing(bad) => complain(unusable_input, "{bad.position}: {bad.mistake.message}")
+      BadChoice(bad) => complain(unusable_input, bad.message)
+    }
   }
 
-  io.write_stdout(report.write(pattern)) catch e {
+  io.write_stdout(answer.text) catch e {
     return complain(lost_output, "the report is incomplete: {e}")
   }
 
-  0
+  if answer.is_sound { 0 } else { has_problems }
 }

@@ -1,10 +1,20 @@
 // These tests run the real main on a simulated machine.
 import server/scenarios { CommandResult, run_command }
 
-const square = "+---+\n| a |\n+---+\n"
+const crate = """
+              +-------+
+              |  lid  |
+  +-------+---+.......+---+
+  |       :   :       :   |
+  + back  +end+ front +end+
+  |       :   :       :   |
+  +-------+---+.......+---+
+              | base  |
+              +-------+
+  """
 
 fn with_tool(scene: fn()) {
-  scenarios.run(main, autostart: false, files: [("square", square)], scene)
+  scenarios.run(main, autostart: false, files: [("crate", crate)], scene)
 }
 
 fn refused(message: Str) -> CommandResult {
@@ -13,10 +23,9 @@ fn refused(message: Str) -> CommandResult {
 
 test "the drawing comes from a file or from standard input" with scenarios {
   with_tool(() => {
-    expect run_command("square")
-      == CommandResult { stdout: "Panels\n  1 a  1 x 1  line 2, column 3\n" }
-    expect run_command("", input: square) == run_command("square")
-    expect run_command("-", input: square) == run_command("square")
+    expect run_command("crate").stdout.starts_with("This carton folds, with no problems.\n")
+    expect run_command("", input: crate) == run_command("crate")
+    expect run_command("-", input: crate) == run_command("crate")
   })
 }
 
@@ -28,5 +37,54 @@ test "input that can't be used exits with 2" with scenarios {
     )
     scenarios.write_file("binary", [u8(255)])
     expect run_command("binary") == refused("the drawing isn't UTF-8 text")
+  })
+}
+
+test "the size depends on the base and the front" with scenarios {
+  (arguments, size) = each(
+    ("crate", "2 wide x 1 deep x 2 high"),
+    ("crate --base FRONT", "2 wide x 2 deep x 1 high"),
+    ("crate --front 3", "1 wide x 2 deep x 2 high"),
+  )
+  with_tool(() => {
+    run = run_command(arguments)
+    expect run.exit_code == 0
+    expect run.stdout.contains("Finished size: {size}\n")
+  })
+}
+
+test "with no base named, the largest panel is used and the report says so" with scenarios {
+  with_tool(() => {
+    expect run_command("", input: crate.replace("base", "    ")).stdout
+      .contains("Base: panel 2 back (the largest panel; choose another with --base)\n")
+  })
+}
+
+test "a choice that can't be met exits with 2" with scenarios {
+  with_tool(() => {
+    expect run_command("crate --base 7") == refused(`no panel is called "7"`)
+    expect run_command("crate --base end")
+      == refused(`several panels are called "end": choose from 3, 5`)
+    expect run_command("crate --front lid")
+      == refused(`the front has to be a wall, and "lid" doesn't fold into one`)
+  })
+}
+
+test "a problem is reported, and exits with 1" with scenarios {
+  (input, problem) = each(
+    ("+---+\n| a |\n+---+", "Flat: no wall stands up from the base."),
+    (
+      "+---+---+---+\n|   :   | a |\n+---+---+---+",
+      "Loose panel: no folds join panel 3 a to the base.",
+    ),
+    (
+      "+---+---+\n|   :   |\n+...+...+\n|   :   |\n+---+---+",
+      "Tear: the fold between panels 3 and 4 at line 4, column 5",
+    ),
+  )
+  with_tool(() => {
+    run = run_command("", input: input)
+    expect run.exit_code == 1
+    expect run.stdout.contains(problem)
   })
 }

@@ -155,3 +155,5 @@ pub fn Pattern.title(self, id: PanelId) -> Text {
   name = @panels[id].name
   if name.is_empty() { "{id + 1}" } else { "{id + 1} {name}" }
 }
+
+pub fn Pattern.ids(self) -> List<PanelId> { List.filled_by(@panels.size, id => id) }

@@ -1,12 +1,72 @@
 // Puts what was found into words.
 import unicode
+import ./carton { Carton }
 import ./flat { Rectangle, Spot }
-import ./pattern { Pattern }
+import ./inspection { Faults, Outcome }
+import ./pattern { PanelId, Pattern }
 
-pub fn write(pattern: Pattern) -> Text {
-  [section("Panels", panel_table(pattern)), section("Cut out", cutout_lines(pattern))]
-    .filter(text => not text.is_empty())
-    .join("\n")
+pub data Report { text: Text, is_sound: Bool }
+
+pub fn write(carton: Carton, outcome: Outcome) -> Report {
+  problems = problem_lines(carton, outcome)
+  sections: List<Text> = match outcome {
+    :tears(_) => [
+      "This carton won't fold.\n",
+      section("Problems", problems),
+      section("Panels", panel_table(carton.pattern, _ => "")),
+    ]
+    :folds(_) => [
+      summary(carton, problems.size),
+      section("Problems", problems),
+      section("Panels", panel_table(carton.pattern, id => whereabouts(carton, id))),
+      section("Cut out", cutout_lines(carton.pattern)),
+    ]
+  }
+
+  Report {
+    text: sections.filter(text => not text.is_empty()).join("\n"),
+    is_sound: problems.is_empty(),
+  }
+}
+
+fn summary(carton: Carton, problem_count: Int) -> Text {
+  Carton { pattern, stance, bounds, .. } = carton
+  verdict = if problem_count == 0 { "no problems" } else { problem_count.with_noun("problem") }
+  guess = if stance.is_base_guessed {
+    " (the largest panel; choose another with --base)"
+  } else {
+    ""
+  }
+
+  """
+    This carton folds, with {verdict}.
+    Finished size: {bounds.length(:right)} wide x {bounds.length(:back)} deep x {bounds.length(:top)} high
+    Base: panel {pattern.title(stance.base)}{guess}
+
+    """
+}
+
+fn problem_lines(carton: Carton, outcome: Outcome) -> List<Text> {
+  pattern = carton.pattern
+  match outcome {
+    :folds(faults) => fault_lines(carton, faults)
+    :tears(tear) => [
+      "Tear: the fold between panels {pattern.title(tear.panel)} and {pattern.title(tear.neighbor)}"
+        + " at {pattern.drawing.position_of(tear.edge)} is in a ring of folds that can't all bend."
+        + " Make one of them a cut.",
+    ]
+  }
+}
+
+fn fault_lines(carton: Carton, faults: Faults) -> List<Text> {
+  pattern = carton.pattern
+  var lines = List<Text>()
+  if faults.stays_flat { lines.push("Flat: no wall stands up from the base.") }
+  for id in faults.loose {
+    lines.push("Loose panel: no folds join panel {pattern.title(id)} to the base.")
+  }
+
+  lines
 }
 
 // A section with no lines is left out.
@@ -23,14 +83,19 @@ fn shape(squares: [Spot]) -> Text {
   if is_rectangle { size } else { "{squares.size.with_noun("square")} within {size}" }
 }
 
-fn panel_table(pattern: Pattern) -> List<Text> {
+fn whereabouts(carton: Carton, id: PanelId) -> Text {
+  pose = carton.poses.get(id) else return "loose"
+  "faces the {pose.facing().name}"
+}
+
+fn panel_table(pattern: Pattern, remark: fn(PanelId) -> Text) -> List<Text> {
   var rows = List<List<Text>>()
   for id, panel in pattern.panels {
     position = pattern.drawing.position_of(panel.squares[0])
-    rows.push([pattern.title(id), shape(panel.squares), "{position}"])
+    rows.push([pattern.title(id), shape(panel.squares), "{position}", remark(id)])
   }
 
-  unicode.format_table(rows, []).lines().map(line => copy line)
+  unicode.format_table(rows, []).lines().map(line => copy line.trim_end())
 }
 
 fn cutout_lines(pattern: Pattern) -> List<Text> {

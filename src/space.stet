@@ -102,3 +102,30 @@ pub fn Pose.folded(self, edge: Spot, heading: Heading) -> Pose {
 
   Pose { origin: @place(edge).moved(across, -edge.x).moved(down, -edge.y), across, down }
 }
+
+// The space that a carton takes up, given by two of its corners.
+pub data Bounds { low: Point, high: Point }
+
+// The smallest box that holds the points.
+pub fn Bounds.around(points: [Point]) -> Bounds {
+  require not points.is_empty()
+
+  var low = points[0], high = points[0]
+  for point in points {
+    low = Point { x: min(low.x, point.x), y: min(low.y, point.y), z: min(low.z, point.z) }
+    high = Point { x: max(high.x, point.x), y: max(high.y, point.y), z: max(high.z, point.z) }
+  }
+
+  Bounds { low, high }
+}
+
+// How many squares long the box is in a direction.
+pub fn Bounds.length(self, direction: Side) -> Int {
+  halves = match direction {
+    :left | :right => @high.x - @low.x
+    :front | :back => @high.y - @low.y
+    :top | :bottom => @high.z - @low.z
+  }
+
+  halves / 2
+}

@@ -1,0 +1,23 @@
+// Gathers everything that's wrong with a carton.
+import ./carton { Carton }
+import ./folding { Tear, all_folds_are_made, first_tear }
+import ./pattern { PanelId }
+
+pub type Outcome = tears(Tear) | folds(Faults)
+
+pub data Faults {
+  loose: List<PanelId>,  // No folds join these to the base.
+  stays_flat: Bool,
+}
+
+// A carton that tears has no shape, so nothing more is looked for.
+pub fn inspect(carton: Carton) -> Outcome {
+  claim (result is :folds(_)) == all_folds_are_made(carton.pattern.panels, carton.poses)
+
+  if first_tear(carton.pattern.panels, carton.poses) is some(tear) { return :tears(tear) }
+
+  :folds(Faults {
+    loose: carton.pattern.ids().filter(id => not carton.poses.has(id)),
+    stays_flat: carton.bounds.length(:top) == 0,
+  })
+}

@@ -1,0 +1,85 @@
+// Decides how the carton stands: which panel is underneath, and which way it's turned.
+import unicode
+import ./folding { Poses, fold }
+import ./pattern { PanelId, Pattern }
+import ./space { Point, Pose, Side }
+
+// What the command line asked for. Each is a panel's name or number.
+pub data Choice { base: Text? = none, front: Text? = none }
+
+pub data Stance {
+  base: PanelId,
+  is_base_guessed: Bool,
+  front: PanelId?,  // None if no panel was chosen to face the front.
+  base_pose: Pose,
+}
+
+pub data BadChoice { message: Text }
+
+pub fn choose(pattern: Pattern, choice: Choice) -> Stance {
+  chosen_base = if choice.base is some(wanted) {
+    find_panel(pattern, wanted)
+  } else {
+    named(pattern, "base").first() else named(pattern, "bottom").first()
+  }
+
+  base = chosen_base else largest_panel(pattern)
+
+  front = if choice.front is some(wanted) {
+    find_panel(pattern, wanted)
+  } else {
+    named(pattern, "front").first()
+  }
+
+  turned = front.map(id => turn_to_front(pattern, base, id)) else none
+  if turned is none and choice.front is some(wanted) {
+    fail BadChoice { message: "the front has to be a wall, and \"{wanted}\" doesn't fold into one" }
+  }
+
+  Stance {
+    base,
+    is_base_guessed: chosen_base is none,
+    front: if turned is none { none } else { front },
+    base_pose: turned else base_poses[0],
+  }
+}
+
+const corner = Point { x: 0, y: 0, z: 0 }
+
+// The four ways to lie with the print downward. In the first, the base's upper edge is at the
+// front.
+const base_poses = [
+  Pose { origin: corner, across: :right, down: :back },
+  Pose { origin: corner, across: :back, down: :left },
+  Pose { origin: corner, across: :left, down: :front },
+  Pose { origin: corner, across: :front, down: :right },
+]
+
+fn turn_to_front(pattern: Pattern, base: PanelId, front: PanelId) -> Pose? {
+  base_poses.first_where(
+    base_pose => fold(pattern.panels, base, base_pose).get(front) is some(pose)
+      and pose.facing() == :front
+  )
+}
+
+fn named(pattern: Pattern, name: Str) -> List<PanelId> {
+  key = unicode.name_key(name)
+  pattern.ids().filter(id => unicode.name_key(pattern.panels[id].name) == key)
+}
+
+fn find_panel(pattern: Pattern, wanted: Str) -> PanelId {
+  if wanted.to_int() is some(number) and 1 <= number <= pattern.panels.size { return number - 1 }
+
+  match named(pattern, wanted) {
+    [id] => id
+    [] => fail BadChoice { message: "no panel is called \"{wanted}\"" }
+    several => {
+      numbers = several.map(id => "{id + 1}").join(", ")
+      fail BadChoice { message: "several panels are called \"{wanted}\": choose from {numbers}" }
+    }
+  }
+}
+
+fn largest_panel(pattern: Pattern) -> PanelId {
+  pattern.panels.find_max_by(panel => panel.squares.size) else panic("a pattern has a panel")
+}
