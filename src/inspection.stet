@@ -2,12 +2,14 @@
 import ./carton { Carton }
 import ./folding { Tear, all_folds_are_made, first_tear }
 import ./pattern { PanelId }
+import ./tabs { MisplacedTab, misplaced_tabs }
 
 pub type Outcome = tears(Tear) | folds(Faults)
 
 pub data Faults {
   loose: List<PanelId>,  // No folds join these to the base.
   stays_flat: Bool,
+  tabs: List<MisplacedTab>,
 }
 
 // A carton that tears has no shape, so nothing more is looked for.
@@ -19,5 +21,6 @@ pub fn inspect(carton: Carton) -> Outcome {
   :folds(Faults {
     loose: carton.pattern.ids().filter(id => not carton.poses.has(id)),
     stays_flat: carton.bounds.length(:top) == 0,
+    tabs: misplaced_tabs(carton),
   })
 }

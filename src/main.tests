@@ -72,6 +72,10 @@ test "a choice that can't be met exits with 2" with scenarios {
 
 test "a problem is reported, and exits with 1" with scenarios {
   (input, problem) = each(
+    (
+      "+---+---+\n|   :tab|\n+---+---+",
+      "Misplaced glue tab: panel 2 tab doesn't land on any panel.",
+    ),
     ("+---+\n| a |\n+---+", "Flat: no wall stands up from the base."),
     (
       "+---+---+---+\n|   :   | a |\n+---+---+---+",

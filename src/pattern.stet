@@ -1,4 +1,5 @@
 // Finds the panels in a drawing.
+import unicode
 import ./drawing { BadDrawing, Drawing, Line, Mistake, Writing }
 import ./flat { Heading, Rectangle, Spot, connected }
 
@@ -15,6 +16,7 @@ pub data Border {
 
 pub data Panel {
   name: Text,  // The words in it, which may be none.
+  is_tab: Bool,
   arrows: List<Heading>,
   squares: List<Spot>,  // The first is the first in reading order.
   borders: List<Border>,
@@ -54,6 +56,7 @@ pub fn Pattern.of(take drawing: Drawing) -> Pattern {
   panel_at = index_by_square(pieces)
   panels = pieces.map(piece => Panel {
     name: piece.words().join(" "),
+    is_tab: piece.says("tab") or piece.says("glue"),
     arrows: piece.arrows(),
     squares: piece.squares,
     borders: piece.borders(drawing, panel_at),
@@ -131,6 +134,15 @@ fn check_lines(drawing: Drawing, region_at: Map<Spot, Size>) {
 
 fn Region.words(self) -> List<Text> {
   @writings.filter_map(writing => if writing.mark is :word(word) { copy word } else { none })
+}
+
+// Whether the keyword is one of its words, where "Glue-flap" and "tab2" count and "table" doesn't.
+fn Region.says(self, keyword: Str) -> Bool {
+  @words().any(
+    word => unicode
+      .split_where(word, c => not unicode.is_letter(c))
+      .any(part => unicode.equals_no_case(part, keyword))
+  )
 }
 
 fn Region.arrows(self) -> List<Heading> {

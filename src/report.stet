@@ -4,6 +4,7 @@ import ./carton { Carton }
 import ./flat { Rectangle, Spot }
 import ./inspection { Faults, Outcome }
 import ./pattern { PanelId, Pattern }
+import ./tabs { MisplacedTab }
 
 pub data Report { text: Text, is_sound: Bool }
 
@@ -66,7 +67,19 @@ fn fault_lines(carton: Carton, faults: Faults) -> List<Text> {
     lines.push("Loose panel: no folds join panel {pattern.title(id)} to the base.")
   }
 
+  for tab in faults.tabs { lines.push(tab_line(pattern, tab)) }
   lines
+}
+
+fn tab_line(pattern: Pattern, tab: MisplacedTab) -> Text {
+  size = pattern.panels[tab.panel].squares.size
+  detail = if tab.unsupported == size {
+    "doesn't land on any panel"
+  } else {
+    "has no panel behind {tab.unsupported} of its {size} squares"
+  }
+
+  "Misplaced glue tab: panel {pattern.title(tab.panel)} {detail}."
 }
 
 // A section with no lines is left out.

@@ -39,7 +39,24 @@ pub data Pose {
   down: Side,     // Where the drawing's down points.
 } where is_right_angle(across, down)
 
-pub fn Pose.place(self, spot: Spot) -> Point { @origin.moved(@across, spot.x).moved(@down, spot.y) }
+// Where a spot goes, in arithmetic that can't overflow.
+pub spec fn Pose.coordinates(self, spot: Spot) -> (Int, Int, Int) {
+  (
+    @origin.x + @across.dx * spot.x + @down.dx * spot.y,
+    @origin.y + @across.dy * spot.x + @down.dy * spot.y,
+    @origin.z + @across.dz * spot.x + @down.dz * spot.y,
+  )
+}
+
+pub spec fn Pose.puts(self, spot: Spot, point: Point) -> Bool {
+  @coordinates(spot) == (point.x, point.y, point.z)
+}
+
+pub fn Pose.place(self, spot: Spot) -> Point {
+  claim @puts(spot, result)
+
+  @origin.moved(@across, spot.x).moved(@down, spot.y)
+}
 
 spec fn squared(n: Int) -> Int { n * n }
 
@@ -83,7 +100,7 @@ pub fn Pose.facing(self) -> Side {
 // print on the outside of the bend. `heading` leads from the near panel to the far one.
 pub spec fn is_hinged(near: Pose, far: Pose, edge: Spot, heading: Heading) -> Bool {
   along: Heading = if heading is :up | :down { :right } else { :down }
-  near.place(edge) == far.place(edge)
+  near.coordinates(edge) == far.coordinates(edge)
     and near.toward(along) == far.toward(along)
     and far.toward(heading) == opposite(near.facing())
     and far.facing() == near.toward(heading)

@@ -24,6 +24,9 @@ pub fn choose(pattern: Pattern, choice: Choice) -> Stance {
   }
 
   base = chosen_base else largest_panel(pattern)
+  if pattern.panels[base].is_tab {
+    fail BadChoice { message: "the base can't be a glue tab, as panel {pattern.title(base)} is" }
+  }
 
   front = if choice.front is some(wanted) {
     find_panel(pattern, wanted)
@@ -81,5 +84,6 @@ fn find_panel(pattern: Pattern, wanted: Str) -> PanelId {
 }
 
 fn largest_panel(pattern: Pattern) -> PanelId {
-  pattern.panels.find_max_by(panel => panel.squares.size) else panic("a pattern has a panel")
+  pattern.panels.find_max_by(panel => (not panel.is_tab, panel.squares.size))
+    else panic("a pattern has a panel")
 }
