@@ -1,10 +1,13 @@
 // Reads the text of a drawing into lines, words and arrows on a grid of squares.
 import unicode
 import ./flat { Heading, Spot }
+import ./space { Side }
 
 // Terminal characters are about twice as tall as they're wide, so this looks square.
 pub const columns_per_square = 4
 pub const rows_per_square = 2
+
+const open_keyword = "open:"
 
 pub type Line = cut | fold
 pub type Mark = word(Text) | arrow(Heading)
@@ -22,12 +25,14 @@ pub data Drawing {
   origin: Position,        // Where the spot (0, 0) is in the file.
   lines: Map<Spot, Line>,  // By edge, in reading order.
   writings: List<Writing>,
+  open_sides: List<Side>,  // Those that an `open:` line marks as intended openings.
 }
 
 pub table Mistake  | message: Str {
   no_pattern       | "there's no pattern here: draw its corners with +"
   odd_width        | "this character isn't one column wide: use spaces, and not tabs"
   off_grid         | "this isn't on the grid: corners are 4 columns and 2 lines apart"
+  unknown_side     | "expected a side: front, right, back, left, top or bottom"
   outline_gap      | "this line has no card on either side: is there a gap in the outline?"
   fold_on_outline  | "this fold has card on one side only: is there a gap in the outline?"
   fold_stops_short | "this fold has the same panel on both sides: it has to run from cut to cut"
@@ -46,13 +51,19 @@ pub fn Drawing.position_of(self, spot: Spot) -> Position {
 
 // The first corner in the text sets the grid.
 pub fn parse(text: Str) -> Drawing {
-  var rows = List<List<Char>>()
+  var rows = List<List<Char>>(), open_sides = List<Side>()
   for index, line in text.trim_prefix("\u{feff}").lines() {
-    is_comment = line.trim_start().starts_with("#")
-    rows.push(if is_comment { [] } else { characters(line, index + 1) })
+    if line.trim_start().starts_with("#") {
+      rows.push([])
+    } else if line.trim_start().lower_ascii().starts_with(open_keyword) {
+      open_sides.extend(read_sides(line, index + 1))
+      rows.push([])
+    } else {
+      rows.push(characters(line, index + 1))
+    }
   }
 
-  var drawing = Drawing { origin: first_corner(rows), lines: Map(), writings: [] }
+  var drawing = Drawing { origin: first_corner(rows), lines: Map(), writings: [], open_sides }
   for index, edit row in rows { drawing.take_lines(edit row, index + 1) }
   for index, edit row in rows {
     drawing.take_corners(edit row, index + 1)
@@ -60,6 +71,15 @@ pub fn parse(text: Str) -> Drawing {
   }
 
   drawing
+}
+
+// Reads a line such as "open: top, front".
+fn read_sides(text: Str, line: Int) -> List<Side> {
+  start = text.size - text.trim_start().size + open_keyword.size
+  bad = BadDrawing { mistake: :unknown_side, position: Position { line, column: start + 1 } }
+  names = text[start..].lower_ascii().replace(",", " ")
+  if names.is_blank() { fail bad }
+  names.words().list().map(name => Side.from_name(name) else fail bad)
 }
 
 fn characters(text: Str, line: Int) -> List<Char> {

@@ -44,6 +44,12 @@ test "a file from Windows reads the same" {
   expect parse("\u{feff}+---+\r\n| a |\r\n") == parse("+---+\n| a |\n")
 }
 
+test "a line of its own marks whole sides as open" {
+  expect parse("Open: top, Front\n+---+\n  open: left").open_sides == [:top, :front, :left]
+  expect refusal("+---+\nopen: lid") == mistake_at(:unknown_side, 2, 6)
+  expect refusal("+---+\nopen:") == mistake_at(:unknown_side, 2, 6)
+}
+
 test "what can't be placed on the grid is refused" {
   expect refusal("") == mistake_at(:no_pattern, 1, 1)
   expect refusal("+---+\n|  |") == mistake_at(:off_grid, 2, 4)

@@ -2,6 +2,7 @@
 import ./carton { Carton }
 import ./folding { Tear, all_folds_are_made, first_tear }
 import ./pattern { PanelId }
+import ./sides { Area, uncovered_areas }
 import ./tabs { MisplacedTab, misplaced_tabs }
 
 pub type Outcome = tears(Tear) | folds(Faults)
@@ -9,6 +10,7 @@ pub type Outcome = tears(Tear) | folds(Faults)
 pub data Faults {
   loose: List<PanelId>,  // No folds join these to the base.
   stays_flat: Bool,
+  uncovered: List<Area>,
   tabs: List<MisplacedTab>,
 }
 
@@ -21,6 +23,7 @@ pub fn inspect(carton: Carton) -> Outcome {
   :folds(Faults {
     loose: carton.pattern.ids().filter(id => not carton.poses.has(id)),
     stays_flat: carton.bounds.length(:top) == 0,
+    uncovered: uncovered_areas(carton),
     tabs: misplaced_tabs(carton),
   })
 }

@@ -72,6 +72,11 @@ test "a choice that can't be met exits with 2" with scenarios {
 
 test "a problem is reported, and exits with 1" with scenarios {
   (input, problem) = each(
+    ("+---+---+\n|   :   |\n+---+---+", "Open side: nothing covers the top (1 x 1)."),
+    (
+      "+---+\n|   |\n+...+---+\n| base  |\n+-------+",
+      "Uncovered area: 1 x 1 on the front, 1 from the left of its view and 0 down.",
+    ),
     (
       "+---+---+\n|   :tab|\n+---+---+",
       "Misplaced glue tab: panel 2 tab doesn't land on any panel.",

@@ -4,6 +4,7 @@ import ./carton { Carton }
 import ./flat { Rectangle, Spot }
 import ./inspection { Faults, Outcome }
 import ./pattern { PanelId, Pattern }
+import ./sides { Area }
 import ./tabs { MisplacedTab }
 
 pub data Report { text: Text, is_sound: Bool }
@@ -67,8 +68,20 @@ fn fault_lines(carton: Carton, faults: Faults) -> List<Text> {
     lines.push("Loose panel: no folds join panel {pattern.title(id)} to the base.")
   }
 
+  for area in faults.uncovered { lines.push(area_line(area)) }
   for tab in faults.tabs { lines.push(tab_line(pattern, tab)) }
   lines
+}
+
+fn area_line(area: Area) -> Text {
+  frame = area.view.frame
+  if area.squares.size == frame.width() * frame.height() {
+    return "Open side: nothing covers the {area.side.name} ({shape(area.squares)})."
+  }
+
+  corner = Rectangle.around(area.squares).low
+  "Uncovered area: {shape(area.squares)} on the {area.side.name},"
+    + " {corner.x / 2} from the left of its view and {corner.y / 2} down."
 }
 
 fn tab_line(pattern: Pattern, tab: MisplacedTab) -> Text {

@@ -146,3 +146,12 @@ pub fn Bounds.length(self, direction: Side) -> Int {
 
   halves / 2
 }
+
+// The corner where three of its sides meet.
+pub fn Bounds.corner(self, a: Side, b: Side, c: Side) -> Point {
+  Point {
+    x: if a.dx + b.dx + c.dx > 0 { @high.x } else { @low.x },
+    y: if a.dy + b.dy + c.dy > 0 { @high.y } else { @low.y },
+    z: if a.dz + b.dz + c.dz > 0 { @high.z } else { @low.z },
+  }
+}
