@@ -54,11 +54,34 @@ pub fn Rectangle.around(spots: [Spot]) -> Rectangle {
 pub fn Rectangle.width(self) -> Int { (@high.x - @low.x) / 2 }
 pub fn Rectangle.height(self) -> Int { (@high.y - @low.y) / 2 }
 
+// Whether the spot is the middle of one of its squares.
+pub spec fn Rectangle.has_square(self, spot: Spot) -> Bool {
+  is_middle(@low.x, spot.x, @high.x) and is_middle(@low.y, spot.y, @high.y)
+}
+
+// Whether a coordinate is at the middle of one of the squares between two others.
+pub spec fn is_middle(low: Int, at: Int, high: Int) -> Bool {
+  low < at < high and (at - low) % 2 == 1
+}
+
 // Its squares, in reading order.
 pub fn Rectangle.squares(self) -> List<Spot> {
+  claim every spot: Spot { result.has(spot) == @has_square(spot) }
+
   var squares = List<Spot>()
   for row in 0..@height() {
+    invariant every spot: Spot {
+      squares.has(spot) == (@has_square(spot) and spot.y < @low.y + 2 * row)
+    }
+
     for column in 0..@width() {
+      invariant every spot: Spot {
+        squares.has(spot)
+          == (@has_square(spot)
+            and (spot.y < @low.y + 2 * row
+              or (spot.y == @low.y + 2 * row + 1 and spot.x < @low.x + 2 * column)))
+      }
+
       squares.push(Spot { x: @low.x + 2 * column + 1, y: @low.y + 2 * row + 1 })
     }
   }
@@ -69,27 +92,60 @@ pub fn Rectangle.squares(self) -> List<Spot> {
 // Splits squares into the groups that hang together by edges which aren't barriers. Each group
 // begins with the square of it that came first, and the groups are in that order too.
 pub fn connected(squares: [Spot], is_barrier: fn(Spot) -> Bool) -> List<List<Spot>> {
+  claim every square in squares {
+    any group in result { group.has(square) }
+  }
+
+  claim every group in result {
+    every square in group { squares.has(square) }
+  }
+
   wanted = Set.of(squares)
   var groups = List<List<Spot>>(), seen = Set<Spot>()
-  for first in squares {
-    if seen.has(first) { continue }
-
-    var group: List<Spot> = [first], done = 0
-    seen.add(first)
-    while done < group.size {
-      square = group[done]
-      done += 1
-      for heading in Heading.all {
-        next = square.next(heading)
-        if wanted.has(next) and not seen.has(next) and not is_barrier(square.step(heading)) {
-          seen.add(next)
-          group.push(next)
-        }
-      }
+  for at, first in squares {
+    invariant every square in squares[..at] { seen.has(square) }
+    invariant every square in seen {
+      any group in groups { group.has(square) }
     }
 
-    groups.push(group)
+    invariant every group in groups {
+      every square in group { squares.has(square) }
+    }
+
+    if seen.has(first) { continue }
+
+    groups.push(spread(first, wanted, edit seen, is_barrier))
   }
 
   groups
+}
+
+// Returns `first` and the wanted squares that it leads to, and marks them as seen.
+fn spread(
+  first: Spot,
+  wanted: Set<Spot>,
+  edit seen: Set<Spot>,
+  is_barrier: fn(Spot) -> Bool,
+) -> List<Spot> {
+  claim result.has(first)
+  claim every square in result { square == first or wanted.has(square) }
+  claim every square: Spot {
+    seen.has(square) == ((old seen).has(square) or result.has(square))
+  }
+
+  var group: List<Spot> = [first], done = 0
+  seen.add(first)
+  while done < group.size {
+    square = group[done]
+    done += 1
+    for heading in Heading.all {
+      next = square.next(heading)
+      if wanted.has(next) and not seen.has(next) and not is_barrier(square.step(heading)) {
+        seen.add(next)
+        group.push(next)
+      }
+    }
+  }
+
+  group
 }

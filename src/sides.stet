@@ -16,14 +16,43 @@ table view_axes(side: Side) -> (Side, Side) {
   :bottom => (:right, :back)
 }
 
+// Whether one of the view's squares is at this point.
+pub spec fn View.shows(self, point: Point) -> Bool {
+  any square: Spot { @frame.has_square(square) and @pose.puts(square, point) }
+}
+
 pub fn View.of(bounds: Bounds, side: Side) -> View {
+  // The view shows the whole side, and nothing else.
+  claim every point: Point { result.shows(point) == bounds.has_on_side(side, point) }
+
   (across, down) = view_axes(side)
   origin = bounds.corner(side, opposite(across), opposite(down))
   far_corner = Spot { x: 2 * bounds.length(across), y: 2 * bounds.length(down) }
-  View {
+  view = View {
     pose: Pose { origin, across, down },
     frame: Rectangle { low: Spot { x: 0, y: 0 }, high: far_corner },
   }
+
+  prove every point: Point {
+    if bounds.has_on_side(side, point) { view.shows(point) }
+  } by {
+    shown_at(
+      view,
+      Spot { x: distance(origin, point, across), y: distance(origin, point, down) },
+      point,
+    )
+  }
+
+  view
+}
+
+spec fn distance(from: Point, to: Point, direction: Side) -> Int {
+  (to.x - from.x) * direction.dx + (to.y - from.y) * direction.dy + (to.z - from.z) * direction.dz
+}
+
+proof fn shown_at(view: View, square: Spot, point: Point) {
+  require view.frame.has_square(square), view.pose.puts(square, point)
+  claim view.shows(point)
 }
 
 pub type Cover = card | opening | missing
@@ -36,13 +65,44 @@ pub fn cover(carton: Carton, side: Side, point: Point) -> Cover {
 // Uncovered squares that hang together, as spots in their side's view.
 pub data Area { side: Side, view: View, squares: List<Spot> }
 
+// Whether this is a square of the side that has no card on it, and isn't meant to be open.
+pub spec fn is_hole(carton: Carton, side: Side, point: Point) -> Bool {
+  carton.bounds.has_on_side(side, point)
+    and not carton.covered.has(point)
+    and not carton.pattern.drawing.open_sides.has(side)
+}
+
+pub spec fn is_listed(areas: [Area], side: Side, point: Point) -> Bool {
+  any area in areas {
+    area.side == side and any square in area.squares { area.view.pose.puts(square, point) }
+  }
+}
+
 pub fn uncovered_areas(carton: Carton) -> List<Area> {
+  claim every side: Side, point: Point {
+    is_listed(result, side, point) == is_hole(carton, side, point)
+  }
+
   Side.all.flat_map(side => uncovered_on(carton, side))
 }
 
 fn uncovered_on(carton: Carton, side: Side) -> List<Area> {
+  claim every area in result { area.side == side }
+  claim every point: Point {
+    is_listed(result, side, point) == is_hole(carton, side, point)
+  }
+
   view = View.of(carton.bounds, side)
-  missing =
-    view.frame.squares().filter(square => cover(carton, side, view.pose.place(square)) == :missing)
-  connected(missing, _ => false).map(squares => Area { side, view, squares })
+  areas = connected(missing_squares(carton, side, view), _ => false)
+    .map(squares => Area { side, view, squares })
+  areas
+}
+
+fn missing_squares(carton: Carton, side: Side, view: View) -> List<Spot> {
+  proved require every point: Point { view.shows(point) == carton.bounds.has_on_side(side, point) }
+  claim every point: Point {
+    (any square in result { view.pose.puts(square, point) }) == is_hole(carton, side, point)
+  }
+
+  view.frame.squares().filter(square => cover(carton, side, view.pose.place(square)) == :missing)
 }

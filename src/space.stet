@@ -1,5 +1,5 @@
 // Geometry in three dimensions: where a flat panel can be put, and what a fold does to it.
-import ./flat { Heading, Spot }
+import ./flat { Heading, Spot, is_middle }
 
 // A place in space, in half squares as on the sheet, with x to the right, y to the back and z up.
 // Two panels touch on a square, or along an edge, just when they put its middle at the same point.
@@ -121,9 +121,11 @@ pub fn Pose.folded(self, edge: Spot, heading: Heading) -> Pose {
 }
 
 // The space that a carton takes up, given by two of its corners.
-pub data Bounds { low: Point, high: Point }
+pub data Bounds { low: Point, high: Point } where is_corner(low), is_corner(high)
 
-// The smallest box that holds the points.
+fn is_corner(point: Point) -> Bool { point.x % 2 == 0 and point.y % 2 == 0 and point.z % 2 == 0 }
+
+// The smallest box that holds the points, which are corners of squares.
 pub fn Bounds.around(points: [Point]) -> Bounds {
   require not points.is_empty()
 
@@ -153,5 +155,20 @@ pub fn Bounds.corner(self, a: Side, b: Side, c: Side) -> Point {
     x: if a.dx + b.dx + c.dx > 0 { @high.x } else { @low.x },
     y: if a.dy + b.dy + c.dy > 0 { @high.y } else { @low.y },
     z: if a.dz + b.dz + c.dz > 0 { @high.z } else { @low.z },
+  }
+}
+
+// Whether the point is the middle of one of the squares that make up a side of the box.
+pub spec fn Bounds.has_on_side(self, side: Side, point: Point) -> Bool {
+  in_x = is_middle(@low.x, point.x, @high.x)
+  in_y = is_middle(@low.y, point.y, @high.y)
+  in_z = is_middle(@low.z, point.z, @high.z)
+  match side {
+    :front => point.y == @low.y and in_x and in_z
+    :right => point.x == @high.x and in_y and in_z
+    :back => point.y == @high.y and in_x and in_z
+    :left => point.x == @low.x and in_y and in_z
+    :top => point.z == @high.z and in_x and in_y
+    :bottom => point.z == @low.z and in_x and in_y
   }
 }
