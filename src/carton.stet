@@ -1,6 +1,7 @@
 // The folded carton.
 import ./flat { Rectangle }
 import ./folding { Poses, fold, is_one_piece }
+import ./openings { opened_squares }
 import ./pattern { Panel, Pattern }
 import ./space { Bounds, Point }
 import ./stance { Stance }
@@ -11,6 +12,7 @@ pub type Carton {
   pub readonly poses: Poses,
   pub readonly bounds: Bounds,       // Around every panel but the glue tabs.
   pub readonly covered: Set<Point>,  // The squares in space that those panels fill.
+  pub readonly opened: Set<Point>,   // Those that the pattern's openings land on.
 }
   claim @poses.get(@stance.base) == @stance.base_pose
   claim is_one_piece(@pattern.panels, @stance.base, @poses)
@@ -31,7 +33,8 @@ pub fn Carton.of(take pattern: Pattern, stance: Stance) -> Carton {
   poses = fold(pattern.panels, stance.base, stance.base_pose)
   bounds = measure(pattern.panels, poses)
   covered = covered_squares(pattern.panels, poses)
-  Carton { pattern, stance, poses, bounds, covered }
+  opened = opened_squares(pattern, poses, bounds)
+  Carton { pattern, stance, poses, bounds, covered, opened }
 }
 
 fn measure(panels: [Panel], poses: Poses) -> Bounds {

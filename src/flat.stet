@@ -13,6 +13,13 @@ pub table Heading | dx: Int | dy: Int | arrow: Str {
   left            | -1      | 0       | "<"
 }
 
+pub table reversed(heading: Heading) -> Heading {
+  :up    => :down
+  :right => :left
+  :down  => :up
+  :left  => :right
+}
+
 // Moves half a square: from a square or a corner to one of its edges, or on from that edge.
 pub fn Spot.step(self, heading: Heading) -> Spot { Spot { x: @x + heading.dx, y: @y + heading.dy } }
 

@@ -22,9 +22,13 @@ pub data Panel {
   borders: List<Border>,
 }
 
+// A part of the drawing that says just "open". There's no card there, and that's intended.
+pub data Opening { squares: List<Spot>, borders: List<Border> }
+
 pub data Pattern {
   drawing: Drawing,
   panels: List<Panel>,  // In reading order.
+  openings: List<Opening>,
   // The squares of each blank piece that's cut all round, and drops out.
   cutouts: List<List<Spot>>,
 }
@@ -40,9 +44,11 @@ pub fn Pattern.of(take drawing: Drawing) -> Pattern {
     fail BadDrawing { mistake: :no_panels, position: drawing.origin }
   }
 
-  var cutouts = List<List<Spot>>(), pieces = List<Region>()
+  var cutouts = List<List<Spot>>(), gaps = List<Region>(), pieces = List<Region>()
   for region in take enclosed_regions(drawing) {
-    if region.has_fold or not region.writings.is_empty() {
+    if region.words().map(word => word.lower_ascii()) == ["open"] and region.arrows().is_empty() {
+      gaps.push(region)
+    } else if region.has_fold or not region.writings.is_empty() {
       pieces.push(region)
     } else {
       cutouts.push(region.squares)
@@ -62,7 +68,9 @@ pub fn Pattern.of(take drawing: Drawing) -> Pattern {
     borders: piece.borders(drawing, panel_at),
   })
 
-  Pattern { drawing, panels, cutouts }
+  openings =
+    gaps.map(gap => Opening { squares: gap.squares, borders: gap.borders(drawing, panel_at) })
+  Pattern { drawing, panels, openings, cutouts }
 }
 
 fn enclosed_regions(drawing: Drawing) -> List<Region> {

@@ -59,7 +59,11 @@ pub type Cover = card | opening | missing
 
 pub fn cover(carton: Carton, side: Side, point: Point) -> Cover {
   if carton.covered.has(point) { return :card }
-  if carton.pattern.drawing.open_sides.has(side) { :opening } else { :missing }
+  if carton.opened.has(point) or carton.pattern.drawing.open_sides.has(side) {
+    :opening
+  } else {
+    :missing
+  }
 }
 
 // Uncovered squares that hang together, as spots in their side's view.
@@ -69,6 +73,7 @@ pub data Area { side: Side, view: View, squares: List<Spot> }
 pub spec fn is_hole(carton: Carton, side: Side, point: Point) -> Bool {
   carton.bounds.has_on_side(side, point)
     and not carton.covered.has(point)
+    and not carton.opened.has(point)
     and not carton.pattern.drawing.open_sides.has(side)
 }
 

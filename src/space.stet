@@ -172,3 +172,10 @@ pub spec fn Bounds.has_on_side(self, side: Side, point: Point) -> Bool {
     :bottom => point.z == @low.z and in_x and in_y
   }
 }
+
+// Whether the middle of a square is on one of the box's sides.
+pub fn Bounds.has_on_surface(self, point: Point) -> Bool {
+  axes = [(@low.x, point.x, @high.x), (@low.y, point.y, @high.y), (@low.z, point.z, @high.z)]
+  axes.all(((low, at, high)) => low <= at <= high)
+    and axes.any(((low, at, high)) => at == low or at == high)
+}

@@ -1,0 +1,71 @@
+import ./helpers { folded }
+import ./sides { uncovered_areas }
+import ./space { Side }
+
+fn holes(text: Str) -> List<(Side, Int)> {
+  uncovered_areas(folded(text)).map(area => (area.side, area.squares.size))
+}
+
+// Its front has a window that wraps round onto the right.
+const windowed = """
+  open: top
+  +---------------+-------+---------------+-------+
+  | front         :       :               :       |
+  +       +-------+---+   +               +       +
+  |       | open      |   :               :       |
+  +       +-------+---+   +               +       +
+  |               :       :               :       |
+  +...............+-------+---------------+-------+
+  |               |
+  +     base      +
+  |               |
+  +---------------+
+  """
+
+test "a window is listed unless it says open, even round a corner" {
+  expect holes(windowed).is_empty()
+  expect holes(windowed.replace(" open ", "      ")) == [(:front, 2), (:right, 1)]
+}
+
+test "an opening excuses only its own place" {
+  two_windows = """
+    open: top, back, left, right
+    +-----------------------+
+    |         front         |
+    +   +-------+   +---+   +
+    |   | open  |   |   |   |
+    +   +-------+   +---+   +
+    |                       |
+    +.......................+
+    |         base          |
+    +-----------------------+
+    """
+  expect holes(two_windows) == [(:front, 1)]
+}
+
+const low_front = """
+          +-------+
+          | open  |
+          +-------+
+          | front |
+  +-------+.......+-------+
+  |       : base  :       |
+  +-------+.......+-------+
+          |       |
+          +       +
+          |       |
+          +.......+
+          | OPEN  |
+          +-------+
+  """
+
+test "an opening carries on across a cut, and turns across a fold" {
+  expect holes(low_front).is_empty()
+  expect holes(low_front.replace("open", "    ")) == [(:front, 2)]
+}
+
+test "a panel that says more than the word is card" {
+  writing = each("open here", "OPEN  >  ")
+  pattern = folded("+---+-----------+\n|   : {writing} |\n+---+-----------+").pattern
+  expect pattern.openings.is_empty() and pattern.panels.size == 2
+}
