@@ -1,6 +1,7 @@
 // Gathers everything that's wrong with a carton.
 import ./carton { Carton }
 import ./folding { Tear, all_folds_are_made, first_tear }
+import ./labels { TiltedLabel, tilted_labels }
 import ./pattern { PanelId }
 import ./sides { Area, uncovered_areas }
 import ./tabs { MisplacedTab, misplaced_tabs }
@@ -12,6 +13,7 @@ pub data Faults {
   stays_flat: Bool,
   uncovered: List<Area>,
   tabs: List<MisplacedTab>,
+  labels: List<TiltedLabel>,
 }
 
 // A carton that tears has no shape, so nothing more is looked for.
@@ -25,5 +27,6 @@ pub fn inspect(carton: Carton) -> Outcome {
     stays_flat: carton.bounds.length(:top) == 0,
     uncovered: uncovered_areas(carton),
     tabs: misplaced_tabs(carton),
+    labels: tilted_labels(carton),
   })
 }

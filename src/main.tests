@@ -72,6 +72,14 @@ test "a choice that can't be met exits with 2" with scenarios {
 
 test "a problem is reported, and exits with 1" with scenarios {
   (input, problem) = each(
+    (
+      "+---+---+\n|   : < |\n+---+---+",
+      "Upside-down label: the < on panel 2 ends up pointing to the bottom.",
+    ),
+    (
+      "+---+---+\n|   : v |\n+---+---+",
+      "Sideways label: the v on panel 2 ends up pointing to the back.",
+    ),
     ("+---+---+\n|   :   |\n+---+---+", "Open side: nothing covers the top (1 x 1)."),
     (
       "+---+\n|   |\n+...+---+\n| base  |\n+-------+",

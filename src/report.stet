@@ -3,6 +3,7 @@ import unicode
 import ./carton { Carton }
 import ./flat { Rectangle, Spot }
 import ./inspection { Faults, Outcome }
+import ./labels { TiltedLabel }
 import ./pattern { PanelId, Pattern }
 import ./sides { Area }
 import ./tabs { MisplacedTab }
@@ -70,6 +71,7 @@ fn fault_lines(carton: Carton, faults: Faults) -> List<Text> {
 
   for area in faults.uncovered { lines.push(area_line(area)) }
   for tab in faults.tabs { lines.push(tab_line(pattern, tab)) }
+  for label in faults.labels { lines.push(label_line(carton, label)) }
   lines
 }
 
@@ -93,6 +95,17 @@ fn tab_line(pattern: Pattern, tab: MisplacedTab) -> Text {
   }
 
   "Misplaced glue tab: panel {pattern.title(tab.panel)} {detail}."
+}
+
+fn label_line(carton: Carton, label: TiltedLabel) -> Text {
+  pose = carton.poses.get(label.panel) else panic("only a placed panel's labels are judged")
+  kind = match label.tilt {
+    :upside_down => "Upside-down"
+    :sideways => "Sideways"
+  }
+
+  "{kind} label: the {label.arrow.arrow} on panel {carton.pattern.title(label.panel)}"
+    + " ends up pointing to the {pose.toward(label.arrow).name}."
 }
 
 // A section with no lines is left out.

@@ -24,8 +24,6 @@ pub table opposite(side: Side) -> Side {
   :bottom => :top
 }
 
-pub fn Side.is_upright(self) -> Bool { @dz == 0 }
-
 pub fn is_right_angle(a: Side, b: Side) -> Bool { a != b and a != opposite(b) }
 
 pub fn Point.moved(self, side: Side, distance: Int) -> Point {
