@@ -73,6 +73,10 @@ test "a choice that can't be met exits with 2" with scenarios {
 test "a problem is reported, and exits with 1" with scenarios {
   (input, problem) = each(
     (
+      "+-------+---+---+-------+\n|       :   :   :       |\n+-------+---+---+-------+",
+      "Collision: panels 1 and 4 pass through each other.",
+    ),
+    (
       "+---+---+\n|   : < |\n+---+---+",
       "Upside-down label: the < on panel 2 ends up pointing to the bottom.",
     ),

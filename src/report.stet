@@ -1,6 +1,7 @@
 // Puts what was found into words.
 import unicode
 import ./carton { Carton }
+import ./contacts { overlaps }
 import ./flat { Rectangle, Spot }
 import ./inspection { Faults, Outcome }
 import ./labels { TiltedLabel }
@@ -22,6 +23,7 @@ pub fn write(carton: Carton, outcome: Outcome) -> Report {
       summary(carton, problems.size),
       section("Problems", problems),
       section("Panels", panel_table(carton.pattern, id => whereabouts(carton, id))),
+      section("Overlaps", overlap_lines(carton)),
       section("Cut out", cutout_lines(carton.pattern)),
     ]
   }
@@ -54,7 +56,7 @@ fn problem_lines(carton: Carton, outcome: Outcome) -> List<Text> {
   match outcome {
     :folds(faults) => fault_lines(carton, faults)
     :tears(tear) => [
-      "Tear: the fold between panels {pattern.title(tear.panel)} and {pattern.title(tear.neighbor)}"
+      "Tear: the fold between panels {listing(pattern, [tear.panel, tear.neighbor])}"
         + " at {pattern.drawing.position_of(tear.edge)} is in a ring of folds that can't all bend."
         + " Make one of them a cut.",
     ]
@@ -67,6 +69,10 @@ fn fault_lines(carton: Carton, faults: Faults) -> List<Text> {
   if faults.stays_flat { lines.push("Flat: no wall stands up from the base.") }
   for id in faults.loose {
     lines.push("Loose panel: no folds join panel {pattern.title(id)} to the base.")
+  }
+
+  for (one, other) in faults.crossings {
+    lines.push("Collision: panels {listing(pattern, [one, other])} pass through each other.")
   }
 
   for area in faults.uncovered { lines.push(area_line(area)) }
@@ -120,6 +126,19 @@ fn shape(squares: [Spot]) -> Text {
   size = "{bounds.width()} x {bounds.height()}"
   is_rectangle = squares.size == bounds.width() * bounds.height()
   if is_rectangle { size } else { "{squares.size.with_noun("square")} within {size}" }
+}
+
+// Such as "1 lid, 4 flap and 7".
+fn listing(pattern: Pattern, ids: [PanelId]) -> Text {
+  titles = ids.map(id => pattern.title(id))
+  if titles.size == 1 { return titles[0] }
+  "{titles[..titles.size - 1].join(", ")} and {titles[titles.size - 1]}"
+}
+
+fn overlap_lines(carton: Carton) -> List<Text> {
+  overlaps(carton).map(
+    overlap => "{listing(carton.pattern, overlap.panels)}: {overlap.squares.with_noun("square")}"
+  )
 }
 
 fn whereabouts(carton: Carton, id: PanelId) -> Text {

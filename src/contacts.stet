@@ -1,0 +1,64 @@
+// Finds panels that want the same place: flat against each other, or through each other.
+import ./carton { Carton }
+import ./flat { Heading }
+import ./pattern { PanelId }
+import ./space { Point, Side, is_right_angle }
+
+// The panels that lie on each square in space, in order.
+pub fn layers(carton: Carton) -> Map<Point, List<PanelId>> {
+  var found = Map<Point, List<PanelId>>()
+  for id, panel in carton.pattern.panels {
+    pose = carton.poses.get(id) else continue
+    for square in panel.squares { found.get_or_insert(pose.place(square), []).push(id) }
+  }
+
+  found
+}
+
+// A stack of two or more panels, and how many squares have just that stack.
+pub data Overlap { panels: List<PanelId>, squares: Int }
+
+pub fn overlaps(carton: Carton) -> List<Overlap> {
+  var sizes = Map<List<PanelId>, Int>()
+  for _, stack in layers(carton) {
+    if stack.size > 1 { sizes.increment(stack) }
+  }
+
+  sizes.map((panels, squares) => Overlap { panels, squares }).sorted_by(overlap => overlap.panels)
+}
+
+// Pairs of panels that would have to pass through each other. That takes unbroken card in both, so
+// a tongue may go through a slit.
+pub fn crossings(carton: Carton) -> List<(PanelId, PanelId)> {
+  unbroken = inner_edges(carton)
+  var pairs = Set<(PanelId, PanelId)>()
+  for (point, facing), ids in unbroken {
+    for other_facing in Side.all {
+      if not is_right_angle(facing, other_facing) { continue }
+
+      for other in unbroken.get((point, other_facing)) else continue {
+        for id in ids {
+          if id < other { pairs.add((id, other)) }
+        }
+      }
+    }
+  }
+
+  pairs.keys().sorted()
+}
+
+// The panels that run across each edge in space with no line there, by the way that they face.
+fn inner_edges(carton: Carton) -> Map<(Point, Side), List<PanelId>> {
+  var found = Map<(Point, Side), List<PanelId>>()
+  for id, pose in carton.poses {
+    for square in carton.pattern.panels[id].squares {
+      for heading in [Heading.right, :down] {
+        edge = square.step(heading)
+        if carton.pattern.drawing.lines.has(edge) { continue }
+        found.get_or_insert((pose.place(edge), pose.facing()), []).push(id)
+      }
+    }
+  }
+
+  found
+}
