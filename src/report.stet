@@ -8,6 +8,7 @@ import ./labels { TiltedLabel }
 import ./pattern { PanelId, Pattern }
 import ./sides { Area }
 import ./tabs { MisplacedTab }
+import ./views { draw_views }
 
 pub data Report { text: Text, is_sound: Bool }
 
@@ -25,6 +26,7 @@ pub fn write(carton: Carton, outcome: Outcome) -> Report {
       section("Panels", panel_table(carton.pattern, id => whereabouts(carton, id))),
       section("Overlaps", overlap_lines(carton)),
       section("Cut out", cutout_lines(carton.pattern)),
+      section("Sides, seen from outside (# is uncovered)", draw_views(carton)),
     ]
   }
 

@@ -1,0 +1,46 @@
+import ./helpers { folded }
+
+test "each side shows its panels, their arrows as they end up, and its gaps" {
+  views = draw_views(folded("""
+    open: top
+            +-----------+
+            | front ^   |
+    +-------+...........+---+
+    |       :           :   |
+    +   <   +   base    + ^ +
+    |       :           :   |
+    +-------+...........+---+
+            |  back ^   |
+            +           +
+            |           |
+            +-----------+
+    """))
+  expect views.join("\n") == """
+    front            right        back             left
+    +-----------+    +-------+    +-----------+    +-------+
+    |###########|    |#######|    |           |    |       |
+    +-----------+    +-------+    | 5 back v  |    |  2 ^  |
+    | 1 front ^ |    |  4 <  |    |           |    |       |
+    +-----------+    +-------+    +-----------+    +-------+
+
+    top              bottom
+    +-----------+    +-----------+
+    |           |    |           |
+    |   open    |    |  3 base   |
+    |           |    |           |
+    +-----------+    +-----------+
+    """
+}
+
+test "a caption shrinks to fit, and sides with no area are left out" {
+  views = draw_views(folded("+---+\n|^ab|\n+   +\n|cde|\n+---+"))
+  expect views.join("\n") == """
+    top      bottom
+    +---+    +---+
+    |1 v|    |1 ^|
+    |ab |    |ab |
+    |cde|    |cde|
+    +---+    +---+
+    """
+  expect draw_views(folded("+---+\n|^ab|\n+---+"))[2] == "|1 v|    |1 ^|"
+}
