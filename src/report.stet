@@ -6,6 +6,7 @@ import ./flat { Rectangle, Spot }
 import ./inspection { Faults, Outcome }
 import ./labels { TiltedLabel }
 import ./pattern { PanelId, Pattern }
+import ./seams { Lip, Seam, find_seams, letter }
 import ./sides { Area }
 import ./tabs { MisplacedTab }
 import ./views { draw_views }
@@ -25,6 +26,7 @@ pub fn write(carton: Carton, outcome: Outcome) -> Report {
       section("Problems", problems),
       section("Panels", panel_table(carton.pattern, id => whereabouts(carton, id))),
       section("Overlaps", overlap_lines(carton)),
+      section("Matching edges", seam_table(carton.pattern, find_seams(carton))),
       section("Cut out", cutout_lines(carton.pattern)),
       section("Sides, seen from outside (# is uncovered)", draw_views(carton)),
     ]
@@ -155,7 +157,27 @@ fn panel_table(pattern: Pattern, remark: fn(PanelId) -> Text) -> List<Text> {
     rows.push([pattern.title(id), shape(panel.squares), "{position}", remark(id)])
   }
 
+  aligned(rows)
+}
+
+fn aligned(rows: [List<Text>]) -> List<Text> {
   unicode.format_table(rows, []).lines().map(line => copy line.trim_end())
+}
+
+fn seam_table(pattern: Pattern, seams: [Seam]) -> List<Text> {
+  aligned(List.filled_by(seams.size, index => {
+    edges = seams[index].lips.map(lip => edge_name(pattern, lip))
+    [letter(index), "{seams[index].length} long", edges.join(" = ")]
+  }))
+}
+
+fn edge_name(pattern: Pattern, lip: Lip) -> Text {
+  other = lip.joined_to else return pattern.title(lip.panel)
+  if other == lip.panel {
+    "slit in {pattern.title(other)}"
+  } else {
+    "fold of {listing(pattern, [lip.panel, other])}"
+  }
 }
 
 fn cutout_lines(pattern: Pattern) -> List<Text> {
