@@ -8,7 +8,7 @@ pub type Picture { frame: Rectangle, columns_per_square: Int, rows: List<List<Ch
 pub fn Picture.new(frame: Rectangle, columns_per_square: Int, lines: Map<Spot, Line>) -> Picture {
   require columns_per_square % 2 == 0
 
-  blank_row = List.filled(frame.width() * columns_per_square + 1, Char(' '))
+  blank_row = List.filled((frame.width() + 1) * columns_per_square + 1, Char(' '))
   var picture = Picture {
     frame,
     columns_per_square,
@@ -17,36 +17,42 @@ pub fn Picture.new(frame: Rectangle, columns_per_square: Int, lines: Map<Spot, L
 
   for edge, line in lines {
     is_level = edge.is_level_edge()
-    picture.paint(edge, if is_level { columns_per_square - 1 } else { 1 }, stroke(line, is_level))
-    for corner in edge.ends() { picture.paint(corner, 1, joint(lines, corner)) }
+    length = if is_level { columns_per_square - 1 } else { 1 }
+    picture.write_at(edge, stroke(line, is_level).repeat(length))
+    for corner in edge.ends() { picture.write_at(corner, joint(lines, corner)) }
   }
 
   picture
 }
 
-table stroke(line: Line, is_level: Bool) -> Char {
-  :cut  | true  => '-'
-  :cut  | false => '|'
-  :fold | true  => '.'
-  :fold | false => ':'
+table stroke(line: Line, is_level: Bool) -> Str {
+  :cut  | true  => "-"
+  :cut  | false => "|"
+  :fold | true  => "."
+  :fold | false => ":"
 }
 
 // A line that runs straight through a corner isn't broken by a +.
-fn joint(lines: Map<Spot, Line>, corner: Spot) -> Char {
+fn joint(lines: Map<Spot, Line>, corner: Spot) -> Str {
   match Heading.all.map(heading => lines.get(corner.step(heading))) {
     [some(up), none, some(down), none] if up == down => stroke(up, false)
     [none, some(right), none, some(left)] if right == left => stroke(right, true)
-    else => '+'
+    else => "+"
   }
 }
 
 fn Picture.row_of(self, spot: Spot) -> Int { spot.y - @frame.low.y }
-fn Picture.column_of(self, spot: Spot) -> Int { (spot.x - @frame.low.x) * @columns_per_square / 2 }
 
-fn Picture.paint(edit self, middle: Spot, width: Int, c: Char) {
+// There's half a square of margin at each side, for writing that hangs over the frame.
+fn Picture.column_of(self, spot: Spot) -> Int {
+  (spot.x - @frame.low.x + 1) * @columns_per_square / 2
+}
+
+// Writes over whatever is there, with the text's middle at the spot.
+pub fn Picture.write_at(edit self, middle: Spot, text: Str) {
   row = @row_of(middle)
-  start = @column_of(middle) - width / 2
-  for column in start..start + width { @rows[row][column] = c }
+  start = @column_of(middle) - text.char_count() / 2
+  for at, c in text.char_list() { @rows[row][start + at] = c }
 }
 
 // Fills a square, up to the lines around it.
@@ -115,4 +121,8 @@ fn Picture.is_blank(self, top: Int, left: Int, height: Int, width: Int) -> Bool 
     and @rows[top..top + height].all(row => row[left..left + width].all(c => c == ' '))
 }
 
-pub fn Picture.lines(self) -> List<Text> { @rows.map(row => copy text_of(row).trim_end()) }
+// Its text, without the margin that wasn't used.
+pub fn Picture.lines(self) -> List<Text> {
+  margin = @rows.filter_map(row => row.find_where(c => c != ' ')).min() else 0
+  @rows.map(row => copy text_of(row[margin..]).trim_end())
+}

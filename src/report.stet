@@ -5,6 +5,7 @@ import ./contacts { overlaps }
 import ./flat { Rectangle, Spot }
 import ./inspection { Faults, Outcome }
 import ./labels { TiltedLabel }
+import ./lettering { draw_pattern }
 import ./pattern { PanelId, Pattern }
 import ./seams { Lip, Seam, find_seams, letter }
 import ./sides { Area }
@@ -15,27 +16,39 @@ pub data Report { text: Text, is_sound: Bool }
 
 pub fn write(carton: Carton, outcome: Outcome) -> Report {
   problems = problem_lines(carton, outcome)
-  sections: List<Text> = match outcome {
-    :tears(_) => [
-      "This carton won't fold.\n",
-      section("Problems", problems),
-      section("Panels", panel_table(carton.pattern, _ => "")),
-    ]
-    :folds(_) => [
-      summary(carton, problems.size),
-      section("Problems", problems),
-      section("Panels", panel_table(carton.pattern, id => whereabouts(carton, id))),
-      section("Overlaps", overlap_lines(carton)),
-      section("Matching edges", seam_table(carton.pattern, find_seams(carton))),
-      section("Cut out", cutout_lines(carton.pattern)),
-      section("Sides, seen from outside (# is uncovered)", draw_views(carton)),
-    ]
+  sections = match outcome {
+    :tears(_) => torn_sections(carton.pattern, problems)
+    :folds(_) => folded_sections(carton, problems)
   }
 
   Report {
     text: sections.filter(text => not text.is_empty()).join("\n"),
     is_sound: problems.is_empty(),
   }
+}
+
+fn torn_sections(pattern: Pattern, problems: [Text]) -> List<Text> {
+  [
+    "This carton won't fold.\n",
+    section("Problems", problems),
+    section("Panels", panel_table(pattern, _ => "")),
+    section("Flat pattern", draw_pattern(pattern, [])),
+  ]
+}
+
+fn folded_sections(carton: Carton, problems: [Text]) -> List<Text> {
+  pattern = carton.pattern
+  seams = find_seams(carton)
+  [
+    summary(carton, problems.size),
+    section("Problems", problems),
+    section("Panels", panel_table(pattern, id => whereabouts(carton, id))),
+    section("Cut out", cutout_lines(pattern)),
+    section("Overlaps", overlap_lines(carton)),
+    section("Matching edges", seam_table(pattern, seams)),
+    section("Sides, seen from outside (# is uncovered)", draw_views(carton)),
+    section("Flat pattern (edges with the same letter meet)", draw_pattern(pattern, seams)),
+  ]
 }
 
 fn summary(carton: Carton, problem_count: Int) -> Text {
