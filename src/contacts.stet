@@ -1,11 +1,11 @@
 // Finds panels that want the same place: flat against each other, or through each other.
 import ./carton { Carton }
 import ./flat { Heading }
-import ./pattern { PanelId }
+import ./pattern { Panel, PanelId }
 import ./space { Point, Side, is_right_angle }
 
 // The panels that lie on each square in space, in order.
-pub fn layers(carton: Carton) -> Map<Point, List<PanelId>> {
+fn layers(carton: Carton) -> Map<Point, List<PanelId>> {
   var found = Map<Point, List<PanelId>>()
   for id, panel in carton.pattern.panels {
     pose = carton.poses.get(id) else continue
@@ -13,6 +13,23 @@ pub fn layers(carton: Carton) -> Map<Point, List<PanelId>> {
   }
 
   found
+}
+
+// The panel that shows on each square in space. The pattern doesn't say which of a stack is
+// outermost, but it's unlikely to be a glue tab, and likely to be one that's printed, or else
+// large.
+pub fn outermost(carton: Carton) -> Map<Point, PanelId> {
+  var shown = Map<Point, PanelId>()
+  for point, stack in layers(carton) {
+    id = stack.max_by(id => prominence(carton.pattern.panels[id]))
+    shown[point] = id else panic("a stack isn't empty")
+  }
+
+  shown
+}
+
+fn prominence(panel: Panel) -> (Bool, Bool, Int) {
+  (not panel.is_tab, not panel.arrows.is_empty(), panel.squares.size)
 }
 
 // A stack of two or more panels, and how many squares have just that stack.

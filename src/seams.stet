@@ -1,7 +1,8 @@
 // Works out which edges meet in the folded carton.
 import ./carton { Carton }
-import ./flat { Heading, Spot }
-import ./pattern { Border, Panel, PanelId }
+import ./contacts { outermost }
+import ./flat { Heading, Spot, reversed }
+import ./pattern { Border, PanelId }
 import ./space { Point, Side }
 
 // One square's length of a panel's edge, and where it ends up.
@@ -62,13 +63,15 @@ fn edge_of(lip: Lip) -> (PanelId, Heading, PanelId?) { (lip.panel, lip.heading, 
 fn all_lips(carton: Carton) -> List<Lip> {
   claim every lip in result { is_placed(carton, lip) }
 
+  shown = outermost(carton)
   var lips = List<Lip>()
   for id, panel in carton.pattern.panels {
     pose = carton.poses.get(id) else continue
     for border in panel.borders {
-      if not has_lip(id, panel, border) { continue }
-
       Border { edge, heading, .. } = border
+      square = edge.step(reversed(heading))
+      if not has_lip(id, border, shown.get(pose.place(square)) == id) { continue }
+
       along = pose.toward(if edge.is_level_edge() { :right } else { :down })
       lips.push(Lip {
         panel: id,
@@ -88,10 +91,10 @@ fn joined_to(id: PanelId, border: Border) -> PanelId? {
   if border.line is :fold or border.neighbor == id { border.neighbor } else { none }
 }
 
-// A fold or a slit is one edge, though it has card on both sides. A glue tab's cut edges are hidden
-// against another panel, and would only chop that panel's seams into pieces.
-fn has_lip(id: PanelId, panel: Panel, border: Border) -> Bool {
-  if joined_to(id, border) is none { not panel.is_tab } else { border.heading is :right | :down }
+// A fold or a slit is one edge, though it has card on both sides. A cut edge that's hidden behind
+// another panel, as a tab's or a flap's is, would only chop that panel's seams into pieces.
+fn has_lip(id: PanelId, border: Border, is_showing: Bool) -> Bool {
+  if joined_to(id, border) is none { is_showing } else { border.heading is :right | :down }
 }
 
 // The name of the seam at an index: A to Z, then AA, AB and so on.

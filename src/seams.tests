@@ -28,6 +28,17 @@ test "a cut edge meets a tab's fold, and the tab's own cut edges are left out" {
   expect seams[0].lips.map(edge_of) == [(0, :left, none), (3, :right, 4)]
 }
 
+test "a flap that's hidden behind the lid doesn't split the lid's seams" {
+  expect seams_of("""
+    +-----------+---+
+    |    lid    |   |
+    +...........+...+-----------+
+    |           :   :           |
+    +-----------+---+-----------+
+    """)
+    == [([0, 4], 3), ([0, 1], 1)]
+}
+
 test "the two sides of a slit aren't a seam" {
   expect seams_of("+-------+---+\n|   |   :   |\n+       +   +\n|       :   |\n+-------+---+")
     .is_empty()

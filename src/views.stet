@@ -1,6 +1,6 @@
 // Draws each side of the carton as it's seen from outside.
 import ./carton { Carton }
-import ./contacts { layers }
+import ./contacts { outermost }
 import ./drawing { Line, columns_per_square }
 import ./flat { Heading, Spot, connected }
 import ./pattern { PanelId }
@@ -13,13 +13,13 @@ const gap = 4
 
 // The views under their names, as many to a row as fit the page. A side with no area is left out.
 pub fn draw_views(carton: Carton) -> List<Text> {
-  stacks = layers(carton)
+  shown = outermost(carton)
   var page = List<Text>(), top = 0, left = 0
   for side in Side.all {
     view = View.of(carton.bounds, side)
     if view.frame.width() == 0 or view.frame.height() == 0 { continue }
 
-    lines = [copy side.name] + draw_view(carton, stacks, side, view)
+    lines = [copy side.name] + draw_view(carton, shown, side, view)
     width = max(lines[0].size, lines[1].size)
     if left > 0 and (side == :top or left + width > page_width) {
       top = page.size + 1
@@ -36,15 +36,10 @@ pub fn draw_views(carton: Carton) -> List<Text> {
 
 type Patch = panel(PanelId) | opening | missing
 
-fn draw_view(
-  carton: Carton,
-  stacks: Map<Point, List<PanelId>>,
-  side: Side,
-  view: View,
-) -> List<Text> {
+fn draw_view(carton: Carton, shown: Map<Point, PanelId>, side: Side, view: View) -> List<Text> {
   squares = view.frame.squares()
   patches =
-    Map.of(squares, square => (square, patch_at(carton, stacks, side, view.pose.place(square))))
+    Map.of(squares, square => (square, patch_at(carton, shown, side, view.pose.place(square))))
   var outlines = Map<Spot, Line>()
   for square, patch in patches {
     for heading in Heading.all {
@@ -69,21 +64,11 @@ fn draw_view(
   picture.lines()
 }
 
-// The pattern doesn't say which of a stack is outermost. It's most likely one that's printed, and
-// failing that the largest.
-fn patch_at(carton: Carton, stacks: Map<Point, List<PanelId>>, side: Side, point: Point) -> Patch {
+fn patch_at(carton: Carton, shown: Map<Point, PanelId>, side: Side, point: Point) -> Patch {
   match cover(carton, side, point) {
+    :card => :panel(shown.get(point) else panic("a covered square has a panel"))
     :opening => :opening
     :missing => :missing
-    :card => {
-      stack = stacks.get(point) else panic("a covered square has a panel")
-      shown = stack.max_by(id => {
-        panel = carton.pattern.panels[id]
-        (not panel.is_tab, not panel.arrows.is_empty(), panel.squares.size)
-      })
-
-      :panel(shown else panic("a stack isn't empty"))
-    }
   }
 }
 
