@@ -2,10 +2,10 @@
 import ./carton { Carton }
 import ./contacts { crossings }
 import ./folding { Tear, all_folds_are_made, first_tear }
-import ./labels { TiltedLabel, tilted_labels }
+import ./labels { TiltedLabel, lists_wall_labels, tilted_labels }
 import ./pattern { PanelId }
-import ./sides { Area, uncovered_areas }
-import ./tabs { MisplacedTab, misplaced_tabs }
+import ./sides { Area, lists_holes, uncovered_areas }
+import ./tabs { MisplacedTab, lists_misplaced_tabs, misplaced_tabs }
 
 pub type Outcome = tears(Tear) | folds(Faults)
 
@@ -18,9 +18,27 @@ pub data Faults {
   labels: List<TiltedLabel>,
 }
 
+pub spec fn Outcome.problem_count(self) -> Int {
+  match self {
+    :tears(_) => 1
+    :folds(faults) => faults.count()
+  }
+}
+
+pub spec fn Faults.count(self) -> Int {
+  flat = if @stays_flat { 1 } else { 0 }
+  flat + @loose.size + @crossings.size + @uncovered.size + @tabs.size + @labels.size
+}
+
 // A carton that tears has no shape, so nothing more is looked for.
 pub fn inspect(carton: Carton) -> Outcome {
   claim (result is :folds(_)) == all_folds_are_made(carton.pattern.panels, carton.poses)
+  claim if result is :folds(faults) {
+    lists_misplaced_tabs(carton, carton.pattern.panels, faults.tabs)
+      and lists_holes(carton, faults.uncovered)
+      and lists_wall_labels(carton, faults.labels)
+      and every id in 0..carton.pattern.panels.size { carton.poses.has(id) or faults.loose.has(id) }
+  }
 
   if first_tear(carton.pattern.panels, carton.poses) is some(tear) { return :tears(tear) }
 

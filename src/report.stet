@@ -15,6 +15,8 @@ import ./views { draw_views }
 pub data Report { text: Text, is_sound: Bool }
 
 pub fn write(carton: Carton, outcome: Outcome) -> Report {
+  claim result.is_sound == (outcome.problem_count() == 0)
+
   problems = problem_lines(carton, outcome)
   sections = match outcome {
     :tears(_) => torn_sections(carton.pattern, problems)
@@ -69,6 +71,8 @@ fn summary(carton: Carton, problem_count: Int) -> Text {
 }
 
 fn problem_lines(carton: Carton, outcome: Outcome) -> List<Text> {
+  claim result.size == outcome.problem_count()
+
   pattern = carton.pattern
   match outcome {
     :folds(faults) => fault_lines(carton, faults)
@@ -81,6 +85,8 @@ fn problem_lines(carton: Carton, outcome: Outcome) -> List<Text> {
 }
 
 fn fault_lines(carton: Carton, faults: Faults) -> List<Text> {
+  claim result.size == faults.count()
+
   pattern = carton.pattern
   var lines = List<Text>()
   if faults.stays_flat { lines.push("Flat: no wall stands up from the base.") }

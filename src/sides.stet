@@ -70,23 +70,27 @@ pub fn cover(carton: Carton, side: Side, point: Point) -> Cover {
 pub data Area { side: Side, view: View, squares: List<Spot> }
 
 // Whether this is a square of the side that has no card on it, and isn't meant to be open.
-pub spec fn is_hole(carton: Carton, side: Side, point: Point) -> Bool {
+spec fn is_hole(carton: Carton, side: Side, point: Point) -> Bool {
   carton.bounds.has_on_side(side, point)
     and not carton.covered.has(point)
     and not carton.opened.has(point)
     and not carton.pattern.drawing.open_sides.has(side)
 }
 
-pub spec fn is_listed(areas: [Area], side: Side, point: Point) -> Bool {
+spec fn is_listed(areas: [Area], side: Side, point: Point) -> Bool {
   any area in areas {
     area.side == side and any square in area.squares { area.view.pose.puts(square, point) }
   }
 }
 
-pub fn uncovered_areas(carton: Carton) -> List<Area> {
-  claim every side: Side, point: Point {
-    is_listed(result, side, point) == is_hole(carton, side, point)
+pub spec fn lists_holes(carton: Carton, areas: [Area]) -> Bool {
+  every side: Side, point: Point {
+    is_listed(areas, side, point) == is_hole(carton, side, point)
   }
+}
+
+pub fn uncovered_areas(carton: Carton) -> List<Area> {
+  claim lists_holes(carton, result)
 
   Side.all.flat_map(side => uncovered_on(carton, side))
 }
