@@ -87,7 +87,7 @@ test "a problem is reported, and exits with 1" with scenarios {
     ("+---+---+\n|   :   |\n+---+---+", "Open side: nothing covers the top (1 x 1)."),
     (
       "+---+\n|   |\n+...+---+\n| base  |\n+-------+",
-      "Uncovered area: 1 x 1 on the front, 1 from the left of its view and 0 down.",
+      "Uncovered area: 1 x 1 on the front, from column 2, row 1 of its view.",
     ),
     (
       "+---+---+\n|   :tab|\n+---+---+",
@@ -108,4 +108,64 @@ test "a problem is reported, and exits with 1" with scenarios {
     expect run.exit_code == 1
     expect run.stdout.contains(problem)
   })
+}
+
+const tea_box: [u8] = embed "../examples/tea-box.txt"
+const tea_box_report: [u8] = embed "../test/golden/tea-box.out"
+const counter_tray: [u8] = embed "../examples/counter-tray.txt"
+const counter_tray_report: [u8] = embed "../test/golden/counter-tray.out"
+
+test "the examples give their whole reports" with scenarios {
+  with_tool(() => {
+    scenarios.write_file("box", tea_box)
+    scenarios.write_file("tray", counter_tray)
+    expect run_command("box") == CommandResult { stdout: tea_box_report.utf8_lossy() }
+    expect run_command("tray")
+      == CommandResult { exit_code: 1, stdout: counter_tray_report.utf8_lossy() }
+  })
+}
+
+test "a front that lies flat is passed over, and the report says so" with scenarios {
+  with_tool(() => {
+    expect run_command("crate --base back").stdout
+      .contains("Front: the side on the base's upper edge")
+  })
+}
+
+type Owner = Int where 0 <= it < 6
+
+// Squares with the same owner are joined. Each pair of owners has one kind of line between them.
+test "a jumble of panels gets a whole report" (
+  owners: [[Owner; 4]; 3],
+  folds: [[Bool; 6]; 6],
+  words: [[Owner; 4]; 3],
+) {
+  names = ["   ", "   ", "   ", "tab", " ^ ", "a <"]
+  var text = "+---+---+---+---+---+\n"
+  for y, row in owners {
+    var middle = "| a :", below = if y == 2 { "+---+" } else { "+    " }
+    for x, owner in row {
+      middle += names[words[y][x]] + stroke(folds, owner, row.get(x + 1), [" ", ":", "|"])
+      below += stroke(folds, owner, owners.get(y + 1).map(next => next[x]), ["   ", "...", "---"])
+        + " "
+    }
+
+    text += "{middle}\n{below}\n"
+  }
+
+  answer = examine(text, Choice { base: "1" })
+  expect answer.is_sound == not answer.text.contains("\nProblems\n")
+  expect answer.text.contains("\nFlat pattern")
+}
+
+// Chooses among no line, a fold and a cut.
+fn stroke(folds: [[Bool; 6]; 6], owner: Owner, neighbor: Owner?, strokes: [Text; 3]) -> Text {
+  other = neighbor else return strokes[2]
+  if other == owner {
+    strokes[0]
+  } else if folds[min(owner, other)][max(owner, other)] {
+    strokes[1]
+  } else {
+    strokes[2]
+  }
 }

@@ -40,10 +40,6 @@ data Region { squares: List<Spot>, writings: List<Writing> = [], has_fold: Bool 
 const outside = 0
 
 pub fn Pattern.of(take drawing: Drawing) -> Pattern {
-  if drawing.lines.is_empty() {
-    fail BadDrawing { mistake: :no_panels, position: drawing.origin }
-  }
-
   var cutouts = List<List<Spot>>(), gaps = List<Region>(), pieces = List<Region>()
   for region in take enclosed_regions(drawing) {
     if region.words().map(word => word.lower_ascii()) == ["open"] and region.arrows().is_empty() {

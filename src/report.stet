@@ -62,10 +62,17 @@ fn summary(carton: Carton, problem_count: Int) -> Text {
     ""
   }
 
+  front = if stance.front is some(id) {
+    "panel {pattern.title(id)}"
+  } else {
+    "the side on the base's upper edge (choose another with --front)"
+  }
+
   """
     This carton folds, with {verdict}.
     Finished size: {bounds.length(:right)} wide x {bounds.length(:back)} deep x {bounds.length(:top)} high
     Base: panel {pattern.title(stance.base)}{guess}
+    Front: {front}
 
     """
 }
@@ -112,7 +119,7 @@ fn area_line(area: Area) -> Text {
 
   corner = Rectangle.around(area.squares).low
   "Uncovered area: {shape(area.squares)} on the {area.side.name},"
-    + " {corner.x / 2} from the left of its view and {corner.y / 2} down."
+    + " from column {corner.x / 2 + 1}, row {corner.y / 2 + 1} of its view."
 }
 
 fn tab_line(pattern: Pattern, tab: MisplacedTab) -> Text {

@@ -1,0 +1,17 @@
+# An open tray with three mistakes.
+open: top
+        +-----------+
+        |  front ^  |
++-------+...........+-------+
+|       :           :       |
+|   <   :   base    :   >   |
+|       :           :       |
++.......+...........+.......+
+|  tab  |           |       |
++-------+  offer ^  +  tab  |
+        |           |       |
+        +-----------+       |
+                    |       |
+                    |       |
+                    |       |
+                    +-------+
