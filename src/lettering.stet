@@ -20,7 +20,7 @@ pub fn draw_pattern(pattern: Pattern, seams: [Seam]) -> List<Text> {
     picture.caption(panel.squares, "{id + 1}", panel.name, panel.arrows)
   }
 
-  for opening in pattern.openings { picture.caption(opening.squares, "", "open", []) }
+  for opening in pattern.openings { picture.caption_opening(opening.squares) }
   picture.lines()
 }
 

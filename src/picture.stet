@@ -85,13 +85,17 @@ pub fn Picture.caption(edit self, squares: [Spot], tag: Str, name: Str, arrows: 
   }
 }
 
+pub fn Picture.caption_opening(edit self, squares: [Spot]) {
+  if not @write_block(squares, ["open"], 0) { _ = @write_block(squares, ["o"], 0) }
+}
+
 fn spaced(parts: [Str]) -> Text { parts.filter(part => not part.is_empty()).join(" ") }
 
 // Returns false if the lines don't fit anywhere. A blank space that begins among the squares lies
 // wholly among them, since lines fence them in.
 fn Picture.write_block(edit self, squares: [Spot], block: [Text], margin: Int) -> Bool {
   lines = block.filter(line => not line.is_empty()).map(line => line.char_list())
-  width = (lines.map(line => line.size).max() else return true) + 2 * margin
+  width = (lines.map(line => line.size).max() else panic("a caption has a tag")) + 2 * margin
   Rectangle { low, high } = Rectangle.around(squares)
   best_row = (@row_of(low) + @row_of(high) - lines.size + 1) / 2
   best_column = (@column_of(low) + @column_of(high) - width + 1) / 2

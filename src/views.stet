@@ -56,7 +56,7 @@ fn draw_view(carton: Carton, shown: Map<Point, PanelId>, side: Side, view: View)
         carton.pattern.panels[id].name,
         arrows_seen(carton, id, view),
       )
-      :opening => picture.caption(group, "", "open", [])
+      :opening => picture.caption_opening(group)
       :missing => for square in group { picture.shade(square, '#') }
     }
   }

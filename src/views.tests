@@ -44,3 +44,8 @@ test "a caption shrinks to fit, and sides with no area are left out" {
     """
   expect draw_views(folded("+---+\n|^ab|\n+---+"))[2] == "|1 v|    |1 ^|"
 }
+
+test "an opening that's too narrow for the word is marked o" {
+  views = draw_views(folded("open: top\n+---+---+\n|   :   |\n+---+---+"))
+  expect views[views.size - 2] == "| o |    | 1 |"
+}
