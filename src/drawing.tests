@@ -52,6 +52,7 @@ test "a line of its own marks whole sides as open" {
 
 test "what can't be placed on the grid is refused" {
   expect refusal("") == mistake_at(:no_pattern, 1, 1)
+  expect refusal("+---+\n| . |") == mistake_at(:off_grid, 2, 3)
   expect refusal("+") == mistake_at(:off_grid, 1, 1)
   expect refusal("+---+\n|  |") == mistake_at(:off_grid, 2, 4)
   expect refusal("+-----+") == mistake_at(:off_grid, 1, 6)

@@ -169,3 +169,16 @@ fn stroke(folds: [[Bool; 6]; 6], owner: Owner, neighbor: Owner?, strokes: [Text;
     strokes[2]
   }
 }
+
+test "an edge that ends in a slit is matched with it" with scenarios {
+  divided = """
+    +-------+---+---+---+
+    | base  :   :   :   |
+    +   +   +   +   +   +
+    |   |   :   :   :   |
+    +-------+---+---+---+
+    """
+  with_tool(() => {
+    expect run_command("", input: divided).stdout.contains("A  1 long  slit in 1 base = 4\n")
+  })
+}

@@ -69,3 +69,20 @@ test "a panel that says more than the word is card" {
   pattern = folded("+---+-----------+\n|   : {writing} |\n+---+-----------+").pattern
   expect pattern.openings.is_empty() and pattern.panels.size == 2
 }
+
+test "an opening that lands off the carton, or only touches a tab, excuses nothing" {
+  expect holes("""
+    open: front, back, left
+    +-------+---+-------+
+    | base  :   | open  |
+    +-------+---+-------+
+    """)
+    == [(:top, 2)]
+  expect holes("""
+    open: front, back, left
+    +-------+---+---+-------+
+    | base  :   :tab| open  |
+    +-------+---+---+-------+
+    """)
+    == [(:top, 2)]
+}

@@ -160,8 +160,9 @@ fn shape(squares: [Spot]) -> Text {
 
 // Such as "1 lid, 4 flap and 7".
 fn listing(pattern: Pattern, ids: [PanelId]) -> Text {
+  require ids.size > 1
+
   titles = ids.map(id => pattern.title(id))
-  if titles.size == 1 { return titles[0] }
   "{titles[..titles.size - 1].join(", ")} and {titles[titles.size - 1]}"
 }
 

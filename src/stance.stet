@@ -1,6 +1,6 @@
 // Decides how the carton stands: which panel is underneath, and which way it's turned.
 import unicode
-import ./folding { Poses, fold }
+import ./folding { fold }
 import ./pattern { PanelId, Pattern }
 import ./space { Point, Pose, Side }
 

@@ -1,0 +1,58 @@
+#!/bin/sh
+# Tries the built program, $PROGRAM, on large patterns and on each exit code.
+set -eu
+
+expect_exit() {
+  expected=$1
+  shift
+  code=0
+  "$@" > out 2> err || code=$?
+  if [ "$code" != "$expected" ]; then
+    echo "$*: expected exit code $expected, but got $code: $(cat err)"
+    exit 1
+  fi
+}
+
+expect_text() {
+  grep -qF -- "$2" "$1" || { echo "expected '$2' in $1, but got: $(head "$1")"; exit 1; }
+}
+
+# Prints its first argument, as many times as the second says.
+repeat() {
+  awk -v text="$1" -v times="$2" 'BEGIN { while (times-- > 0) printf "%s", text }'
+}
+
+# A closed cube, 200 squares each way.
+cut="+$(repeat - 799)"
+fold="+$(repeat . 799)"
+blank=$(repeat ' ' 799)
+{
+  echo "$cut+"
+  repeat "|$blank|\n" 399
+  echo "$fold$cut$cut$cut+"
+  repeat "|$blank:$blank:$blank:$blank|\n" 399
+  echo "$fold$cut$cut$cut+"
+  repeat "|$blank|\n" 399
+  echo "$cut+"
+} > cube
+expect_exit 0 "$PROGRAM" cube
+expect_text out 'Finished size: 200 wide x 200 deep x 200 high'
+expect_text out 'G  200 long'
+
+# A strip of 20,000 panels, which winds into a tube with open ends.
+{
+  echo "$(repeat +--- 20000)+"
+  echo "|$(repeat '   :' 19999)   |"
+  echo "$(repeat +--- 20000)+"
+} > strip
+expect_exit 1 "$PROGRAM" < strip
+expect_text out 'This carton folds, with 2 problems.'
+
+expect_exit 2 "$PROGRAM" missing
+expect_text err 'no such file or folder'
+expect_exit 2 "$PROGRAM" --no-such-option
+
+if [ -w /dev/full ]; then
+  expect_exit 3 sh -c '"$PROGRAM" strip > /dev/full'
+  expect_text err 'the report is incomplete'
+fi
