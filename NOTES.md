@@ -21,3 +21,28 @@ SPEC.md is a brief, so these were decided without the owner.
 5. Every uncovered area is listed, unless I marked it as an intended opening.
 6. An arrow on a wall that doesn't point up is reported.
 7. Edges get the same letter only if they meet in the folded carton.
+
+## Other rules
+- A glue tab doesn't add to the finished size, doesn't cover a side, can't hold up another tab, and
+  can't be the base.
+- A label that ends up sideways is a problem too. On the lid, up is toward the back.
+- Overlaps and cut-out pieces are listed, but aren't problems. A panel that no folds join to the
+  base, panels that pass through each other, and a carton with no height are problems.
+- A tongue may pass through a slit. Card has no thickness.
+- If a ring of folds would tear, the report names one fold in it, and checks nothing else.
+- If several panels are named `base`, `bottom` or `front`, the first in reading order is used. On
+  the command line, a name that several panels have is refused.
+- With no front chosen, or one named `front` that doesn't end up as a wall, the front is the side on
+  the base's upper edge in the drawing.
+- An `open:` line names sides as the carton stands in that run, so `--base` and `--front` change
+  which panels it's about. A drawn opening moves with its panels.
+- A drawn opening carries straight on from the panels around it, or turns if its line is dotted. It
+  may wrap round a corner, and never excuses more squares than it has. "open here" is a panel's name.
+- Where panels overlap, the one that shows is taken to be one that isn't a tab, then one with an
+  arrow, then the largest, and then the first.
+- A fold is lettered where another edge meets it. A cut edge that's hidden behind another panel
+  isn't lettered. After Z come AA, AB and so on.
+- The top and the bottom are viewed as if the carton were tipped, so the front is at the lower edge
+  of the top's view, and at the upper edge of the bottom's.
+- A drawing is refused, with a line and a column, if its outline has a gap, a fold doesn't divide
+  two areas, a line is off the grid, there's writing outside it, or a character isn't one column wide.
