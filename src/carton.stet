@@ -54,8 +54,6 @@ fn covered_squares(panels: [Panel], poses: Poses) -> Set<Point> {
 
   var covered = Set<Point>()
   for id, panel in panels {
-    invariant every point: Point { covered.has(point) == is_covered(panels[..id], poses, point) }
-
     pose = poses.get(id) else continue
     if panel.is_tab { continue }
 

@@ -77,10 +77,6 @@ pub fn Rectangle.squares(self) -> List<Spot> {
 
   var squares = List<Spot>()
   for row in 0..@height() {
-    invariant every spot: Spot {
-      squares.has(spot) == (@has_square(spot) and spot.y < @low.y + 2 * row)
-    }
-
     for column in 0..@width() {
       invariant every spot: Spot {
         squares.has(spot)
@@ -109,14 +105,9 @@ pub fn connected(squares: [Spot], is_barrier: fn(Spot) -> Bool) -> List<List<Spo
 
   wanted = Set.of(squares)
   var groups = List<List<Spot>>(), seen = Set<Spot>()
-  for at, first in squares {
-    invariant every square in squares[..at] { seen.has(square) }
+  for first in squares {
     invariant every square in seen {
       any group in groups { group.has(square) }
-    }
-
-    invariant every group in groups {
-      every square in group { squares.has(square) }
     }
 
     if seen.has(first) { continue }

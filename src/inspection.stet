@@ -34,7 +34,7 @@ pub spec fn Faults.count(self) -> Int {
 pub fn inspect(carton: Carton) -> Outcome {
   claim (result is :folds(_)) == all_folds_are_made(carton.pattern.panels, carton.poses)
   claim if result is :folds(faults) {
-    lists_misplaced_tabs(carton, carton.pattern.panels, faults.tabs)
+    lists_misplaced_tabs(carton, faults.tabs)
       and lists_holes(carton, faults.uncovered)
       and lists_wall_labels(carton, faults.labels)
       and every id in 0..carton.pattern.panels.size { carton.poses.has(id) or faults.loose.has(id) }

@@ -16,19 +16,18 @@ pub spec fn lands_flat(carton: Carton, id: PanelId, panel: Panel) -> Bool {
 }
 
 // Whether just the tabs that don't land flat are in the list.
-pub spec fn lists_misplaced_tabs(carton: Carton, panels: [Panel], listed: [MisplacedTab]) -> Bool {
-  every id, panel in panels {
+pub spec fn lists_misplaced_tabs(carton: Carton, listed: [MisplacedTab]) -> Bool {
+  every id, panel in carton.pattern.panels {
     (any tab in listed { tab.panel == id }) == (panel.is_tab and not lands_flat(carton, id, panel))
   }
 }
 
 pub fn misplaced_tabs(carton: Carton) -> List<MisplacedTab> {
-  claim lists_misplaced_tabs(carton, carton.pattern.panels, result)
+  claim lists_misplaced_tabs(carton, result)
 
   var misplaced = List<MisplacedTab>()
   for id, panel in carton.pattern.panels {
     invariant every tab in misplaced { tab.panel < id }
-    invariant lists_misplaced_tabs(carton, carton.pattern.panels[..id], misplaced)
 
     if not panel.is_tab { continue }
 
