@@ -44,7 +44,7 @@ counted in squares. This is examples/counter-tray.txt:
     Problems
       Uncovered area: 3 x 1 on the front, from column 1, row 1 of its view.
       Misplaced glue tab: panel 7 tab has no panel behind 2 of its 8 squares.
-      Upside-down label: the ^ on panel 6 offer ends up pointing to the bottom.
+      Upside-down label: the ^ on panel 6 offer ends up on the back, pointing to the bottom.
 
 | Draw | For |
 |-|-|
@@ -65,12 +65,12 @@ and `A/B` for above and below.
 ## What's proved, and what's tested
 Proved, for any set of panels:
 - Wherever a panel is put, any two points on it stay as far apart as they were drawn.
-- No panel gets a place in the carton unless dotted lines join it to the base, and any that gets no
-  place is reported.
+- No panel gets a place in the carton unless dotted lines join it to the base.
 - Every dotted line between panels of the carton is a right-angle fold, or else the carton is
   reported as tearing. This one is checked on every run, and the check is proved exact.
 
 And for a carton that doesn't tear:
+- A panel that gets no place is reported.
 - A glue tab is reported just when some square of it isn't against a panel other than a tab.
 - A square of any of the six sides is listed just when no panel other than a tab is on it, and it
   isn't marked as open. Measuring the box that gives those sides, and working out where a drawn
@@ -79,8 +79,7 @@ And for a carton that doesn't tear:
   it's level. Arrows on the lid are only tested.
 - The edges of a seam touch at the place where they're lettered. Finding every seam, and its length,
   is only tested.
-- Each of these faults gets one line in the list of problems, and a carton passes just when there
-  are none.
+- The list of problems is as long as the list of faults, and a carton passes just when there are none.
 
 Only tested: reading the drawing into panels, choosing the base and the front, the finished size,
 overlaps, panels that pass through each other, the pictures, and the report's words. The tests

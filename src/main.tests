@@ -78,11 +78,11 @@ test "a problem is reported, and exits with 1" with scenarios {
     ),
     (
       "+---+---+\n|   : < |\n+---+---+",
-      "Upside-down label: the < on panel 2 ends up pointing to the bottom.",
+      "Upside-down label: the < on panel 2 ends up on the right, pointing to the bottom.",
     ),
     (
       "+---+---+\n|   : v |\n+---+---+",
-      "Sideways label: the v on panel 2 ends up pointing to the back.",
+      "Sideways label: the v on panel 2 ends up on the right, pointing to the back.",
     ),
     ("+---+---+\n|   :   |\n+---+---+", "Open side: nothing covers the top (1 x 1)."),
     (

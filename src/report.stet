@@ -141,7 +141,7 @@ fn label_line(carton: Carton, label: TiltedLabel) -> Text {
   }
 
   "{kind} label: the {label.arrow.arrow} on panel {carton.pattern.title(label.panel)}"
-    + " ends up pointing to the {pose.toward(label.arrow).name}."
+    + " ends up on the {pose.facing().name}, pointing to the {pose.toward(label.arrow).name}."
 }
 
 // A section with no lines is left out.

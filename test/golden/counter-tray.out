@@ -6,7 +6,7 @@ Front: panel 1 front
 Problems
   Uncovered area: 3 x 1 on the front, from column 1, row 1 of its view.
   Misplaced glue tab: panel 7 tab has no panel behind 2 of its 8 squares.
-  Upside-down label: the ^ on panel 6 offer ends up pointing to the bottom.
+  Upside-down label: the ^ on panel 6 offer ends up on the back, pointing to the bottom.
 
 Panels
   1 front  3 x 1  line 4, column 11   faces the front
