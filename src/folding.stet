@@ -78,9 +78,23 @@ pub spec fn all_folds_are_made(panels: [Panel], poses: Poses) -> Bool {
   }
 }
 
+// Whether the tear names a dotted line between its two panels, and that isn't a right-angle fold.
+pub spec fn is_torn(panels: [Panel], poses: Poses, tear: Tear) -> Bool {
+  panels.get(tear.panel) is some(panel)
+    and poses.get(tear.panel) is some(near)
+    and any border in panel.borders {
+      border.edge == tear.edge
+        and border.line == :fold
+        and border.neighbor == tear.neighbor
+        and not (poses.get(tear.neighbor) is some(far)
+          and is_hinged(near, far, border.edge, border.heading))
+    }
+}
+
 // `fold` reaches each panel by one fold. Where folds form a ring, the others have to agree with it.
 pub fn first_tear(panels: [Panel], poses: Poses) -> Tear? {
   claim (result is none) == all_folds_are_made(panels, poses)
+  claim if result is some(tear) { is_torn(panels, poses, tear) }
 
   for id, panel in panels {
     pose = poses.get(id) else continue

@@ -1,7 +1,7 @@
 // Gathers everything that's wrong with a carton.
 import ./carton { Carton }
 import ./contacts { crossings }
-import ./folding { Tear, all_folds_are_made, first_tear }
+import ./folding { Tear, all_folds_are_made, first_tear, is_torn }
 import ./labels { TiltedLabel, lists_wall_labels, tilted_labels }
 import ./pattern { PanelId }
 import ./sides { Area, lists_holes, uncovered_areas }
@@ -30,6 +30,13 @@ pub spec fn Faults.count(self) -> Int {
   flat + @loose.size + @crossings.size + @uncovered.size + @tabs.size + @labels.size
 }
 
+// Whether just the panels that have no place are in the list.
+pub spec fn lists_loose_panels(carton: Carton, listed: [PanelId]) -> Bool {
+  every id: PanelId {
+    listed.has(id) == (id < carton.pattern.panels.size and not carton.poses.has(id))
+  }
+}
+
 // A carton that tears has no shape, so nothing more is looked for.
 pub fn inspect(carton: Carton) -> Outcome {
   claim (result is :folds(_)) == all_folds_are_made(carton.pattern.panels, carton.poses)
@@ -37,8 +44,10 @@ pub fn inspect(carton: Carton) -> Outcome {
     lists_misplaced_tabs(carton, faults.tabs)
       and lists_holes(carton, faults.uncovered)
       and lists_wall_labels(carton, faults.labels)
-      and every id in 0..carton.pattern.panels.size { carton.poses.has(id) or faults.loose.has(id) }
+      and lists_loose_panels(carton, faults.loose)
   }
+
+  claim if result is :tears(tear) { is_torn(carton.pattern.panels, carton.poses, tear) }
 
   if first_tear(carton.pattern.panels, carton.poses) is some(tear) { return :tears(tear) }
 

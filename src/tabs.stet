@@ -15,11 +15,21 @@ pub spec fn lands_flat(carton: Carton, id: PanelId, panel: Panel) -> Bool {
   }
 }
 
-// Whether just the tabs that don't land flat are in the list.
+// How many of the panel's squares have no panel against them.
+spec fn bare_squares(carton: Carton, id: PanelId, panel: Panel) -> Int {
+  pose = carton.poses.get(id) else return panel.squares.size
+  panel.squares.count(square => not any point in carton.covered { pose.puts(square, point) })
+}
+
+// Whether just the tabs that don't land flat are in the list, each with its count.
 pub spec fn lists_misplaced_tabs(carton: Carton, listed: [MisplacedTab]) -> Bool {
-  every id, panel in carton.pattern.panels {
+  (every id, panel in carton.pattern.panels {
     (any tab in listed { tab.panel == id }) == (panel.is_tab and not lands_flat(carton, id, panel))
-  }
+  })
+    and every tab in listed {
+      carton.pattern.panels.get(tab.panel) is some(panel)
+        and tab.unsupported == bare_squares(carton, tab.panel, panel)
+    }
 }
 
 pub fn misplaced_tabs(carton: Carton) -> List<MisplacedTab> {
@@ -42,6 +52,7 @@ pub fn misplaced_tabs(carton: Carton) -> List<MisplacedTab> {
 // Returns none if the panel lands flat.
 fn unsupported_squares(carton: Carton, id: PanelId, panel: Panel) -> Int? {
   claim (result is none) == lands_flat(carton, id, panel)
+  claim if result is some(count) { count == bare_squares(carton, id, panel) }
 
   pose = carton.poses.get(id) else return panel.squares.size
   count = panel.squares.count(square => not carton.covered.has(pose.place(square)))
