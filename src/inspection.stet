@@ -2,7 +2,7 @@
 import ./carton { Carton }
 import ./contacts { crossings }
 import ./folding { Tear, all_folds_are_made, first_tear, is_torn }
-import ./labels { TiltedLabel, lists_wall_labels, tilted_labels }
+import ./labels { TiltedLabel, lists_tilted_labels, tilted_labels }
 import ./pattern { PanelId }
 import ./sides { Area, lists_holes, uncovered_areas }
 import ./tabs { MisplacedTab, lists_misplaced_tabs, misplaced_tabs }
@@ -43,7 +43,7 @@ pub fn inspect(carton: Carton) -> Outcome {
   claim if result is :folds(faults) {
     lists_misplaced_tabs(carton, faults.tabs)
       and lists_holes(carton, faults.uncovered)
-      and lists_wall_labels(carton, faults.labels)
+      and lists_tilted_labels(carton, faults.labels)
       and lists_loose_panels(carton, faults.loose)
   }
 

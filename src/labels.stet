@@ -35,27 +35,40 @@ spec fn rise(pose: Pose, arrow: Heading) -> Int {
   pose.across.dz * arrow.dx + pose.down.dz * arrow.dy
 }
 
-// Whether an arrow on a wall is listed as upside down just when it falls, and as sideways just
-// when it's level.
-pub spec fn lists_wall_labels(carton: Carton, listed: [TiltedLabel]) -> Bool {
-  every id, panel in carton.pattern.panels {
-    every arrow in panel.arrows {
-      if carton.poses.get(id) is some(pose) and (pose.across.dz != 0 or pose.down.dz != 0) {
-        listed.has(TiltedLabel { panel: id, arrow, tilt: :upside_down }) == (rise(pose, arrow) < 0)
-          and listed.has(TiltedLabel { panel: id, arrow, tilt: :sideways })
-            == (rise(pose, arrow) == 0)
-      }
-    }
+// How much further back its tip is than its tail.
+spec fn reach(pose: Pose, arrow: Heading) -> Int {
+  pose.across.dy * arrow.dx + pose.down.dy * arrow.dy
+}
+
+// Whether the arrow was drawn, and ends up with that tilt. On a wall it's upside down if it falls.
+// On a lid it's upside down if it points at someone who stands at the chosen front.
+pub spec fn is_tilted(carton: Carton, label: TiltedLabel) -> Bool {
+  panel = carton.pattern.panels.get(label.panel) else return false
+  pose = carton.poses.get(label.panel) else return false
+  is_wall = pose.across.dz != 0 or pose.down.dz != 0
+  is_judged = is_wall or (pose.facing() == :top and carton.stance.front is not none)
+  uprightness = if is_wall { rise(pose, label.arrow) } else { reach(pose, label.arrow) }
+  panel.arrows.has(label.arrow) and is_judged and match label.tilt {
+    :upside_down => uprightness < 0
+    :sideways => uprightness == 0
   }
 }
 
+pub spec fn lists_tilted_labels(carton: Carton, listed: [TiltedLabel]) -> Bool {
+  every label: TiltedLabel { listed.has(label) == is_tilted(carton, label) }
+}
+
 pub fn tilted_labels(carton: Carton) -> List<TiltedLabel> {
-  claim lists_wall_labels(carton, result)
+  claim lists_tilted_labels(carton, result)
 
   carton.pattern.ids().flat_map(id => tilted_on(carton, id))
 }
 
 fn tilted_on(carton: Carton, id: PanelId) -> List<TiltedLabel> {
+  claim every label: TiltedLabel {
+    result.has(label) == (label.panel == id and is_tilted(carton, label))
+  }
+
   pose = carton.poses.get(id) else return []
   has_front = carton.stance.front is not none
   carton.pattern.panels[id].arrows.filter_map(arrow => TiltedLabel {

@@ -17,6 +17,18 @@ pub data Stance {
 pub data BadChoice { message: Text }
 
 pub fn choose(pattern: Pattern, choice: Choice) -> Stance {
+  // The labels and the names of the sides are only right if the carton really stands this way.
+  claim if succeeds {
+    pattern.panels.get(result.base) is some(base)
+      and not base.is_tab
+      and result.base_pose.facing() == :bottom
+  }
+
+  claim if succeeds and result.front is some(front) {
+    fold(pattern.panels, result.base, result.base_pose).get(front) is some(pose)
+      and pose.facing() == :front
+  }
+
   chosen_base = if choice.base is some(wanted) {
     find_panel(pattern, wanted)
   } else {
