@@ -23,6 +23,18 @@ pub table reversed(heading: Heading) -> Heading {
 // Moves half a square: from a square or a corner to one of its edges, or on from that edge.
 pub fn Spot.step(self, heading: Heading) -> Spot { Spot { x: @x + heading.dx, y: @y + heading.dy } }
 
+// Whether `step` leads there, in arithmetic that can't overflow.
+pub spec fn Spot.steps_to(self, heading: Heading, there: Spot) -> Bool {
+  there.x == @x + heading.dx and there.y == @y + heading.dy
+}
+
+// Whether two squares lie on the two sides of this edge.
+pub spec fn Spot.is_between(self, one: Spot, other: Spot) -> Bool {
+  2 * @x == one.x + other.x
+    and 2 * @y == one.y + other.y
+    and (one.x - @x).abs() + (one.y - @y).abs() == 1
+}
+
 // Moves a whole square.
 pub fn Spot.next(self, heading: Heading) -> Spot { @step(heading).step(heading) }
 
@@ -92,6 +104,43 @@ pub fn Rectangle.squares(self) -> List<Spot> {
   squares
 }
 
+// Whether each square but the first is next to an earlier one, with no barrier between them.
+pub spec fn hangs_together(group: [Spot], is_barrier: fn(Spot) -> Bool) -> Bool {
+  group.size > 0 and every at in 1..group.size {
+    any earlier in 0..at {
+      any edge: Spot {
+        edge.is_between(group[earlier], group[at]) and not is_barrier(edge)
+      }
+    }
+  }
+}
+
+// Whether there's a barrier wherever one of the group's squares is next to one that it lacks.
+pub spec fn is_fenced(group: [Spot], squares: [Spot], is_barrier: fn(Spot) -> Bool) -> Bool {
+  every square in group {
+    every edge: Spot, other: Spot {
+      if edge.is_between(square, other) and squares.has(other) and not is_barrier(edge) {
+        group.has(other)
+      }
+    }
+  }
+}
+
+pub spec fn has_no_repeats(squares: [Spot]) -> Bool {
+  every at in 0..squares.size {
+    every earlier in 0..at { squares[earlier] != squares[at] }
+  }
+}
+
+// Whether no square is in two of the groups.
+pub spec fn are_apart(groups: [List<Spot>]) -> Bool {
+  every at in 0..groups.size {
+    every earlier in 0..at {
+      every square in groups[at] { not groups[earlier].has(square) }
+    }
+  }
+}
+
 // Splits squares into the groups that hang together by edges which aren't barriers. Each group
 // begins with the square of it that came first, and the groups are in that order too.
 pub fn connected(squares: [Spot], is_barrier: fn(Spot) -> Bool) -> List<List<Spot>> {
@@ -103,11 +152,33 @@ pub fn connected(squares: [Spot], is_barrier: fn(Spot) -> Bool) -> List<List<Spo
     every square in group { squares.has(square) }
   }
 
+  claim every group in result {
+    hangs_together(group, is_barrier)
+      and is_fenced(group, squares, is_barrier)
+      and has_no_repeats(group)
+  }
+
+  claim are_apart(result)
+  claim if squares.size > 0 { result.size > 0 and result[0].has(squares[0]) }
+
   wanted = Set.of(squares)
   var groups = List<List<Spot>>(), seen = Set<Spot>()
-  for first in squares {
-    invariant every square in seen {
-      any group in groups { group.has(square) }
+  for done, first in squares {
+    invariant every square: Spot {
+      seen.has(square) == any group in groups { group.has(square) }
+    }
+
+    invariant every group in groups {
+      hangs_together(group, is_barrier)
+        and is_fenced(group, squares, is_barrier)
+        and has_no_repeats(group)
+    }
+
+    invariant are_apart(groups)
+    invariant if done == 0 {
+      groups.size == 0
+    } else {
+      groups.size > 0 and groups[0].has(squares[0])
     }
 
     if seen.has(first) { continue }
@@ -118,6 +189,20 @@ pub fn connected(squares: [Spot], is_barrier: fn(Spot) -> Bool) -> List<List<Spo
   groups
 }
 
+// Whether each wanted square that this one leads to has been seen.
+spec fn is_explored(
+  square: Spot,
+  wanted: Set<Spot>,
+  seen: Set<Spot>,
+  is_barrier: fn(Spot) -> Bool,
+) -> Bool {
+  every edge: Spot, other: Spot {
+    if edge.is_between(square, other) and wanted.has(other) and not is_barrier(edge) {
+      seen.has(other)
+    }
+  }
+}
+
 // Returns `first` and the wanted squares that it leads to, and marks them as seen.
 fn spread(
   first: Spot,
@@ -125,8 +210,13 @@ fn spread(
   edit seen: Set<Spot>,
   is_barrier: fn(Spot) -> Bool,
 ) -> List<Spot> {
-  claim result.has(first)
+  proved require not seen.has(first)
+  claim result.has(first) and hangs_together(result, is_barrier) and has_no_repeats(result)
   claim every square in result { square == first or wanted.has(square) }
+  claim every square in result {
+    not (old seen).has(square) and is_explored(square, wanted, seen, is_barrier)
+  }
+
   claim every square: Spot {
     seen.has(square) == ((old seen).has(square) or result.has(square))
   }
@@ -134,15 +224,37 @@ fn spread(
   var group: List<Spot> = [first], done = 0
   seen.add(first)
   while done < group.size {
+    invariant every spot: Spot { seen.has(spot) == ((old seen).has(spot) or group.has(spot)) }
+    invariant every spot in group { not (old seen).has(spot) }
+    invariant hangs_together(group, is_barrier) and has_no_repeats(group)
+    invariant every at in 0..done { is_explored(group[at], wanted, seen, is_barrier) }
+
     square = group[done]
-    done += 1
-    for heading in Heading.all {
+    for turn, heading in Heading.all {
+      invariant every spot: Spot { seen.has(spot) == ((old seen).has(spot) or group.has(spot)) }
+      invariant every spot in group { not (old seen).has(spot) }
+      invariant hangs_together(group, is_barrier) and has_no_repeats(group)
+      invariant done < group.size and group[done] == square
+      invariant every at in 0..done { is_explored(group[at], wanted, seen, is_barrier) }
+      invariant every tried in Heading.all[..turn] {
+        every edge: Spot, other: Spot {
+          if square.steps_to(tried, edge)
+              and edge.steps_to(tried, other)
+              and wanted.has(other)
+              and not is_barrier(edge) {
+            seen.has(other)
+          }
+        }
+      }
+
       next = square.next(heading)
       if wanted.has(next) and not seen.has(next) and not is_barrier(square.step(heading)) {
         seen.add(next)
         group.push(next)
       }
     }
+
+    done += 1
   }
 
   group

@@ -1,6 +1,6 @@
 // Looks at each side of the carton from outside, and finds what isn't covered.
 import ./carton { Carton }
-import ./flat { Rectangle, Spot, connected }
+import ./flat { Rectangle, Spot, connected, hangs_together, has_no_repeats }
 import ./space { Bounds, Point, Pose, Side, opposite }
 
 // A side, laid out as a flat picture with the spot (0, 0) at its upper left.
@@ -21,9 +21,21 @@ pub spec fn View.shows(self, point: Point) -> Bool {
   any square: Spot { @frame.has_square(square) and @pose.puts(square, point) }
 }
 
+// Whether it looks at the side from outside, upright or tipped, and counts from its upper left.
+pub spec fn View.faces(self, side: Side) -> Bool {
+  down: Side = match side {
+    :top => :front
+    :bottom => :back
+    else => :bottom
+  }
+
+  @pose.facing() == side and @pose.down == down and @frame.low.x == 0 and @frame.low.y == 0
+}
+
 pub fn View.of(bounds: Bounds, side: Side) -> View {
   // The view shows the whole side, and nothing else.
   claim every point: Point { result.shows(point) == bounds.has_on_side(side, point) }
+  claim result.faces(side)
 
   (across, down) = view_axes(side)
   origin = bounds.corner(side, opposite(across), opposite(down))
@@ -83,8 +95,24 @@ spec fn is_listed(areas: [Area], side: Side, point: Point) -> Bool {
   }
 }
 
+// Whether the area is all of one hole, with each square once, as it's seen in its side's view.
+spec fn is_one_hole(carton: Carton, area: Area) -> Bool {
+  area.view == View.of(carton.bounds, area.side)
+    and hangs_together(area.squares, _ => false)
+    and has_no_repeats(area.squares)
+    and every square in area.squares {
+      every edge: Spot, other: Spot, point: Point {
+        if edge.is_between(square, other)
+            and area.view.pose.puts(other, point)
+            and is_hole(carton, area.side, point) {
+          area.squares.has(other)
+        }
+      }
+    }
+}
+
 pub spec fn lists_holes(carton: Carton, areas: [Area]) -> Bool {
-  every side: Side, point: Point {
+  (every area in areas { is_one_hole(carton, area) }) and every side: Side, point: Point {
     is_listed(areas, side, point) == is_hole(carton, side, point)
   }
 }
@@ -96,7 +124,7 @@ pub fn uncovered_areas(carton: Carton) -> List<Area> {
 }
 
 fn uncovered_on(carton: Carton, side: Side) -> List<Area> {
-  claim every area in result { area.side == side }
+  claim every area in result { area.side == side and is_one_hole(carton, area) }
   claim every point: Point {
     is_listed(result, side, point) == is_hole(carton, side, point)
   }
@@ -111,6 +139,10 @@ fn missing_squares(carton: Carton, side: Side, view: View) -> List<Spot> {
   proved require every point: Point { view.shows(point) == carton.bounds.has_on_side(side, point) }
   claim every point: Point {
     (any square in result { view.pose.puts(square, point) }) == is_hole(carton, side, point)
+  }
+
+  claim every square: Spot, point: Point {
+    if view.pose.puts(square, point) and is_hole(carton, side, point) { result.has(square) }
   }
 
   view.frame.squares().filter(square => cover(carton, side, view.pose.place(square)) == :missing)
