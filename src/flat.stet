@@ -54,9 +54,24 @@ pub fn Spot.squares_beside(self) -> [Spot; 2] {
 // A rectangle of whole squares, given by two of its corners.
 pub data Rectangle { low: Spot, high: Spot }
 
+pub spec fn Spot.is_corner(self) -> Bool { @x % 2 == 0 and @y % 2 == 0 }
+pub spec fn Spot.is_square(self) -> Bool { @x % 2 != 0 and @y % 2 != 0 }
+
+// Whether it holds the spots, and none of its sides is more than half a square from them.
+pub spec fn Rectangle.fits(self, spots: [Spot]) -> Bool {
+  @low.is_corner()
+    and @high.is_corner()
+    and (every spot in spots { @low.x <= spot.x <= @high.x and @low.y <= spot.y <= @high.y })
+    and (any spot in spots { spot.x <= @low.x + 1 })
+    and (any spot in spots { spot.y <= @low.y + 1 })
+    and (any spot in spots { spot.x >= @high.x - 1 })
+    and (any spot in spots { spot.y >= @high.y - 1 })
+}
+
 // The smallest rectangle that holds the spots.
 pub fn Rectangle.around(spots: [Spot]) -> Rectangle {
   require not spots.is_empty()
+  claim result.fits(spots)
 
   var low = spots[0], high = spots[0]
   for spot in spots {
@@ -86,10 +101,16 @@ pub spec fn is_middle(low: Int, at: Int, high: Int) -> Bool {
 // Its squares, in reading order.
 pub fn Rectangle.squares(self) -> List<Spot> {
   claim every spot: Spot { result.has(spot) == @has_square(spot) }
+  claim if result.first() is some(first) { first.x == @low.x + 1 and first.y == @low.y + 1 }
 
   var squares = List<Spot>()
   for row in 0..@height() {
     for column in 0..@width() {
+      invariant squares.size > 0 or @width() <= 0 or (row == 0 and column == 0)
+      invariant if squares.first() is some(first) {
+        first.x == @low.x + 1 and first.y == @low.y + 1
+      }
+
       invariant every spot: Spot {
         squares.has(spot)
           == (@has_square(spot)

@@ -1,7 +1,9 @@
 // Finds the panels in a drawing.
 import unicode
 import ./drawing { BadDrawing, Drawing, Line, Mistake, Writing }
-import ./flat { Heading, Rectangle, Spot, connected }
+import ./flat {
+  Heading, Rectangle, Spot, are_apart, connected, hangs_together, has_no_repeats, is_fenced,
+}
 
 // A panel's index in its pattern. Users see it counted from 1.
 pub type PanelId = Size
@@ -25,12 +27,48 @@ pub data Panel {
 // A part of the drawing that says just "open". There's no card there, and that's intended.
 pub data Opening { squares: List<Spot>, borders: List<Border> }
 
-pub data Pattern {
-  drawing: Drawing,
-  panels: List<Panel>,  // In reading order.
-  openings: List<Opening>,
+pub type Pattern {
+  pub readonly drawing: Drawing,
+  pub readonly panels: List<Panel>,  // In reading order.
+  pub readonly openings: List<Opening>,
   // The squares of each blank piece that's cut all round, and drops out.
-  cutouts: List<List<Spot>>,
+  pub readonly cutouts: List<List<Spot>>,
+}
+  claim every panel in @panels { is_enclosed(@drawing, panel.squares) }
+  claim every opening in @openings { is_enclosed(@drawing, opening.squares) }
+  claim are_apart(@panels.map(panel => panel.squares))
+  claim every panel in @panels { are_borders(@drawing, @panels, panel.squares, panel.borders) }
+  claim every opening in @openings {
+    are_borders(@drawing, @panels, opening.squares, opening.borders)
+  }
+
+// Whether there's a border just where a line was drawn beside one of the squares. Each is the kind
+// of line that was drawn, and names the panel that has the square beyond it.
+pub spec fn are_borders(
+  drawing: Drawing,
+  panels: [Panel],
+  squares: [Spot],
+  borders: [Border],
+) -> Bool {
+  (every border in borders {
+    drawing.lines.get(border.edge) == border.line
+      and (any square in squares { square.steps_to(border.heading, border.edge) })
+      and every id: PanelId {
+        (border.neighbor == id)
+          == (panels.get(id) is some(panel)
+            and any beyond in panel.squares { border.edge.steps_to(border.heading, beyond) })
+      }
+  }) and has_every_border(drawing, squares, borders)
+}
+
+spec fn has_every_border(drawing: Drawing, squares: [Spot], borders: [Border]) -> Bool {
+  every square in squares {
+    every heading: Heading, edge: Spot {
+      if square.steps_to(heading, edge) and drawing.lines.has(edge) {
+        any border in borders { border.edge == edge and border.heading == heading }
+      }
+    }
+  }
 }
 
 // What a set of lines encloses, before we know whether it's card.
@@ -41,7 +79,17 @@ const outside = 0
 
 pub fn Pattern.of(take drawing: Drawing) -> Pattern {
   var cutouts = List<List<Spot>>(), gaps = List<Region>(), pieces = List<Region>()
-  for region in take enclosed_regions(drawing) {
+  regions = enclosed_regions(drawing)
+  spec found = regions
+  for done, region in take regions {
+    invariant are_separate(pieces)
+    invariant every piece in pieces {
+      any at in 0..done { found[at] == piece }
+    }
+
+    invariant every piece in pieces { is_enclosed(drawing, piece.squares) }
+    invariant every gap in gaps { is_enclosed(drawing, gap.squares) }
+
     if region.words().map(word => word.lower_ascii()) == ["open"] and region.arrows().is_empty() {
       gaps.push(region)
     } else if region.has_fold or not region.writings.is_empty() {
@@ -69,11 +117,44 @@ pub fn Pattern.of(take drawing: Drawing) -> Pattern {
   Pattern { drawing, panels, openings, cutouts }
 }
 
+// Whether these are just the squares of one area with lines all round it, each of them once.
+pub spec fn is_enclosed(drawing: Drawing, squares: [Spot]) -> Bool {
+  hangs_together(squares, edge => drawing.lines.has(edge))
+    and has_no_repeats(squares)
+    and every square in squares {
+      square.is_square() and every edge: Spot, other: Spot {
+        if edge.is_between(square, other) and not drawing.lines.has(edge) { squares.has(other) }
+      }
+    }
+}
+
+spec fn are_separate(regions: [Region]) -> Bool {
+  every one in 0..regions.size {
+    every other in 0..regions.size {
+      every square in regions[one].squares {
+        one == other or not regions[other].squares.has(square)
+      }
+    }
+  }
+}
+
 fn enclosed_regions(drawing: Drawing) -> List<Region> {
+  claim if succeeds {
+    are_separate(result) and every region in result { is_enclosed(drawing, region.squares) }
+  }
+
   // With a margin, everything outside the pattern is one region, and it's the first.
   Rectangle { low, high } = Rectangle.around(drawing.lines.keys())
   sheet = Rectangle { low: low.next(:up).next(:left), high: high.next(:down).next(:right) }
   groups = connected(sheet.squares(), edge => drawing.lines.has(edge))
+  prove every square: Spot {
+    if is_margin(sheet, square) { groups[outside].has(square) }
+  } by {
+    margin_is_outside(sheet, sheet.squares(), drawing, groups[outside], square)
+  }
+
+  prove every at in 1..groups.size { is_enclosed(drawing, groups[at]) }
+
   var regions = groups.map(squares => Region { squares })
   region_at = index_by_square(regions)
   check_lines(drawing, region_at)
@@ -95,10 +176,61 @@ fn enclosed_regions(drawing: Drawing) -> List<Region> {
   regions.split_off(outside + 1)
 }
 
+spec fn is_margin(sheet: Rectangle, square: Spot) -> Bool {
+  sheet.has_square(square)
+    and (square.x == sheet.low.x + 1
+      or square.x == sheet.high.x - 1
+      or square.y == sheet.low.y + 1
+      or square.y == sheet.high.y - 1)
+}
+
+// No line reaches the margin, so each square of it leads left or up to the first.
+proof fn margin_is_outside(
+  sheet: Rectangle,
+  squares: [Spot],
+  drawing: Drawing,
+  group: [Spot],
+  square: Spot,
+) {
+  require sheet.low.is_corner(), sheet.high.is_corner(), is_margin(sheet, square)
+  require every spot: Spot { squares.has(spot) == sheet.has_square(spot) }
+  require every edge, _ in drawing.lines {
+    sheet.low.x + 1 < edge.x < sheet.high.x - 1 and sheet.low.y + 1 < edge.y < sheet.high.y - 1
+  }
+
+  require is_fenced(group, squares, edge => drawing.lines.has(edge))
+  require any first in group { first.x == sheet.low.x + 1 and first.y == sheet.low.y + 1 }
+  claim group.has(square)
+  decreases square.x - sheet.low.x + square.y - sheet.low.y
+
+  if square.x > sheet.low.x + 1 and (square.y == sheet.low.y + 1 or square.y == sheet.high.y - 1) {
+    before = Spot { x: square.x - 2, y: square.y }
+    margin_is_outside(sheet, squares, drawing, group, before)
+    prove Spot { x: square.x - 1, y: square.y }.is_between(before, square)
+  } else if square.y > sheet.low.y + 1 {
+    before = Spot { x: square.x, y: square.y - 2 }
+    margin_is_outside(sheet, squares, drawing, group, before)
+    prove Spot { x: square.x, y: square.y - 1 }.is_between(before, square)
+  }
+}
+
 fn index_by_square(regions: [Region]) -> Map<Spot, Size> {
+  proved require are_separate(regions)
+  claim every square: Spot, index: Size {
+    (result.get(square) == index) == (index < regions.size and regions[index].squares.has(square))
+  }
+
   var indexes = Map<Spot, Size>()
   for index, region in regions {
-    for square in region.squares { indexes[square] = index }
+    for done, square in region.squares {
+      invariant every spot: Spot, at: Size {
+        (indexes.get(spot) == at)
+          == ((at < index and regions[at].squares.has(spot))
+            or (at == index and region.squares[..done].has(spot)))
+      }
+
+      indexes[square] = index
+    }
   }
 
   indexes
@@ -154,9 +286,27 @@ fn Region.arrows(self) -> List<Heading> {
 }
 
 fn Region.borders(self, drawing: Drawing, panel_at: Map<Spot, PanelId>) -> List<Border> {
+  claim has_every_border(drawing, @squares, result)
+  claim every border in result {
+    drawing.lines.get(border.edge) == border.line
+      and (any square in @squares { square.steps_to(border.heading, border.edge) })
+      and any beyond: Spot {
+        border.edge.steps_to(border.heading, beyond) and border.neighbor == panel_at.get(beyond)
+      }
+  }
+
   var borders = List<Border>()
-  for square in @squares {
-    for heading in Heading.all {
+  for done, square in @squares {
+    for turn, heading in Heading.all {
+      invariant has_every_border(drawing, @squares[..done], borders)
+      invariant every tried in Heading.all[..turn] {
+        every edge: Spot {
+          if square.steps_to(tried, edge) and drawing.lines.has(edge) {
+            any border in borders { border.edge == edge and border.heading == tried }
+          }
+        }
+      }
+
       edge = square.step(heading)
       line = drawing.lines.get(edge) else continue
       borders.push(Border { edge, heading, line, neighbor: panel_at.get(square.next(heading)) })
