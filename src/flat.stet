@@ -30,9 +30,12 @@ pub spec fn Spot.steps_to(self, heading: Heading, there: Spot) -> Bool {
 
 // Whether two squares lie on the two sides of this edge.
 pub spec fn Spot.is_between(self, one: Spot, other: Spot) -> Bool {
-  2 * @x == one.x + other.x
-    and 2 * @y == one.y + other.y
-    and (one.x - @x).abs() + (one.y - @y).abs() == 1
+  @is_edge_of(one) and 2 * @x == one.x + other.x and 2 * @y == one.y + other.y
+}
+
+// Whether this is one of a square's four edges.
+pub spec fn Spot.is_edge_of(self, square: Spot) -> Bool {
+  (square.x - @x).abs() + (square.y - @y).abs() == 1
 }
 
 // Moves a whole square.
@@ -204,7 +207,19 @@ pub fn connected(squares: [Spot], is_barrier: fn(Spot) -> Bool) -> List<List<Spo
 
     if seen.has(first) { continue }
 
-    groups.push(spread(first, wanted, edit seen, is_barrier))
+    group = spread(first, wanted, edit seen, is_barrier)
+
+    // It can't lead into an earlier group, since that would have led into it.
+    prove every square in group {
+      every edge: Spot, other: Spot {
+        if edge.is_between(square, other) and squares.has(other) and not is_barrier(edge) {
+          edge.is_between(other, square) and group.has(other)
+        }
+      }
+    }
+
+    prove is_fenced(group, squares, is_barrier)
+    groups.push(group)
   }
 
   groups

@@ -41,6 +41,58 @@ pub type Pattern {
   claim every opening in @openings {
     are_borders(@drawing, @panels, opening.squares, opening.borders)
   }
+  claim every panel in @panels {
+    is_card(@drawing, panel.squares) and are_arrows(@drawing, panel.squares, panel.arrows)
+  }
+  claim every opening in @openings { says_open(@drawing, opening.squares) }
+  // Nothing that was drawn is lost.
+  claim every square: Spot {
+    if is_marked(@drawing, square) {
+      (any panel in @panels { panel.squares.has(square) })
+        or any opening in @openings { opening.squares.has(square) }
+    }
+  }
+
+spec fn is_beside_fold(drawing: Drawing, square: Spot) -> Bool {
+  any edge, line in drawing.lines { line == :fold and edge.is_edge_of(square) }
+}
+
+// Whether the square has a dotted line beside it or writing in it, so that it can't be waste.
+pub spec fn is_marked(drawing: Drawing, square: Spot) -> Bool {
+  square.is_square()
+    and (is_beside_fold(drawing, square)
+      or any writing in drawing.writings { writing.square == square })
+}
+
+spec fn writings_in(writings: [Writing], squares: [Spot]) -> [Writing] {
+  writings.filter(writing => squares.has(writing.square))
+}
+
+// Whether the word "open" is written in these squares, and nothing else.
+pub spec fn says_open(drawing: Drawing, squares: [Spot]) -> Bool {
+  writings_in(drawing.writings, squares) is [Writing { mark: :word(word), .. }]
+    and word.lower_ascii() == "open"
+}
+
+pub spec fn is_card(drawing: Drawing, squares: [Spot]) -> Bool {
+  (any square in squares { is_marked(drawing, square) }) and not says_open(drawing, squares)
+}
+
+// Whether these are just the arrows that were drawn in the squares.
+pub spec fn are_arrows(drawing: Drawing, squares: [Spot], arrows: [Heading]) -> Bool {
+  every arrow: Heading {
+    arrows.has(arrow) == any writing in drawing.writings {
+      squares.has(writing.square) and writing.mark == :arrow(arrow)
+    }
+  }
+}
+
+// Whether the region has just what was drawn in it and around it.
+spec fn Region.is_as_drawn(self, drawing: Drawing) -> Bool {
+  is_enclosed(drawing, @squares)
+    and @writings == writings_in(drawing.writings, @squares)
+    and @has_fold == any square in @squares { is_beside_fold(drawing, square) }
+}
 
 // Whether there's a border just where a line was drawn beside one of the squares. Each is the kind
 // of line that was drawn, and names the panel that has the square beyond it.
@@ -87,10 +139,18 @@ pub fn Pattern.of(take drawing: Drawing) -> Pattern {
       any at in 0..done { found[at] == piece }
     }
 
-    invariant every piece in pieces { is_enclosed(drawing, piece.squares) }
-    invariant every gap in gaps { is_enclosed(drawing, gap.squares) }
+    invariant every piece in pieces {
+      piece.is_as_drawn(drawing) and is_card(drawing, piece.squares)
+    }
 
-    if region.words().map(word => word.lower_ascii()) == ["open"] and region.arrows().is_empty() {
+    invariant every gap in gaps { gap.is_as_drawn(drawing) and says_open(drawing, gap.squares) }
+    invariant every at in 0..done {
+      every square in found[at].squares {
+        if is_marked(drawing, square) { pieces.has(found[at]) or gaps.has(found[at]) }
+      }
+    }
+
+    if region.writings is [Writing { mark: :word(word), .. }] and word.lower_ascii() == "open" {
       gaps.push(region)
     } else if region.has_fold or not region.writings.is_empty() {
       pieces.push(region)
@@ -140,7 +200,15 @@ spec fn are_separate(regions: [Region]) -> Bool {
 
 fn enclosed_regions(drawing: Drawing) -> List<Region> {
   claim if succeeds {
-    are_separate(result) and every region in result { is_enclosed(drawing, region.squares) }
+    are_separate(result) and every region in result { region.is_as_drawn(drawing) }
+  }
+
+  claim if succeeds {
+    every square: Spot {
+      if is_marked(drawing, square) {
+        any region in result { region.squares.has(square) }
+      }
+    }
   }
 
   // With a margin, everything outside the pattern is one region, and it's the first.
@@ -158,13 +226,90 @@ fn enclosed_regions(drawing: Drawing) -> List<Region> {
   var regions = groups.map(squares => Region { squares })
   region_at = index_by_square(regions)
   check_lines(drawing, region_at)
-
-  for edge, line in drawing.lines {
-    if line is :cut { continue }
-    for square in edge.squares_beside() { regions[region_of(region_at, square)].has_fold = true }
+  mark_folds(edit regions, region_at, drawing)
+  sort_writings(edit regions, region_at, drawing)
+  prove every at in 1..regions.size { regions[at].is_as_drawn(drawing) }
+  inside = regions.split_off(outside + 1)
+  prove every square: Spot {
+    if is_marked(drawing, square) {
+      region_at.get(square) is some(at) and at > 0 and inside[at - 1].squares.has(square)
+    }
   }
 
-  for writing in drawing.writings {
+  inside
+}
+
+spec fn is_index(region_at: Map<Spot, Size>, regions: [Region]) -> Bool {
+  every square: Spot, index: Size {
+    (region_at.get(square) == index)
+      == (index < regions.size and regions[index].squares.has(square))
+  }
+}
+
+fn mark_folds(edit regions: List<Region>, region_at: Map<Spot, Size>, drawing: Drawing) {
+  proved require is_index(region_at, regions)
+  proved require every region in regions {
+    not region.has_fold and every square in region.squares { square.is_square() }
+  }
+
+  claim regions.size == (old regions).size
+  claim every at in 0..regions.size {
+    regions[at].squares == (old regions)[at].squares
+      and regions[at].writings == (old regions)[at].writings
+  }
+
+  claim every at in 1..regions.size {
+    regions[at].has_fold == any square in regions[at].squares { is_beside_fold(drawing, square) }
+  }
+
+  squares = squares_beside_folds(drawing)
+  for done, square in squares {
+    invariant every at in 1..regions.size {
+      regions[at].has_fold == any earlier in squares[..done] { region_at.get(earlier) == at }
+    }
+
+    regions[region_of(region_at, square)].has_fold = true
+  }
+}
+
+fn squares_beside_folds(drawing: Drawing) -> List<Spot> {
+  claim every square: Spot {
+    if square.is_square() { result.has(square) == is_beside_fold(drawing, square) }
+  }
+
+  var squares = List<Spot>()
+  for edge, line in drawing.lines {
+    if line is :fold { squares.extend(edge.squares_beside()) }
+  }
+
+  squares
+}
+
+// Gives each region the writing that's in it.
+fn sort_writings(edit regions: List<Region>, region_at: Map<Spot, Size>, drawing: Drawing) {
+  proved require is_index(region_at, regions)
+  proved require every region in regions { region.writings.is_empty() }
+  claim regions.size == (old regions).size
+  claim every at in 0..regions.size {
+    regions[at].squares == (old regions)[at].squares
+      and regions[at].has_fold == (old regions)[at].has_fold
+  }
+
+  claim if succeeds {
+    every region in regions {
+      region.writings == writings_in(drawing.writings, region.squares)
+    }
+  }
+
+  claim if succeeds {
+    every writing in drawing.writings { region_of(region_at, writing.square) != outside }
+  }
+
+  for done, writing in drawing.writings {
+    invariant every at in 0..regions.size {
+      regions[at].writings == writings_in(drawing.writings[..done], (old regions)[at].squares)
+    }
+
     index = region_of(region_at, writing.square)
     if index == outside {
       fail BadDrawing { mistake: :stray_writing, position: writing.position }
@@ -172,8 +317,6 @@ fn enclosed_regions(drawing: Drawing) -> List<Region> {
 
     regions[index].writings.push(writing)
   }
-
-  regions.split_off(outside + 1)
 }
 
 spec fn is_margin(sheet: Rectangle, square: Spot) -> Bool {
@@ -216,9 +359,7 @@ proof fn margin_is_outside(
 
 fn index_by_square(regions: [Region]) -> Map<Spot, Size> {
   proved require are_separate(regions)
-  claim every square: Spot, index: Size {
-    (result.get(square) == index) == (index < regions.size and regions[index].squares.has(square))
-  }
+  claim is_index(result, regions)
 
   var indexes = Map<Spot, Size>()
   for index, region in regions {
@@ -249,6 +390,14 @@ fn line_mistake(line: Line, one_side: Size, other_side: Size) -> Mistake? {
 
 // One gap makes many lines wrong, so this prefers to point at one that ends in mid-air.
 fn check_lines(drawing: Drawing, region_at: Map<Spot, Size>) {
+  claim if succeeds {
+    every square: Spot {
+      if square.is_square() and is_beside_fold(drawing, square) {
+        region_of(region_at, square) != outside
+      }
+    }
+  }
+
   var first: BadDrawing? = none
   for edge, line in drawing.lines {
     [one, other] = edge.squares_beside()
@@ -282,6 +431,10 @@ fn Region.says(self, keyword: Str) -> Bool {
 }
 
 fn Region.arrows(self) -> List<Heading> {
+  claim every arrow: Heading {
+    result.has(arrow) == any writing in @writings { writing.mark == :arrow(arrow) }
+  }
+
   Heading.all.filter(heading => @writings.any(writing => writing.mark == :arrow(heading)))
 }
 
