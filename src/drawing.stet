@@ -49,8 +49,75 @@ pub fn Drawing.position_of(self, spot: Spot) -> Position {
   }
 }
 
+// The line that a row of the file shows at a spot. The spot's middle is `at` characters along it.
+spec fn line_in_row(row: [Char], at: Int, spot: Spot) -> Line? {
+  if spot.x % 2 == 0 and spot.y % 2 != 0 and 0 <= at < row.size {
+    if row[at] == '|' { return :cut }
+    if row[at] == ':' { return :fold }
+  }
+
+  if spot.x % 2 != 0 and spot.y % 2 == 0 and 2 <= at < row.size - 1 {
+    (left, middle, right) = (row[at - 1], row[at], row[at + 1])
+    if left == '-' and middle == '-' and right == '-' { return :cut }
+    if left == '.' and (middle == '.' or middle == ' ') and right == '.' { return :fold }
+    if left == ' ' and middle == '.' and right == ' ' { return :fold }
+  }
+
+  none
+}
+
+// The line that's drawn at a spot, on a grid with a corner at `origin`.
+spec fn line_drawn(rows: [List<Char>], origin: Position, spot: Spot) -> Line? {
+  index = origin.line - 1 + spot.y
+  if 0 <= index < rows.size {
+    line_in_row(rows[index], origin.column - 1 + 2 * spot.x, spot)
+  } else {
+    none
+  }
+}
+
 // The first corner in the text sets the grid.
 pub fn parse(text: Str) -> Drawing {
+  // There's a fold just where dots were drawn, and a cut just where a solid line was.
+  claim if succeeds {
+    every spot: Spot {
+      result.lines.get(spot) == line_drawn(read_page(text).rows, result.origin, spot)
+    }
+  }
+
+  page = read_page(text)
+  spec drawn = page.rows
+  var rows = take page.rows
+  var drawing = Drawing {
+    origin: first_corner(rows),
+    lines: Map(),
+    writings: [],
+    open_sides: page.open_sides,
+  }
+
+  spec origin = drawing.origin
+  for index, edit row in rows {
+    invariant drawing.origin == origin and rows.size == drawn.size
+    invariant every at in index..rows.size { rows[at] == drawn[at] }
+    invariant every spot: Spot {
+      drawing.lines.get(spot) == line_drawn(drawn[..index], origin, spot)
+    }
+
+    drawing.take_lines(edit row, index + 1)
+  }
+
+  for index, edit row in rows {
+    drawing.take_corners(edit row, index + 1)
+    drawing.read_writings(row, index + 1)
+  }
+
+  drawing
+}
+
+// A comment or an `open:` line leaves an empty row.
+data Page { rows: List<List<Char>>, open_sides: List<Side> }
+
+fn read_page(text: Str) -> Page {
   var rows = List<List<Char>>(), open_sides = List<Side>()
   for index, line in text.trim_prefix("\u{feff}").lines() {
     if line.trim_start().starts_with("#") {
@@ -63,14 +130,7 @@ pub fn parse(text: Str) -> Drawing {
     }
   }
 
-  var drawing = Drawing { origin: first_corner(rows), lines: Map(), writings: [], open_sides }
-  for index, edit row in rows { drawing.take_lines(edit row, index + 1) }
-  for index, edit row in rows {
-    drawing.take_corners(edit row, index + 1)
-    drawing.read_writings(row, index + 1)
-  }
-
-  drawing
+  Page { rows, open_sides }
 }
 
 // Reads a line such as "open: top, front".
@@ -110,10 +170,10 @@ fn Drawing.spot_at(self, position: Position) -> Spot {
   }
 }
 
-table level_line(stroke: Str) -> Line? {
-  "---"                   => :cut
-  "..." or " . " or ". ." => :fold
-  else                    => none
+table level_line(stroke: [Char]) -> Line? {
+  ['-', '-', '-'] => :cut
+  ['.', '.', '.'] or [' ', '.', ' '] or ['.', ' ', '.'] => :fold
+  else            => none
 }
 
 table upright_line(stroke: Char) -> Line? {
@@ -124,7 +184,35 @@ table upright_line(stroke: Char) -> Line? {
 
 // Records the lines in a row, and blanks them out.
 fn Drawing.take_lines(edit self, edit row: List<Char>, line: Int) {
+  proved require every spot, _ in @lines { @origin.line + spot.y != line }
+  claim @origin == old @origin
+  claim every spot: Spot {
+    @lines.get(spot)
+      == if @origin.line + spot.y == line {
+        line_in_row(old row, @origin.column - 1 + 2 * spot.x, spot)
+      } else {
+        (old @lines).get(spot)
+      }
+  }
+
   for at in 0..row.size {
+    invariant @origin == old @origin and row.size == (old row).size
+    invariant every later in at..row.size {
+      row[later] == (old row)[later]
+        or ((line - @origin.line) % 2 == 0
+          and later - (later + 1 - @origin.column).floor_mod(4) < at)
+    }
+
+    invariant every spot: Spot {
+      @lines.get(spot)
+        == if @origin.line + spot.y == line
+            and @origin.column - 1 + 2 * (spot.x - spot.x.floor_mod(2)) < at {
+              line_in_row(old row, @origin.column - 1 + 2 * spot.x, spot)
+            } else {
+              (old @lines).get(spot)
+            }
+    }
+
     spot = @spot_at(Position { line, column: at + 1 })
     if spot.x % 2 != 0 { continue }
 
@@ -133,7 +221,7 @@ fn Drawing.take_lines(edit self, edit row: List<Char>, line: Int) {
       row[at] = ' '
     } else {
       end = min(at + columns_per_square, row.size)
-      @lines[spot.step(:right)] = level_line(text_of(row[at + 1..end])) else continue
+      @lines[spot.step(:right)] = level_line(row[at + 1..end]) else continue
       for stroke in at + 1..end { row[stroke] = ' ' }
     }
   }
