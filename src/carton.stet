@@ -1,9 +1,9 @@
 // The folded carton.
-import ./flat { Rectangle }
+import ./flat { Rectangle, Spot }
 import ./folding { Poses, fold, is_one_piece }
 import ./openings { opened_squares }
 import ./pattern { Panel, Pattern }
-import ./space { Bounds, Point }
+import ./space { Bounds, Point, Pose, Side }
 import ./stance { Stance }
 
 pub type Carton {
@@ -19,6 +19,23 @@ pub type Carton {
   claim every point: Point {
     @covered.has(point) == is_covered(@pattern.panels, @poses, point)
   }
+  claim is_snug(@pattern.panels, @poses, @bounds)
+
+// Whether no panel other than a glue tab sticks out of the box, and one reaches each side of it.
+pub spec fn is_snug(panels: [Panel], poses: Poses, bounds: Bounds) -> Bool {
+  every side: Side {
+    (every id, pose in poses {
+      if panels.get(id) is some(panel) and not panel.is_tab {
+        every square in panel.squares { pose.reach(square, side) <= bounds.reach(side) }
+      }
+    })
+      and any id, pose in poses {
+        panels.get(id) is some(panel)
+          and not panel.is_tab
+          and any square in panel.squares { pose.reach(square, side) == bounds.reach(side) }
+      }
+  }
+}
 
 // Whether a panel other than a glue tab has a square here.
 pub spec fn is_covered(panels: [Panel], poses: Poses, point: Point) -> Bool {
@@ -38,15 +55,61 @@ pub fn Carton.of(take pattern: Pattern, stance: Stance) -> Carton {
 }
 
 fn measure(panels: [Panel], poses: Poses) -> Bounds {
+  proved require every panel in panels {
+    every square in panel.squares { square.is_square() }
+  }
+
+  claim is_snug(panels, poses, result)
+
   var corners = List<Point>()
   for id, pose in poses {
+    invariant every side: Side {
+      every corner in corners {
+        any done, placed in poses {
+          panels.get(done) is some(panel)
+            and not panel.is_tab
+            and any square in panel.squares { placed.reach(square, side) >= corner.reach(side) }
+        }
+      }
+    }
+
+    invariant every side: Side {
+      every done, placed in poses {
+        if not _rest.has(done) and panels.get(done) is some(panel) and not panel.is_tab {
+          every square in panel.squares {
+            any corner in corners { placed.reach(square, side) <= corner.reach(side) }
+          }
+        }
+      }
+    }
+
     if panels[id].is_tab { continue }
 
-    Rectangle { low, high } = Rectangle.around(panels[id].squares)
-    corners.extend([pose.place(low), pose.place(high)])
+    (one, other) = far_corners(panels[id].squares, pose)
+    corners.push(one)
+    corners.push(other)
   }
 
   Bounds.around(corners)
+}
+
+// Two opposite corners of the rectangle around a panel, which between them reach as far as it does.
+fn far_corners(squares: [Spot], pose: Pose) -> (Point, Point) {
+  proved require every square in squares { square.is_square() }
+  claim every side: Side {
+    every square in squares {
+      pose.reach(square, side) <= max(result.0.reach(side), result.1.reach(side))
+    }
+  }
+
+  claim every side: Side {
+    any square in squares {
+      pose.reach(square, side) == max(result.0.reach(side), result.1.reach(side))
+    }
+  }
+
+  Rectangle { low, high } = Rectangle.around(squares)
+  (pose.place(low), pose.place(high))
 }
 
 fn covered_squares(panels: [Panel], poses: Poses) -> Set<Point> {

@@ -119,13 +119,43 @@ pub fn Pose.folded(self, edge: Spot, heading: Heading) -> Pose {
 }
 
 // The space that a carton takes up, given by two of its corners.
-pub data Bounds { low: Point, high: Point } where is_corner(low), is_corner(high)
+pub data Bounds { low: Point, high: Point }
+  where is_corner(low), is_corner(high), low.x <= high.x, low.y <= high.y, low.z <= high.z
 
 fn is_corner(point: Point) -> Bool { point.x % 2 == 0 and point.y % 2 == 0 and point.z % 2 == 0 }
+
+// How far a point is in a direction.
+pub spec fn extent(point: (Int, Int, Int), direction: Side) -> Int {
+  match direction {
+    :front => -point.1
+    :right => point.0
+    :back => point.1
+    :left => -point.0
+    :top => point.2
+    :bottom => -point.2
+  }
+}
+
+pub spec fn Point.reach(self, direction: Side) -> Int { extent((@x, @y, @z), direction) }
+
+// How far the box reaches in a direction.
+pub spec fn Bounds.reach(self, direction: Side) -> Int {
+  max(@low.reach(direction), @high.reach(direction))
+}
+
+// How far a square reaches in a direction. Its edges are half a square beyond its middle.
+pub spec fn Pose.reach(self, square: Spot, direction: Side) -> Int {
+  lies_along = not is_right_angle(direction, @across) or not is_right_angle(direction, @down)
+  extent(@coordinates(square), direction) + if lies_along { 1 } else { 0 }
+}
 
 // The smallest box that holds the points, which are corners of squares.
 pub fn Bounds.around(points: [Point]) -> Bounds {
   require not points.is_empty()
+  claim every side: Side {
+    (every point in points { point.reach(side) <= result.reach(side) })
+      and any point in points { point.reach(side) == result.reach(side) }
+  }
 
   var low = points[0], high = points[0]
   for point in points {
@@ -138,6 +168,8 @@ pub fn Bounds.around(points: [Point]) -> Bounds {
 
 // How many squares long the box is in a direction.
 pub fn Bounds.length(self, direction: Side) -> Int {
+  claim 2 * result == @reach(direction) + @reach(opposite(direction))
+
   halves = match direction {
     :left | :right => @high.x - @low.x
     :front | :back => @high.y - @low.y
