@@ -1,7 +1,7 @@
 // The folded carton.
 import ./flat { Rectangle, Spot }
 import ./folding { Poses, fold, is_one_piece }
-import ./openings { opened_squares }
+import ./openings { Landings, are_marked, land_openings }
 import ./pattern { Panel, Pattern }
 import ./space { Bounds, Point, Pose, Side }
 import ./stance { Stance }
@@ -13,6 +13,7 @@ pub type Carton {
   pub readonly bounds: Bounds,       // Around every panel but the glue tabs.
   pub readonly covered: Set<Point>,  // The squares in space that those panels fill.
   pub readonly opened: Set<Point>,   // Those that the pattern's openings land on.
+  landings: ProofOnly<Landings>,
 }
   claim @poses.get(@stance.base) == @stance.base_pose
   claim is_one_piece(@pattern.panels, @stance.base, @poses)
@@ -20,6 +21,12 @@ pub type Carton {
     @covered.has(point) == is_covered(@pattern.panels, @poses, point)
   }
   claim is_snug(@pattern.panels, @poses, @bounds)
+
+  // Each opened square has a square of its own in the drawing, which was marked as open.
+  claim are_marked(@pattern, @poses, @landings)
+  claim every point: Point {
+    @opened.has(point) == any _, landing in @landings { landing == point }
+  }
 
 // Whether no panel other than a glue tab sticks out of the box, and one reaches each side of it.
 pub spec fn is_snug(panels: [Panel], poses: Poses, bounds: Bounds) -> Bool {
@@ -50,8 +57,9 @@ pub fn Carton.of(take pattern: Pattern, stance: Stance) -> Carton {
   poses = fold(pattern.panels, stance.base, stance.base_pose)
   bounds = measure(pattern.panels, poses)
   covered = covered_squares(pattern.panels, poses)
-  opened = opened_squares(pattern, poses, bounds)
-  Carton { pattern, stance, poses, bounds, covered, opened }
+  landings = land_openings(pattern, poses, bounds)
+  opened = Set.of(landings.values())
+  Carton { pattern, stance, poses, bounds, covered, opened, landings: proof_only(landings) }
 }
 
 fn measure(panels: [Panel], poses: Poses) -> Bounds {

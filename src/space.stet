@@ -205,6 +205,14 @@ pub spec fn Bounds.has_on_side(self, side: Side, point: Point) -> Bool {
 
 // Whether the middle of a square is on one of the box's sides.
 pub fn Bounds.has_on_surface(self, point: Point) -> Bool {
+  claim every side: Side {
+    if @has_on_side(side, point) { result }
+  }
+
+  claim if result {
+    any side: Side { point.reach(side) == @reach(side) }
+  }
+
   axes = [(@low.x, point.x, @high.x), (@low.y, point.y, @high.y), (@low.z, point.z, @high.z)]
   axes.all(((low, at, high)) => low <= at <= high)
     and axes.any(((low, at, high)) => at == low or at == high)
