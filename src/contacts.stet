@@ -4,12 +4,39 @@ import ./flat { Heading }
 import ./pattern { Panel, PanelId }
 import ./space { Point, Side, is_right_angle }
 
+// Whether the panel has a square at this point.
+pub spec fn lies_on(carton: Carton, id: PanelId, point: Point) -> Bool {
+  carton.pattern.panels.get(id) is some(panel)
+    and carton.poses.get(id) is some(pose)
+    and any square in panel.squares { pose.puts(square, point) }
+}
+
+spec fn is_in_stack(stacks: Map<Point, List<PanelId>>, point: Point, id: PanelId) -> Bool {
+  stacks.get(point) is some(stack) and stack.has(id)
+}
+
 // The panels that lie on each square in space, in order.
 fn layers(carton: Carton) -> Map<Point, List<PanelId>> {
+  claim every point: Point, id: PanelId {
+    is_in_stack(result, point, id) == lies_on(carton, id, point)
+  }
+
   var found = Map<Point, List<PanelId>>()
   for id, panel in carton.pattern.panels {
+    invariant every point: Point, other: PanelId {
+      is_in_stack(found, point, other) == (other < id and lies_on(carton, other, point))
+    }
+
     pose = carton.poses.get(id) else continue
-    for square in panel.squares { found.get_or_insert(pose.place(square), []).push(id) }
+    for done, square in panel.squares {
+      invariant every point: Point, other: PanelId {
+        is_in_stack(found, point, other)
+          == ((other < id and lies_on(carton, other, point))
+            or (other == id and any earlier in panel.squares[..done] { pose.puts(earlier, point) }))
+      }
+
+      found.get_or_insert(pose.place(square), []).push(id)
+    }
   }
 
   found
@@ -19,6 +46,11 @@ fn layers(carton: Carton) -> Map<Point, List<PanelId>> {
 // outermost, but it's unlikely to be a glue tab, and likely to be one that's printed, or else
 // large.
 pub fn outermost(carton: Carton) -> Map<Point, PanelId> {
+  claim every point, id in result { lies_on(carton, id, point) }
+  claim every point: Point, id: PanelId {
+    if lies_on(carton, id, point) { result.has(point) }
+  }
+
   var shown = Map<Point, PanelId>()
   for point, stack in layers(carton) {
     id = stack.max_by(id => prominence(carton.pattern.panels[id]))

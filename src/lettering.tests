@@ -33,7 +33,7 @@ test "edges that meet carry the same letter" {
 fn seam_at(x: Int, y: Int, heading: Heading) -> Seam {
   point = Point { x: 0, y: 0, z: 0 }
   lip = Lip { panel: 0, edge: Spot { x, y }, heading, joined_to: none, point, along: :top }
-  Seam { lips: [lip], length: 1 }
+  Seam { lips: [lip], start: point, along: :top, length: 1 }
 }
 
 const three_pieces = """
@@ -62,7 +62,7 @@ test "a cut between two panels has a letter for each side" {
 }
 
 test "squares widen for names past Z, which may hang over the outline" {
-  seams = List.filled(26, Seam { lips: [], length: 1 })
+  seams = List.filled(26, Seam { ..seam_at(0, 0, :up), lips: [] })
     + [seam_at(0, 1, :left), seam_at(4, 1, :right), seam_at(4, 1, :left), seam_at(8, 1, :right)]
   expect draw_pattern(folded(three_pieces).pattern, seams).join("\n") == """
      +-----------+-----------+

@@ -25,7 +25,8 @@ test "a cut edge meets a tab's fold, and the tab's own cut edges are left out" {
     +---+---+---+---+---+
     """))
   expect seams.size == 1
-  expect seams[0].lips.map(edge_of) == [(0, :left, none), (3, :right, 4)]
+  expect seams[0].lips.map(lip => (lip.panel, lip.heading, lip.joined_to))
+    == [(0, :left, none), (3, :right, 4)]
 }
 
 test "a flap that's hidden behind the lid doesn't split the lid's seams" {

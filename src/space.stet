@@ -30,6 +30,15 @@ pub fn Point.moved(self, side: Side, distance: Int) -> Point {
   Point { x: @x + side.dx * distance, y: @y + side.dy * distance, z: @z + side.dz * distance }
 }
 
+// Whether the other point is straight ahead or behind, for someone here who looks that way.
+pub spec fn Point.is_in_line(self, direction: Side, other: Point) -> Bool {
+  match direction {
+    :left | :right => @y == other.y and @z == other.z
+    :front | :back => @x == other.x and @z == other.z
+    :top | :bottom => @x == other.x and @y == other.y
+  }
+}
+
 // Where the sheet lies in space, for one panel.
 pub data Pose {
   origin: Point,  // Where the spot (0, 0) goes.
