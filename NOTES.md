@@ -42,6 +42,7 @@ SPEC.md is a brief, so these were decided without the owner.
   arrow, then the largest, and then the first.
 - A fold is lettered where another edge meets it. A cut edge that's hidden behind another panel
   isn't lettered. After Z come AA, AB and so on.
+- The flat pattern has panels' names in lower case, so that a capital there is always a seam's.
 - The top and the bottom are viewed as if the carton were tipped, so the front is at the lower edge
   of the top's view, and at the upper edge of the bottom's.
 - A drawing is refused, with a line and a column, if its outline has a gap, a fold doesn't divide

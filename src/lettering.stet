@@ -16,8 +16,9 @@ pub fn draw_pattern(pattern: Pattern, seams: [Seam]) -> List<Text> {
     picture.write_at(edge, label(edge, lettering))
   }
 
+  // A capital in a name could be taken for a seam's letter, or run into one.
   for id, panel in pattern.panels {
-    picture.caption(panel.squares, "{id + 1}", panel.name, panel.arrows)
+    picture.caption(panel.squares, "{id + 1}", panel.name.lower_ascii(), panel.arrows)
   }
 
   for opening in pattern.openings { picture.caption_opening(opening.squares) }

@@ -29,6 +29,27 @@ test "edges that meet carry the same letter" {
       """
 }
 
+test "a panel's name can't pass for a seam's letter" {
+  expect lettered("""
+        +---+
+        | B |
+    +---+...+---+
+    | A :   : C |
+    +---+...+---+
+        | D |
+        +---+
+    """)
+    == """
+          +---+
+          A1 bB
+      +-A-+...+-B-+
+      |2 a: 3 :4 c|
+      +-C-+...+-D-+
+          C5 dD
+          +---+
+      """
+}
+
 // A seam with one lip. Only its edge and heading matter to the picture.
 fn seam_at(x: Int, y: Int, heading: Heading) -> Seam {
   point = Point { x: 0, y: 0, z: 0 }
