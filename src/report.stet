@@ -1,11 +1,11 @@
 // Puts what was found into words.
 import unicode
 import ./carton { Carton }
-import ./contacts { overlaps }
+import ./contacts { outermost, overlaps }
 import ./flat { Rectangle, Spot }
 import ./inspection { Faults, Outcome }
 import ./labels { TiltedLabel }
-import ./lettering { draw_pattern }
+import ./lettering { draw_pattern, seams_have_room }
 import ./pattern { PanelId, Pattern }
 import ./seams { Lip, Seam, find_seams, letter }
 import ./sides { Area }
@@ -41,6 +41,7 @@ fn torn_sections(pattern: Pattern, problems: [Text]) -> List<Text> {
 fn folded_sections(carton: Carton, problems: [Text]) -> List<Text> {
   pattern = carton.pattern
   seams = find_seams(carton)
+  proof seams_have_room(carton, outermost(carton), seams)
   [
     summary(carton, problems.size),
     section("Problems", problems),

@@ -305,6 +305,27 @@ fn has_lip(id: PanelId, border: Border, is_showing: Bool) -> Bool {
 
 // The name of the seam at an index: A to Z, then AA, AB and so on.
 pub fn letter(index: Size) -> Text {
-  last = "{Char(u8(index % 26) + 'A')}"
-  if index < 26 { last } else { letter(index / 26 - 1) + last }
+  claim result.bytes == spelling(index)
+
+  var name = if index < 26 { "" } else { letter(index / 26 - 1) }
+  name.push(u8(index % 26) + 'A')
+  name
+}
+
+pub spec fn spelling(index: Int) -> [u8] {
+  claim every c in result { 'A' <= c <= 'Z' }
+  claim (result.size > 0) == (index >= 0)
+  decreases index + 1
+
+  if index < 0 { [] } else { spelling(index / 26 - 1) + [u8(index % 26 + 'A')] }
+}
+
+// No two seams have the same name.
+pub proof fn names_differ(one: Int, other: Int) {
+  require one >= 0, other >= 0, one != other
+  claim spelling(one) != spelling(other)
+
+  if one % 26 == other % 26 and one >= 26 and other >= 26 {
+    names_differ(one / 26 - 1, other / 26 - 1)
+  }
 }

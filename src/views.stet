@@ -47,7 +47,7 @@ fn draw_view(carton: Carton, shown: Map<Point, PanelId>, side: Side, view: View)
     }
   }
 
-  var picture = Picture(view.frame, columns_per_square, outlines)
+  var picture = Picture(view.frame, columns_per_square / 2, outlines)
   for group in connected(squares, edge => outlines.has(edge)) {
     match patches.get(group[0]) else panic("every square has a patch") {
       :panel(id) => picture.caption(
