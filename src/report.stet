@@ -1,8 +1,11 @@
 // Puts what was found into words.
+part proofs/report
+
 import unicode
 import ./carton { Carton }
 import ./contacts { outermost, overlaps }
 import ./flat { Rectangle, Spot }
+import ./folding { Tear }
 import ./inspection { Faults, Outcome }
 import ./labels { TiltedLabel }
 import ./lettering { draw_pattern, seams_have_room }
@@ -79,40 +82,50 @@ fn summary(carton: Carton, problem_count: Int) -> Text {
 }
 
 fn problem_lines(carton: Carton, outcome: Outcome) -> List<Text> {
-  claim result.size == outcome.problem_count()
+  claim tells_outcome(carton, outcome, result)
 
-  pattern = carton.pattern
   match outcome {
     :folds(faults) => fault_lines(carton, faults)
-    :tears(tear) => [
-      "Tear: the fold between panels {listing(pattern, [tear.panel, tear.neighbor])}"
-        + " at {pattern.drawing.position_of(tear.edge)} is in a ring of folds that can't all bend."
-        + " Make one of them a cut.",
-    ]
+    :tears(tear) => [tear_line(carton.pattern, tear)]
   }
+}
+
+fn tear_line(pattern: Pattern, tear: Tear) -> Text {
+  claim tells_tear(pattern, tear, result)
+
+  position = pattern.drawing.position_of(tear.edge)
+  "Tear: the fold between panels {listing(pattern, [tear.panel, tear.neighbor])}"
+    + " at {position} is in a ring of folds that can't all bend. Make one of them a cut."
 }
 
 fn fault_lines(carton: Carton, faults: Faults) -> List<Text> {
-  claim result.size == faults.count()
+  claim result.size == faults.count() and tells_faults(carton, faults, result)
 
   pattern = carton.pattern
-  var lines = List<Text>()
-  if faults.stays_flat { lines.push("Flat: no wall stands up from the base.") }
-  for id in faults.loose {
-    lines.push("Loose panel: no folds join panel {pattern.title(id)} to the base.")
-  }
+  flat: List<Text> = if faults.stays_flat { ["Flat: no wall stands up from the base."] } else { [] }
+  loose = faults.loose.map(id => loose_line(pattern, id))
+  crossings = faults.crossings.map(pair => crossing_line(pattern, pair))
+  areas = faults.uncovered.map(area => area_line(area))
+  tabs = faults.tabs.map(tab => tab_line(pattern, tab))
+  labels = faults.labels.map(label => label_line(carton, label))
+  flat + loose + crossings + areas + tabs + labels
+}
 
-  for (one, other) in faults.crossings {
-    lines.push("Collision: panels {listing(pattern, [one, other])} pass through each other.")
-  }
+fn loose_line(pattern: Pattern, id: PanelId) -> Text {
+  claim tells_loose(pattern, id, result)
 
-  for area in faults.uncovered { lines.push(area_line(area)) }
-  for tab in faults.tabs { lines.push(tab_line(pattern, tab)) }
-  for label in faults.labels { lines.push(label_line(carton, label)) }
-  lines
+  "Loose panel: no folds join panel {pattern.title(id)} to the base."
+}
+
+fn crossing_line(pattern: Pattern, pair: (PanelId, PanelId)) -> Text {
+  claim tells_crossing(pattern, pair, result)
+
+  "Collision: panels {listing(pattern, [pair.0, pair.1])} pass through each other."
 }
 
 fn area_line(area: Area) -> Text {
+  claim tells_area(area, result)
+
   frame = area.view.frame
   if area.squares.size == frame.width() * frame.height() {
     return "Open side: nothing covers the {area.side.name} ({shape(area.squares)})."
@@ -124,6 +137,8 @@ fn area_line(area: Area) -> Text {
 }
 
 fn tab_line(pattern: Pattern, tab: MisplacedTab) -> Text {
+  claim tells_tab(pattern, tab, result)
+
   size = pattern.panels[tab.panel].squares.size
   detail = if tab.unsupported == size {
     "doesn't land on any panel"
@@ -135,6 +150,8 @@ fn tab_line(pattern: Pattern, tab: MisplacedTab) -> Text {
 }
 
 fn label_line(carton: Carton, label: TiltedLabel) -> Text {
+  claim tells_label(carton, label, result)
+
   pose = carton.poses.get(label.panel) else panic("only a placed panel's labels are judged")
   kind = match label.tilt {
     :upside_down => "Upside-down"
@@ -153,6 +170,10 @@ fn section(title: Str, lines: [Text]) -> Text {
 
 // Such as "3 x 2", or "5 squares within 3 x 2" for a shape that isn't a rectangle.
 fn shape(squares: [Spot]) -> Text {
+  claim any box: Rectangle {
+    box.fits(squares) and result == shape_within(box, squares.size)
+  }
+
   bounds = Rectangle.around(squares)
   size = "{bounds.width()} x {bounds.height()}"
   is_rectangle = squares.size == bounds.width() * bounds.height()
@@ -162,6 +183,9 @@ fn shape(squares: [Spot]) -> Text {
 // Such as "1 lid, 4 flap and 7".
 fn listing(pattern: Pattern, ids: [PanelId]) -> Text {
   require ids.size > 1
+  claim if ids is [one, other] {
+    result == title(pattern, one) + " and " + title(pattern, other)
+  }
 
   titles = ids.map(id => pattern.title(id))
   "{titles[..titles.size - 1].join(", ")} and {titles[titles.size - 1]}"

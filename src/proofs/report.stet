@@ -1,0 +1,106 @@
+// What the line about each fault has to say. The panels, places and numbers are worked out here
+// from the fault, without the report's own helpers.
+part of report
+
+spec fn title(pattern: Pattern, id: PanelId) -> [u8] {
+  panel = pattern.panels.get(id) else return []
+  if panel.name.is_empty() { "{id + 1}" } else { "{id + 1} {panel.name}" }
+}
+
+spec fn tells_tear(pattern: Pattern, tear: Tear, line: [u8]) -> Bool {
+  origin = pattern.drawing.origin
+  line.starts_with(
+    "Tear: the fold between panels "
+      + title(pattern, tear.panel)
+      + " and "
+      + title(pattern, tear.neighbor)
+      + " at line {origin.line + tear.edge.y}, column {origin.column + 2 * tear.edge.x} "
+  )
+}
+
+spec fn tells_loose(pattern: Pattern, id: PanelId, line: [u8]) -> Bool {
+  line == "Loose panel: no folds join panel " + title(pattern, id) + " to the base."
+}
+
+spec fn tells_crossing(pattern: Pattern, pair: (PanelId, PanelId), line: [u8]) -> Bool {
+  line
+    == "Collision: panels "
+      + title(pattern, pair.0)
+      + " and "
+      + title(pattern, pair.1)
+      + " pass through each other."
+}
+
+spec fn shape_within(box: Rectangle, count: Int) -> [u8] {
+  (width, height) = ((box.high.x - box.low.x) / 2, (box.high.y - box.low.y) / 2)
+  if count == width * height { return "{width} x {height}" }
+  decimal_with_commas(count)
+    + (if count == 1 { " square" } else { " squares" })
+    + " within {width} x {height}"
+}
+
+spec fn tells_area(area: Area, line: [u8]) -> Bool {
+  frame = area.view.frame
+  is_whole_side =
+    area.squares.size == ((frame.high.x - frame.low.x) / 2) * ((frame.high.y - frame.low.y) / 2)
+  any box: Rectangle {
+    box.fits(area.squares)
+      and line
+        == if is_whole_side {
+          "Open side: nothing covers the {area.side.name} ("
+            + shape_within(box, area.squares.size)
+            + ")."
+        } else {
+          "Uncovered area: "
+            + shape_within(box, area.squares.size)
+            + " on the {area.side.name},"
+            + " from column {box.low.x / 2 + 1}, row {box.low.y / 2 + 1} of its view."
+        }
+  }
+}
+
+spec fn tells_tab(pattern: Pattern, tab: MisplacedTab, line: [u8]) -> Bool {
+  panel = pattern.panels.get(tab.panel) else return false
+  line
+    == "Misplaced glue tab: panel "
+      + title(pattern, tab.panel)
+      + if tab.unsupported == panel.squares.size {
+        " doesn't land on any panel."
+      } else {
+        " has no panel behind {tab.unsupported} of its {panel.squares.size} squares."
+      }
+}
+
+spec fn tells_label(carton: Carton, label: TiltedLabel, line: [u8]) -> Bool {
+  pose = carton.poses.get(label.panel) else return false
+  line
+    == (if label.tilt == :upside_down { "Upside-down" } else { "Sideways" })
+      + " label: the {label.arrow.arrow} on panel "
+      + title(carton.pattern, label.panel)
+      + " ends up on the {pose.facing().name}, pointing to the {pose.toward(label.arrow).name}."
+}
+
+// Whether each fault has a line of its own, in order, and there's no other line.
+spec fn tells_faults(carton: Carton, faults: Faults, lines: [Text]) -> Bool {
+  loose = if faults.stays_flat { 1 } else { 0 }
+  crossings = loose + faults.loose.size
+  areas = crossings + faults.crossings.size
+  tabs = areas + faults.uncovered.size
+  labels = tabs + faults.tabs.size
+  lines.size == labels + faults.labels.size
+    and (not faults.stays_flat or lines[0] == "Flat: no wall stands up from the base.")
+    and (every at, id in faults.loose { tells_loose(carton.pattern, id, lines[loose + at]) })
+    and (every at, pair in faults.crossings {
+      tells_crossing(carton.pattern, pair, lines[crossings + at])
+    })
+    and (every at, area in faults.uncovered { tells_area(area, lines[areas + at]) })
+    and (every at, tab in faults.tabs { tells_tab(carton.pattern, tab, lines[tabs + at]) })
+    and every at, label in faults.labels { tells_label(carton, label, lines[labels + at]) }
+}
+
+spec fn tells_outcome(carton: Carton, outcome: Outcome, lines: [Text]) -> Bool {
+  lines.size == outcome.problem_count() and match outcome {
+    :tears(tear) => tells_tear(carton.pattern, tear, lines[0])
+    :folds(faults) => tells_faults(carton, faults, lines)
+  }
+}
