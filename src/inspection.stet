@@ -1,10 +1,11 @@
 // Gathers everything that's wrong with a carton.
-import ./carton { Carton }
+import ./carton { Carton, is_covered }
 import ./contacts { crossings }
 import ./folding { Tear, all_folds_are_made, first_tear, is_torn }
 import ./labels { TiltedLabel, lists_tilted_labels, tilted_labels }
 import ./pattern { PanelId }
 import ./sides { Area, lists_holes, uncovered_areas }
+import ./space { Point, Side }
 import ./tabs { MisplacedTab, lists_misplaced_tabs, misplaced_tabs }
 
 pub type Outcome = tears(Tear) | folds(Faults)
@@ -45,9 +46,28 @@ pub fn inspect(carton: Carton) -> Outcome {
       and lists_holes(carton, faults.uncovered)
       and lists_tilted_labels(carton, faults.labels)
       and lists_loose_panels(carton, faults.loose)
+      and faults.stays_flat == (carton.bounds.low.z == carton.bounds.high.z)
   }
 
   claim if result is :tears(tear) { is_torn(carton.pattern.panels, carton.poses, tear) }
+
+  // Nobody is told that a carton is fine while its goods could fall out, or it can't be glued.
+  claim if result.problem_count() == 0 {
+    (every side: Side, point: Point {
+      if carton.bounds.has_on_side(side, point) {
+        is_covered(carton.pattern.panels, carton.poses, point)
+          or carton.opened.has(point)
+          or carton.pattern.drawing.open_sides.has(side)
+      }
+    })
+      and every id, panel in carton.pattern.panels {
+        carton.poses.get(id) is some(pose) and every square in panel.squares {
+          not panel.is_tab or any point: Point {
+            pose.puts(square, point) and is_covered(carton.pattern.panels, carton.poses, point)
+          }
+        }
+      }
+  }
 
   if first_tear(carton.pattern.panels, carton.poses) is some(tear) { return :tears(tear) }
 

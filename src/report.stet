@@ -12,6 +12,7 @@ import ./lettering { draw_pattern, seams_have_room }
 import ./pattern { PanelId, Pattern }
 import ./seams { Lip, Seam, find_seams, letter }
 import ./sides { Area }
+import ./space { Bounds }
 import ./tabs { MisplacedTab }
 import ./views { draw_views }
 
@@ -20,34 +21,39 @@ pub data Report { text: Text, is_sound: Bool }
 pub fn write(carton: Carton, outcome: Outcome) -> Report {
   claim result.is_sound == (outcome.problem_count() == 0)
 
+  // It begins with the verdict, and then has every one of the problems' lines.
+  claim result.text.starts_with(verdict(carton, outcome))
+  claim result.text.starts_with(
+    headline(carton, outcome, problem_lines(carton, outcome).size)
+      + problem_list(problem_lines(carton, outcome))
+  )
+
   problems = problem_lines(carton, outcome)
-  sections = match outcome {
-    :tears(_) => torn_sections(carton.pattern, problems)
-    :folds(_) => folded_sections(carton, problems)
+  details = match outcome {
+    :tears(_) => torn_sections(carton.pattern)
+    :folds(_) => folded_sections(carton)
   }
 
   Report {
-    text: sections.filter(text => not text.is_empty()).join("\n"),
+    text: headline(carton, outcome, problems.size)
+      + section("Problems", problems)
+      + details.join(""),
     is_sound: problems.is_empty(),
   }
 }
 
-fn torn_sections(pattern: Pattern, problems: [Text]) -> List<Text> {
+fn torn_sections(pattern: Pattern) -> List<Text> {
   [
-    "This carton won't fold.\n",
-    section("Problems", problems),
     section("Panels", panel_table(pattern, _ => "")),
     section("Flat pattern", draw_pattern(pattern, [])),
   ]
 }
 
-fn folded_sections(carton: Carton, problems: [Text]) -> List<Text> {
+fn folded_sections(carton: Carton) -> List<Text> {
   pattern = carton.pattern
   seams = find_seams(carton)
   proof seams_have_room(carton, outermost(carton), seams)
   [
-    summary(carton, problems.size),
-    section("Problems", problems),
     section("Panels", panel_table(pattern, id => whereabouts(carton, id))),
     section("Cut out", cutout_lines(pattern)),
     section("Overlaps", overlap_lines(carton)),
@@ -57,9 +63,18 @@ fn folded_sections(carton: Carton, problems: [Text]) -> List<Text> {
   ]
 }
 
+fn headline(carton: Carton, outcome: Outcome, problem_count: Int) -> Text {
+  claim if problem_count == outcome.problem_count() { result.starts_with(verdict(carton, outcome)) }
+
+  match outcome {
+    :tears(_) => "This carton won't fold.\n"
+    :folds(_) => summary(carton, problem_count)
+  }
+}
+
 fn summary(carton: Carton, problem_count: Int) -> Text {
   Carton { pattern, stance, bounds, .. } = carton
-  verdict = if problem_count == 0 { "no problems" } else { problem_count.with_noun("problem") }
+  problems = if problem_count == 0 { "no problems" } else { problem_count.with_noun("problem") }
   guess = if stance.is_base_guessed {
     " (the largest panel; choose another with --base)"
   } else {
@@ -73,7 +88,7 @@ fn summary(carton: Carton, problem_count: Int) -> Text {
   }
 
   """
-    This carton folds, with {verdict}.
+    This carton folds, with {problems}.
     Finished size: {bounds.length(:right)} wide x {bounds.length(:back)} deep x {bounds.length(:top)} high
     Base: panel {pattern.title(stance.base)}{guess}
     Front: {front}
@@ -162,10 +177,18 @@ fn label_line(carton: Carton, label: TiltedLabel) -> Text {
     + " ends up on the {pose.facing().name}, pointing to the {pose.toward(label.arrow).name}."
 }
 
-// A section with no lines is left out.
-fn section(title: Str, lines: [Text]) -> Text {
+// A section comes after a blank line, and is left out if it has no lines of its own.
+fn section(heading: Str, lines: [Text]) -> Text {
+  claim if heading == "Problems" { result == problem_list(lines) }
+
   if lines.is_empty() { return "" }
-  "{title}\n" + lines.map(line => if line.is_empty() { "\n" } else { "  {line}\n" }).join("")
+
+  var text = "\n{heading}\n"
+  for line in lines {
+    text.add(if line.is_empty() { "\n" } else { "  {line}\n" })
+  }
+
+  text
 }
 
 // Such as "3 x 2", or "5 squares within 3 x 2" for a shape that isn't a rectangle.

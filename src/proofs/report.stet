@@ -104,3 +104,20 @@ spec fn tells_outcome(carton: Carton, outcome: Outcome, lines: [Text]) -> Bool {
     :folds(faults) => tells_faults(carton, faults, lines)
   }
 }
+
+spec fn problem_list(lines: [Text]) -> [u8] {
+  if lines.size == 0 { return "" }
+  "\nProblems\n"
+    + lines.flat_map(line => if line.is_empty() { "\n".bytes } else { "  {line}\n".bytes })
+}
+
+spec fn verdict(carton: Carton, outcome: Outcome) -> [u8] {
+  if outcome is :tears(_) { return "This carton won't fold.\n" }
+
+  count = outcome.problem_count()
+  Bounds { low, high } = carton.bounds
+  "This carton folds, with "
+    + (if count == 0 { "no" } else { decimal_with_commas(count) })
+    + (if count == 1 { " problem" } else { " problems" })
+    + ".\nFinished size: {(high.x - low.x) / 2} wide x {(high.y - low.y) / 2} deep x {(high.z - low.z) / 2} high\n"
+}
