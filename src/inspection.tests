@@ -47,8 +47,9 @@ fn Face.beside(self, way: Way, depth: Int) -> Face {
   }
 }
 
-// Draws numbered pieces, with dotted lines between the pairs in `hinges`.
-fn draw(pieces: [List<Cell>], hinges: [(Int, Int)], writings: [Text]) -> Text {
+// Draws numbered pieces, with dotted lines between the pairs in `hinges`, and a slit to the right
+// of each cell in `slits`.
+fn draw(pieces: [List<Cell>], hinges: [(Int, Int)], writings: [Text], slits: [Cell] = []) -> Text {
   var owners = Map<Cell, Int>(), marks = Map<Cell, u8>()
   for index, piece in pieces {
     for cell in piece { owners[cell] = index }
@@ -73,6 +74,7 @@ fn draw(pieces: [List<Cell>], hinges: [(Int, Int)], writings: [Text]) -> Text {
     }
   }
 
+  for (x, y) in slits { marks[(4 * x + 4, 2 * y + 1)] = '|' }
   for index, writing in writings {
     (x, y) = pieces[index][0]
     for at, c in writing.bytes { marks[(4 * x + 1 + at, 2 * y + 1)] = c }
@@ -92,9 +94,9 @@ fn draw(pieces: [List<Cell>], hinges: [(Int, Int)], writings: [Text]) -> Text {
   text
 }
 
-fn stand(text: Str, base: Str) -> Carton {
+fn stand(text: Str, base: Str, front: Text? = none) -> Carton {
   pattern = Pattern.of(drawing.parse(text))
-  Carton.of(pattern, stance.choose(pattern, Choice { base }))
+  Carton.of(pattern, stance.choose(pattern, Choice { base, front }))
 }
 
 table side_name(out: Vector) -> Str {
@@ -108,17 +110,10 @@ table side_name(out: Vector) -> Str {
 
 const face_names = ["a", "b", "c", "d", "e", "f"]
 
-type Length = Int where 1 <= it <= 4
-type FaceCount = Int where 5 <= it <= 6
+// The faces of a box laid flat, with the base first.
+data Net { faces: List<Face>, hinges: List<(Int, Int)>, folded_length: Int }
 
-test "an unfolded box folds up again, with just the faults that it was given" (
-  lengths: [Length; 3],
-  face_count: FaceCount,
-  picks: [u8; 6],
-  arrows: [Way; 6],
-  tab_depth: Length,
-) {
-  size = (lengths[0], lengths[1], lengths[2])
+fn unfolded(size: Vector, face_count: Int, picks: [u8; 6]) -> Net {
   base = Face {
     x: 0,
     y: 0,
@@ -139,6 +134,24 @@ test "an unfolded box folds up again, with just the faults that it was given" (
     hinges.push((parent, faces.size))
     faces.push(face)
   }
+
+  Net { faces, hinges, folded_length }
+}
+
+type Length = Int where 1 <= it <= 4
+type FaceCount = Int where 5 <= it <= 6
+
+test "an unfolded box folds up again, with just the faults that it was given" (
+  lengths: [Length; 3],
+  face_count: FaceCount,
+  picks: [u8; 6],
+  arrows: [Way; 6],
+  tab_depth: Length,
+) {
+  size = (lengths[0], lengths[1], lengths[2])
+  net = unfolded(size, face_count, picks)
+  faces = net.faces
+  var hinges = net.hinges
 
   // A glue tab goes on any edge that has room for it.
   var pieces = faces.map(face => face.cells())
@@ -187,8 +200,117 @@ test "an unfolded box folds up again, with just the faults that it was given" (
   if face_count == 6 {
     seams = find_seams(carton)
     expect seams.size == 7 and seams.all(seam => seam.lips.size == 2)
-    expect seams.sum(seam => seam.length) == 4 * (size.0 + size.1 + size.2) - folded_length
+    expect seams.sum(seam => seam.length) == 4 * (size.0 + size.1 + size.2) - net.folded_length
   }
+}
+
+type Roomy = Int where 4 <= it <= 6
+type Depth = Int where 1 <= it <= 7
+type Wall = Int where 0 <= it < 4
+
+// A window takes up all of its face but a rim that's one square wide.
+type Feature = plain | slit | window | open_window
+
+fn Face.inside(self) -> List<Cell> {
+  Face { ..self, x: @x + 1, y: @y + 1, width: @width - 2, height: @height - 2 }.cells()
+}
+
+// Where a direction points once the box is turned so that `front` faces the front.
+fn turned(v: Vector, front: Vector) -> Vector {
+  (v.1 * front.0 - v.0 * front.1, -(v.0 * front.0 + v.1 * front.1), v.2)
+}
+
+test "a box with windows, slits, several tabs and a chosen front has just its known faults" (
+  lengths: [Roomy; 3],
+  picks: [u8; 6],
+  features: [Feature; 6],
+  arrows: [Way; 6],
+  tabs: [(u8, Depth); 3],
+  wall: Wall,
+  open_side: Side?,
+) {
+  size = (lengths[0], lengths[1], lengths[2])
+  net = unfolded(size, 6, picks)
+  faces = net.faces
+  front = faces.filter(face => face.out.2 == 0)[wall].out
+
+  var pieces = faces.map(face => face.cells()), hinges = net.hinges, slits = List<Cell>()
+  var writings = List.filled_by(6, index => "{face_names[index]} {arrows[index].sign}")
+  var holes = List<(Text, Int)>(), tilts = List<(Text, Tilt)>()
+  for index, face in faces {
+    side = side_name(turned(face.out, front))
+    if features[index] is :slit { slits.push((face.x + 1, face.y + 1)) }
+    if features[index] is :window | :open_window {
+      pieces.push(face.inside())
+      pieces[index].retain(cell => not face.inside().has(cell))
+      writings.push(if features[index] is :open_window { "open" } else { "" })
+    }
+
+    if features[index] is :window and open_side?.name != side {
+      holes.push((copy side, face.inside().size))
+    }
+
+    pointing = face.pointing(arrows[index])
+    proper = if side == "top" { negated(front) } else { (0, 0, 1) }
+    if side != "bottom" and pointing != proper {
+      tilts.push(
+        (copy face_names[index], if pointing == negated(proper) { :upside_down } else { :sideways })
+      )
+    }
+  }
+
+  // A tab lies along one edge of a face. It's bare over a window, and beyond the far edge.
+  var bare_tabs = List<(Int, Int)>(), overhangs = List<(Vector, Vector)>(), collisions = 0
+  for (pick, depth) in tabs {
+    taken = Set.of(pieces.flat_map(piece => piece))
+    options = free_edges(
+      faces,
+      (face, way) => not face.beside(way, depth).cells().any(cell => taken.has(cell)),
+    )
+    (parent, way) = options[Int(pick) % options.size]
+    tab = faces[parent].beside(way, depth)
+    hinges.push((parent, pieces.size))
+    pieces.push(tab.cells())
+    writings.push("tab")
+
+    (length, room) = (tab.cells().size / depth, extent(size, faces[parent].out))
+    under = faces.find_where(face => face.out == tab.out) else panic("the box has six faces")
+    over_window = if features[under] is :window | :open_window {
+      (length - 2) * min(depth - 1, room - 2)
+    } else {
+      0
+    }
+
+    bare = over_window + length * max(depth - room, 0)
+    if bare > 0 { bare_tabs.push((tab.cells().size, bare)) }
+
+    // Two tabs that overhang the same edge of the box, one from each side, cross there.
+    if depth > room {
+      onward = negated(faces[parent].out)
+      collisions += overhangs.count(other => other == (onward, tab.out))
+      overhangs.push((tab.out, onward))
+    }
+  }
+
+  open_line = if open_side is some(side) { "open: {side.name}\n" } else { "" }
+  front_name = face_names[faces.find_where(face => face.out == front) else panic("it's a wall")]
+  carton = stand(open_line + draw(pieces, hinges, writings, slits), face_names[0], copy front_name)
+  :folds(faults) = inspect(carton) else panic("a net can't tear")
+  panels = carton.pattern.panels
+
+  expect carton.bounds.length(:back) == extent(size, front)
+  expect carton.bounds.length(:right) == size.0 + size.1 - extent(size, front)
+  expect carton.bounds.length(:top) == size.2
+  expect faults.loose.is_empty() and not faults.stays_flat
+  expect faults.crossings.size == collisions
+  expect faults.uncovered.map(area => (copy area.side.name, area.squares.size)).sorted()
+    == holes.sorted()
+  expect faults.tabs.map(tab => (panels[tab.panel].squares.size, tab.unsupported)).sorted()
+    == bare_tabs.sorted()
+  expect faults.labels
+      .map(label => (panels[label.panel].name, label.tilt))
+      .sorted_by(found => found.0)
+    == tilts
 }
 
 fn free_edges(faces: [Face], is_free: fn(Face, Way) -> Bool) -> List<(Int, Way)> {
