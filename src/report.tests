@@ -1,0 +1,248 @@
+// These tests compare whole sections of the report with a plain model's, on random cartons.
+import random
+import ./drawing
+import ./inspection { inspect }
+import ./sketches {
+  Cell, Edge, Sketch, Tile, Vector, beside, dot, edge_of, groups, plus, signs, steps, times,
+}
+import ./stance { Choice }
+
+// A sketch as the model folds it, and the program's report on it.
+data Trial {
+  sketch: Sketch,
+  tiles: Map<Cell, Tile>?,
+  has_front: Bool,
+  open_side: Text?,
+  report: Text,
+}
+
+// Each side's name, the way that it faces, and the right and the down of its view.
+const outlooks: [(Str, Vector, Vector, Vector); 6] = [
+  ("front", (0, -1, 0), (1, 0, 0), (0, 0, -1)),
+  ("right", (1, 0, 0), (0, 1, 0), (0, 0, -1)),
+  ("back", (0, 1, 0), (-1, 0, 0), (0, 0, -1)),
+  ("left", (-1, 0, 0), (0, -1, 0), (0, 0, -1)),
+  ("top", (0, 0, 1), (1, 0, 0), (0, -1, 0)),
+  ("bottom", (0, 0, -1), (1, 0, 0), (0, 1, 0)),
+]
+
+fn side_name(out: Vector) -> Text {
+  outlooks.first_where(side => side.1 == out)?.0 else panic("it's a side")
+}
+
+// Returns none if the sketch has nothing to stand on.
+fn Trial.of(seed: u64) -> Trial? {
+  var rng = random.new(seed)
+  sketch = Sketch.of(edit rng)
+  ids = List.filled_by(sketch.cards.size, id => id)
+  base = try rng.choice(ids.filter(id => sketch.cards[id].name != "tab"))
+  var tiles = sketch.fold(base, (1, 0, 0))
+
+  walls =
+    ids.filter(id => tiles is some(placed) and placed.get(sketch.cards[id].cells[0])?.out.2 == 0)
+  front = if rng.chance(0.6) { rng.choice(walls) } else { none }
+  if front is some(id) {
+    for right in [(1, 0, 0), (0, 1, 0), (-1, 0, 0), (0, -1, 0)] {
+      turned = sketch.fold(base, right) else panic("turning can't tear it")
+      if turned.get(sketch.cards[id].cells[0])?.out == (0, -1, 0) { tiles = turned }
+    }
+  }
+
+  open_side = outlooks.get(rng.below(12)).map(side => copy side.0)
+  text = sketch.text() + if open_side is some(name) { "open: {name}\n" } else { "" }
+  pattern = Pattern.of(drawing.parse(text))
+  choice = Choice { base: "{base + 1}", front: front.map(id => "{id + 1}") }
+  carton = Carton.of(pattern, stance.choose(pattern, choice))
+  Trial {
+    sketch,
+    tiles,
+    has_front: front is not none,
+    open_side,
+    report: write(carton, inspect(carton)).text,
+  }
+}
+
+// The lines under the heading that begins this way.
+fn Trial.section(self, heading: Str) -> List<Text> {
+  var lines = List<Text>(), is_inside = false
+  for line in @report.lines() {
+    if line.starts_with("  ") {
+      if is_inside { lines.push(line[2..]) }
+    } else if not line.is_empty() {
+      is_inside = line.starts_with(heading)
+    }
+  }
+
+  lines
+}
+
+fn Trial.title(self, id: Size) -> Text { "{id + 1} {@sketch.cards[id].name}".trim() }
+fn Trial.is_tab(self, id: Size) -> Bool { @sketch.cards[id].name == "tab" }
+
+fn Trial.tile(self, cell: Cell) -> Tile? {
+  if @tiles is some(tiles) { tiles.get(cell) } else { none }
+}
+
+// A square that has a place in the carton.
+data Square { id: Size, cell: Cell, tile: Tile }
+
+fn Trial.squares(self) -> List<Square> {
+  var squares = List<Square>()
+  for id, card in @sketch.cards {
+    for cell in card.cells {
+      squares.push(Square { id, cell, tile: @tile(cell) else continue })
+    }
+  }
+
+  squares
+}
+
+fn Trial.solid_squares(self) -> List<Square> { @squares().filter(square => not @is_tab(square.id)) }
+
+// How far the carton reaches in a direction.
+fn Trial.reach(self, direction: Vector) -> Int {
+  reaches = @solid_squares()
+    .map(square => dot(square.tile.middle, direction) + 1 - dot(square.tile.out, direction).abs())
+  reaches.max() else panic("the base has a square")
+}
+
+fn Trial.length(self, direction: Vector) -> Int {
+  (@reach(direction) + @reach(times(direction, -1))) / 2
+}
+
+fn Trial.overlaps(self) -> List<Text> {
+  stacks = @squares()
+    .group_by(square => square.tile.middle)
+    .values()
+    .map(stack => stack.map(square => square.id))
+  var lines = List<Text>()
+  for stack, repeats in stacks.filter(stack => stack.size > 1).sorted().group_by(stack => stack) {
+    titles = stack.map(id => @title(id))
+    lines.push(
+      "{titles[..titles.size - 1].join(", ")} and {titles[titles.size - 1]}: {repeats.size.with_noun("square")}"
+    )
+  }
+
+  lines
+}
+
+fn Trial.loose_panels(self) -> List<Text> {
+  var lines = List<Text>()
+  for id, card in @sketch.cards {
+    if @tile(card.cells[0]) is none {
+      lines.push("Loose panel: no folds join panel {@title(id)} to the base.")
+    }
+  }
+
+  lines
+}
+
+// Two panels collide where both run across the same edge unbroken, and not in the same plane.
+fn Trial.collisions(self) -> List<Text> {
+  var passing = Map<Vector, List<Square>>(), pairs = Set<(Size, Size)>()
+  for square in @squares() {
+    for step in steps {
+      if @sketch.is_dotted.has(edge_of(square.cell, step)) { continue }
+      passing.get_or_insert(plus(square.tile.middle, square.tile.toward(step)), []).push(square)
+    }
+  }
+
+  for _, squares in passing {
+    for one in squares {
+      for other in squares {
+        if one.id < other.id and dot(one.tile.out, other.tile.out) == 0 {
+          pairs.add((one.id, other.id))
+        }
+      }
+    }
+  }
+
+  pairs.keys()
+    .sorted()
+    .map(
+      ((
+        one,
+        other,
+      )) => "Collision: panels {@title(one)} and {@title(other)} pass through each other."
+    )
+}
+
+fn Trial.misplaced_tabs(self) -> List<Text> {
+  solid = @solid_squares().map(square => square.tile.middle)
+  var lines = List<Text>()
+  for id, card in @sketch.cards {
+    bare = card.cells.count(cell => not (@tile(cell) is some(tile) and solid.has(tile.middle)))
+    if not @is_tab(id) or bare == 0 { continue }
+
+    detail = if bare == card.cells.size {
+      "doesn't land on any panel"
+    } else {
+      "has no panel behind {bare} of its {card.cells.size} squares"
+    }
+
+    lines.push("Misplaced glue tab: panel {@title(id)} {detail}.")
+  }
+
+  lines
+}
+
+fn Trial.tilted_labels(self) -> List<Text> {
+  var lines = List<Text>()
+  for id, card in @sketch.cards {
+    (some(tile), some(way)) = (@tile(card.cells[0]), card.arrow) else continue
+    if tile.out.2 < 0 or (tile.out.2 > 0 and not @has_front) { continue }
+
+    pointing = tile.toward(steps[way])
+    uprightness = if tile.out.2 == 0 { pointing.2 } else { pointing.1 }
+    if uprightness > 0 { continue }
+
+    kind = if uprightness < 0 { "Upside-down" } else { "Sideways" }
+    lines.push(
+      "{kind} label: the {signs[way]} on panel {@title(id)} ends up on the {side_name(tile.out)}, pointing to the {side_name(pointing)}."
+    )
+  }
+
+  lines
+}
+
+// Compares the report with the model, and returns the lines that the model expected.
+fn Trial.compare(self) -> List<Text> {
+  if @tiles is none {
+    expect @report.starts_with("This carton won't fold.\n\nProblems\n  Tear: ")
+    return ["Tear"]
+  }
+
+  size = "{@length((1, 0, 0))} wide x {@length((0, 1, 0))} deep x {@length((0, 0, 1))} high"
+  expect @report.lines()[1] == "Finished size: {size}"
+  expect @section("Overlaps") == @overlaps()
+
+  flat: List<Text> = if @length((0, 0, 1)) == 0 {
+    ["Flat: no wall stands up from the base."]
+  } else {
+    []
+  }
+
+  problems = flat + @loose_panels() + @collisions() + @misplaced_tabs() + @tilted_labels()
+  expect @section("Problems")
+      .filter(line => not line.starts_with("Open") and not line.starts_with("Uncovered"))
+    == problems
+  problems + @overlaps()
+}
+
+test "a random carton's report agrees with the model" (seed: u64) {
+  if Trial.of(seed) is some(trial) { _ = trial.compare() }
+}
+
+test "so do 1,000 fixed ones, which have plenty of each kind of fault" {
+  set_time_limit(120s)
+  var lines = List<Text>()
+  for seed in 0..1000 {
+    if Trial.of(u64(seed)) is some(trial) { lines.append(trial.compare()) }
+  }
+
+  kinds = [
+    "Tear", "Flat", "Loose", "Collision", "doesn't land", "no panel behind", "Upside-down",
+    "Sideways", "ends up on the top", " squares",
+  ]
+  expect kinds.filter(kind => lines.count(line => line.contains(kind)) < 20).is_empty()
+}

@@ -1,0 +1,207 @@
+// Draws cartons at random, and folds them a square at a time, as a plain model for the other tests.
+// It shares no code with the program.
+import random { Rng }
+
+pub type Cell = (Int, Int)
+
+// A line between two cells is named by their sum.
+pub type Edge = (Int, Int)
+
+// A direction, or a place in half squares.
+pub type Vector = (Int, Int, Int)
+
+pub const steps: [Cell; 4] = [(0, -1), (1, 0), (0, 1), (-1, 0)]
+pub const signs = ["^", ">", "v", "<"]
+
+pub fn beside(cell: Cell, step: Cell) -> Cell { (cell.0 + step.0, cell.1 + step.1) }
+pub fn edge_of(cell: Cell, step: Cell) -> Edge { (2 * cell.0 + step.0, 2 * cell.1 + step.1) }
+pub fn plus(a: Vector, b: Vector) -> Vector { (a.0 + b.0, a.1 + b.1, a.2 + b.2) }
+pub fn times(v: Vector, n: Int) -> Vector { (v.0 * n, v.1 * n, v.2 * n) }
+pub fn dot(a: Vector, b: Vector) -> Int { a.0 * b.0 + a.1 * b.1 + a.2 * b.2 }
+
+// Splits cells into the groups that touch with no line between them, all in reading order.
+pub fn groups(cells: [Cell], is_line: fn(Edge) -> Bool) -> List<List<Cell>> {
+  var found = List<List<Cell>>(), left = Set.of(cells)
+  for first in cells.sorted_by(cell => (cell.1, cell.0)) {
+    var group = List<Cell>(), waiting: List<Cell> = [first]
+    while waiting.pop() is some(cell) {
+      if not left.has(cell) { continue }
+
+      _ = left.swap_remove(cell)
+      group.push(cell)
+      for step in steps {
+        if not is_line(edge_of(cell, step)) { waiting.push(beside(cell, step)) }
+      }
+    }
+
+    if not group.is_empty() { found.push(group.sorted_by(cell => (cell.1, cell.0))) }
+  }
+
+  found
+}
+
+// An arrow is an index in `steps`.
+pub data Card { cells: List<Cell>, name: Text, arrow: Size? }
+
+pub data Sketch {
+  is_dotted: Map<Edge, Bool>,  // For each line.
+  cards: List<Card>,           // In reading order.
+  openings: List<List<Cell>>,
+  writings: Map<Cell, Text>,
+}
+
+pub fn Sketch.of(edit rng: Rng) -> Sketch {
+  var owners = Map<Cell, Int>(), hinges = Set<Edge>()
+  for x in 0..rng.between(1, 4) {
+    for y in 0..rng.between(2, 3) { owners[(x, y)] = 0 }
+  }
+
+  for owner in 1..rng.between(2, 14) { add_flap(edit owners, edit hinges, owner, edit rng) }
+
+  // Windows and notches.
+  for window in 0..rng.below(3) {
+    cell = pick(owners.keys(), edit rng)
+    for each_cell in [cell, beside(cell, (1, 0))] { owners[each_cell] = -1 - window }
+  }
+
+  var is_dotted = Map<Edge, Bool>()
+  for cell, owner in owners {
+    for step in steps {
+      edge = edge_of(cell, step)
+      other = owners.get(beside(cell, step))
+      if other != owner {
+        // A stray fold may close a ring, and tear.
+        is_dotted[edge] = other is not none and (hinges.has(edge) or rng.below(60) == 0)
+      } else if rng.below(40) == 0 {
+        is_dotted[edge] = false  // A slit.
+      }
+    }
+  }
+
+  var sketch = Sketch { is_dotted, cards: [], openings: [], writings: Map() }
+  for cells in groups(owners.keys(), edge => is_dotted.has(edge)) {
+    sketch.write_in(cells, owners.get(cells[0]) is some(owner) and owner < 0, edit rng)
+  }
+
+  sketch
+}
+
+fn pick<T: Copy>(items: [T], edit rng: Rng) -> T { rng.choice(items) else panic("there are some") }
+
+// Hangs a flap from a straight stretch of the outline. It stops short where it meets other card.
+fn add_flap(edit owners: Map<Cell, Int>, edit hinges: Set<Edge>, owner: Int, edit rng: Rng) {
+  way = rng.below(4)
+  (step, along) = (steps[way], steps[(way + 1) % 4])
+  outline = owners.keys().filter(cell => not owners.has(beside(cell, step)))
+  newest = outline.filter(cell => owners.get(cell) == owner - 1)
+  var from = pick(if newest.is_empty() or rng.chance(0.4) { outline } else { newest }, edit rng)
+  parent = copy owners.get(from)
+  depth = rng.between(1, 4)
+  for _ in 0..rng.between(1, 4) {
+    if owners.get(from) != parent or owners.has(beside(from, step)) { return }
+
+    hinges.add(edge_of(from, step))
+    var cell = beside(from, step)
+    for _ in 0..depth {
+      if owners.has(cell) { break }
+
+      owners[cell] = owner
+      cell = beside(cell, step)
+    }
+
+    from = beside(from, along)
+  }
+}
+
+// Makes an area an opening or a panel, or leaves it blank to drop out.
+fn Sketch.write_in(edit self, cells: [Cell], is_window: Bool, edit rng: Rng) {
+  has_fold = cells.any(cell => steps.any(step => @is_dotted.get(edge_of(cell, step)) == true))
+  is_wide = cells.has(beside(cells[0], (1, 0))) and not @is_dotted.has(edge_of(cells[0], (1, 0)))
+  if is_wide and rng.below(if is_window { 2 } else { 8 }) == 0 {
+    @writings[cells[0]] = "open"
+    @openings.push(copy cells)
+  } else if has_fold or not is_window {
+    // Some names look like the letters of seams.
+    name = pick(if has_fold { ["", "", "tab", "B"] } else { ["A", "A", "A", "tab"] }, edit rng)
+    arrow = if cells.size > 1 and rng.chance(0.5) { Size.of(rng.below(4)) } else { none }
+    @writings[cells[0]] = name
+    if arrow is some(way) { @writings[cells[cells.size - 1]] = signs[way] }
+    @cards.push(Card { cells, name, arrow })
+  }
+}
+
+pub fn Sketch.text(self) -> Text {
+  var marks = Map<(Int, Int), u8>()
+  for (x, y), is_dotted in @is_dotted {
+    if x % 2 == 0 {
+      for at, c in (if is_dotted { "+...+" } else { "+---+" }).bytes {
+        marks[(2 * x - 2 + at, y)] = c
+      }
+    } else {
+      for at, c in (if is_dotted { "+:+" } else { "+|+" }).bytes { marks[(2 * x, y - 1 + at)] = c }
+    }
+  }
+
+  for (x, y), writing in @writings {
+    for at, c in writing.bytes { marks[(4 * x - 1 + at, 2 * y)] = c }
+  }
+
+  columns = marks.keys().map(place => place.0).sorted()
+  rows = marks.keys().map(place => place.1).sorted()
+  var text = ""
+  for row in rows[0]..=rows[rows.size - 1] {
+    for column in columns[0]..=columns[columns.size - 1] {
+      text.push(marks.get((column, row)) else ' ')
+    }
+
+    text.push('\n')
+  }
+
+  text
+}
+
+pub fn Sketch.card_at(self, cell: Cell) -> Size? { @cards.find_where(card => card.cells.has(cell)) }
+
+// Where a square's middle is, and the directions of its right, its down and its print.
+pub data Tile { middle: Vector, right: Vector, down: Vector, out: Vector }
+
+pub fn Tile.toward(self, step: Cell) -> Vector { plus(times(@right, step.0), times(@down, step.1)) }
+
+// The square that's some way off, with no fold between.
+pub fn Tile.slid(self, step: Cell) -> Tile {
+  Tile { ..self, middle: plus(@middle, times(@toward(step), 2)) }
+}
+
+// The next square, round a fold.
+pub fn Tile.rolled(self, step: Cell) -> Tile {
+  Tile {
+    middle: plus(plus(@middle, @toward(step)), times(@out, -1)),
+    right: if step.0 == 0 { @right } else { times(@out, -step.0) },
+    down: if step.1 == 0 { @down } else { times(@out, -step.1) },
+    out: @toward(step),
+  }
+}
+
+// Places each square that's joined to the base, whose right is given. Returns none if they tear.
+pub fn Sketch.fold(self, base: Size, right: Vector) -> Map<Cell, Tile>? {
+  first = Tile { middle: (1, 1, 0), right, down: (-right.1, right.0, 0), out: (0, 0, -1) }
+  var tiles = Map<Cell, Tile>(), waiting: List<(Cell, Tile)> = [(@cards[base].cells[0], first)]
+  while waiting.pop() is some((cell, tile)) {
+    if @card_at(cell) is none { continue }
+    if tiles.get(cell) is some(placed) {
+      if placed == tile { continue }
+      return none
+    }
+
+    tiles[cell] = tile
+    for step in steps {
+      match @is_dotted.get(edge_of(cell, step)) {
+        none => waiting.push((beside(cell, step), tile.slid(step)))
+        some(true) => waiting.push((beside(cell, step), tile.rolled(step)))
+        some(false) => {}
+      }
+    }
+  }
+
+  tiles
+}
