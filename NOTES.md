@@ -38,6 +38,8 @@ SPEC.md is a brief, so these were decided without the owner.
   which panels it's about. A drawn opening moves with its panels.
 - A drawn opening carries straight on from the panels around it, or turns if its line is dotted. It
   may wrap round a corner, and never excuses more squares than it has. "open here" is a panel's name.
+- Where the panels around an opening disagree, it follows a dotted line before a solid one, and then
+  the longest border. It never follows a glue tab.
 - Where panels overlap, the one that shows is taken to be one that isn't a tab, then one with an
   arrow, then the largest, and then the first.
 - A fold is lettered where another edge meets it. A cut edge that's hidden behind another panel

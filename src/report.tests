@@ -205,7 +205,85 @@ fn Trial.tilted_labels(self) -> List<Text> {
   lines
 }
 
-// Compares the report with the model, and returns the lines that the model expected.
+// The middle of each square of a side, by its column and row in the view.
+fn Trial.side_squares(self, out: Vector, right: Vector, down: Vector) -> Map<Cell, Vector> {
+  var middles = Map<Cell, Vector>()
+  (left, top) = (-@reach(times(right, -1)), -@reach(times(down, -1)))
+  plane = times(out, @reach(out))
+  for row in 0..@length(down) {
+    for column in 0..@length(right) {
+      middles[(column, row)] =
+        plus(plane, plus(times(right, left + 2 * column + 1), times(down, top + 2 * row + 1)))
+    }
+  }
+
+  middles
+}
+
+// Where the openings land. Returns none if two panels have an equal say, which no rule settles.
+fn Trial.opened(self) -> Set<Vector>? {
+  surface = Set.of(outlooks.flat_map(side => @side_squares(side.1, side.2, side.3).values()))
+  var opened = Set<Vector>()
+  for opening in @sketch.openings {
+    // Each way to lay the opening, as the tile of the cell (0, 0), with its length of border.
+    var says = Map<(Bool, Tile), Int>()
+    for cell in opening {
+      for step in steps {
+        neighbor = beside(cell, step)
+        back = (-step.0, -step.1)
+        (some(id), some(tile)) = (@sketch.card_at(neighbor), @tile(neighbor)) else continue
+        if @is_tab(id) { continue }
+
+        is_dotted = @sketch.is_dotted.get(edge_of(cell, step)) == true
+        here = if is_dotted { tile.rolled(back) } else { tile.slid(back) }
+        says.increment((is_dotted, here.slid((-cell.0, -cell.1))))
+      }
+    }
+
+    for cell in opening {
+      places = says
+        .map((way, length) => ((way.0, length), way.1.slid(cell).middle))
+        .filter(place => surface.has(place.1))
+      best = places.max() else continue
+      if places.any(place => place.0 == best.0 and place.1 != best.1) { return none }
+      opened.add(best.1)
+    }
+  }
+
+  opened
+}
+
+fn Trial.uncovered_areas(self, opened: Set<Vector>) -> List<Text> {
+  solid = Set.of(@solid_squares().map(square => square.tile.middle))
+  var lines = List<Text>()
+  for (name, out, right, down) in outlooks {
+    if @open_side == name { continue }
+
+    middles = @side_squares(out, right, down)
+    holes = middles.filter_map((cell, middle) => if solid.has(middle) or opened.has(middle) {
+      none
+    } else {
+      cell
+    })
+
+    for area in groups(holes, _ => false) {
+      (columns, rows) = (area.map(cell => cell.0).sorted(), area.map(cell => cell.1).sorted())
+      (width, height) = (columns[area.size - 1] - columns[0] + 1, rows[area.size - 1] - rows[0] + 1)
+      count = if area.size == width * height { "" } else { "{area.size} squares within " }
+      lines.push(
+        if area.size == middles.size {
+          "Open side: nothing covers the {name} ({width} x {height})."
+        } else {
+          "Uncovered area: {count}{width} x {height} on the {name}, from column {columns[0] + 1}, row {rows[0] + 1} of its view."
+        }
+      )
+    }
+  }
+
+  lines
+}
+
+// Compares the report with the model, and returns lines that say what the carton had in it.
 fn Trial.compare(self) -> List<Text> {
   if @tiles is none {
     expect @report.starts_with("This carton won't fold.\n\nProblems\n  Tear: ")
@@ -222,11 +300,20 @@ fn Trial.compare(self) -> List<Text> {
     []
   }
 
-  problems = flat + @loose_panels() + @collisions() + @misplaced_tabs() + @tilted_labels()
-  expect @section("Problems")
-      .filter(line => not line.starts_with("Open") and not line.starts_with("Uncovered"))
-    == problems
-  problems + @overlaps()
+  before = flat + @loose_panels() + @collisions()
+  after = @misplaced_tabs() + @tilted_labels()
+  opened = @opened() else {
+    expect @section("Problems")
+        .filter(line => not line.starts_with("Open") and not line.starts_with("Uncovered"))
+      == before + after
+    return ["Tie"]
+  }
+
+  areas = @uncovered_areas(opened)
+  expect @section("Problems") == before + areas + after
+
+  excused: List<Text> = if areas == @uncovered_areas(Set()) { [] } else { ["Excused"] }
+  before + areas + after + @overlaps() + excused
 }
 
 test "a random carton's report agrees with the model" (seed: u64) {
@@ -240,9 +327,11 @@ test "so do 1,000 fixed ones, which have plenty of each kind of fault" {
     if Trial.of(u64(seed)) is some(trial) { lines.append(trial.compare()) }
   }
 
+  expect lines.count(line => line == "Tie") < 20
   kinds = [
     "Tear", "Flat", "Loose", "Collision", "doesn't land", "no panel behind", "Upside-down",
-    "Sideways", "ends up on the top", " squares",
+    "Sideways", "ends up on the top", ": 2 squares", "Open side", "Uncovered", "squares within",
+    "Excused",
   ]
   expect kinds.filter(kind => lines.count(line => line.contains(kind)) < 20).is_empty()
 }
