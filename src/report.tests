@@ -283,6 +283,115 @@ fn Trial.uncovered_areas(self, opened: Set<Vector>) -> List<Text> {
   lines
 }
 
+// The panel that shows at a place, by the rule in NOTES.md.
+fn Trial.showing(self, stack: [Square]) -> Size? {
+  stack.max_by(square => {
+    card = @sketch.cards[square.id]
+    (not @is_tab(square.id), card.arrow is not none, card.cells.size, -square.id)
+  })?.id
+}
+
+// One square's length of an edge, as the row of matching edges names it.
+data Rim { edge: Edge, step: Cell, point: Vector, name: Text }
+
+fn Trial.rims(self) -> List<Rim> {
+  var rims = List<Rim>()
+  for _, stack in @squares().group_by(square => square.tile.middle) {
+    for Square { id, cell, tile } in stack {
+      for step in steps {
+        edge = edge_of(cell, step)
+        is_dotted = @sketch.is_dotted.get(edge) else continue
+        name = match @sketch.card_at(beside(cell, step)) {
+          some(other) if other == id or is_dotted => {
+            if step.0 + step.1 < 0 { continue }
+            if is_dotted {
+              "fold of {@title(id)} and {@title(other)}"
+            } else {
+              "slit in {@title(id)}"
+            }
+          }
+          else => if @showing(stack) == id { @title(id) } else { continue }
+        }
+
+        rims.push(Rim { edge, step, point: plus(tile.middle, tile.toward(step)), name })
+      }
+    }
+  }
+
+  rims
+}
+
+// Reads each run of capitals in the flat pattern as a person would, and finds the edge that it's
+// on.
+fn Trial.lettered_rims(self, rims: [Rim], name_width: Int) -> List<(Text, Rim)> {
+  picture = @section("Flat pattern")
+  edges = @sketch.is_dotted.keys()
+  (some(left), some(top), some(margin)) = (
+    edges.map(edge => edge.0).min(),
+    edges.map(edge => edge.1).min(),
+    picture.filter_map(row => row.find('+')).min(),
+  ) else panic("there's an outline")
+
+  var found = List<(Text, Rim)>()
+  for row, line in picture {
+    var end = 0
+    for run in line.bytes.chunks_by(c => c is 'A'..='Z') {
+      start = end
+      end += run.size
+      if run[0] is not 'A'..='Z' { continue }
+
+      marked = rims.filter(rim => {
+        column = margin + (rim.edge.0 - left) * (name_width + 1)
+        is_its_side = if rim.step.0 + rim.step.1 > 0 { end == column } else { start == column + 1 }
+        rim.edge.1 - top == row
+          and (start <= column < end or (is_its_side and line[column] is '|' | '/'))
+      })
+
+      expect marked.size == 1
+      found.push((copy line[start..end], marked[0]))
+    }
+  }
+
+  found
+}
+
+// Returns a line for each seam, and one more if a cut had a letter on one of its sides.
+fn Trial.compare_letters(self) -> List<Text> {
+  rims = @rims()
+  meetings = rims.group_by(rim => rim.point)
+  rows = @section("Matching edges").map(row => row.words().list())
+  lettered =
+    @lettered_rims(rims, rows.last().map(row => row[0].size) else 1).group_by(found => found.0)
+  expect lettered.keys().sorted() == rows.map(row => copy row[0]).sorted()
+
+  for row in rows {
+    marked = (lettered.get(row[0]) else panic("it was just compared")).map(found => found.1)
+    there = meetings.get(marked[0].point) else panic("a rim is at its own point")
+    expect marked.size > 1 and Set.of(marked) == Set.of(there)
+    expect row[3..].join(" ").split_text(" = ").map(name => copy name).sorted()
+      == marked.map(rim => rim.name).sorted()
+  }
+
+  lengths = rows.map(row => row[1].to_int() else panic("a length is a number"))
+  expect lengths.sum() == meetings.count((_, there) => there.size > 1)
+
+  @section("Matching edges") + @section("Flat pattern").filter(line => line.contains("/"))
+}
+
+// A square of a view is shaded just when it's a hole.
+fn Trial.compare_views(self, opened: Set<Vector>) {
+  page = @section("Sides")
+  solid = Set.of(@solid_squares().map(square => square.tile.middle))
+  for (name, out, right, down) in outlooks {
+    for (column, row), middle in @side_squares(out, right, down) {
+      top = page.find_where(line => line.contains(name)) else panic("the side has no view")
+      left = page[top].find_bytes(name) else panic("it was just found")
+      is_hole = not solid.has(middle) and not opened.has(middle) and @open_side != name
+      expect (page[top + 2 + 2 * row][left + 2 + 4 * column] == '#') == is_hole
+    }
+  }
+}
+
 // Compares the report with the model, and returns lines that say what the carton had in it.
 fn Trial.compare(self) -> List<Text> {
   if @tiles is none {
@@ -293,6 +402,7 @@ fn Trial.compare(self) -> List<Text> {
   size = "{@length((1, 0, 0))} wide x {@length((0, 1, 0))} deep x {@length((0, 0, 1))} high"
   expect @report.lines()[1] == "Finished size: {size}"
   expect @section("Overlaps") == @overlaps()
+  seams = @compare_letters()
 
   flat: List<Text> = if @length((0, 0, 1)) == 0 {
     ["Flat: no wall stands up from the base."]
@@ -311,9 +421,10 @@ fn Trial.compare(self) -> List<Text> {
 
   areas = @uncovered_areas(opened)
   expect @section("Problems") == before + areas + after
+  @compare_views(opened)
 
   excused: List<Text> = if areas == @uncovered_areas(Set()) { [] } else { ["Excused"] }
-  before + areas + after + @overlaps() + excused
+  before + areas + after + @overlaps() + seams + excused
 }
 
 test "a random carton's report agrees with the model" (seed: u64) {
@@ -331,7 +442,7 @@ test "so do 1,000 fixed ones, which have plenty of each kind of fault" {
   kinds = [
     "Tear", "Flat", "Loose", "Collision", "doesn't land", "no panel behind", "Upside-down",
     "Sideways", "ends up on the top", ": 2 squares", "Open side", "Uncovered", "squares within",
-    "Excused",
+    "Excused", "fold of", "slit in", "AA ", "2 long", "/",
   ]
   expect kinds.filter(kind => lines.count(line => line.contains(kind)) < 20).is_empty()
 }

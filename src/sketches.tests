@@ -56,7 +56,11 @@ pub fn Sketch.of(edit rng: Rng) -> Sketch {
     for y in 0..rng.between(2, 3) { owners[(x, y)] = 0 }
   }
 
-  for owner in 1..rng.between(2, 14) { add_flap(edit owners, edit hinges, owner, edit rng) }
+  // A large one may have more seams than there are letters.
+  is_large = rng.below(16) == 0
+  for owner in 1..if is_large { 120 } else { rng.between(2, 14) } {
+    add_flap(edit owners, edit hinges, owner, edit rng)
+  }
 
   // Windows and notches.
   for window in 0..rng.below(3) {
@@ -71,7 +75,8 @@ pub fn Sketch.of(edit rng: Rng) -> Sketch {
       other = owners.get(beside(cell, step))
       if other != owner {
         // A stray fold may close a ring, and tear.
-        is_dotted[edge] = other is not none and (hinges.has(edge) or rng.below(60) == 0)
+        is_stray = not is_large and rng.below(60) == 0
+        is_dotted[edge] = other is not none and (hinges.has(edge) or is_stray)
       } else if rng.below(40) == 0 {
         is_dotted[edge] = false  // A slit.
       }
