@@ -85,6 +85,8 @@ pub fn parse(text: Str) -> Drawing {
     }
   }
 
+  claim if succeeds { are_marked_open(lines_of(text), result.open_sides) }
+
   page = read_page(text)
   spec drawn = page.rows
   var rows = take page.rows
@@ -114,12 +116,37 @@ pub fn parse(text: Str) -> Drawing {
   drawing
 }
 
+fn lines_of(text: Str) -> List<Str> { text.trim_prefix("\u{feff}").lines() }
+
+// Whether a side's name is one of the words after the line's keyword.
+spec fn names_side(line: Str, side: Side) -> Bool {
+  start = line.size - line.trim_start().size + open_keyword.size
+  start <= line.size
+    and line.bytes[start..].lower_ascii().replace(",", " ").word_list().has(side.name.bytes)
+}
+
+// Whether these are just the sides that the `open:` lines name.
+spec fn are_marked_open(lines: [Str], sides: [Side]) -> Bool {
+  every side: Side {
+    sides.has(side) == any line in lines {
+      not line.trim_start().starts_with("#")
+        and line.trim_start().lower_ascii().starts_with(open_keyword)
+        and names_side(line, side)
+    }
+  }
+}
+
 // A comment or an `open:` line leaves an empty row.
 data Page { rows: List<List<Char>>, open_sides: List<Side> }
 
 fn read_page(text: Str) -> Page {
+  claim if succeeds { are_marked_open(lines_of(text), result.open_sides) }
+
   var rows = List<List<Char>>(), open_sides = List<Side>()
-  for index, line in text.trim_prefix("\u{feff}").lines() {
+  lines = lines_of(text)
+  for index, line in lines {
+    invariant are_marked_open(lines[..index], open_sides)
+
     if line.trim_start().starts_with("#") {
       rows.push([])
     } else if line.trim_start().lower_ascii().starts_with(open_keyword) {
@@ -135,6 +162,10 @@ fn read_page(text: Str) -> Page {
 
 // Reads a line such as "open: top, front".
 fn read_sides(text: Str, line: Int) -> List<Side> {
+  claim if succeeds {
+    every side: Side { result.has(side) == names_side(text, side) }
+  }
+
   start = text.size - text.trim_start().size + open_keyword.size
   bad = BadDrawing { mistake: :unknown_side, position: Position { line, column: start + 1 } }
   names = text[start..].lower_ascii().replace(",", " ")
