@@ -43,6 +43,8 @@ spec fn reach(pose: Pose, arrow: Heading) -> Int {
 // Whether the arrow was drawn, and ends up with that tilt. On a wall it's upside down if it falls.
 // On a lid it's upside down if it points at someone who stands at the chosen front.
 pub spec fn is_tilted(carton: Carton, label: TiltedLabel) -> Bool {
+  opaque
+
   panel = carton.pattern.panels.get(label.panel) else return false
   pose = carton.poses.get(label.panel) else return false
   is_wall = pose.across.dz != 0 or pose.down.dz != 0
@@ -61,7 +63,14 @@ pub spec fn lists_tilted_labels(carton: Carton, listed: [TiltedLabel]) -> Bool {
 pub fn tilted_labels(carton: Carton) -> List<TiltedLabel> {
   claim lists_tilted_labels(carton, result)
 
-  carton.pattern.ids().flat_map(id => tilted_on(carton, id))
+  ids = carton.pattern.ids()
+
+  // Every tilted label's panel is looked at.
+  prove every label: TiltedLabel {
+    if is_tilted(carton, label) { label.panel < ids.size and ids[label.panel] == label.panel }
+  }
+
+  ids.flat_map(id => tilted_on(carton, id))
 }
 
 fn tilted_on(carton: Carton, id: PanelId) -> List<TiltedLabel> {

@@ -34,6 +34,8 @@ pub spec fn Seam.passes(self, point: Point) -> Bool {
 // Whether the lip is on a line that was drawn around its panel, and is where folding puts that.
 // A fold or a slit has its lip on the left or upper side. A cut has one wherever its panel shows.
 pub spec fn is_lip(carton: Carton, shown: Map<Point, PanelId>, lip: Lip) -> Bool {
+  opaque
+
   carton.pattern.panels.get(lip.panel) is some(panel)
     and carton.poses.get(lip.panel) is some(pose)
     and any border in panel.borders { lip.is_on(border, pose, shown) }
@@ -131,7 +133,16 @@ spec fn are_meetings(carton: Carton, shown: Map<Point, PanelId>, meetings: Meeti
 fn meetings_of(carton: Carton, shown: Map<Point, PanelId>) -> Meetings {
   claim are_meetings(carton, shown, result)
 
-  all_lips(carton, shown).group_by(lip => lip.point)
+  lips = all_lips(carton, shown)
+  meetings = lips.group_by(lip => lip.point)
+
+  // Grouping neither loses a lip nor adds one.
+  prove every point, group in meetings {
+    every lip in group { lips.has(lip) and lip.point == point }
+  }
+
+  prove every lip in lips { meetings.get(lip.point) is some(group) and group.has(lip) }
+  meetings
 }
 
 spec fn are_alike(lips: [Lip], others: [Lip]) -> Bool {
