@@ -99,8 +99,6 @@ pub fn parse(text: Str) -> Drawing {
 
   spec origin = drawing.origin
   for index, edit row in rows {
-    invariant drawing.origin == origin and rows.size == drawn.size
-    invariant every at in index..rows.size { rows[at] == drawn[at] }
     invariant every spot: Spot {
       drawing.lines.get(spot) == line_drawn(drawn[..index], origin, spot)
     }
@@ -227,7 +225,6 @@ fn Drawing.take_lines(edit self, edit row: List<Char>, line: Int) {
   }
 
   for at in 0..row.size {
-    invariant @origin == old @origin and row.size == (old row).size
     invariant every later in at..row.size {
       row[later] == (old row)[later]
         or ((line - @origin.line) % 2 == 0

@@ -110,9 +110,6 @@ pub fn Rectangle.squares(self) -> List<Spot> {
   for row in 0..@height() {
     for column in 0..@width() {
       invariant squares.size > 0 or @width() <= 0 or (row == 0 and column == 0)
-      invariant if squares.first() is some(first) {
-        first.x == @low.x + 1 and first.y == @low.y + 1
-      }
 
       invariant every spot: Spot {
         squares.has(spot)
@@ -187,7 +184,7 @@ pub fn connected(squares: [Spot], is_barrier: fn(Spot) -> Bool) -> List<List<Spo
 
   wanted = Set.of(squares)
   var groups = List<List<Spot>>(), seen = Set<Spot>()
-  for done, first in squares {
+  for first in squares {
     invariant every square: Spot {
       seen.has(square) == any group in groups { group.has(square) }
     }
@@ -196,13 +193,6 @@ pub fn connected(squares: [Spot], is_barrier: fn(Spot) -> Bool) -> List<List<Spo
       hangs_together(group, is_barrier)
         and is_fenced(group, squares, is_barrier)
         and has_no_repeats(group)
-    }
-
-    invariant are_apart(groups)
-    invariant if done == 0 {
-      groups.size == 0
-    } else {
-      groups.size > 0 and groups[0].has(squares[0])
     }
 
     if seen.has(first) { continue }
@@ -218,7 +208,6 @@ pub fn connected(squares: [Spot], is_barrier: fn(Spot) -> Bool) -> List<List<Spo
       }
     }
 
-    prove is_fenced(group, squares, is_barrier)
     groups.push(group)
   }
 
@@ -262,13 +251,11 @@ fn spread(
   while done < group.size {
     invariant every spot: Spot { seen.has(spot) == ((old seen).has(spot) or group.has(spot)) }
     invariant every spot in group { not (old seen).has(spot) }
-    invariant hangs_together(group, is_barrier) and has_no_repeats(group)
     invariant every at in 0..done { is_explored(group[at], wanted, seen, is_barrier) }
 
     square = group[done]
     for turn, heading in Heading.all {
       invariant every spot: Spot { seen.has(spot) == ((old seen).has(spot) or group.has(spot)) }
-      invariant every spot in group { not (old seen).has(spot) }
       invariant hangs_together(group, is_barrier) and has_no_repeats(group)
       invariant done < group.size and group[done] == square
       invariant every at in 0..done { is_explored(group[at], wanted, seen, is_barrier) }

@@ -95,27 +95,18 @@ fn lettered_picture(pattern: Pattern, seams: [Seam]) -> Picture {
 
   // A square has room for a seam's name at each end, so squares widen when names go past Z.
   name_width = letter(max(seams.size - 1, 0)).size
-  prove every index in 0..seams.size { spelling(index).size <= name_width } by {
-    names_grow(index, seams.size - 1)
-  }
+  prove every index in 0..seams.size { spelling(index).size <= name_width }
 
   lines = pattern.drawing.lines
   var picture = Picture(Rectangle.around(lines.keys()), name_width + 1, lines, has_letters: true)
   shared_cuts = cuts_between_panels(pattern)
   write_dividers(edit picture, shared_cuts, seams)
   write_names(edit picture, pattern, shared_cuts, seams)
-  spec lettered = picture
   for id, panel in pattern.panels {
-    invariant picture.has_grid_of(lettered) and picture.has_capitals_of(lettered)
-
     picture.caption(panel.squares, "{id + 1}", panel.name, panel.arrows)
   }
 
-  for opening in pattern.openings {
-    invariant picture.has_grid_of(lettered) and picture.has_capitals_of(lettered)
-
-    picture.caption_opening(opening.squares)
-  }
+  for opening in pattern.openings { picture.caption_opening(opening.squares) }
 
   picture
 }
@@ -234,7 +225,6 @@ fn write_name(edit picture: Picture, edge: Spot, slot: Slot, name: [u8]) {
   }
 
   for at, byte in name {
-    invariant picture.has_grid_of(old picture)
     invariant every row: Int, column: Int, c: Char {
       picture.shows(row, column, c)
         == if any earlier in 0..at { (old picture).is_at(row, column, edge, start + earlier) } {

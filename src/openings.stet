@@ -109,9 +109,6 @@ fn guiding_poses(pattern: Pattern, poses: Poses, opening: Opening) -> List<Pose>
   }
 
   entries = lengths.entry_list().sorted_by(entry => (entry.key.0, -entry.value))
-  prove every key: (Bool, Pose) {
-    lengths.has(key) == any entry in entries { entry.key == key }
-  }
 
   entries.map(entry => entry.key.1)
 }

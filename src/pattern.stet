@@ -449,17 +449,8 @@ fn Region.borders(self, drawing: Drawing, panel_at: Map<Spot, PanelId>) -> List<
   }
 
   var borders = List<Border>()
-  for done, square in @squares {
-    for turn, heading in Heading.all {
-      invariant has_every_border(drawing, @squares[..done], borders)
-      invariant every tried in Heading.all[..turn] {
-        every edge: Spot {
-          if square.steps_to(tried, edge) and drawing.lines.has(edge) {
-            any border in borders { border.edge == edge and border.heading == tried }
-          }
-        }
-      }
-
+  for square in @squares {
+    for heading in Heading.all {
       edge = square.step(heading)
       line = drawing.lines.get(edge) else continue
       borders.push(Border { edge, heading, line, neighbor: panel_at.get(square.next(heading)) })

@@ -53,8 +53,6 @@ pub fn Picture.new(
   }
 
   for edge, line in lines {
-    invariant picture.has_no_capitals()
-
     is_level = edge.is_level_edge()
     reach = if is_level { half_width - 1 } else { 0 }
     for offset in -reach..=reach { picture.put(edge, offset, stroke(line, is_level)) }

@@ -110,10 +110,6 @@ pub fn find_seams(carton: Carton) -> List<Seam> {
     run_meets(carton, shown, meetings, seam)
   }
 
-  prove every point, lips in meetings {
-    if lips.size > 1 { is_on_run(meetings, seams, point) }
-  }
-
   proof runs_have_every_meeting(carton, shown, meetings, seams)
   seams
 }
@@ -197,7 +193,6 @@ fn runs(meetings: Meetings) -> List<Seam> {
   var seams = List<Seam>()
   for start, lips in meetings {
     invariant every seam in seams { is_run(meetings, seam) and not _rest.has(seam.start) }
-    invariant never_overlap(seams)
     invariant every point, there in meetings {
       _rest.has(point) or is_accounted_for(meetings, seams, point, there)
     }

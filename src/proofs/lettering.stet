@@ -1,13 +1,6 @@
 // Why no seam's name is written over another's.
 part of lettering
 
-proof fn names_grow(index: Int, later: Int) {
-  require -1 <= index <= later
-  claim spelling(index).size <= spelling(later).size
-
-  if index >= 0 { names_grow(index / 26 - 1, later / 26 - 1) }
-}
-
 proof fn names_miss(
   picture: Picture,
   pattern: Pattern,
@@ -51,8 +44,6 @@ proof fn one_seam_passes(seams: [Seam], one: Int, other: Int, point: Point) {
   require never_overlap(seams), 0 <= one < seams.size, 0 <= other < seams.size
   require seams[one].passes(point), seams[other].passes(point)
   claim one == other
-
-  prove seams.count(seam => seam.passes(point)) <= 1
 }
 
 // Lips on one line are on one panel's square, unless the line is a cut between two panels.

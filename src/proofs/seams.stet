@@ -32,6 +32,8 @@ proof fn one_run_passes(meetings: Meetings, one: Seam, other: Seam, point: Point
 
   if one.passes(point) and other.passes(point) {
     prove are_alike(one.lips, other.lips) and one.along == other.along
+
+    // Neither starts later than the other, or its edges would have met before its start.
     starts_no_later(meetings, one, other, point)
     starts_no_later(meetings, other, one, point)
   }
@@ -53,7 +55,6 @@ proof fn starts_no_later(meetings: Meetings, one: Seam, other: Seam, point: Poin
     }
 
     prove other.passes(before)
-    prove carries_on(meetings, before, one.lips)
   }
 }
 
@@ -80,17 +81,6 @@ proof fn runs_have_every_meeting(
       if is_run(meetings, seam) and is_lip(carton, shown, one) and seam.passes(one.point) {
         any lip in seam.lips { lip.is_like(one) }
       }
-    }
-  }
-
-  prove every one: Lip, other: Lip {
-    if is_lip(carton, shown, one)
-        and is_lip(carton, shown, other)
-        and one != other
-        and one.point == other.point {
-      meetings.get(one.point) is some(lips)
-        and lips.size > 1
-        and is_on_run(meetings, seams, one.point)
     }
   }
 }
