@@ -89,6 +89,10 @@ pub fn Pose.toward(self, heading: Heading) -> Side {
 pub fn Pose.facing(self) -> Side {
   claim is_right_angle(result, @across) and is_right_angle(result, @down)
 
+  // Print that's read from the front faces the front, so nothing is mirrored. Folds from this pose
+  // lead to all the others, and `is_hinged` says how each one turns the print.
+  claim if @across == :right and @down == :bottom { result == :front }
+
   x = @down.dy * @across.dz - @down.dz * @across.dy
   y = @down.dz * @across.dx - @down.dx * @across.dz
   z = @down.dx * @across.dy - @down.dy * @across.dx
