@@ -36,6 +36,22 @@ test "words may cross the grid, and arrows needn't stand apart" {
     == [:word("dust-flap"), :arrow(:up), :arrow(:down), :word("côté"), :arrow(:left)]
 }
 
+test "each way of writing an arrow is read" {
+  (sign, heading) = each(
+    ("^", Heading.up),
+    ("↑", Heading.up),
+    (">", Heading.right),
+    ("→", Heading.right),
+    ("v", Heading.down),
+    ("V", Heading.down),
+    ("vv", Heading.down),
+    ("↓", Heading.down),
+    ("<", Heading.left),
+    ("←", Heading.left),
+  )
+  expect marks("+---+\n  {sign}") == [:arrow(heading)]
+}
+
 test "writing on the grid belongs to the square after it" {
   expect parse("    +---+\n\na").writings[0].square == Spot { x: -1, y: 3 }
 }

@@ -60,6 +60,22 @@ test "with no base named, the largest panel is used and the report says so" with
   })
 }
 
+test "a panel named bottom is the base, unless one is named base" with scenarios {
+  with_tool(() => {
+    expect run_command("", input: crate.replace(" base  ", "Bottom ")).stdout
+      .contains("Base: panel 6 Bottom\n")
+    expect run_command("", input: crate.replace("  lid  ", "bottom ")).stdout
+      .contains("Base: panel 6 base\n")
+  })
+}
+
+test "a piece that drops out is listed with its size and place" with scenarios {
+  with_tool(() => {
+    expect run_command("", input: "+---+-------+\n| a |       |\n+---+-------+").stdout
+      .contains("\nCut out\n  2 x 1 at line 2, column 7\n")
+  })
+}
+
 test "a choice that can't be met exits with 2" with scenarios {
   with_tool(() => {
     expect run_command("crate --base 7") == refused(`no panel is called "7"`)

@@ -86,3 +86,17 @@ test "an opening that lands off the carton, or only touches a tab, excuses nothi
     """)
     == [(:top, 2)]
 }
+
+test "an opening follows a dotted line first, and then the longest border" {
+  carton = folded("""
+    +---+-----------+---+
+    |   | open      :   |
+    +   +           +   +
+    |   |           :   |
+    +...+-----------+...+
+    | base              |
+    +-------------------+
+    """)
+  guides = guiding_poses(carton.pattern, carton.poses, carton.pattern.openings[0])
+  expect guides.map(pose => pose.facing()) == [:left, :bottom, :front]
+}
