@@ -63,24 +63,36 @@ In the lettered pattern, a cut between two panels has a letter for each: `A|B` f
 and `A/B` for above and below.
 
 ## What's proved, and what's tested
-Proved, for any set of panels:
-- Wherever a panel is put, any two points on it stay as far apart as they were drawn.
-- No panel gets a place in the carton unless dotted lines join it to the base.
-- Every dotted line between panels of the carton is a right-angle fold, or else the carton is
-  reported as tearing. This one is checked on every run, and the check is proved exact.
+The proofs are about runs that give a report. That a run doesn't crash, and that a good drawing isn't
+refused, are only tested.
+
+| Proved | Only tested |
+|-|-|
+| **Lines.** There's a fold just where a row has dots on the grid, and a cut just where it has a solid line. A side is open just when an `open:` line names it. | Splitting the text into rows, finding the first corner, and reading words and arrows. |
+| **Panels.** Each is just the squares that its lines enclose, with just those lines as its borders, and just the arrows that were read in it. It has a fold or some writing. An opening says `open` and nothing else. No square with a fold or writing is dropped. | A panel's name and number, whether it's a glue tab, and the list of cut-out pieces. |
+| **Standing.** The base isn't a tab and lies print down. A panel that's given as the front in the report faces the front. | That they're the panels that you chose. |
+| **Folding.** Any two points on a panel stay as far apart as they were drawn. No panel gets a place unless dotted lines join it to the base. Every dotted line between panels of the carton is a right-angle fold, or else a fold that isn't is reported as a tear. That's checked on every run, and the check is proved exact. | That a carton is only said to tear if there's no way to fold it. |
 
 And for a carton that doesn't tear:
-- A panel that gets no place is reported.
-- A glue tab is reported just when some square of it isn't against a panel other than a tab.
-- A square of any of the six sides is listed just when no panel other than a tab is on it, and it
-  isn't marked as open. Measuring the box that gives those sides, and working out where a drawn
-  opening lands, are only tested.
-- An arrow on a wall is reported as upside down just when it points down, and as sideways just when
-  it's level. Arrows on the lid are only tested.
-- The edges of a seam touch at the place where they're lettered. Finding every seam, and its length,
-  is only tested.
-- The list of problems is as long as the list of faults, and a carton passes just when there are none.
 
-Only tested: reading the drawing into panels, choosing the base and the front, the finished size,
-overlaps, panels that pass through each other, the pictures, and the report's words. The tests
-include boxes with known faults that are unfolded at random, and all 216 shapes of six squares.
+| Proved | Only tested |
+|-|-|
+| **Size.** No panel but a glue tab sticks out of the finished size, and one reaches each side of it. | |
+| **Loose panels.** A panel is listed just when it gets no place. | |
+| **Glue tabs.** A tab is listed just when some square of it isn't against a panel other than a tab, and with the number of such squares. | |
+| **Uncovered areas.** A square of any of the six sides is listed just when no panel other than a tab is on it, and it isn't marked as open. Each area is all of one hole. | |
+| **Openings.** Each square that an opening excuses has a drawn square of its own, put there by carrying on or turning from a panel beside that opening. | Which panel it follows, where they disagree. |
+| **Labels.** An arrow is listed just when it's upside down or sideways, on a wall or, with a chosen front, on a lid. | |
+| **Seams.** A seam's edges meet along its whole length. Wherever two edges meet there's just one seam, unless one is a cut that's hidden behind another panel. | Which of two overlapping panels hides the other, and the rows under "Matching edges". |
+| **Letters.** In the flat pattern's grid of characters, each seam's name is written in full at each of its edges, and there's no other capital. No two seams have the same name. | That the grid is given the carton's seams and is printed, and its lines and captions. |
+
+It's also proved that the report begins with the verdict, the size and one line for each listed fault,
+which gives that fault's own panel, side, place and number of squares. A carton passes just when there
+are none, so one that passes has no unmarked hole, loose panel or unsupported tab.
+
+Also only tested: overlaps, panels that pass through each other, the views, that no fault is listed
+twice, that the command passes each step's result to the next, and the exit codes. The tests include:
+- Boxes with known faults, unfolded at random, with windows, slits, openings, tabs and a chosen front.
+- Random cartons with odd-shaped panels, which a plain model folds too (src/sketches.tests). Their size,
+  problems, overlaps, letters and shaded holes are read back from the report and compared.
+- All 216 shapes of six squares.
