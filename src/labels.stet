@@ -19,6 +19,8 @@ fn proper_direction(facing: Side, has_front: Bool) -> Side? {
 }
 
 fn tilt_of(pose: Pose, arrow: Heading, has_front: Bool) -> Tilt? {
+  claim every tilt: Tilt { (result == tilt) == has_tilt(pose, arrow, has_front, tilt) }
+
   proper = try proper_direction(pose.facing(), has_front)
   actual = pose.toward(arrow)
   if actual == proper {
@@ -40,20 +42,26 @@ spec fn reach(pose: Pose, arrow: Heading) -> Int {
   pose.across.dy * arrow.dx + pose.down.dy * arrow.dy
 }
 
-// Whether the arrow was drawn, and ends up with that tilt. On a wall it's upside down if it falls.
-// On a lid it's upside down if it points at someone who stands at the chosen front.
-pub spec fn is_tilted(carton: Carton, label: TiltedLabel) -> Bool {
+// On a wall, an arrow is upside down if it falls. On a lid, it's upside down if it points at
+// someone who stands at the chosen front.
+spec fn has_tilt(pose: Pose, arrow: Heading, has_front: Bool, tilt: Tilt) -> Bool {
   opaque
 
-  panel = carton.pattern.panels.get(label.panel) else return false
-  pose = carton.poses.get(label.panel) else return false
   is_wall = pose.across.dz != 0 or pose.down.dz != 0
-  is_judged = is_wall or (pose.facing() == :top and carton.stance.front is not none)
-  uprightness = if is_wall { rise(pose, label.arrow) } else { reach(pose, label.arrow) }
-  panel.arrows.has(label.arrow) and is_judged and match label.tilt {
+  is_judged = is_wall or (pose.facing() == :top and has_front)
+  uprightness = if is_wall { rise(pose, arrow) } else { reach(pose, arrow) }
+  is_judged and match tilt {
     :upside_down => uprightness < 0
     :sideways => uprightness == 0
   }
+}
+
+// Whether the arrow was drawn, and ends up with that tilt.
+pub spec fn is_tilted(carton: Carton, label: TiltedLabel) -> Bool {
+  carton.pattern.panels.get(label.panel) is some(panel)
+    and panel.arrows.has(label.arrow)
+    and carton.poses.get(label.panel) is some(pose)
+    and has_tilt(pose, label.arrow, carton.stance.front is not none, label.tilt)
 }
 
 pub spec fn lists_tilted_labels(carton: Carton, listed: [TiltedLabel]) -> Bool {
