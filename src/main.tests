@@ -141,6 +141,20 @@ test "the examples give their whole reports" with scenarios {
   })
 }
 
+fn tea_box_with(drawn: Str, replacement: Str) -> Text {
+  tea_box.utf8_lossy().replace(drawn, replacement)
+}
+
+test "a no-break space, or any other of one column, reads as a space" with scenarios {
+  space = each("\u{a0}", "\u{2009}", "\u{202f}")
+  with_tool(() => {
+    expect run_command("", input: tea_box_with("back ^", "back{space}v")).stdout
+      .contains("Upside-down label: the v on panel 7 back ends up on the back")
+    expect run_command("", input: tea_box_with("  ", " {space}"))
+      == CommandResult { stdout: tea_box_report.utf8_lossy() }
+  })
+}
+
 test "a front that lies flat is passed over, and the report says so" with scenarios {
   with_tool(() => {
     expect run_command("crate --base back").stdout
