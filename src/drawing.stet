@@ -178,7 +178,7 @@ fn characters(text: Str, line: Int) -> List<Char> {
     fail BadDrawing { mistake: :odd_width, position: Position { line, column: at + 1 } }
   }
 
-  row
+  row.map(c => if c.is_space() { ' ' } else { c })
 }
 
 fn first_corner(rows: [List<Char>]) -> Position {
