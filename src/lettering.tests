@@ -50,6 +50,12 @@ test "a panel's name can't pass for a seam's letter" {
       """
 }
 
+test "nor can a name in another alphabet" {
+  // The first two are Cyrillic and Greek, and look just like B and A.
+  (name, shown) = each(("\u{412}", "\u{432}"), ("\u{391}", "\u{3b1}"), ("É", "é"))
+  expect lettered("+---+\n| {name} |\n+---+") == "+---+\n|1 {shown}|\n+---+"
+}
+
 // A seam with one lip. Only its edge and heading matter to the picture.
 fn seam_at(x: Int, y: Int, heading: Heading) -> Seam {
   point = Point { x: 0, y: 0, z: 0 }
