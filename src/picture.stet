@@ -1,4 +1,5 @@
 // Draws lines and captions in characters, in the same style as the input.
+import unicode
 import ./drawing { Line, text_of }
 import ./flat { Heading, Rectangle, Spot }
 
@@ -179,7 +180,8 @@ fn Picture.write_on_blank(edit self, row: Int, column: Int, c: Char) {
   claim @has_grid_of(old self)
   claim if @has_letters { @has_capitals_of(old self) }
 
-  @rows[row][column] = if @has_letters { c.lower_ascii() } else { c }
+  // The prover can't see that Unicode's tables never give A to Z, so lower_ascii says so.
+  @rows[row][column] = if @has_letters { unicode.lower_char(c).lower_ascii() } else { c }
 }
 
 fn Picture.is_blank(self, top: Int, left: Int, height: Int, width: Int) -> Bool {
