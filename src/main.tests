@@ -155,6 +155,25 @@ test "a no-break space, or any other of one column, reads as a space" with scena
   })
 }
 
+test "a line or an arrow that can't be read doesn't pass for a name" with scenarios {
+  unmarked = tea_box_with("| open  |", "|       |")
+  input = each(
+    unmarked
+      .replace("+   +-------+   +", "+   ┌───────┐   +")
+      .replace("   |       |  ", "   │       │  "),
+    unmarked.replace("+   +-------+   + side", "+   +=======+   + side"),
+    unmarked.replace("+   +-------+   + side", "+   +-2-----+   + side"),
+    tea_box_with("back ^", "back ▼"),
+    tea_box_with("back ^", "back⬇ "),
+    tea_box_with(" back ^ ", "back (v)"),
+  )
+  with_tool(() => {
+    run = run_command("", input: input)
+    expect run.exit_code == 2
+    expect run.stderr.contains("this isn't a line, an arrow or a name")
+  })
+}
+
 test "a front that lies flat is passed over, and the report says so" with scenarios {
   with_tool(() => {
     expect run_command("crate --base back").stdout
