@@ -78,3 +78,57 @@ test "what can't be placed on the grid is refused" {
   expect refusal("+---+\n|箱 |") == mistake_at(:odd_width, 2, 2)
   expect refusal("+---+\n|\u{1b}  |") == mistake_at(:odd_width, 2, 2)
 }
+
+// Each punctuation mark and symbol that Unicode has.
+fn symbols() -> List<Char> {
+  List
+    .filled_by(0x20000, code => Char.of(u32(code)))
+    .filter_map(c => c)
+    .filter(c => unicode.is_punctuation_or_symbol(c))
+}
+
+fn has_a_name(text: Str) -> Bool {
+  refusal(text) is none and marks(text).any(mark => mark is :word(_))
+}
+
+test "no symbol makes a name out of a line, or out of the arrow v" {
+  expect symbols()
+    .filter(c => has_a_name("+---+{c}{c}{c}+---+") or has_a_name("+---+\n| {c}v{c}"))
+    .is_empty()
+}
+
+test "a measurement can't be written in a line" {
+  (stroke, number, before) = (each("-", "."), each("2", "12"), each(0..6))
+  after = 7 - before - number.size
+  expect refusal("+---+{stroke.repeat(before)}{number}{stroke.repeat(after)}+---+") is not none
+}
+
+test "only signs that a product's name could have are taken for writing" {
+  alone = symbols().filter(c => has_a_name("+---+\n| {c}"))
+  expect text_of(alone.filter(c => unicode.category(c) != :currency_symbol)) == "#%&?@©®°×№™"
+
+  // Against a word, punctuation is part of it. Arrows, bars and boxes are symbols.
+  joined =
+    symbols().filter(c => refusal("+---+\n a{c}") is none and marks("+---+\n a{c}").size == 1)
+  expect joined.filter(c => unicode.category(c) is :math_symbol | :modifier_symbol | :other_symbol)
+    == alone.filter(c => unicode.category(c) is :math_symbol | :modifier_symbol | :other_symbol)
+}
+
+test "ordinary names are read" {
+  name = each(
+    "Salt & Pepper",
+    "-20% NEW!",
+    "€ 3.50",
+    "(side 2)",
+    "Bob's \"best\"",
+    "Acme™ 3×2",
+    "½ lid",
+    "TV",
+    "in/out",
+    "flap_1",
+    "v2",
+    "No. 5",
+    "крышка",
+  )
+  expect marks("+---+\n {name}") == name.words().map(word => Mark.word(word))
+}
