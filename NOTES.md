@@ -49,3 +49,6 @@ SPEC.md is a brief, so these were decided without the owner.
   of the top's view, and at the upper edge of the bottom's.
 - A drawing is refused, with a line and a column, if its outline has a gap, a fold doesn't divide
   two areas, a line is off the grid, there's writing outside it, or a character isn't one column wide.
+- So is a word that could be a line or an arrow: one with a symbol such as `─`, `=`, `▼` or `;`, one
+  with no letter or number but `v`, or one that's written in a line, as in `+-2-+`. Currency signs
+  and `& % # @ ? © ® ™ ° × №` may be in a name, even alone. A no-break space is a space.

@@ -32,6 +32,7 @@ pub table Mistake  | message: Str {
   no_pattern       | "there's no pattern here: draw its corners with +"
   odd_width        | "this character isn't one column wide: use spaces, and not tabs"
   off_grid         | "this isn't on the grid: corners are 4 columns and 2 lines apart"
+  unknown_sign     | "this isn't a line, an arrow or a name: draw with + - | . : and ^ > v <"
   unknown_side     | "expected a side: front, right, back, left, top or bottom"
   outline_gap      | "this line has no card on either side: is there a gap in the outline?"
   fold_on_outline  | "this fold has card on one side only: is there a gap in the outline?"
@@ -292,7 +293,7 @@ fn Drawing.read_writings(edit self, row: [Char], line: Int) {
       :arrow(heading)
     } else {
       while at < row.size and row[at] != ' ' and arrow_sign(row[at]) is none { at += 1 }
-      read_word(text_of(row[start..at])) else fail BadDrawing { mistake: :off_grid, position }
+      @read_word(row[start..at], position)
     }
 
     // Writing on the grid belongs to the square after it, since no line runs through writing.
@@ -301,13 +302,54 @@ fn Drawing.read_writings(edit self, row: [Char], line: Int) {
   }
 }
 
-// Returns none for what looks like a piece of a line, so that a line which is drawn in the wrong
-// place can't pass for a name.
-fn read_word(word: Str) -> Mark? {
-  if word.bytes.all(c => c is 'v' | 'V') { return :arrow(:down) }
-  if word.bytes.all(c => c is '-' | '.') { return none }
-  if ["+", "|", ":", "--", ".."].any(stroke => word.contains(stroke)) { return none }
+// A line or an arrow that passed for a name would go unchecked, so a doubtful word is refused.
+fn Drawing.read_word(self, chars: [Char], position: Position) -> Mark {
+  word = text_of(chars)
+  if chars.all(c => c is 'v' | 'V') { return :arrow(:down) }
+  if chars.all(c => c is '-' | '.')
+      or ["+", "|", ":", "--", ".."].any(stroke => word.contains(stroke)) {
+    fail BadDrawing { mistake: :off_grid, position }
+  }
+
+  if not is_name(chars) or @is_in_a_line(chars, position) {
+    fail BadDrawing { mistake: :unknown_sign, position }
+  }
+
   :word(word)
+}
+
+fn is_name(word: [Char]) -> Bool {
+  if word is [c] and is_name_sign(c) { return true }
+
+  word.any(c => is_letter_or_number(c) and c is not 'v' | 'V')
+    and not word.any(c => is_drawing_sign(c))
+}
+
+// Such as "-2-" anywhere, or "-12" where a line would run from one corner to the next.
+fn Drawing.is_in_a_line(self, word: [Char], position: Position) -> Bool {
+  strokes = [word[0], word[word.size - 1]].count(c => is_stroke(c))
+  before = @spot_at(Position { ..position, column: position.column - 1 })
+  follows_corner = before.x % 2 == 0 and before.y % 2 == 0
+  strokes == 2 or (strokes == 1 and follows_corner and word.size == columns_per_square - 1)
+}
+
+fn is_letter_or_number(c: Char) -> Bool {
+  unicode.is_letter(c) or unicode.category(c) is :decimal_number | :letter_number | :other_number
+}
+
+// The signs that may be a word by themselves.
+fn is_name_sign(c: Char) -> Bool {
+  "&%#@?©®™°×№".contains("{c}") or unicode.category(c) == :currency_symbol
+}
+
+// Such as an arrow or part of a box. A missed shift key turns : into ; and | into \.
+fn is_drawing_sign(c: Char) -> Bool {
+  is_symbol = unicode.category(c) is :math_symbol | :modifier_symbol | :other_symbol
+  (is_symbol and not is_name_sign(c)) or c is ';' | '\\'
+}
+
+fn is_stroke(c: Char) -> Bool {
+  c is '.' | '·' | '…' or unicode.category(c) is :dash_punctuation | :connector_punctuation
 }
 
 pub fn text_of(row: [Char]) -> Text {
