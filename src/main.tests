@@ -86,6 +86,15 @@ test "a choice that can't be met exits with 2" with scenarios {
   })
 }
 
+test "a tear is reported, even if it keeps the chosen front from being a wall" with scenarios {
+  torn = "+---+---+\n|   :   |\n+...+...+---+\n|   :   : a |\n+---+---+---+"
+  with_tool(() => {
+    expect run_command("--base 1 --front a", input: torn.replace("...+...", "...+---")).stdout
+      .contains("Front: panel 5 a\n")
+    expect run_command("--base 1 --front a", input: torn) == run_command("--base 1", input: torn)
+  })
+}
+
 test "a problem is reported, and exits with 1" with scenarios {
   (input, problem) = each(
     (
