@@ -38,10 +38,14 @@ fn Trial.of(seed: u64) -> Trial? {
   base = try rng.choice(ids.filter(id => sketch.cards[id].name != "tab"))
   var tiles = sketch.fold(base, (1, 0, 0))
 
-  walls =
-    ids.filter(id => tiles is some(placed) and placed.get(sketch.cards[id].cells[0])?.out.2 == 0)
+  // A carton that tears has no walls, and has to be reported whichever panel is chosen.
+  walls = match tiles {
+    some(placed) => ids.filter(id => placed.get(sketch.cards[id].cells[0])?.out.2 == 0)
+    none => ids
+  }
+
   front = if rng.chance(0.6) { rng.choice(walls) } else { none }
-  if front is some(id) {
+  if tiles is not none and front is some(id) {
     for right in [(1, 0, 0), (0, 1, 0), (-1, 0, 0), (0, -1, 0)] {
       turned = sketch.fold(base, right) else panic("turning can't tear it")
       if turned.get(sketch.cards[id].cells[0])?.out == (0, -1, 0) { tiles = turned }
