@@ -1,6 +1,6 @@
 // Decides how the carton stands: which panel is underneath, and which way it's turned.
 import unicode
-import ./folding { fold }
+import ./folding { first_tear, fold }
 import ./pattern { PanelId, Pattern }
 import ./space { Point, Pose, Side }
 
@@ -47,7 +47,7 @@ pub fn choose(pattern: Pattern, choice: Choice) -> Stance {
   }
 
   turned = front.map(id => turn_to_front(pattern, base, id)) else none
-  if turned is none and choice.front is some(wanted) {
+  if turned is none and choice.front is some(wanted) and not tears(pattern, base) {
     fail BadChoice { message: "the front has to be a wall, and \"{wanted}\" doesn't fold into one" }
   }
 
@@ -75,6 +75,11 @@ fn turn_to_front(pattern: Pattern, base: PanelId, front: PanelId) -> Pose? {
     base_pose => fold(pattern.panels, base, base_pose).get(front) is some(pose)
       and pose.facing() == :front
   )
+}
+
+// A carton that tears has no shape, so there's no saying which panels are walls.
+fn tears(pattern: Pattern, base: PanelId) -> Bool {
+  first_tear(pattern.panels, fold(pattern.panels, base, base_poses[0])) is not none
 }
 
 fn named(pattern: Pattern, name: Str) -> List<PanelId> {
