@@ -27,6 +27,32 @@ test "a window is listed unless it says open, even round a corner" {
   expect holes(windowed.replace(" open ", "      ")) == [(:front, 2), (:right, 1)]
 }
 
+test "a window that wraps onto a sunken lid doesn't excuse the space above the front" {
+  expect holes("""
+    open: top, left, right
+    +---------------+
+    |      lid      |
+    +   +-------+   +
+    |   | open  |   |
+    +...+       +...+
+    |   |       |   |
+    +   +-------+   +
+    |     front     |
+    +...............+
+    |     base      |
+    +               +
+    |               |
+    +...............+
+    |               |
+    +               +
+    |    header     |
+    +               +
+    |               |
+    +---------------+
+    """)
+    == [(:front, 4)]
+}
+
 test "an opening excuses only its own place" {
   two_windows = """
     open: top, back, left, right
