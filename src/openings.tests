@@ -1,6 +1,10 @@
+import ./carton { Carton }
+import ./drawing
 import ./helpers { folded }
-import ./sides { uncovered_areas }
+import ./sides { Area, uncovered_areas }
+import ./sketches { Cell, Edge, Sketch, beside, edge_of, steps }
 import ./space { Side }
+import ./stance { Choice }
 
 fn holes(text: Str) -> List<(Side, Int)> {
   uncovered_areas(folded(text)).map(area => (area.side, area.squares.size))
@@ -125,4 +129,46 @@ test "an opening follows a dotted line first, and then the longest border" {
     """)
   guides = guiding_poses(carton.pattern, carton.poses, carton.pattern.openings[0])
   expect guides.map(pose => pose.facing()) == [:left, :bottom, :front]
+}
+
+fn holes_on(text: Str, base: Str) -> List<Area> {
+  pattern = Pattern.of(drawing.parse(text))
+  uncovered_areas(Carton.of(pattern, stance.choose(pattern, Choice { base })))
+}
+
+// A strip that's four squares broad. The window takes the middle two, for some of its length.
+fn strip(panel_at: [Int], is_upright: Bool, window_start: Int, window_end: Int) -> Text {
+  var owners = Map<Cell, Int>(), writings = Map<Cell, Text>(), is_dotted = Map<Edge, Bool>()
+  for along, panel in panel_at {
+    for across in 0..4 {
+      cell = if is_upright { (across, along) } else { (along, across) }
+      is_window = window_start <= along < window_end and 1 <= across <= 2
+      owners[cell] = if is_window { -1 } else { panel }
+      if is_window and writings.is_empty() { writings[cell] = "open" }
+    }
+  }
+
+  for cell, owner in owners {
+    for step in steps {
+      other = owners.get(beside(cell, step)) else -2
+      if other != owner { is_dotted[edge_of(cell, step)] = owner >= 0 and other >= 0 }
+    }
+  }
+
+  Sketch { is_dotted, cards: [], openings: [], writings }.text()
+}
+
+type Length = Int where 1 <= it <= 5
+
+// Most of these strips don't fold into plain boxes.
+test "cutting a marked window through any folds leaves the same squares uncovered" (
+  lengths: [Length; 6],
+  is_upright: Bool,
+  picks: (u8, u8),
+) {
+  panel_at = List.filled_by(6, panel => List.filled(lengths[panel], panel)).flat_map(run => run)
+  start = 1 + Int(picks.0) % (panel_at.size - 3)
+  end = start + 2 + Int(picks.1) % (panel_at.size - 2 - start)
+  expect holes_on(strip(panel_at, is_upright, start, end), "1")
+    == holes_on(strip(panel_at, is_upright, 0, 0), "1")
 }
