@@ -37,9 +37,11 @@ SPEC.md is a brief, so these were decided without the owner.
 - An `open:` line names sides as the carton stands in that run, so `--base` and `--front` change
   which panels it's about. A drawn opening moves with its panels.
 - A drawn opening carries straight on from the panels around it, or turns if its line is dotted. It
-  may wrap round a corner, and never excuses more squares than it has. "open here" is a panel's name.
+  doesn't carry on past a fold that touches it, so a window wraps round a corner with its card. It
+  never excuses more squares than it has. "open here" is a panel's name.
 - Where the panels around an opening disagree, it follows a dotted line before a solid one, and then
-  the longest border. It never follows a glue tab.
+  the longest border. Each square passes over a panel that would put it outside the finished size,
+  and excuses nothing if it ends up inside. It never follows a glue tab.
 - Where panels overlap, the one that shows is taken to be one that isn't a tab, then one with an
   arrow, then the largest, and then the first.
 - A fold is lettered where another edge meets it. A cut edge that's hidden behind another panel

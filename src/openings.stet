@@ -1,5 +1,6 @@
 // Works out where the openings that are drawn in the pattern end up.
-import ./flat { Spot, reversed }
+import ./drawing { Drawing }
+import ./flat { Heading, Spot, reversed }
 import ./folding { Poses }
 import ./pattern { Border, Opening, Pattern }
 import ./space { Bounds, Point, Pose, is_hinged }
@@ -34,7 +35,45 @@ pub spec fn are_marked(pattern: Pattern, poses: Poses, landings: Landings) -> Bo
   }
 }
 
-// Whether each square of the opening that a panel beside it would put on a side has landed on one.
+// Whether the square is beyond a fold that touches the opening, from a panel with this pose.
+spec fn is_round_corner(
+  pattern: Pattern,
+  poses: Poses,
+  opening: Opening,
+  guide: Pose,
+  square: Spot,
+) -> Bool {
+  any border in opening.borders {
+    follows(pattern, poses, border, guide) and any heading: Heading {
+      ends_at_fold(pattern.drawing, border, heading) and is_beyond(square, border.edge, heading)
+    }
+  }
+}
+
+// Whether a panel beside the opening would put the square on a side, with no corner between them,
+// and none would put it anywhere else in the carton.
+spec fn must_land(
+  pattern: Pattern,
+  poses: Poses,
+  bounds: Bounds,
+  opening: Opening,
+  square: Spot,
+) -> Bool {
+  any guide: Pose, point: Point {
+    is_guide(pattern, poses, opening, guide)
+      and guide.puts(square, point)
+      and bounds.has_on_surface(point)
+      and not is_round_corner(pattern, poses, opening, guide, square)
+      and every rival: Pose, there: Point {
+        if is_guide(pattern, poses, opening, rival)
+            and rival.puts(square, there)
+            and bounds.has(there) {
+          there == point
+        }
+      }
+  }
+}
+
 spec fn has_landed(
   pattern: Pattern,
   poses: Poses,
@@ -43,19 +82,12 @@ spec fn has_landed(
   landings: Landings,
 ) -> Bool {
   every square in opening.squares {
-    every guide: Pose, point: Point {
-      if is_guide(pattern, poses, opening, guide)
-          and guide.puts(square, point)
-          and bounds.has_on_surface(point) {
-        landings.has(square)
-      }
-    }
+    if must_land(pattern, poses, bounds, opening, square) { landings.has(square) }
   }
 }
 
-// An opening has no card to carry it, so it goes along with the panels around it. Each of its
-// squares takes the first of their poses that puts it on a side of the carton. That lets a window
-// wrap round a corner, while no square is used twice.
+// An opening has no card to carry it, so it goes along with the panels around it. That lets a
+// window wrap round a corner, while no square is used twice.
 pub fn land_openings(pattern: Pattern, poses: Poses, bounds: Bounds) -> Landings {
   claim are_marked(pattern, poses, result)
   claim every _, point in result { bounds.has_on_surface(point) }
@@ -68,14 +100,10 @@ pub fn land_openings(pattern: Pattern, poses: Poses, bounds: Bounds) -> Landings
       has_landed(pattern, poses, bounds, earlier, landings)
     }
 
-    guides = guiding_poses(pattern, poses, opening)
+    guides = guides_of(pattern, poses, opening)
     for tried, square in opening.squares {
       invariant every earlier in opening.squares[..tried] {
-        landings.has(earlier) or every guide in guides {
-          every point: Point {
-            if guide.puts(earlier, point) { not bounds.has_on_surface(point) }
-          }
-        }
+        landings.has(earlier) or not must_land(pattern, poses, bounds, opening, earlier)
       }
 
       invariant are_marked(pattern, poses, landings)
@@ -83,12 +111,125 @@ pub fn land_openings(pattern: Pattern, poses: Poses, bounds: Bounds) -> Landings
         has_landed(pattern, poses, bounds, earlier, landings)
       }
 
-      guide = guides.first_where(pose => bounds.has_on_surface(pose.place(square))) else continue
-      landings[square] = guide.place(square)
+      landings[square] = landing(guides, bounds, square) else continue
     }
   }
 
   landings
+}
+
+// One way for an opening to lie, and the corners where it stops lying that way.
+data Guide { pose: Pose, corners: List<Corner> }
+
+// A fold touches this edge of an opening, and the heading leads across that fold's line.
+data Corner { edge: Spot, heading: Heading }
+
+// A square goes with the first guide that keeps it in the carton, and lands if that's on a side.
+fn landing(guides: [Guide], bounds: Bounds, square: Spot) -> Point? {
+  claim if result is some(point) {
+    bounds.has_on_surface(point) and any guide in guides { guide.pose.puts(square, point) }
+  }
+
+  claim every guide in guides {
+    every point: Point {
+      if guide.pose.puts(square, point)
+          and bounds.has_on_surface(point)
+          and (every corner in guide.corners { not is_beyond(square, corner.edge, corner.heading) })
+          and every rival in guides {
+            every there: Point {
+              if rival.pose.puts(square, there) and bounds.has(there) { there == point }
+            }
+          } {
+        result == point
+      }
+    }
+  }
+
+  guide = try guides.first_where(guide => guide.reaches(bounds, square))
+  point = guide.pose.place(square)
+  if bounds.has_on_surface(point) { point } else { none }
+}
+
+fn Guide.reaches(self, bounds: Bounds, square: Spot) -> Bool {
+  not @corners.any(corner => is_beyond(square, corner.edge, corner.heading))
+    and bounds.has(@pose.place(square))
+}
+
+fn is_beyond(square: Spot, edge: Spot, heading: Heading) -> Bool {
+  match heading {
+    :up => square.y < edge.y
+    :right => square.x > edge.x
+    :down => square.y > edge.y
+    :left => square.x < edge.x
+  }
+}
+
+fn guides_of(pattern: Pattern, poses: Poses, opening: Opening) -> List<Guide> {
+  claim every pose: Pose {
+    (any guide in result { guide.pose == pose }) == is_guide(pattern, poses, opening, pose)
+  }
+
+  claim every guide in result {
+    every corner in guide.corners {
+      any border in opening.borders {
+        follows(pattern, poses, border, guide.pose)
+          and border.edge == corner.edge
+          and ends_at_fold(pattern.drawing, border, corner.heading)
+      }
+    }
+  }
+
+  borders_of = opening.borders.group_by(border => pose_across(pattern, poses, border))
+
+  // Grouping adds no border.
+  prove every key, group in borders_of {
+    every border in group {
+      opening.borders.has(border) and if key is some(pose) { follows(pattern, poses, border, pose) }
+    }
+  }
+
+  guiding_poses(pattern, poses, opening).map(pose => Guide {
+    pose,
+    corners: corners_along(
+      pattern.drawing,
+      borders_of.get(pose) else panic("a guide has a border"),
+    ),
+  })
+}
+
+// Where folds touch these borders of an opening, unless their card goes on beside it even so.
+fn corners_along(drawing: Drawing, borders: [Border]) -> List<Corner> {
+  claim every corner in result {
+    any border in borders {
+      border.edge == corner.edge and ends_at_fold(drawing, border, corner.heading)
+    }
+  }
+
+  var corners = List<Corner>()
+  for border in borders {
+    for heading in Heading.all {
+      if ends_at_fold(drawing, border, heading)
+          and not borders.any(
+            other => is_beyond(other.edge.step(other.heading), border.edge, heading)
+          ) {
+        corners.push(Corner { edge: border.edge, heading })
+      }
+    }
+  }
+
+  corners
+}
+
+// Whether the border is a cut that meets a fold, where its card stops going this way. The fold may
+// be at a right angle to the cut, or in line with it.
+fn ends_at_fold(drawing: Drawing, border: Border, heading: Heading) -> Bool {
+  card = border.edge.step(border.heading)
+  sideways: [Heading; 2] = if border.edge.is_level_edge() { [:left, :right] } else { [:up, :down] }
+  border.line == :cut and sideways.any(way => match drawing.lines.get(card.step(way)) {
+    some(line) => line == :fold and heading == way
+    none =>
+      drawing.lines.get(border.edge.next(way)) == :fold and heading == reversed(border.heading)
+  })
 }
 
 // A dotted line says where the opening goes, so those come first, and then the longest borders.

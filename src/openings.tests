@@ -31,30 +31,56 @@ test "a window is listed unless it says open, even round a corner" {
   expect holes(windowed.replace(" open ", "      ")) == [(:front, 2), (:right, 1)]
 }
 
+// The header is a square taller than the front.
+const sunken_lid = """
+  open: top, left, right
+  +---------------+
+  |      lid      |
+  +   +-------+   +
+  |   | open  |   |
+  +...+       +...+
+  |   |       |   |
+  +   +-------+   +
+  |     front     |
+  +...............+
+  |     base      |
+  +               +
+  |               |
+  +...............+
+  |               |
+  +               +
+  |    header     |
+  +               +
+  |               |
+  +---------------+
+  """
+
 test "a window that wraps onto a sunken lid doesn't excuse the space above the front" {
+  expect holes(sunken_lid) == [(:front, 4)]
+}
+
+test "nor does one in that lid, which stops at the fold" {
+  notched = sunken_lid.replace(
+    "+...+       +...+\n|   |       |   |\n+   +-------+   +",
+    "+...+-------+...+\n|               |\n+               +",
+  )
+  expect notched != sunken_lid and holes(notched) == [(:front, 4)]
+}
+
+test "a fold that runs into a window doesn't turn it, if the wall goes on beside it" {
   expect holes("""
-    open: top, left, right
-    +---------------+
-    |      lid      |
-    +   +-------+   +
+    open: top, back, left, right
+    +-------+---+---+
+    | front :   |   |
+    +   +---+---+   +
     |   | open  |   |
-    +...+       +...+
-    |   |       |   |
     +   +-------+   +
-    |     front     |
+    |               |
     +...............+
     |     base      |
-    +               +
-    |               |
-    +...............+
-    |               |
-    +               +
-    |    header     |
-    +               +
-    |               |
     +---------------+
     """)
-    == [(:front, 4)]
+    == [(:front, 1)]
 }
 
 test "an opening excuses only its own place" {
@@ -136,13 +162,19 @@ fn holes_on(text: Str, base: Str) -> List<Area> {
   uncovered_areas(Carton.of(pattern, stance.choose(pattern, Choice { base })))
 }
 
-// A strip that's four squares broad. The window takes the middle two, for some of its length.
-fn strip(panel_at: [Int], is_upright: Bool, window_start: Int, window_end: Int) -> Text {
+// For some of the strip's length, the window takes all of its breadth but a square at each side.
+fn strip(
+  panel_at: [Int],
+  breadth: Int,
+  is_upright: Bool,
+  window_start: Int,
+  window_end: Int,
+) -> Text {
   var owners = Map<Cell, Int>(), writings = Map<Cell, Text>(), is_dotted = Map<Edge, Bool>()
   for along, panel in panel_at {
-    for across in 0..4 {
+    for across in 0..breadth {
       cell = if is_upright { (across, along) } else { (along, across) }
-      is_window = window_start <= along < window_end and 1 <= across <= 2
+      is_window = window_start <= along < window_end and 0 < across < breadth - 1
       owners[cell] = if is_window { -1 } else { panel }
       if is_window and writings.is_empty() { writings[cell] = "open" }
     }
@@ -159,16 +191,24 @@ fn strip(panel_at: [Int], is_upright: Bool, window_start: Int, window_end: Int) 
 }
 
 type Length = Int where 1 <= it <= 5
+type Breadth = Int where 4 <= it <= 8
 
 // Most of these strips don't fold into plain boxes.
 test "cutting a marked window through any folds leaves the same squares uncovered" (
   lengths: [Length; 6],
+  breadth: Breadth,
   is_upright: Bool,
   picks: (u8, u8),
 ) {
   panel_at = List.filled_by(6, panel => List.filled(lengths[panel], panel)).flat_map(run => run)
   start = 1 + Int(picks.0) % (panel_at.size - 3)
   end = start + 2 + Int(picks.1) % (panel_at.size - 2 - start)
-  expect holes_on(strip(panel_at, is_upright, start, end), "1")
-    == holes_on(strip(panel_at, is_upright, 0, 0), "1")
+  expect holes_on(strip(panel_at, breadth, is_upright, start, end), "1")
+    == holes_on(strip(panel_at, breadth, is_upright, 0, 0), "1")
+}
+
+test "so does one that's as long as two narrow panels, from fold to fold" {
+  panel_at = [0, 0, 0, 0, 1, 2, 3, 4, 4, 4, 5]
+  expect holes_on(strip(panel_at, 4, false, 4, 6), "1")
+    == holes_on(strip(panel_at, 4, false, 0, 0), "1")
 }

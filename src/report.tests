@@ -224,13 +224,39 @@ fn Trial.side_squares(self, out: Vector, right: Vector, down: Vector) -> Map<Cel
   middles
 }
 
+// Whether the cards along an opening, each with its step into it, end in a fold short of the cell.
+fn Trial.is_round_corner(self, cards: [(Cell, Cell)], cell: Cell) -> Bool {
+  lines = @sketch.is_dotted
+  steps.any(step => {
+    last = cards.map(card => along(card.0, step)).max() else panic("there's a card")
+    along(cell, step) > last and cards.any(((card, inward)) => {
+      // The fold is on the card itself, or on the next square along the cut.
+      folders: List<Cell> = if inward == step {
+        steps
+          .filter(way => along(way, step) == 0 and not lines.has(edge_of(card, way)))
+          .map(way => beside(card, way))
+      } else {
+        [card]
+      }
+
+      along(card, step) == last
+        and along(inward, step) >= 0
+        and lines.get(edge_of(card, inward)) == false
+        and folders.any(folder => lines.get(edge_of(folder, step)) == true)
+    })
+  })
+}
+
+fn along(cell: Cell, step: Cell) -> Int { cell.0 * step.0 + cell.1 * step.1 }
+
 // Where the openings land. Returns none if two panels have an equal say, which no rule settles.
 fn Trial.opened(self) -> Set<Vector>? {
   surface = Set.of(outlooks.flat_map(side => @side_squares(side.1, side.2, side.3).values()))
+  reaches = outlooks.map(side => (side.1, @reach(side.1)))
   var opened = Set<Vector>()
   for opening in @sketch.openings {
     // Each way to lay the opening, as the tile of the cell (0, 0), with its length of border.
-    var says = Map<(Bool, Tile), Int>()
+    var says = Map<(Bool, Tile), Int>(), cards_along = Map<Tile, List<(Cell, Cell)>>()
     for cell in opening {
       for step in steps {
         neighbor = beside(cell, step)
@@ -240,17 +266,20 @@ fn Trial.opened(self) -> Set<Vector>? {
 
         is_dotted = @sketch.is_dotted.get(edge_of(cell, step)) == true
         here = if is_dotted { tile.rolled(back) } else { tile.slid(back) }
-        says.increment((is_dotted, here.slid((-cell.0, -cell.1))))
+        way = here.slid((-cell.0, -cell.1))
+        says.increment((is_dotted, way))
+        cards_along.get_or_insert(way, []).push((neighbor, back))
       }
     }
 
     for cell in opening {
       places = says
+        .filter((way, _) => not @is_round_corner(cards_along.get(way.1) else [], cell))
         .map((way, length) => ((way.0, length), way.1.slid(cell).middle))
-        .filter(place => surface.has(place.1))
+        .filter(place => reaches.all(((out, reach)) => dot(place.1, out) <= reach))
       best = places.max() else continue
       if places.any(place => place.0 == best.0 and place.1 != best.1) { return none }
-      opened.add(best.1)
+      if surface.has(best.1) { opened.add(best.1) }
     }
   }
 

@@ -216,6 +216,11 @@ pub spec fn Bounds.has_on_side(self, side: Side, point: Point) -> Bool {
   }
 }
 
+// Whether the point is in the box or on it.
+pub fn Bounds.has(self, point: Point) -> Bool {
+  @low.x <= point.x <= @high.x and @low.y <= point.y <= @high.y and @low.z <= point.z <= @high.z
+}
+
 // Whether the middle of a square is on one of the box's sides.
 pub fn Bounds.has_on_surface(self, point: Point) -> Bool {
   claim every side: Side {
@@ -227,6 +232,5 @@ pub fn Bounds.has_on_surface(self, point: Point) -> Bool {
   }
 
   axes = [(@low.x, point.x, @high.x), (@low.y, point.y, @high.y), (@low.z, point.z, @high.z)]
-  axes.all(((low, at, high)) => low <= at <= high)
-    and axes.any(((low, at, high)) => at == low or at == high)
+  @has(point) and axes.any(((low, at, high)) => at == low or at == high)
 }
