@@ -212,3 +212,35 @@ test "so does one that's as long as two narrow panels, from fold to fold" {
   expect holes_on(strip(panel_at, 4, false, 4, 6), "1")
     == holes_on(strip(panel_at, 4, false, 0, 0), "1")
 }
+
+// The drawing, with its sheet turned upside down.
+fn turned(text: Str) -> Text {
+  width = text.lines().map(row => row.size).max() else panic("it has a row")
+  rows =
+    text.lines().reversed().map(row => drawing.text_of(row.pad_end(width).char_list().reversed()))
+  rows.join("\n").replace("nepo", "open").replace("bat", "tab")
+}
+
+fn hole_sizes(text: Str) -> List<Int> {
+  holes_on(text, "Z").map(area => area.squares.size).sorted()
+}
+
+// The opening hangs from two panels, by a square of dotted line each.
+test "a square that two panels have an equal say in excuses neither place" {
+  tied = """
+                +---+
+                | Z |
+                +   +
+                |   |
+    +-----------+...+
+    |               |
+    +               +
+    |               |
+    +---+---+       +
+        |   :       |
+        +...+...+---+
+        | open  |
+        +-------+
+    """
+  expect hole_sizes(each(tied, turned(tied))) == [2, 6, 6, 6, 7, 12]
+}
