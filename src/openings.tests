@@ -1,3 +1,4 @@
+import random
 import ./carton { Carton }
 import ./drawing
 import ./helpers { folded }
@@ -243,4 +244,23 @@ test "a square that two panels have an equal say in excuses neither place" {
         +-------+
     """
   expect hole_sizes(each(tied, turned(tied))) == [2, 6, 6, 6, 7, 12]
+}
+
+fn compare_with_turned(seed: u64) {
+  var rng = random.new(seed)
+  var sketch = Sketch.of(edit rng)
+  base = sketch.cards.find_where(card => card.name != "tab") else return
+  if sketch.openings.is_empty() or sketch.fold(base, (1, 0, 0)) is none { return }
+
+  sketch.writings[sketch.cards[base].cells[0]] = "Z"
+  expect hole_sizes(sketch.text()) == hole_sizes(turned(sketch.text()))
+}
+
+test "a random carton has the same holes whichever way up its sheet is" (seed: u64) {
+  compare_with_turned(seed)
+}
+
+test "so do 3,000 fixed ones, since few have a tie" {
+  set_time_limit(120s)
+  for seed in 0..3000 { compare_with_turned(u64(seed)) }
 }
