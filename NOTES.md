@@ -12,6 +12,8 @@ SPEC.md is a brief, so these were decided without the owner.
   a panel was chosen as the front. A label underneath is never judged.
 - **Does the order of folding matter?** Only the finished carton is checked, and not whether one
   panel would be in another's way while it's being folded.
+- **Which place does an opening mean, if two panels have an equal say?** Neither, so both are listed
+  if they're uncovered. It could instead mean the one that's uncovered, where only one is.
 
 ## Rules that must always hold
 1. Folding never stretches or shrinks a panel.

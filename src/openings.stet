@@ -119,12 +119,16 @@ pub fn land_openings(pattern: Pattern, poses: Poses, bounds: Bounds) -> Landings
 }
 
 // One way for an opening to lie, and the corners where it stops lying that way.
-data Guide { pose: Pose, corners: List<Corner> }
+data Guide { pose: Pose, rank: Rank, corners: List<Corner> }
+
+// A dotted line says where the opening goes, so those come first, and then the longest borders.
+type Rank = (Bool, Int)
 
 // A fold touches this edge of an opening, and the heading leads across that fold's line.
 data Corner { edge: Spot, heading: Heading }
 
 // A square goes with the first guide that keeps it in the carton, and lands if that's on a side.
+// If one that ranks as high disagrees, the drawing doesn't say which place is meant to be open.
 fn landing(guides: [Guide], bounds: Bounds, square: Spot) -> Point? {
   claim if result is some(point) {
     bounds.has_on_surface(point) and any guide in guides { guide.pose.puts(square, point) }
@@ -147,7 +151,12 @@ fn landing(guides: [Guide], bounds: Bounds, square: Spot) -> Point? {
 
   guide = try guides.first_where(guide => guide.reaches(bounds, square))
   point = guide.pose.place(square)
-  if bounds.has_on_surface(point) { point } else { none }
+  is_disputed = guides.any(
+    rival => rival.rank == guide.rank
+      and rival.reaches(bounds, square)
+      and rival.pose.place(square) != point
+  )
+  if bounds.has_on_surface(point) and not is_disputed { point } else { none }
 }
 
 fn Guide.reaches(self, bounds: Bounds, square: Spot) -> Bool {
@@ -188,8 +197,9 @@ fn guides_of(pattern: Pattern, poses: Poses, opening: Opening) -> List<Guide> {
     }
   }
 
-  guiding_poses(pattern, poses, opening).map(pose => Guide {
+  guiding_poses(pattern, poses, opening).map(((rank, pose)) => Guide {
     pose,
+    rank,
     corners: corners_along(
       pattern.drawing,
       borders_of.get(pose) else panic("a guide has a border"),
@@ -232,10 +242,9 @@ fn ends_at_fold(drawing: Drawing, border: Border, heading: Heading) -> Bool {
   })
 }
 
-// A dotted line says where the opening goes, so those come first, and then the longest borders.
-fn guiding_poses(pattern: Pattern, poses: Poses, opening: Opening) -> List<Pose> {
+fn guiding_poses(pattern: Pattern, poses: Poses, opening: Opening) -> List<(Rank, Pose)> {
   claim every guide: Pose {
-    result.has(guide) == is_guide(pattern, poses, opening, guide)
+    (any ranked in result { ranked.1 == guide }) == is_guide(pattern, poses, opening, guide)
   }
 
   var lengths = Map<(Bool, Pose), Int>()
@@ -249,9 +258,9 @@ fn guiding_poses(pattern: Pattern, poses: Poses, opening: Opening) -> List<Pose>
     lengths.increment((border.line is :cut, pose))
   }
 
-  entries = lengths.entry_list().sorted_by(entry => (entry.key.0, -entry.value))
-
-  entries.map(entry => entry.key.1)
+  lengths.entry_list()
+    .map(entry => ((entry.key.0, -entry.value), entry.key.1))
+    .sorted_by(ranked => ranked.0)
 }
 
 // Across a cut an opening carries straight on from its neighbor, and across a fold it turns.

@@ -154,8 +154,8 @@ test "an opening follows a dotted line first, and then the longest border" {
     | base              |
     +-------------------+
     """)
-  guides = guiding_poses(carton.pattern, carton.poses, carton.pattern.openings[0])
-  expect guides.map(pose => pose.facing()) == [:left, :bottom, :front]
+  guides = guides_of(carton.pattern, carton.poses, carton.pattern.openings[0])
+  expect guides.map(guide => guide.pose.facing()) == [:left, :bottom, :front]
 }
 
 fn holes_on(text: Str, base: Str) -> List<Area> {

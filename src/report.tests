@@ -249,8 +249,8 @@ fn Trial.is_round_corner(self, cards: [(Cell, Cell)], cell: Cell) -> Bool {
 
 fn along(cell: Cell, step: Cell) -> Int { cell.0 * step.0 + cell.1 * step.1 }
 
-// Where the openings land. Returns none if two panels have an equal say, which no rule settles.
-fn Trial.opened(self) -> Set<Vector>? {
+// Where the openings land.
+fn Trial.opened(self) -> Set<Vector> {
   surface = Set.of(outlooks.flat_map(side => @side_squares(side.1, side.2, side.3).values()))
   reaches = outlooks.map(side => (side.1, @reach(side.1)))
   var opened = Set<Vector>()
@@ -278,7 +278,7 @@ fn Trial.opened(self) -> Set<Vector>? {
         .map((way, length) => ((way.0, length), way.1.slid(cell).middle))
         .filter(place => reaches.all(((out, reach)) => dot(place.1, out) <= reach))
       best = places.max() else continue
-      if places.any(place => place.0 == best.0 and place.1 != best.1) { return none }
+      if places.any(place => place.0 == best.0 and place.1 != best.1) { continue }
       if surface.has(best.1) { opened.add(best.1) }
     }
   }
@@ -445,13 +445,7 @@ fn Trial.compare(self) -> List<Text> {
 
   before = flat + @loose_panels() + @collisions()
   after = @misplaced_tabs() + @tilted_labels()
-  opened = @opened() else {
-    expect @section("Problems")
-        .filter(line => not line.starts_with("Open") and not line.starts_with("Uncovered"))
-      == before + after
-    return ["Tie"]
-  }
-
+  opened = @opened()
   areas = @uncovered_areas(opened)
   expect @section("Problems") == before + areas + after
   @compare_views(opened)
@@ -471,7 +465,6 @@ test "so do 1,000 fixed ones, which have plenty of each kind of fault" {
     if Trial.of(u64(seed)) is some(trial) { lines.append(trial.compare()) }
   }
 
-  expect lines.count(line => line == "Tie") < 20
   kinds = [
     "Tear", "Flat", "Loose", "Collision", "doesn't land", "no panel behind", "Upside-down",
     "Sideways", "ends up on the top", ": 2 squares", "Open side", "Uncovered", "squares within",
