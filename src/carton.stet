@@ -54,6 +54,10 @@ pub spec fn is_covered(panels: [Panel], poses: Poses, point: Point) -> Bool {
 }
 
 pub fn Carton.of(take pattern: Pattern, stance: Stance) -> Carton {
+  // What's known of the pattern and of the way that it stands is then known of the carton.
+  claim result.pattern == old pattern and result.stance == stance
+  claim result.poses == fold(result.pattern.panels, stance.base, stance.base_pose)
+
   poses = fold(pattern.panels, stance.base, stance.base_pose)
   bounds = measure(pattern.panels, poses)
   covered = covered_squares(pattern.panels, poses)

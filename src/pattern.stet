@@ -130,6 +130,8 @@ data Region { squares: List<Spot>, writings: List<Writing> = [], has_fold: Bool 
 const outside = 0
 
 pub fn Pattern.of(take drawing: Drawing) -> Pattern {
+  claim if succeeds { result.drawing == old drawing }
+
   var cutouts = List<List<Spot>>(), gaps = List<Region>(), pieces = List<Region>()
   regions = enclosed_regions(drawing)
   spec found = regions

@@ -120,4 +120,19 @@ spec fn verdict(carton: Carton, outcome: Outcome) -> [u8] {
     + (if count == 0 { "no" } else { decimal_with_commas(count) })
     + (if count == 1 { " problem" } else { " problems" })
     + ".\nFinished size: {(high.x - low.x) / 2} wide x {(high.y - low.y) / 2} deep x {(high.z - low.z) / 2} high\n"
+    + stance_lines(carton)
+}
+
+spec fn stance_lines(carton: Carton) -> [u8] {
+  Carton { pattern, stance, .. } = carton
+  "Base: panel "
+    + title(pattern, stance.base)
+    + (if stance.is_base_guessed { " (the largest panel; choose another with --base)" } else { "" })
+    + "\nFront: "
+    + (if stance.front is some(id) {
+      "panel " + title(pattern, id)
+    } else {
+      "the side on the base's upper edge (choose another with --front)"
+    })
+    + "\n"
 }
