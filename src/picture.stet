@@ -192,6 +192,7 @@ fn Picture.is_blank(self, top: Int, left: Int, height: Int, width: Int) -> Bool 
 
 // Its text, without the margin that wasn't used.
 pub fn Picture.lines(self) -> List<Text> {
-  margin = @rows.filter_map(row => row.find_where(c => c != ' ')).min() else 0
+  margin =
+    @rows.filter_map(row => row.find_where(c => c != ' ')).min() else panic("a picture has a line")
   @rows.map(row => copy text_of(row[margin..]).trim_end())
 }
