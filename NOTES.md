@@ -7,11 +7,14 @@ SPEC.md is a brief, so these were decided without the owner.
   from the printed face. A reverse fold can't be drawn.
 - **What are the sides of a carton that isn't a plain box?** They're the six sides of the smallest
   box around its panels. So the space beside a header card, or above a sunken lid, counts as
-  uncovered until it's marked as open. That lists too much and never too little.
+  uncovered until it's marked as open. But once `open: top` is written for that, a sunken lid isn't
+  checked: **a carton with a header card can pass with a hole in its lid, or with no lid.** The
+  alternative is to look for ways into the space that the panels enclose.
 - **Is a label on the lid ever upside down?** Only for someone at the front, so it's judged only if
   a panel was chosen as the front. A label underneath is never judged.
 - **Does the order of folding matter?** Only the finished carton is checked, and not whether one
-  panel would be in another's way while it's being folded.
+  panel would be in another's way while it's being folded. Nor is the order of overlapping layers,
+  so a strip that winds round twice with both ends tucked inside passes, though it can't be made.
 - **Which place does an opening mean, if two panels have an equal say?** Neither, so both are listed
   if they're uncovered. It could instead mean the one that's uncovered, where only one is.
 
@@ -29,11 +32,12 @@ SPEC.md is a brief, so these were decided without the owner.
   can't be the base.
 - A label that ends up sideways is a problem too. On the lid, up is toward the back.
 - Overlaps and cut-out pieces are listed, but aren't problems. A panel that no folds join to the
-  base, panels that pass through each other, and a carton with no height are problems.
+  base, panels that cross at a right angle, and a carton with no height are problems.
 - A tongue may pass through a slit. Card has no thickness.
 - If a ring of folds would tear, the report names one fold in it, and checks nothing else.
 - If several panels are named `base`, `bottom` or `front`, the first in reading order is used. On
-  the command line, a name that several panels have is refused.
+  the command line, a name that several panels have is refused, and `2` means panel number 2 even if
+  another is named "2".
 - With no front chosen, or one named `front` that doesn't end up as a wall, the front is the side on
   the base's upper edge in the drawing.
 - An `open:` line names sides as the carton stands in that run, so `--base` and `--front` change

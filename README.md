@@ -51,7 +51,7 @@ counted in squares. This is examples/counter-tray.txt:
 | `---` or `\|` | A cut. Put `+` at corners. A blank piece that's cut all round drops out. |
 | `...` or `:` | A right-angle fold, away from the printed side. |
 | `^` `>` `v` `<` | Where the top of a panel's printing is. Keep `v` apart from words. |
-| Any words | The panel's name. With `tab` or `glue` among them, it's a glue tab. |
+| Words | The panel's name. With `tab` or `glue` among them, it's a glue tab. A sign that could be a line or an arrow is refused. |
 | `base` or `bottom` | As a whole name, the panel that it stands on. Without one, that's the largest. |
 | `front` | As a whole name, the wall that faces the front. |
 | `open` | Alone in a window or a closed-off notch, an intended opening. |
@@ -81,18 +81,23 @@ And for a carton that doesn't tear:
 | **Loose panels.** A panel is listed just when it gets no place. | |
 | **Glue tabs.** A tab is listed just when some square of it isn't against a panel other than a tab, and with the number of such squares. | |
 | **Uncovered areas.** A square of any of the six sides is listed just when no panel other than a tab is on it, and it isn't marked as open. Each area is all of one hole. | |
-| **Openings.** Each square that an opening excuses has a drawn square of its own, put there by carrying on or turning from a panel beside that opening. | Which panel it follows, where they disagree. |
+| **Openings.** Each square that an opening excuses has a drawn square of its own, put there by carrying on or turning from a panel beside that opening. | Which panel it follows where they disagree, and that it stops at a fold. |
 | **Labels.** An arrow is listed just when it's upside down or sideways, on a wall or, with a chosen front, on a lid. | |
 | **Seams.** A seam's edges meet along its whole length. Wherever two edges meet there's just one seam, unless one is a cut that's hidden behind another panel. | Which of two overlapping panels hides the other, and the rows under "Matching edges". |
-| **Letters.** In the flat pattern's grid of characters, each seam's name is written in full at each of its edges, and there's no other capital. No two seams have the same name. | That the grid is given the carton's seams and is printed, and its lines and captions. |
+| **Letters.** In the flat pattern's grid of characters, each seam's name is written in full at each of its edges, and there's no other capital from A to Z. No two seams have the same name. | That the grid is given the carton's seams and is printed, and its lines and captions, with other alphabets' capitals. |
 
-It's also proved that the report begins with the verdict, the size and one line for each listed fault,
-which gives that fault's own panel, side, place and number of squares. A carton passes just when there
-are none, so one that passes has no unmarked hole, loose panel or unsupported tab.
+It's also proved that the report begins with the verdict, the size, the base, the front and one line
+for each listed fault, which gives that fault's own panel, side, place and number of squares. A carton
+passes just when there are none, so one that passes has no loose panel, no unsupported tab, and no
+unmarked hole in the six sides of its finished size. A hole in a panel that lies further in, such as a
+lid below a header card, isn't looked for (NOTES.md).
 
 Also only tested: overlaps, panels that pass through each other, the views, that no fault is listed
 twice, that the command passes each step's result to the next, and the exit codes. The tests include:
 - Boxes with known faults, unfolded at random, with windows, slits, openings, tabs and a chosen front.
 - Random cartons with odd-shaped panels, which a plain model folds too (src/sketches.tests). Their size,
   problems, overlaps, letters and shaded holes are read back from the report and compared.
+- Marked windows cut through the folds of random strips, and random cartons drawn the other way up.
+  Neither may change what's uncovered.
+- Every symbol in Unicode, in place of a line or an arrow.
 - All 216 shapes of six squares.
