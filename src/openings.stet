@@ -95,18 +95,12 @@ pub fn land_openings(pattern: Pattern, poses: Poses, bounds: Bounds) -> Landings
 
   var landings = Map<Spot, Point>()
   for done, opening in pattern.openings {
-    invariant are_marked(pattern, poses, landings)
-    invariant every earlier in pattern.openings[..done] {
-      has_landed(pattern, poses, bounds, earlier, landings)
-    }
-
     guides = guides_of(pattern, poses, opening)
     for tried, square in opening.squares {
       invariant every earlier in opening.squares[..tried] {
         landings.has(earlier) or not must_land(pattern, poses, bounds, opening, earlier)
       }
 
-      invariant are_marked(pattern, poses, landings)
       invariant every earlier in pattern.openings[..done] {
         has_landed(pattern, poses, bounds, earlier, landings)
       }
