@@ -10,13 +10,6 @@ SPEC.md is a brief, so these were decided without the owner.
   uncovered until it's marked as open. But once `open: top` is written for that, a sunken lid isn't
   checked: **a carton with a header card can pass with a hole in its lid, or with no lid.** The
   alternative is to look for ways into the space that the panels enclose.
-- **Is a label on the lid ever upside down?** Only for someone at the front, so it's judged only if
-  a panel was chosen as the front. A label underneath is never judged.
-- **Does the order of folding matter?** Only the finished carton is checked, and not whether one
-  panel would be in another's way while it's being folded. Nor is the order of overlapping layers,
-  so a strip that winds round twice with both ends tucked inside passes, though it can't be made.
-- **Which place does an opening mean, if two panels have an equal say?** Neither, so both are listed
-  if they're uncovered. It could instead mean the one that's uncovered, where only one is.
 
 ## Rules that must always hold
 1. Folding never stretches or shrinks a panel.
@@ -30,7 +23,10 @@ SPEC.md is a brief, so these were decided without the owner.
 ## Other rules
 - A glue tab doesn't add to the finished size, doesn't cover a side, can't hold up another tab, and
   can't be the base.
-- A label that ends up sideways is a problem too. On the lid, up is toward the back.
+- A label that ends up sideways is a problem too. On the lid, up is toward the back, so a label
+  there is judged only if a panel is the front. A label underneath is never judged.
+- Only the finished carton is checked, and not the order of folding or of overlapping layers. So a
+  strip that winds round twice with both ends tucked inside passes, though it can't be made.
 - Overlaps and cut-out pieces are listed, but aren't problems. A panel that no folds join to the
   base, panels that cross at a right angle, and a carton with no height are problems.
 - A tongue may pass through a slit. Card has no thickness.
@@ -47,7 +43,8 @@ SPEC.md is a brief, so these were decided without the owner.
   never excuses more squares than it has. "open here" is a panel's name.
 - Where the panels around an opening disagree, it follows a dotted line before a solid one, and then
   the longest border. Each square passes over a panel that would put it outside the finished size,
-  and excuses nothing if it ends up inside. It never follows a glue tab.
+  and excuses nothing if it ends up inside. It never follows a glue tab. Where two panels have an
+  equal say, it excuses neither place.
 - Where panels overlap, the one that shows is taken to be one that isn't a tab, then one with an
   arrow, then the largest, and then the first.
 - A fold is lettered where another edge meets it. A cut edge that's hidden behind another panel
