@@ -240,3 +240,19 @@ test "an edge that ends in a slit is matched with it" with scenarios {
     expect run_command("", input: divided).stdout.contains("A  1 long  slit in 1 base = 4\n")
   })
 }
+
+const cartons = embed "../test/cartons/"
+const reports = embed "../test/golden/"
+
+fn file_text(files: [(Str, [u8])], name: Str) -> Text {
+  (files.first_where(file => file.0 == name) else panic("there's no such file")).1.utf8_lossy()
+}
+
+fn carton_text(name: Str) -> Text { file_text(cartons, "{name}.txt") }
+
+test "a hole in a sunken lid is listed, though the top is marked as open" with scenarios {
+  with_tool(() => {
+    expect run_command("", input: carton_text("holed-lid"))
+      == CommandResult { exit_code: 1, stdout: file_text(reports, "holed-lid.out") }
+  })
+}

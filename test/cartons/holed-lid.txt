@@ -1,0 +1,20 @@
+open: top, front, left, right
+        +-----------+
+        |    lid    |
+        |   +---+   |
+        |   |   |   |
+        |   +---+   |
+        |           |
+        +...........+
+        |  front ^  |
+    +---+...........+---+
+    |   :           :   |
+    |   :           :   |
+    |   :   base    :   |
+    |   :           :   |
+    |   :           :   |
+    +---+...........+---+
+        |           |
+        |   back    |
+        |           |
+        +-----------+
