@@ -3,7 +3,7 @@ import random
 import ./drawing
 import ./inspection { inspect }
 import ./sketches {
-  Cell, Edge, Sketch, Tile, Vector, beside, dot, edge_of, groups, plus, signs, steps, times,
+  Cell, Edge, Pane, Sketch, Tile, Vector, beside, dot, edge_of, groups, plus, signs, steps, times,
 }
 import ./stance { Choice }
 
@@ -31,9 +31,9 @@ fn side_name(out: Vector) -> Text {
 }
 
 // Returns none if the sketch has nothing to stand on.
-fn Trial.of(seed: u64) -> Trial? {
+fn Trial.of(seed: u64, is_display: Bool = false) -> Trial? {
   var rng = random.new(seed)
-  sketch = Sketch.of(edit rng)
+  sketch = Sketch.of(edit rng, is_display)
   ids = List.filled_by(sketch.cards.size, id => id)
   base = try rng.choice(ids.filter(id => sketch.cards[id].name != "tab"))
   var tiles = sketch.fold(base, (1, 0, 0))
@@ -249,9 +249,13 @@ fn Trial.is_round_corner(self, cards: [(Cell, Cell)], cell: Cell) -> Bool {
 
 fn along(cell: Cell, step: Cell) -> Int { cell.0 * step.0 + cell.1 * step.1 }
 
+fn Trial.surface(self) -> Set<Vector> {
+  Set.of(outlooks.flat_map(side => @side_squares(side.1, side.2, side.3).values()))
+}
+
 // Where the openings land.
 fn Trial.opened(self) -> Set<Vector> {
-  surface = Set.of(outlooks.flat_map(side => @side_squares(side.1, side.2, side.3).values()))
+  surface = @surface()
   reaches = outlooks.map(side => (side.1, @reach(side.1)))
   var opened = Set<Vector>()
   for opening in @sketch.openings {
@@ -286,6 +290,13 @@ fn Trial.opened(self) -> Set<Vector> {
   opened
 }
 
+fn outline(cells: [Cell]) -> Text {
+  (columns, rows) = (cells.map(cell => cell.0).sorted(), cells.map(cell => cell.1).sorted())
+  (width, height) = (columns[cells.size - 1] - columns[0] + 1, rows[cells.size - 1] - rows[0] + 1)
+  count = if cells.size == width * height { "" } else { "{cells.size} squares within " }
+  "{count}{width} x {height}"
+}
+
 fn Trial.uncovered_areas(self, opened: Set<Vector>) -> List<Text> {
   solid = Set.of(@solid_squares().map(square => square.tile.middle))
   var lines = List<Text>()
@@ -300,20 +311,39 @@ fn Trial.uncovered_areas(self, opened: Set<Vector>) -> List<Text> {
     })
 
     for area in groups(holes, _ => false) {
-      (columns, rows) = (area.map(cell => cell.0).sorted(), area.map(cell => cell.1).sorted())
-      (width, height) = (columns[area.size - 1] - columns[0] + 1, rows[area.size - 1] - rows[0] + 1)
-      count = if area.size == width * height { "" } else { "{area.size} squares within " }
+      column = area.map(cell => cell.0).sorted()[0]
       lines.push(
         if area.size == middles.size {
-          "Open side: nothing covers the {name} ({width} x {height})."
+          "Open side: nothing covers the {name} ({outline(area)})."
         } else {
-          "Uncovered area: {count}{width} x {height} on the {name}, from column {columns[0] + 1}, row {rows[0] + 1} of its view."
+          "Uncovered area: {outline(area)} on the {name}, from column {column + 1}, row {area[0].1 + 1} of its view."
         }
       )
     }
   }
 
   lines
+}
+
+// Where the squares of a window end up, if that's off the six sides and no card is there.
+fn Trial.gaping(self, pane: Pane) -> List<Vector> {
+  first = @sketch.cards[pane.card].cells[0]
+  tile = @tile(first) else return []
+  if @is_tab(pane.card) { return [] }
+
+  (surface, solid) = (@surface(), @solid_squares().map(square => square.tile.middle))
+  pane.cells
+    .map(cell => tile.slid((cell.0 - first.0, cell.1 - first.1)).middle)
+    .filter(middle => not surface.has(middle) and not solid.has(middle))
+}
+
+fn Trial.uncovered_windows(self) -> List<Text> {
+  @sketch.panes()
+    .filter(pane => not @gaping(pane).is_empty())
+    .map(
+      pane => "Uncovered area: {outline(pane.cells)} cut out of panel {@title(pane.card)}"
+        + " at {@sketch.position(pane.cells[0])}."
+    )
 }
 
 // The panel that shows at a place, by the rule in NOTES.md.
@@ -444,7 +474,7 @@ fn Trial.compare(self) -> List<Text> {
   }
 
   before = flat + @loose_panels() + @collisions()
-  after = @misplaced_tabs() + @tilted_labels()
+  after = @uncovered_windows() + @misplaced_tabs() + @tilted_labels()
   opened = @opened()
   areas = @uncovered_areas(opened)
   expect @section("Problems") == before + areas + after
@@ -470,5 +500,20 @@ test "so do 1,000 fixed ones, which have plenty of each kind of fault" {
     "Sideways", "ends up on the top", ": 2 squares", "Open side", "Uncovered", "squares within",
     "Excused", "fold of", "slit in", "AA ", "2 long", "/",
   ]
+  expect kinds.filter(kind => lines.count(line => line.contains(kind)) < 20).is_empty()
+}
+
+test "a random display's report agrees with the model" (seed: u64) {
+  if Trial.of(seed, is_display: true) is some(trial) { _ = trial.compare() }
+}
+
+test "so do 300 fixed displays, which have plenty of windows" {
+  set_time_limit(120s)
+  var lines = List<Text>()
+  for seed in 0..300 {
+    if Trial.of(u64(seed), is_display: true) is some(trial) { lines.append(trial.compare()) }
+  }
+
+  kinds = ["1 x 1 cut out", "2 x 1 cut out", "1 x 2 cut out", "Excused"]
   expect kinds.filter(kind => lines.count(line => line.contains(kind)) < 20).is_empty()
 }

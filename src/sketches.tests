@@ -50,16 +50,18 @@ pub data Sketch {
   writings: Map<Cell, Text>,
 }
 
-pub fn Sketch.of(edit rng: Rng) -> Sketch {
+// A display has larger panels, with windows inside them.
+pub fn Sketch.of(edit rng: Rng, is_display: Bool = false) -> Sketch {
   var owners = Map<Cell, Int>(), hinges = Set<Edge>()
-  for x in 0..rng.between(1, 4) {
-    for y in 0..rng.between(2, 3) { owners[(x, y)] = 0 }
+  extra = if is_display { 3 } else { 0 }
+  for x in 0..rng.between(1, 4) + extra {
+    for y in 0..rng.between(2, 3) + extra { owners[(x, y)] = 0 }
   }
 
   // A large one may have more seams than there are letters.
-  is_large = rng.below(16) == 0
+  is_large = not is_display and rng.below(16) == 0
   for owner in 1..if is_large { 120 } else { rng.between(2, 14) } {
-    add_flap(edit owners, edit hinges, owner, edit rng)
+    add_flap(edit owners, edit hinges, owner, extra, edit rng)
   }
 
   // Windows and notches.
@@ -67,6 +69,8 @@ pub fn Sketch.of(edit rng: Rng) -> Sketch {
     cell = pick(owners.keys(), edit rng)
     for each_cell in [cell, beside(cell, (1, 0))] { owners[each_cell] = -1 - window }
   }
+
+  if is_display { pierce(edit owners, edit hinges, edit rng) }
 
   var is_dotted = Map<Edge, Bool>()
   for cell, owner in owners {
@@ -94,15 +98,21 @@ pub fn Sketch.of(edit rng: Rng) -> Sketch {
 fn pick<T: Copy>(items: [T], edit rng: Rng) -> T { rng.choice(items) else panic("there are some") }
 
 // Hangs a flap from a straight stretch of the outline. It stops short where it meets other card.
-fn add_flap(edit owners: Map<Cell, Int>, edit hinges: Set<Edge>, owner: Int, edit rng: Rng) {
+fn add_flap(
+  edit owners: Map<Cell, Int>,
+  edit hinges: Set<Edge>,
+  owner: Int,
+  extra: Int,
+  edit rng: Rng,
+) {
   way = rng.below(4)
   (step, along) = (steps[way], steps[(way + 1) % 4])
   outline = owners.keys().filter(cell => not owners.has(beside(cell, step)))
   newest = outline.filter(cell => owners.get(cell) == owner - 1)
   var from = pick(if newest.is_empty() or rng.chance(0.4) { outline } else { newest }, edit rng)
   parent = copy owners.get(from)
-  depth = rng.between(1, 4)
-  for _ in 0..rng.between(1, 4) {
+  depth = rng.between(1, 4 + extra)
+  for _ in 0..rng.between(1, 4) + extra {
     if owners.get(from) != parent or owners.has(beside(from, step)) { return }
 
     hinges.add(edge_of(from, step))
@@ -115,6 +125,21 @@ fn add_flap(edit owners: Map<Cell, Int>, edit hinges: Set<Edge>, owner: Int, edi
     }
 
     from = beside(from, along)
+  }
+}
+
+// Cuts pieces from inside the panels. Some touch each other, and some hang on by a fold, as
+// tongues.
+fn pierce(edit owners: Map<Cell, Int>, edit hinges: Set<Edge>, edit rng: Rng) {
+  inner = owners.keys()
+    .filter(cell => steps.all(step => owners.get(beside(cell, step)) == owners.get(cell)))
+  for piece in 0..inner.size / 4 {
+    cell = pick(inner, edit rng)
+    for each_cell in [cell, beside(cell, pick(steps, edit rng))] {
+      if inner.has(each_cell) { owners[each_cell] = -10 - piece }
+    }
+
+    if rng.below(8) == 0 { hinges.add(edge_of(cell, pick(steps, edit rng))) }
   }
 }
 
@@ -166,6 +191,48 @@ pub fn Sketch.text(self) -> Text {
 }
 
 pub fn Sketch.card_at(self, cell: Cell) -> Size? { @cards.find_where(card => card.cells.has(cell)) }
+
+// A blank piece that's cut from inside a card.
+pub data Pane { card: Size, cells: List<Cell> }
+
+// The cells between the outermost lines, and one more all round.
+fn Sketch.sheet(self) -> List<Cell> {
+  xs = @is_dotted.keys().map(edge => edge.0).sorted()
+  ys = @is_dotted.keys().map(edge => edge.1).sorted()
+  var cells = List<Cell>()
+  for y in (ys[0] - 1) / 2..=(ys[ys.size - 1] + 1) / 2 {
+    for x in (xs[0] - 1) / 2..=(xs[xs.size - 1] + 1) / 2 { cells.push((x, y)) }
+  }
+
+  cells
+}
+
+// A piece is inside a card that shuts it off from the sheet's edge, with no other card between.
+pub fn Sketch.panes(self) -> List<Pane> {
+  sheet = @sheet()
+  no_card = sheet.filter(cell => @card_at(cell) is none)
+  gaps = groups(no_card, _ => false)
+  pieces = groups(no_card, edge => @is_dotted.has(edge)).filter(piece => not @openings.has(piece))
+  var panes = List<Pane>()
+  for id, card in @cards {
+    for hole in groups(sheet.filter(cell => not card.cells.has(cell)), _ => false)[1..] {
+      for gap in gaps.filter(gap => hole.has(gap[0])) {
+        if not gap.any(cell => steps.any(step => card.cells.has(beside(cell, step)))) { continue }
+        for cells in pieces.filter(piece => gap.has(piece[0])) {
+          panes.push(Pane { card: id, cells })
+        }
+      }
+    }
+  }
+
+  panes.sorted_by(pane => (pane.cells[0].1, pane.cells[0].0))
+}
+
+// Where a cell's middle is in the text.
+pub fn Sketch.position(self, cell: Cell) -> Text {
+  margin = @sheet()[0]
+  "line {2 * (cell.1 - margin.1)}, column {4 * (cell.0 - margin.0) - 1}"
+}
 
 // Where a square's middle is, and the directions of its right, its down and its print.
 pub data Tile { middle: Vector, right: Vector, down: Vector, out: Vector }
