@@ -7,18 +7,19 @@ SPEC.md is a brief, so these were decided without the owner.
   from the printed face. A reverse fold can't be drawn.
 - **What are the sides of a carton that isn't a plain box?** They're the six sides of the smallest
   box around its panels. So the space beside a header card, or above a sunken lid, counts as
-  uncovered until it's marked as open. But once `open: top` is written for that, a sunken lid isn't
-  checked: **a carton with a header card can pass with a hole in its lid, or with no lid.** The
-  alternative is to look for ways into the space that the panels enclose.
+  uncovered until it's marked as open. But once `open: top` is written for that, only windows are
+  looked for in a sunken lid: **a carton with a header card can pass with no lid.**
 
 ## Rules that must always hold
 1. Folding never stretches or shrinks a panel.
 2. A cut line is never bent: a panel only gets its place in the carton through dotted lines.
 3. Every dotted line ends up as a right angle, or I'm told that the carton won't fold.
 4. Every glue tab lies flat against another panel, all of it, or it's reported.
-5. Every uncovered area is listed, unless I marked it as an intended opening.
+5. Every uncovered square of the six sides is listed, unless I marked it as open.
 6. An arrow on a wall that doesn't point up is reported.
 7. Edges get the same letter only if they meet in the folded carton.
+8. An unmarked window in a panel is listed wherever it ends up, unless other card covers it or it's
+   on a part of the six sides that I marked as open.
 
 ## Other rules
 - A glue tab doesn't add to the finished size, doesn't cover a side, can't hold up another tab, and
@@ -27,8 +28,13 @@ SPEC.md is a brief, so these were decided without the owner.
   there is judged only if a panel is the front. A label underneath is never judged.
 - Only the finished carton is checked, and not the order of folding or of overlapping layers. So a
   strip that winds round twice with both ends tucked inside passes, though it can't be made.
-- Overlaps and cut-out pieces are listed, but aren't problems. A panel that no folds join to the
-  base, panels that cross at a right angle, and a carton with no height are problems.
+- Overlaps and cut-out pieces are listed, but aren't problems in themselves. A panel that no folds
+  join to the base, panels that cross at a right angle, and a carton with no height are problems.
+- A window is a blank piece that one panel goes all round, even if it shares that gap with other
+  pieces, an opening or a tongue. A notch isn't one, and nor is a piece that crosses a fold.
+- A window is a problem if any square of it ends up off the six sides with no card but glue tabs on
+  it, whatever the `open:` lines say, unless it's in a glue tab or a loose panel. These come after
+  the other uncovered areas, in reading order, each with the size and place of its whole piece.
 - A tongue may pass through a slit. Card has no thickness.
 - If a ring of folds would tear, the report names one fold in it, and checks nothing else.
 - If several panels are named `base`, `bottom` or `front`, the first in reading order is used. On

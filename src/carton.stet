@@ -5,6 +5,7 @@ import ./openings { Landings, are_marked, land_openings }
 import ./pattern { Panel, Pattern }
 import ./space { Bounds, Point, Pose, Side }
 import ./stance { Stance }
+import ./windows { Window, find_windows }
 
 pub type Carton {
   pub readonly pattern: Pattern,
@@ -13,6 +14,7 @@ pub type Carton {
   pub readonly bounds: Bounds,       // Around every panel but the glue tabs.
   pub readonly covered: Set<Point>,  // The squares in space that those panels fill.
   pub readonly opened: Set<Point>,   // Those that the pattern's openings land on.
+  pub readonly windows: List<Window>,
   landings: ProofOnly<Landings>,
 }
   claim @poses.get(@stance.base) == @stance.base_pose
@@ -57,13 +59,24 @@ pub fn Carton.of(take pattern: Pattern, stance: Stance) -> Carton {
   // What's known of the pattern and of the way that it stands is then known of the carton.
   claim result.pattern == old pattern and result.stance == stance
   claim result.poses == fold(result.pattern.panels, stance.base, stance.base_pose)
+  claim result.windows == find_windows(result.pattern)
 
   poses = fold(pattern.panels, stance.base, stance.base_pose)
   bounds = measure(pattern.panels, poses)
   covered = covered_squares(pattern.panels, poses)
   landings = land_openings(pattern, poses, bounds)
   opened = Set.of(landings.values())
-  Carton { pattern, stance, poses, bounds, covered, opened, landings: proof_only(landings) }
+  windows = find_windows(pattern)
+  Carton {
+    pattern,
+    stance,
+    poses,
+    bounds,
+    covered,
+    opened,
+    windows,
+    landings: proof_only(landings),
+  }
 }
 
 fn measure(panels: [Panel], poses: Poses) -> Bounds {

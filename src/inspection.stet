@@ -4,9 +4,10 @@ import ./contacts { crossings }
 import ./folding { Tear, all_folds_are_made, first_tear, is_torn }
 import ./labels { TiltedLabel, lists_tilted_labels, tilted_labels }
 import ./pattern { PanelId }
-import ./sides { Area, lists_holes, uncovered_areas }
+import ./sides { Area, lists_holes, lists_windows, uncovered_areas, uncovered_windows }
 import ./space { Point, Side }
 import ./tabs { MisplacedTab, lists_misplaced_tabs, misplaced_tabs }
+import ./windows { Window }
 
 pub type Outcome = tears(Tear) | folds(Faults)
 
@@ -15,6 +16,7 @@ pub data Faults {
   stays_flat: Bool,
   crossings: List<(PanelId, PanelId)>,
   uncovered: List<Area>,
+  windows: List<Window>,  // Those that are uncovered off the six sides.
   tabs: List<MisplacedTab>,
   labels: List<TiltedLabel>,
 }
@@ -28,7 +30,7 @@ pub spec fn Outcome.problem_count(self) -> Int {
 
 pub spec fn Faults.count(self) -> Int {
   flat = if @stays_flat { 1 } else { 0 }
-  flat + @loose.size + @crossings.size + @uncovered.size + @tabs.size + @labels.size
+  flat + @loose.size + @crossings.size + @uncovered.size + @windows.size + @tabs.size + @labels.size
 }
 
 // Whether just the panels that have no place are in the list.
@@ -44,6 +46,7 @@ pub fn inspect(carton: Carton) -> Outcome {
   claim if result is :folds(faults) {
     lists_misplaced_tabs(carton, faults.tabs)
       and lists_holes(carton, faults.uncovered)
+      and lists_windows(carton, faults.windows)
       and lists_tilted_labels(carton, faults.labels)
       and lists_loose_panels(carton, faults.loose)
       and faults.stays_flat == (carton.bounds.low.z == carton.bounds.high.z)
@@ -69,6 +72,25 @@ pub fn inspect(carton: Carton) -> Outcome {
       }
   }
 
+  // Nor while there's an unmarked window in one of its panels, wherever that ends up.
+  claim if result.problem_count() == 0 {
+    every window in carton.windows {
+      every square in window.squares {
+        every point: Point {
+          if carton.pattern.panels.get(window.panel) is some(panel)
+              and not panel.is_tab
+              and carton.poses.get(window.panel) is some(pose)
+              and pose.puts(square, point) {
+            is_covered(carton.pattern.panels, carton.poses, point) or any side: Side {
+              carton.bounds.has_on_side(side, point)
+                and (carton.opened.has(point) or carton.pattern.drawing.open_sides.has(side))
+            }
+          }
+        }
+      }
+    }
+  }
+
   if first_tear(carton.pattern.panels, carton.poses) is some(tear) { return :tears(tear) }
 
   :folds(Faults {
@@ -76,6 +98,7 @@ pub fn inspect(carton: Carton) -> Outcome {
     stays_flat: carton.bounds.length(:top) == 0,
     crossings: crossings(carton),
     uncovered: uncovered_areas(carton),
+    windows: uncovered_windows(carton),
     tabs: misplaced_tabs(carton),
     labels: tilted_labels(carton),
   })

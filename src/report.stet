@@ -15,6 +15,7 @@ import ./sides { Area }
 import ./space { Bounds }
 import ./tabs { MisplacedTab }
 import ./views { draw_views }
+import ./windows { Window }
 
 pub data Report { text: Text, is_sound: Bool }
 
@@ -121,9 +122,10 @@ fn fault_lines(carton: Carton, faults: Faults) -> List<Text> {
   loose = faults.loose.map(id => loose_line(pattern, id))
   crossings = faults.crossings.map(pair => crossing_line(pattern, pair))
   areas = faults.uncovered.map(area => area_line(area))
+  windows = faults.windows.map(window => window_line(pattern, window))
   tabs = faults.tabs.map(tab => tab_line(pattern, tab))
   labels = faults.labels.map(label => label_line(carton, label))
-  flat + loose + crossings + areas + tabs + labels
+  flat + loose + crossings + areas + windows + tabs + labels
 }
 
 fn loose_line(pattern: Pattern, id: PanelId) -> Text {
@@ -149,6 +151,14 @@ fn area_line(area: Area) -> Text {
   corner = Rectangle.around(area.squares).low
   "Uncovered area: {shape(area.squares)} on the {area.side.name},"
     + " from column {corner.x / 2 + 1}, row {corner.y / 2 + 1} of its view."
+}
+
+fn window_line(pattern: Pattern, window: Window) -> Text {
+  claim tells_window(pattern, window, result)
+
+  position = pattern.drawing.position_of(window.squares[0])
+  "Uncovered area: {shape(window.squares)} cut out of panel {pattern.title(window.panel)}"
+    + " at {position}."
 }
 
 fn tab_line(pattern: Pattern, tab: MisplacedTab) -> Text {

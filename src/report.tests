@@ -507,10 +507,10 @@ test "a random display's report agrees with the model" (seed: u64) {
   if Trial.of(seed, is_display: true) is some(trial) { _ = trial.compare() }
 }
 
-test "so do 300 fixed displays, which have plenty of windows" {
+test "so do 600 fixed displays, which have plenty of windows" {
   set_time_limit(120s)
   var lines = List<Text>()
-  for seed in 0..300 {
+  for seed in 0..600 {
     if Trial.of(u64(seed), is_display: true) is some(trial) { lines.append(trial.compare()) }
   }
 

@@ -1,7 +1,8 @@
-// Looks at each side of the carton from outside, and finds what isn't covered.
+// Finds what isn't covered: on each side of the carton as it's seen from outside, and in windows.
 import ./carton { Carton }
 import ./flat { Rectangle, Spot, connected, hangs_together, has_no_repeats }
 import ./space { Bounds, Point, Pose, Side, opposite }
+import ./windows { Window }
 
 // A side, laid out as a flat picture with the spot (0, 0) at its upper left.
 pub data View { pose: Pose, frame: Rectangle }
@@ -146,4 +147,44 @@ fn missing_squares(carton: Carton, side: Side, view: View) -> List<Spot> {
   }
 
   view.frame.squares().filter(square => cover(carton, side, view.pose.place(square)) == :missing)
+}
+
+// Whether a square of the window ends up here, with no card on it, where no side is checked.
+spec fn gapes_at(carton: Carton, window: Window, point: Point) -> Bool {
+  carton.pattern.panels.get(window.panel) is some(panel)
+    and not panel.is_tab
+    and carton.poses.get(window.panel) is some(pose)
+    and (any square in window.squares { pose.puts(square, point) })
+    and not carton.covered.has(point)
+    and every side: Side { not carton.bounds.has_on_side(side, point) }
+}
+
+pub spec fn lists_windows(carton: Carton, listed: [Window]) -> Bool {
+  every window: Window {
+    listed.has(window)
+      == (carton.windows.has(window) and any point: Point { gapes_at(carton, window, point) })
+  }
+}
+
+pub fn uncovered_windows(carton: Carton) -> List<Window> {
+  claim lists_windows(carton, result)
+
+  carton.windows.filter(window => is_gaping(carton, window))
+}
+
+fn is_gaping(carton: Carton, window: Window) -> Bool {
+  claim result == any point: Point { gapes_at(carton, window, point) }
+
+  gaping_squares(carton, window).first() is not none
+}
+
+fn gaping_squares(carton: Carton, window: Window) -> List<Point> {
+  claim every point: Point { result.has(point) == gapes_at(carton, window, point) }
+
+  pose = carton.poses.get(window.panel) else return []
+  if carton.pattern.panels[window.panel].is_tab { return [] }
+
+  window.squares
+    .map(square => pose.place(square))
+    .filter(point => not carton.covered.has(point) and not carton.bounds.has_on_surface(point))
 }

@@ -221,16 +221,12 @@ pub fn Bounds.has(self, point: Point) -> Bool {
   @low.x <= point.x <= @high.x and @low.y <= point.y <= @high.y and @low.z <= point.z <= @high.z
 }
 
-// Whether the middle of a square is on one of the box's sides.
+// Whether the point is the middle of a square of any of the box's sides.
 pub fn Bounds.has_on_surface(self, point: Point) -> Bool {
-  claim every side: Side {
-    if @has_on_side(side, point) { result }
-  }
-
-  claim if result {
-    any side: Side { point.reach(side) == @reach(side) }
-  }
+  claim result == any side: Side { @has_on_side(side, point) }
 
   axes = [(@low.x, point.x, @high.x), (@low.y, point.y, @high.y), (@low.z, point.z, @high.z)]
-  @has(point) and axes.any(((low, at, high)) => at == low or at == high)
+  @has(point)
+    and axes.any(((low, at, high)) => at == low or at == high)
+    and axes.count(((_, at, _)) => at % 2 != 0) == 2
 }

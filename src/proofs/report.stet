@@ -59,6 +59,20 @@ spec fn tells_area(area: Area, line: [u8]) -> Bool {
   }
 }
 
+spec fn tells_window(pattern: Pattern, window: Window, line: [u8]) -> Bool {
+  origin = pattern.drawing.origin
+  first = window.squares.first() else return false
+  any box: Rectangle {
+    box.fits(window.squares)
+      and line
+        == "Uncovered area: "
+          + shape_within(box, window.squares.size)
+          + " cut out of panel "
+          + title(pattern, window.panel)
+          + " at line {origin.line + first.y}, column {origin.column + 2 * first.x}."
+  }
+}
+
 spec fn tells_tab(pattern: Pattern, tab: MisplacedTab, line: [u8]) -> Bool {
   panel = pattern.panels.get(tab.panel) else return false
   line
@@ -85,7 +99,8 @@ spec fn tells_faults(carton: Carton, faults: Faults, lines: [Text]) -> Bool {
   loose = if faults.stays_flat { 1 } else { 0 }
   crossings = loose + faults.loose.size
   areas = crossings + faults.crossings.size
-  tabs = areas + faults.uncovered.size
+  windows = areas + faults.uncovered.size
+  tabs = windows + faults.windows.size
   labels = tabs + faults.tabs.size
   lines.size == labels + faults.labels.size
     and (not faults.stays_flat or lines[0] == "Flat: no wall stands up from the base.")
@@ -94,6 +109,9 @@ spec fn tells_faults(carton: Carton, faults: Faults, lines: [Text]) -> Bool {
       tells_crossing(carton.pattern, pair, lines[crossings + at])
     })
     and (every at, area in faults.uncovered { tells_area(area, lines[areas + at]) })
+    and (every at, window in faults.windows {
+      tells_window(carton.pattern, window, lines[windows + at])
+    })
     and (every at, tab in faults.tabs { tells_tab(carton.pattern, tab, lines[tabs + at]) })
     and every at, label in faults.labels { tells_label(carton, label, lines[labels + at]) }
 }
