@@ -12,6 +12,7 @@ pub type Carton {
   pub readonly stance: Stance,
   pub readonly poses: Poses,
   pub readonly bounds: Bounds,       // Around every panel but the glue tabs.
+  pub readonly body: Bounds,         // The same, less any height that only headers have.
   pub readonly covered: Set<Point>,  // The squares in space that those panels fill.
   pub readonly opened: Set<Point>,   // Those that the pattern's openings land on.
   pub readonly windows: List<Window>,
@@ -23,6 +24,7 @@ pub type Carton {
     @covered.has(point) == is_covered(@pattern.panels, @poses, point)
   }
   claim is_snug(@pattern.panels, @poses, @bounds)
+  claim is_body(@pattern.panels, @poses, @bounds, @body)
 
   // Each opened square has a square of its own in the drawing, which was marked as open.
   claim are_marked(@pattern, @poses, @landings)
@@ -46,6 +48,30 @@ pub spec fn is_snug(panels: [Panel], poses: Poses, bounds: Bounds) -> Bool {
   }
 }
 
+// Whether a panel that's neither a header nor a glue tab reaches this height, or goes beyond it.
+spec fn body_reaches(panels: [Panel], poses: Poses, height: Int) -> Bool {
+  any id, pose in poses {
+    panels.get(id) is some(panel)
+      and not panel.is_tab
+      and not (panel.says_header and pose.facing() is not :top | :bottom)
+      and any square in panel.squares { pose.reach(square, :top) >= height }
+  }
+}
+
+// Whether it's the box with its top lowered to the highest of those panels, if that leaves a
+// height.
+spec fn is_body(panels: [Panel], poses: Poses, bounds: Bounds, body: Bounds) -> Bool {
+  body.low == bounds.low
+    and body.high.x == bounds.high.x
+    and body.high.y == bounds.high.y
+    and body.high.z <= bounds.high.z
+    and if body_reaches(panels, poses, bounds.low.z + 1) {
+      body_reaches(panels, poses, body.high.z) and not body_reaches(panels, poses, body.high.z + 1)
+    } else {
+      body == bounds
+    }
+}
+
 // Whether a panel other than a glue tab has a square here.
 pub spec fn is_covered(panels: [Panel], poses: Poses, point: Point) -> Bool {
   any id, panel in panels {
@@ -63,8 +89,9 @@ pub fn Carton.of(take pattern: Pattern, stance: Stance) -> Carton {
 
   poses = fold(pattern.panels, stance.base, stance.base_pose)
   bounds = measure(pattern.panels, poses)
+  body = measure_body(pattern.panels, poses, bounds)
   covered = covered_squares(pattern.panels, poses)
-  landings = land_openings(pattern, poses, bounds)
+  landings = land_openings(pattern, poses, body)
   opened = Set.of(landings.values())
   windows = find_windows(pattern)
   Carton {
@@ -72,6 +99,7 @@ pub fn Carton.of(take pattern: Pattern, stance: Stance) -> Carton {
     stance,
     poses,
     bounds,
+    body,
     covered,
     opened,
     windows,
@@ -116,6 +144,19 @@ fn measure(panels: [Panel], poses: Poses) -> Bounds {
   }
 
   Bounds.around(corners)
+}
+
+fn measure_body(panels: [Panel], poses: Poses, bounds: Bounds) -> Bounds {
+  proved require every panel in panels {
+    every square in panel.squares { square.is_square() }
+  }
+
+  proved require is_snug(panels, poses, bounds)
+  claim is_body(panels, poses, bounds, result)
+
+  top = measure(panels, poses.filter((id, pose) => not panels[id].is_header(pose))).high.z
+  if top == bounds.low.z { return bounds }
+  Bounds { ..bounds, high: Point { ..bounds.high, z: top } }
 }
 
 // Two opposite corners of the rectangle around a panel, which between them reach as far as it does.

@@ -16,7 +16,7 @@ pub data Faults {
   stays_flat: Bool,
   crossings: List<(PanelId, PanelId)>,
   uncovered: List<Area>,
-  windows: List<Window>,  // Those that are uncovered off the six sides.
+  windows: List<Window>,  // Those that are uncovered off the body's sides.
   tabs: List<MisplacedTab>,
   labels: List<TiltedLabel>,
 }
@@ -57,7 +57,7 @@ pub fn inspect(carton: Carton) -> Outcome {
   // Nobody is told that a carton is fine while its goods could fall out, or it can't be glued.
   claim if result.problem_count() == 0 {
     (every side: Side, point: Point {
-      if carton.bounds.has_on_side(side, point) {
+      if carton.body.has_on_side(side, point) {
         is_covered(carton.pattern.panels, carton.poses, point)
           or carton.opened.has(point)
           or carton.pattern.drawing.open_sides.has(side)
@@ -82,7 +82,7 @@ pub fn inspect(carton: Carton) -> Outcome {
               and carton.poses.get(window.panel) is some(pose)
               and pose.puts(square, point) {
             is_covered(carton.pattern.panels, carton.poses, point) or any side: Side {
-              carton.bounds.has_on_side(side, point)
+              carton.body.has_on_side(side, point)
                 and (carton.opened.has(point) or carton.pattern.drawing.open_sides.has(side))
             }
           }

@@ -256,3 +256,17 @@ test "a hole in a sunken lid is listed, though the top is marked as open" with s
       == CommandResult { exit_code: 1, stdout: file_text(reports, "holed-lid.out") }
   })
 }
+
+test "with a header, the sides that are checked are the body's" with scenarios {
+  (name, exit_code) = each(
+    ("holed-lid-and-header", 1),
+    ("counter-display", 0),
+    ("holed-header", 1),
+    ("marked-windows", 0),
+    ("low-front", 1),
+  )
+  with_tool(() => {
+    expect run_command("", input: carton_text(name))
+      == CommandResult { exit_code, stdout: file_text(reports, "{name}.out") }
+  })
+}

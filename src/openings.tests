@@ -32,7 +32,7 @@ test "a window is listed unless it says open, even round a corner" {
   expect holes(windowed.replace(" open ", "      ")) == [(:front, 2), (:right, 1)]
 }
 
-// The header is a square taller than the front.
+// The back is a square taller than the front.
 const sunken_lid = """
   open: top, left, right
   +---------------+
@@ -50,7 +50,7 @@ const sunken_lid = """
   +...............+
   |               |
   +               +
-  |    header     |
+  |     back      |
   +               +
   |               |
   +---------------+
@@ -66,6 +66,12 @@ test "nor does one in that lid, which stops at the fold" {
     "+...+-------+...+\n|               |\n+               +",
   )
   expect notched != sunken_lid and holes(notched) == [(:front, 4)]
+}
+
+test "below a header, it excuses its place on the front and the body's top" {
+  marked = sunken_lid.replace(" back ", "header").replace("open: top,", "open:")
+  expect holes(marked).is_empty()
+  expect holes(marked.replace(" open ", "      ")) == [(:front, 2), (:top, 2)]
 }
 
 test "a fold that runs into a window doesn't turn it, if the wall goes on beside it" {

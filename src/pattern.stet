@@ -4,6 +4,7 @@ import ./drawing { BadDrawing, Drawing, Line, Mistake, Writing }
 import ./flat {
   Heading, Rectangle, Spot, are_apart, connected, hangs_together, has_no_repeats, is_fenced,
 }
+import ./space { Pose }
 
 // A panel's index in its pattern. Users see it counted from 1.
 pub type PanelId = Size
@@ -19,10 +20,13 @@ pub data Border {
 pub data Panel {
   name: Text,  // The words in it, which may be none.
   is_tab: Bool,
+  says_header: Bool,
   arrows: List<Heading>,
   squares: List<Spot>,  // The first is the first in reading order.
   borders: List<Border>,
 }
+
+pub fn Panel.is_header(self, pose: Pose) -> Bool { @says_header and pose.is_wall() }
 
 // A part of the drawing that says just "open". There's no card there, and that's intended.
 pub data Opening { squares: List<Spot>, borders: List<Border> }
@@ -169,6 +173,7 @@ pub fn Pattern.of(take drawing: Drawing) -> Pattern {
   panels = pieces.map(piece => Panel {
     name: piece.words().join(" "),
     is_tab: piece.says("tab") or piece.says("glue"),
+    says_header: piece.says("header"),
     arrows: piece.arrows(),
     squares: piece.squares,
     borders: piece.borders(drawing, panel_at),

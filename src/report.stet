@@ -11,8 +11,8 @@ import ./labels { TiltedLabel }
 import ./lettering { draw_pattern, seams_have_room }
 import ./pattern { PanelId, Pattern }
 import ./seams { Lip, Seam, find_seams, letter }
-import ./sides { Area }
-import ./space { Bounds }
+import ./sides { Area, View }
+import ./space { Bounds, Side }
 import ./tabs { MisplacedTab }
 import ./views { draw_views }
 import ./windows { Window }
@@ -74,7 +74,7 @@ fn headline(carton: Carton, outcome: Outcome, problem_count: Int) -> Text {
 }
 
 fn summary(carton: Carton, problem_count: Int) -> Text {
-  Carton { pattern, stance, bounds, .. } = carton
+  Carton { pattern, stance, bounds, body, .. } = carton
   problems = if problem_count == 0 { "no problems" } else { problem_count.with_noun("problem") }
   guess = if stance.is_base_guessed {
     " (the largest panel; choose another with --base)"
@@ -88,13 +88,20 @@ fn summary(carton: Carton, problem_count: Int) -> Text {
     "the side on the base's upper edge (choose another with --front)"
   }
 
+  body_line = if body == bounds { "" } else { "Body: {dimensions(body)}\n" }
   """
     This carton folds, with {problems}.
-    Finished size: {bounds.length(:right)} wide x {bounds.length(:back)} deep x {bounds.length(:top)} high
-    Base: panel {pattern.title(stance.base)}{guess}
+    Finished size: {dimensions(bounds)}
+    {body_line}Base: panel {pattern.title(stance.base)}{guess}
     Front: {front}
 
     """
+}
+
+fn dimensions(box: Bounds) -> Text {
+  claim result == size_of(box)
+
+  "{box.length(:right)} wide x {box.length(:back)} deep x {box.length(:top)} high"
 }
 
 fn problem_lines(carton: Carton, outcome: Outcome) -> List<Text> {
@@ -121,7 +128,7 @@ fn fault_lines(carton: Carton, faults: Faults) -> List<Text> {
   flat: List<Text> = if faults.stays_flat { ["Flat: no wall stands up from the base."] } else { [] }
   loose = faults.loose.map(id => loose_line(pattern, id))
   crossings = faults.crossings.map(pair => crossing_line(pattern, pair))
-  areas = faults.uncovered.map(area => area_line(area))
+  areas = faults.uncovered.map(area => area_line(carton.body, area))
   windows = faults.windows.map(window => window_line(pattern, window))
   tabs = faults.tabs.map(tab => tab_line(pattern, tab))
   labels = faults.labels.map(label => label_line(carton, label))
@@ -140,10 +147,10 @@ fn crossing_line(pattern: Pattern, pair: (PanelId, PanelId)) -> Text {
   "Collision: panels {listing(pattern, [pair.0, pair.1])} pass through each other."
 }
 
-fn area_line(area: Area) -> Text {
-  claim tells_area(area, result)
+fn area_line(body: Bounds, area: Area) -> Text {
+  claim tells_area(body, area, result)
 
-  frame = area.view.frame
+  frame = View.of(body, area.side).frame
   if area.squares.size == frame.width() * frame.height() {
     return "Open side: nothing covers the {area.side.name} ({shape(area.squares)})."
   }

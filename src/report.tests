@@ -31,10 +31,14 @@ fn side_name(out: Vector) -> Text {
 }
 
 // Returns none if the sketch has nothing to stand on.
-fn Trial.of(seed: u64, is_display: Bool = false) -> Trial? {
+fn Trial.of(seed: u64, is_display: Bool = false, keyword: Str = "Header") -> Trial? {
   var rng = random.new(seed)
-  sketch = Sketch.of(edit rng, is_display)
+  var sketch = Sketch.of(edit rng, is_display)
   ids = List.filled_by(sketch.cards.size, id => id)
+  for id in ids {
+    if is_display and rng.chance(0.4) { sketch.rename(id, keyword) }
+  }
+
   base = try rng.choice(ids.filter(id => sketch.cards[id].name != "tab"))
   var tiles = sketch.fold(base, (1, 0, 0))
 
@@ -103,11 +107,26 @@ fn Trial.squares(self) -> List<Square> {
 
 fn Trial.solid_squares(self) -> List<Square> { @squares().filter(square => not @is_tab(square.id)) }
 
-// How far the carton reaches in a direction.
-fn Trial.reach(self, direction: Vector) -> Int {
-  reaches = @solid_squares()
-    .map(square => dot(square.tile.middle, direction) + 1 - dot(square.tile.out, direction).abs())
+fn reach_of(squares: [Square], direction: Vector) -> Int {
+  reaches = squares.map(
+    square => dot(square.tile.middle, direction) + 1 - dot(square.tile.out, direction).abs()
+  )
   reaches.max() else panic("the base has a square")
+}
+
+// How far the carton reaches in a direction.
+fn Trial.reach(self, direction: Vector) -> Int { reach_of(@solid_squares(), direction) }
+
+fn Trial.is_header(self, id: Size) -> Bool {
+  card = @sketch.cards[id]
+  card.name == "Header" and @tile(card.cells[0])?.out.2 == 0
+}
+
+fn Trial.body_reach(self, direction: Vector) -> Int {
+  if direction != (0, 0, 1) { return @reach(direction) }
+
+  top = reach_of(@solid_squares().filter(square => not @is_header(square.id)), direction)
+  if top + @reach((0, 0, -1)) > 0 { top } else { @reach(direction) }
 }
 
 fn Trial.length(self, direction: Vector) -> Int {
@@ -209,11 +228,11 @@ fn Trial.tilted_labels(self) -> List<Text> {
   lines
 }
 
-// The middle of each square of a side, by its column and row in the view.
-fn Trial.side_squares(self, out: Vector, right: Vector, down: Vector) -> Map<Cell, Vector> {
+// The middle of each square of a side's view, by its column and row.
+fn Trial.view_squares(self, out: Vector, right: Vector, down: Vector) -> Map<Cell, Vector> {
   var middles = Map<Cell, Vector>()
   (left, top) = (-@reach(times(right, -1)), -@reach(times(down, -1)))
-  plane = times(out, @reach(out))
+  plane = times(out, @body_reach(out))
   for row in 0..@length(down) {
     for column in 0..@length(right) {
       middles[(column, row)] =
@@ -222,6 +241,12 @@ fn Trial.side_squares(self, out: Vector, right: Vector, down: Vector) -> Map<Cel
   }
 
   middles
+}
+
+// Those that are on the body.
+fn Trial.side_squares(self, out: Vector, right: Vector, down: Vector) -> Map<Cell, Vector> {
+  top = @body_reach((0, 0, 1))
+  @view_squares(out, right, down).filter((_, middle) => middle.2 <= top)
 }
 
 // Whether the cards along an opening, each with its step into it, end in a fold short of the cell.
@@ -256,7 +281,7 @@ fn Trial.surface(self) -> Set<Vector> {
 // Where the openings land.
 fn Trial.opened(self) -> Set<Vector> {
   surface = @surface()
-  reaches = outlooks.map(side => (side.1, @reach(side.1)))
+  reaches = outlooks.map(side => (side.1, @body_reach(side.1)))
   var opened = Set<Vector>()
   for opening in @sketch.openings {
     // Each way to lay the opening, as the tile of the cell (0, 0), with its length of border.
@@ -445,11 +470,18 @@ fn Trial.compare_letters(self) -> List<Text> {
 fn Trial.compare_views(self, opened: Set<Vector>) {
   page = @section("Sides")
   solid = Set.of(@solid_squares().map(square => square.tile.middle))
+  surface = @surface()
+  gaping = @sketch.panes().flat_map(pane => @gaping(pane))
   for (name, out, right, down) in outlooks {
-    for (column, row), middle in @side_squares(out, right, down) {
+    for (column, row), middle in @view_squares(out, right, down) {
       top = page.find_where(line => line.contains(name)) else panic("the side has no view")
       left = page[top].find_bytes(name) else panic("it was just found")
-      is_hole = not solid.has(middle) and not opened.has(middle) and @open_side != name
+      is_hole = if surface.has(middle) {
+        not solid.has(middle) and not opened.has(middle) and @open_side != name
+      } else {
+        gaping.has(middle)
+      }
+
       expect (page[top + 2 + 2 * row][left + 2 + 4 * column] == '#') == is_hole
     }
   }
@@ -462,8 +494,15 @@ fn Trial.compare(self) -> List<Text> {
     return ["Tear"]
   }
 
-  size = "{@length((1, 0, 0))} wide x {@length((0, 1, 0))} deep x {@length((0, 0, 1))} high"
-  expect @report.lines()[1] == "Finished size: {size}"
+  footprint = "{@length((1, 0, 0))} wide x {@length((0, 1, 0))} deep"
+  expect @report.lines()[1] == "Finished size: {footprint} x {@length((0, 0, 1))} high"
+
+  height = (@body_reach((0, 0, 1)) + @reach((0, 0, -1))) / 2
+  is_lowered = height < @length((0, 0, 1))
+  body: List<Text> = if is_lowered { ["Body: {footprint} x {height} high"] } else { [] }
+  expect @report.starts_with(
+    (@report.lines()[..2].map(line => copy line) + body + ["Base: "]).join("\n")
+  )
   expect @section("Overlaps") == @overlaps()
   seams = @compare_letters()
 
@@ -481,7 +520,7 @@ fn Trial.compare(self) -> List<Text> {
   @compare_views(opened)
 
   excused: List<Text> = if areas == @uncovered_areas(Set()) { [] } else { ["Excused"] }
-  before + areas + after + @overlaps() + seams + excused
+  before + areas + after + @overlaps() + seams + excused + body
 }
 
 test "a random carton's report agrees with the model" (seed: u64) {
@@ -507,13 +546,33 @@ test "a random display's report agrees with the model" (seed: u64) {
   if Trial.of(seed, is_display: true) is some(trial) { _ = trial.compare() }
 }
 
-test "so do 600 fixed displays, which have plenty of windows" {
+test "so do 600 fixed displays, which have plenty of windows and headers" {
   set_time_limit(120s)
   var lines = List<Text>()
   for seed in 0..600 {
     if Trial.of(u64(seed), is_display: true) is some(trial) { lines.append(trial.compare()) }
   }
 
-  kinds = ["1 x 1 cut out", "2 x 1 cut out", "1 x 2 cut out", "Excused"]
+  kinds = ["1 x 1 cut out", "2 x 1 cut out", "1 x 2 cut out", "Header at", "Body", "Excused"]
   expect kinds.filter(kind => lines.count(line => line.contains(kind)) < 20).is_empty()
+}
+
+// All that the report says but the verdict, the body, what's uncovered and the views.
+fn Trial.folding(self) -> List<Text> {
+  heading = @report.lines()[1..]
+    .filter(line => ["Finished", "Base", "Front"].any(word => line.starts_with(word)))
+  problems = @section("Problems")
+    .filter(line => not line.starts_with("Uncovered") and not line.starts_with("Open side"))
+  sections =
+    ["Panels", "Cut out", "Overlaps", "Matching", "Flat pattern"].flat_map(name => @section(name))
+  (heading.map(line => copy line) + problems + sections).map(
+    line => line.replace("Poster", "Header").replace("poster", "header")
+  )
+}
+
+test "naming panels header changes nothing about the size, the folds, the tabs or the labels" (
+  seed: u64,
+) {
+  expect Trial.of(seed, is_display: true).map(trial => trial.folding())
+    == Trial.of(seed, is_display: true, keyword: "Poster").map(trial => trial.folding())
 }

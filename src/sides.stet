@@ -68,10 +68,20 @@ proof fn shown_at(view: View, square: Spot, point: Point) {
   claim view.shows(point)
 }
 
+// A wall is seen at its full height, with any headers, and the top is the body's.
+pub fn view_of(carton: Carton, side: Side) -> View {
+  claim every point: Point {
+    (result.shows(point) and carton.body.has(point)) == carton.body.has_on_side(side, point)
+  }
+
+  View.of(if side == :top { carton.body } else { carton.bounds }, side)
+}
+
 pub type Cover = card | opening | missing
 
 pub fn cover(carton: Carton, side: Side, point: Point) -> Cover {
   if carton.covered.has(point) { return :card }
+  if not carton.body.has(point) { return :opening }
   if carton.opened.has(point) or carton.pattern.drawing.open_sides.has(side) {
     :opening
   } else {
@@ -82,9 +92,9 @@ pub fn cover(carton: Carton, side: Side, point: Point) -> Cover {
 // Uncovered squares that hang together, as spots in their side's view.
 pub data Area { side: Side, view: View, squares: List<Spot> }
 
-// Whether this is a square of the side that has no card on it, and isn't meant to be open.
+// Whether this is a square of the body's side that has no card on it, and isn't meant to be open.
 spec fn is_hole(carton: Carton, side: Side, point: Point) -> Bool {
-  carton.bounds.has_on_side(side, point)
+  carton.body.has_on_side(side, point)
     and not carton.covered.has(point)
     and not carton.opened.has(point)
     and not carton.pattern.drawing.open_sides.has(side)
@@ -98,7 +108,7 @@ spec fn is_listed(areas: [Area], side: Side, point: Point) -> Bool {
 
 // Whether the area is all of one hole, with each square once, as it's seen in its side's view.
 spec fn is_one_hole(carton: Carton, area: Area) -> Bool {
-  area.view == View.of(carton.bounds, area.side)
+  area.view == View.of(if area.side == :top { carton.body } else { carton.bounds }, area.side)
     and hangs_together(area.squares, _ => false)
     and has_no_repeats(area.squares)
     and every square in area.squares {
@@ -130,20 +140,27 @@ fn uncovered_on(carton: Carton, side: Side) -> List<Area> {
     is_listed(result, side, point) == is_hole(carton, side, point)
   }
 
-  view = View.of(carton.bounds, side)
+  view = view_of(carton, side)
   areas = connected(missing_squares(carton, side, view), _ => false)
     .map(squares => Area { side, view, squares })
   areas
 }
 
 fn missing_squares(carton: Carton, side: Side, view: View) -> List<Spot> {
-  proved require every point: Point { view.shows(point) == carton.bounds.has_on_side(side, point) }
+  proved require every point: Point {
+    (view.shows(point) and carton.body.has(point)) == carton.body.has_on_side(side, point)
+  }
+
   claim every point: Point {
     (any square in result { view.pose.puts(square, point) }) == is_hole(carton, side, point)
   }
 
   claim every square: Spot, point: Point {
     if view.pose.puts(square, point) and is_hole(carton, side, point) { result.has(square) }
+  }
+
+  prove every point: Point {
+    if is_hole(carton, side, point) { view.shows(point) and cover(carton, side, point) == :missing }
   }
 
   view.frame.squares().filter(square => cover(carton, side, view.pose.place(square)) == :missing)
@@ -156,7 +173,7 @@ spec fn gapes_at(carton: Carton, window: Window, point: Point) -> Bool {
     and carton.poses.get(window.panel) is some(pose)
     and (any square in window.squares { pose.puts(square, point) })
     and not carton.covered.has(point)
-    and every side: Side { not carton.bounds.has_on_side(side, point) }
+    and every side: Side { not carton.body.has_on_side(side, point) }
 }
 
 pub spec fn lists_windows(carton: Carton, listed: [Window]) -> Bool {
@@ -178,7 +195,7 @@ fn is_gaping(carton: Carton, window: Window) -> Bool {
   gaping_squares(carton, window).first() is not none
 }
 
-fn gaping_squares(carton: Carton, window: Window) -> List<Point> {
+pub fn gaping_squares(carton: Carton, window: Window) -> List<Point> {
   claim every point: Point { result.has(point) == gapes_at(carton, window, point) }
 
   pose = carton.poses.get(window.panel) else return []
@@ -186,5 +203,5 @@ fn gaping_squares(carton: Carton, window: Window) -> List<Point> {
 
   window.squares
     .map(square => pose.place(square))
-    .filter(point => not carton.covered.has(point) and not carton.bounds.has_on_surface(point))
+    .filter(point => not carton.covered.has(point) and not carton.body.has_on_surface(point))
 }

@@ -160,6 +160,15 @@ fn Sketch.write_in(edit self, cells: [Cell], is_window: Bool, edit rng: Rng) {
   }
 }
 
+// Names a card, if there's room for six letters before its arrow.
+pub fn Sketch.rename(edit self, id: Size, name: Str) {
+  cells = copy @cards[id].cells
+  if cells.size < 3 or @is_dotted.has(edge_of(cells[0], (1, 0))) { return }
+
+  @writings[cells[0]] = name
+  @cards[id].name = name
+}
+
 pub fn Sketch.text(self) -> Text {
   var marks = Map<(Int, Int), u8>()
   for (x, y), is_dotted in @is_dotted {

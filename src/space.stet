@@ -107,6 +107,12 @@ pub fn Pose.facing(self) -> Side {
   if z > 0 { :top } else { :bottom }
 }
 
+pub fn Pose.is_wall(self) -> Bool {
+  claim result == (@facing() is not :top | :bottom)
+
+  @across.dz != 0 or @down.dz != 0
+}
+
 // Whether a panel at `far` hangs from one at `near` by a right-angle fold on this edge, with the
 // print on the outside of the bend. `heading` leads from the near panel to the far one.
 pub spec fn is_hinged(near: Pose, far: Pose, edge: Spot, heading: Heading) -> Bool {

@@ -5,7 +5,7 @@ import ./drawing { Line, columns_per_square }
 import ./flat { Heading, Spot, connected }
 import ./pattern { PanelId }
 import ./picture { Picture }
-import ./sides { View, cover }
+import ./sides { View, cover, gaping_squares, view_of }
 import ./space { Point, Side }
 
 const page_width = 100
@@ -14,12 +14,16 @@ const gap = 4
 // The views under their names, as many to a row as fit the page. A side with no area is left out.
 pub fn draw_views(carton: Carton) -> List<Text> {
   shown = outermost(carton)
+  gaping = Set.of(carton.windows.flat_map(window => gaping_squares(carton, window)))
   var page = List<Text>(), top = 0, left = 0
   for side in Side.all {
-    view = View.of(carton.bounds, side)
+    view = view_of(carton, side)
     if view.frame.width() == 0 or view.frame.height() == 0 { continue }
 
-    lines = [copy side.name] + draw_view(carton, shown, side, view)
+    lines = [copy side.name] + draw_view(carton, view, point => {
+      if gaping.has(point) { :missing } else { patch_at(carton, shown, side, point) }
+    })
+
     width = max(lines[0].size, lines[1].size)
     if left > 0 and (side == :top or left + width > page_width) {
       top = page.size + 1
@@ -36,10 +40,9 @@ pub fn draw_views(carton: Carton) -> List<Text> {
 
 type Patch = panel(PanelId) | opening | missing
 
-fn draw_view(carton: Carton, shown: Map<Point, PanelId>, side: Side, view: View) -> List<Text> {
+fn draw_view(carton: Carton, view: View, patch_of: fn(Point) -> Patch) -> List<Text> {
   squares = view.frame.squares()
-  patches =
-    Map.of(squares, square => (square, patch_at(carton, shown, side, view.pose.place(square))))
+  patches = Map.of(squares, square => (square, patch_of(view.pose.place(square))))
   var outlines = Map<Spot, Line>()
   for square, patch in patches {
     for heading in Heading.all {

@@ -39,10 +39,18 @@ spec fn shape_within(box: Rectangle, count: Int) -> [u8] {
     + " within {width} x {height}"
 }
 
-spec fn tells_area(area: Area, line: [u8]) -> Bool {
-  frame = area.view.frame
-  is_whole_side =
-    area.squares.size == ((frame.high.x - frame.low.x) / 2) * ((frame.high.y - frame.low.y) / 2)
+spec fn squares_on(box: Bounds, side: Side) -> Int {
+  Bounds { low, high } = box
+  (width, depth, height) = ((high.x - low.x) / 2, (high.y - low.y) / 2, (high.z - low.z) / 2)
+  match side {
+    :front | :back => width * height
+    :left | :right => depth * height
+    :top | :bottom => width * depth
+  }
+}
+
+spec fn tells_area(body: Bounds, area: Area, line: [u8]) -> Bool {
+  is_whole_side = area.squares.size == squares_on(body, area.side)
   any box: Rectangle {
     box.fits(area.squares)
       and line
@@ -108,7 +116,7 @@ spec fn tells_faults(carton: Carton, faults: Faults, lines: [Text]) -> Bool {
     and (every at, pair in faults.crossings {
       tells_crossing(carton.pattern, pair, lines[crossings + at])
     })
-    and (every at, area in faults.uncovered { tells_area(area, lines[areas + at]) })
+    and (every at, area in faults.uncovered { tells_area(carton.body, area, lines[areas + at]) })
     and (every at, window in faults.windows {
       tells_window(carton.pattern, window, lines[windows + at])
     })
@@ -133,12 +141,23 @@ spec fn verdict(carton: Carton, outcome: Outcome) -> [u8] {
   if outcome is :tears(_) { return "This carton won't fold.\n" }
 
   count = outcome.problem_count()
-  Bounds { low, high } = carton.bounds
   "This carton folds, with "
     + (if count == 0 { "no" } else { decimal_with_commas(count) })
     + (if count == 1 { " problem" } else { " problems" })
-    + ".\nFinished size: {(high.x - low.x) / 2} wide x {(high.y - low.y) / 2} deep x {(high.z - low.z) / 2} high\n"
+    + ".\nFinished size: "
+    + size_of(carton.bounds)
+    + (if carton.body.high.z < carton.bounds.high.z {
+      "\nBody: " + size_of(carton.body)
+    } else {
+      ""
+    })
+    + "\n"
     + stance_lines(carton)
+}
+
+spec fn size_of(box: Bounds) -> [u8] {
+  Bounds { low, high } = box
+  "{(high.x - low.x) / 2} wide x {(high.y - low.y) / 2} deep x {(high.z - low.z) / 2} high"
 }
 
 spec fn stance_lines(carton: Carton) -> [u8] {

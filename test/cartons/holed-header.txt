@@ -1,0 +1,21 @@
+    +-----------+
+    |           |
+    |    lid    |
+    |           |
+    +...........+
+    |  front ^  |
+    +...........+---+
+    |           :   |
+    |           :   |
+    |   base    :   |
+    |           :   |
+    |           :   |
+    +...........+---+
+    |           |
+    |Header card|
+    |           |
+    |   +---+   |
+    |   |   |   |
+    |   +---+   |
+    |           |
+    +-----------+

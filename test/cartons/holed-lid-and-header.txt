@@ -1,0 +1,19 @@
+        +-----------+
+        |    lid    |
+        |   +---+   |
+        |   |   |   |
+        |   +---+   |
+        |           |
+        +...........+
+        |  front ^  |
+    +---+...........+---+
+    |   :           :   |
+    |   :           :   |
+    |   :   base    :   |
+    |   :           :   |
+    |   :           :   |
+    +---+...........+---+
+        |           |
+        |  header   |
+        |           |
+        +-----------+

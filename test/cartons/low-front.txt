@@ -1,0 +1,14 @@
+open: top
+        +-----------+
+        |  front ^  |
++-------+...........+-------+
+|       :           :       |
+|   <   :   base    :   >   |
+|       :           :       |
++-------+...........+-------+
+        |           |
+        |           |
+        | header v  |
+        |           |
+        |           |
+        +-----------+

@@ -1,0 +1,23 @@
+    +---------------+
+    |      lid      |
+    |   +-------+   |
+    |   | open  |   |
+    |   +-------+   |
+    |               |
+    +...............+
+    |    front ^    |
++---+...............+---+
+|   :               :   |
+|   :               :   |
+|   :     base      :   |
+|   :               :   |
+|   :               :   |
++---+...............+---+
+    |               |
+    |   header v    |
+    |               |
+    |   +-------+   |
+    |   | open  |   |
+    |   +-------+   |
+    |               |
+    +---------------+
