@@ -91,7 +91,7 @@ pub fn Carton.of(take pattern: Pattern, stance: Stance) -> Carton {
   bounds = measure(pattern.panels, poses)
   body = measure_body(pattern.panels, poses, bounds)
   covered = covered_squares(pattern.panels, poses)
-  landings = land_openings(pattern, poses, body)
+  landings = land_openings(pattern, poses, bounds, body)
   opened = Set.of(landings.values())
   windows = find_windows(pattern)
   Carton {

@@ -5,7 +5,7 @@ import ./folding { Poses }
 import ./pattern { Border, Opening, Pattern }
 import ./space { Bounds, Point, Pose, is_hinged }
 
-// Where each square of the openings ends up, if it's on a side of the carton.
+// Where each square of the openings ends up, if it's on a side of the body.
 pub type Landings = Map<Spot, Point>
 
 // Whether the pose carries straight on from the panel beyond a cut, or hangs from it by a fold.
@@ -56,13 +56,14 @@ spec fn must_land(
   pattern: Pattern,
   poses: Poses,
   bounds: Bounds,
+  body: Bounds,
   opening: Opening,
   square: Spot,
 ) -> Bool {
   any guide: Pose, point: Point {
     is_guide(pattern, poses, opening, guide)
       and guide.puts(square, point)
-      and bounds.has_on_surface(point)
+      and body.has_on_surface(point)
       and not is_round_corner(pattern, poses, opening, guide, square)
       and every rival: Pose, there: Point {
         if is_guide(pattern, poses, opening, rival)
@@ -78,34 +79,41 @@ spec fn has_landed(
   pattern: Pattern,
   poses: Poses,
   bounds: Bounds,
+  body: Bounds,
   opening: Opening,
   landings: Landings,
 ) -> Bool {
   every square in opening.squares {
-    if must_land(pattern, poses, bounds, opening, square) { landings.has(square) }
+    if must_land(pattern, poses, bounds, body, opening, square) { landings.has(square) }
   }
 }
 
 // An opening has no card to carry it, so it goes along with the panels around it. That lets a
 // window wrap round a corner, while no square is used twice.
-pub fn land_openings(pattern: Pattern, poses: Poses, bounds: Bounds) -> Landings {
+pub fn land_openings(pattern: Pattern, poses: Poses, bounds: Bounds, body: Bounds) -> Landings {
+  proved require every point: Point {
+    if body.has(point) { bounds.has(point) }
+  }
+
   claim are_marked(pattern, poses, result)
-  claim every _, point in result { bounds.has_on_surface(point) }
-  claim every opening in pattern.openings { has_landed(pattern, poses, bounds, opening, result) }
+  claim every _, point in result { body.has_on_surface(point) }
+  claim every opening in pattern.openings {
+    has_landed(pattern, poses, bounds, body, opening, result)
+  }
 
   var landings = Map<Spot, Point>()
   for done, opening in pattern.openings {
     guides = guides_of(pattern, poses, opening)
     for tried, square in opening.squares {
       invariant every earlier in opening.squares[..tried] {
-        landings.has(earlier) or not must_land(pattern, poses, bounds, opening, earlier)
+        landings.has(earlier) or not must_land(pattern, poses, bounds, body, opening, earlier)
       }
 
       invariant every earlier in pattern.openings[..done] {
-        has_landed(pattern, poses, bounds, earlier, landings)
+        has_landed(pattern, poses, bounds, body, earlier, landings)
       }
 
-      landings[square] = landing(guides, bounds, square) else continue
+      landings[square] = landing(guides, bounds, body, square) else continue
     }
   }
 
@@ -113,7 +121,7 @@ pub fn land_openings(pattern: Pattern, poses: Poses, bounds: Bounds) -> Landings
 }
 
 // One way for an opening to lie, and the corners where it stops lying that way.
-data Guide { pose: Pose, rank: Rank, corners: List<Corner> }
+data Guide { pose: Pose, rank: Rank, corners: List<Corner>, follows_header: Bool }
 
 // A dotted line says where the opening goes, so those come first, and then the longest borders.
 type Rank = (Bool, Int)
@@ -123,15 +131,19 @@ data Corner { edge: Spot, heading: Heading }
 
 // A square goes with the first guide that keeps it in the carton, and lands if that's on a side.
 // If one that ranks as high disagrees, the drawing doesn't say which place is meant to be open.
-fn landing(guides: [Guide], bounds: Bounds, square: Spot) -> Point? {
+fn landing(guides: [Guide], bounds: Bounds, body: Bounds, square: Spot) -> Point? {
+  proved require every point: Point {
+    if body.has(point) { bounds.has(point) }
+  }
+
   claim if result is some(point) {
-    bounds.has_on_surface(point) and any guide in guides { guide.pose.puts(square, point) }
+    body.has_on_surface(point) and any guide in guides { guide.pose.puts(square, point) }
   }
 
   claim every guide in guides {
     every point: Point {
       if guide.pose.puts(square, point)
-          and bounds.has_on_surface(point)
+          and body.has_on_surface(point)
           and (every corner in guide.corners { not is_beyond(square, corner.edge, corner.heading) })
           and every rival in guides {
             every there: Point {
@@ -143,19 +155,21 @@ fn landing(guides: [Guide], bounds: Bounds, square: Spot) -> Point? {
     }
   }
 
-  guide = try guides.first_where(guide => guide.reaches(bounds, square))
+  guide = try guides.first_where(guide => guide.reaches(bounds, body, square))
   point = guide.pose.place(square)
   is_disputed = guides.any(
     rival => rival.rank == guide.rank
-      and rival.reaches(bounds, square)
+      and rival.reaches(bounds, body, square)
       and rival.pose.place(square) != point
   )
-  if bounds.has_on_surface(point) and not is_disputed { point } else { none }
+  if body.has_on_surface(point) and not is_disputed { point } else { none }
 }
 
-fn Guide.reaches(self, bounds: Bounds, square: Spot) -> Bool {
+// Above the body, only a header is part of the carton.
+fn Guide.reaches(self, bounds: Bounds, body: Bounds, square: Spot) -> Bool {
+  room = if @follows_header { bounds } else { body }
   not @corners.any(corner => is_beyond(square, corner.edge, corner.heading))
-    and bounds.has(@pose.place(square))
+    and room.has(@pose.place(square))
 }
 
 fn is_beyond(square: Spot, edge: Spot, heading: Heading) -> Bool {
@@ -191,14 +205,19 @@ fn guides_of(pattern: Pattern, poses: Poses, opening: Opening) -> List<Guide> {
     }
   }
 
-  guiding_poses(pattern, poses, opening).map(((rank, pose)) => Guide {
-    pose,
-    rank,
-    corners: corners_along(
-      pattern.drawing,
-      borders_of.get(pose) else panic("a guide has a border"),
-    ),
+  guiding_poses(pattern, poses, opening).map(((rank, pose)) => {
+    borders = borders_of.get(pose) else panic("a guide has a border")
+    Guide {
+      pose,
+      rank,
+      corners: corners_along(pattern.drawing, borders),
+      follows_header: borders.any(border => is_beside_header(pattern, poses, border)),
+    }
   })
+}
+
+fn is_beside_header(pattern: Pattern, poses: Poses, border: Border) -> Bool {
+  border.neighbor is some(id) and poses.get(id) is some(pose) and pattern.panels[id].is_header(pose)
 }
 
 // Where folds touch these borders of an opening, unless their card goes on beside it even so.

@@ -74,6 +74,50 @@ test "below a header, it excuses its place on the front and the body's top" {
   expect holes(marked.replace(" open ", "      ")) == [(:front, 2), (:top, 2)]
 }
 
+// The lid is cut from the header, and the opening is at its tip.
+test "an opening in a header stays there, and doesn't excuse the top of the body" {
+  expect holes("""
+    open: front, back, left, right
+    +---------------+
+    |               |
+    |     base      |
+    |               |
+    +...............+
+    |    header     |
+    |   +.......+   |
+    |   |  lid  |   |
+    |   +-------+   |
+    |   | open  |   |
+    |   +-------+   |
+    |               |
+    +---------------+
+    """)
+    == [(:top, 6)]
+}
+
+// The front and the lid have an equal say, but the front would put it in the air.
+test "an opening passes over any other panel that would put it above the body" {
+  display = """
+    open: left, right
+    +---------------+
+    |      lid      |
+    |   +---+-------+
+    |   |   | open  |
+    +...+---+-------+
+    |     front     |
+    +...............+
+    |               |
+    |     base      |
+    |               |
+    +...............+
+    |               |
+    |    header     |
+    |               |
+    +---------------+
+    """
+  expect holes(display) == [(:top, 1)]
+}
+
 test "a fold that runs into a window doesn't turn it, if the wall goes on beside it" {
   expect holes("""
     open: top, back, left, right

@@ -281,11 +281,13 @@ fn Trial.surface(self) -> Set<Vector> {
 // Where the openings land.
 fn Trial.opened(self) -> Set<Vector> {
   surface = @surface()
-  reaches = outlooks.map(side => (side.1, @body_reach(side.1)))
+  reaches = outlooks.map(side => (side.1, @reach(side.1)))
+  top = @body_reach((0, 0, 1))
   var opened = Set<Vector>()
   for opening in @sketch.openings {
     // Each way to lay the opening, as the tile of the cell (0, 0), with its length of border.
     var says = Map<(Bool, Tile), Int>(), cards_along = Map<Tile, List<(Cell, Cell)>>()
+    var from_headers = Set<Tile>()
     for cell in opening {
       for step in steps {
         neighbor = beside(cell, step)
@@ -298,12 +300,14 @@ fn Trial.opened(self) -> Set<Vector> {
         way = here.slid((-cell.0, -cell.1))
         says.increment((is_dotted, way))
         cards_along.get_or_insert(way, []).push((neighbor, back))
+        if @is_header(id) { from_headers.add(way) }
       }
     }
 
     for cell in opening {
       places = says
         .filter((way, _) => not @is_round_corner(cards_along.get(way.1) else [], cell))
+        .filter((way, _) => from_headers.has(way.1) or way.1.slid(cell).middle.2 <= top)
         .map((way, length) => ((way.0, length), way.1.slid(cell).middle))
         .filter(place => reaches.all(((out, reach)) => dot(place.1, out) <= reach))
       best = places.max() else continue
