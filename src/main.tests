@@ -270,3 +270,16 @@ test "with a header, the sides that are checked are the body's" with scenarios {
       == CommandResult { exit_code, stdout: file_text(reports, "{name}.out") }
   })
 }
+
+test "a carton isn't stood on its front by a guess, and a chosen base is obeyed" with scenarios {
+  with_tool(() => {
+    scenarios.write_file("case", carton_text("shipping-case"))
+    expect run_command("case --base 10")
+      == CommandResult { stdout: file_text(reports, "shipping-case.out") }
+    expect run_command("case --base front").stdout.contains("Base: panel 5 front\n")
+    expect run_command(each("case", "case --front front", "case --front 6")) == refused(
+      "standing on the largest panel would make panel 5 front face the bottom:"
+        + ` name a panel "base", or use --base`
+    )
+  })
+}
