@@ -1,6 +1,6 @@
 // Decides how the carton stands: which panel is underneath, and which way it's turned.
 import unicode
-import ./folding { first_tear, fold }
+import ./folding { all_folds_are_made, first_tear, fold }
 import ./pattern { PanelId, Pattern }
 import ./space { Point, Pose, Side }
 
@@ -27,6 +27,14 @@ pub fn choose(pattern: Pattern, choice: Choice) -> Stance {
   claim if succeeds and result.front is some(front) {
     fold(pattern.panels, result.base, result.base_pose).get(front) is some(pose)
       and pose.facing() == :front
+  }
+
+  // A guess never lays the panel named front flat, unless the carton tears and so has no shape.
+  claim if succeeds and result.is_base_guessed and named(pattern, "front").first() is some(front) {
+    poses = fold(pattern.panels, result.base, result.base_pose)
+    if all_folds_are_made(pattern.panels, poses) and poses.get(front) is some(pose) {
+      pose.facing() is not :top | :bottom
+    }
   }
 
   chosen_base = if choice.base is some(wanted) {
