@@ -5,6 +5,8 @@ SPEC.md is a brief, so these were decided without the owner.
 
 - **Do folds ever go the other way?** The spec has one kind of dotted line, so every fold bends away
   from the printed face. A reverse fold can't be drawn.
+- **Should `--front` lift the refusal to lay the panel named `front` flat?** It doesn't: only naming
+  or choosing a base does.
 
 ## Rules that must always hold
 1. Folding never stretches or shrinks a panel.
@@ -46,6 +48,8 @@ SPEC.md is a brief, so these were decided without the owner.
 - If several panels are named `base`, `bottom` or `front`, the first in reading order is used. On
   the command line, a name that several panels have is refused, and `2` means panel number 2 even if
   another is named "2".
+- With no base named or chosen, a carton is refused with exit 2 if standing on the largest panel
+  would make the panel named `front` face the top or the bottom. A tear is reported first.
 - With no front chosen, or one named `front` that doesn't end up as a wall, the front is the side on
   the base's upper edge in the drawing.
 - An `open:` line names sides as the carton stands in that run, so `--base` and `--front` change

@@ -55,8 +55,10 @@ test "the size depends on the base and the front" with scenarios {
 
 test "with no base named, the largest panel is used and the report says so" with scenarios {
   with_tool(() => {
-    expect run_command("", input: crate.replace("base", "    ")).stdout
+    expect run_command("", input: crate.replace("base", "    ").replace("front", "     ")).stdout
       .contains("Base: panel 2 back (the largest panel; choose another with --base)\n")
+    expect run_command("", input: crate.replace("base", "    ")).stderr
+      .contains("would make panel 4 front face the top")
   })
 }
 

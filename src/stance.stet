@@ -55,6 +55,9 @@ pub fn choose(pattern: Pattern, choice: Choice) -> Stance {
   }
 
   turned = front.map(id => turn_to_front(pattern, base, id)) else none
+  base_pose = turned else base_poses[0]
+  if chosen_base is none { check_guess(pattern, base, base_pose) }
+
   if turned is none and choice.front is some(wanted) and not tears(pattern, base) {
     fail BadChoice { message: "the front has to be a wall, and \"{wanted}\" doesn't fold into one" }
   }
@@ -63,7 +66,20 @@ pub fn choose(pattern: Pattern, choice: Choice) -> Stance {
     base,
     is_base_guessed: chosen_base is none,
     front: if turned is none { none } else { front },
-    base_pose: turned else base_poses[0],
+    base_pose,
+  }
+}
+
+// If the panel named front would lie flat, the largest panel isn't the base that was meant.
+fn check_guess(pattern: Pattern, base: PanelId, base_pose: Pose) {
+  front = named(pattern, "front").first() else return
+  poses = fold(pattern.panels, base, base_pose)
+  pose = poses.get(front) else return
+  if pose.is_wall() or first_tear(pattern.panels, poses) is not none { return }
+
+  fail BadChoice {
+    message: "standing on the largest panel would make panel {pattern.title(front)}"
+      + " face the {pose.facing().name}: name a panel \"base\", or use --base",
   }
 }
 

@@ -15,6 +15,8 @@ fn is_refused(sketch: Sketch, choice: Choice) -> Bool {
 fn compare_guess(seed: u64) -> Text {
   var rng = random.new(seed)
   var sketch = Sketch.of(edit rng)
+  if sketch.cards.is_empty() { return "no front" }
+
   sketch.rename(rng.below(sketch.cards.size), "Front")
   front = sketch.cards.first_where(card => card.name == "Front") else return "no front"
   base = sketch.cards.find_max_by(card => if card.name == "tab" { 0 } else { card.cells.size })
