@@ -48,6 +48,23 @@ expect_text out 'G  200 long'
 expect_exit 1 "$PROGRAM" < strip
 expect_text out 'This carton folds, with 2 problems.'
 
+# A header 201 squares each way, with 10,000 windows above a body that's 1 high.
+wide="+$(repeat - 803)+"
+dotted="+$(repeat . 803)+"
+plain="|$(repeat ' ' 803)|"
+rims="|$(repeat '   +---+' 100)   |"
+panes="|$(repeat '   |   |' 100)   |"
+{
+  echo 'open: top, left, right'
+  printf '%s\n' "$wide" "$plain" "$dotted" "| base $(repeat ' ' 797)|" "$dotted"
+  echo "| header $(repeat ' ' 795)|"
+  repeat "$rims\n$panes\n$rims\n$plain\n" 100
+  echo "$wide"
+} > display
+expect_exit 1 "$PROGRAM" display
+expect_text out 'This carton folds, with 10,000 problems.'
+expect_text out 'Body: 201 wide x 1 deep x 1 high'
+
 expect_exit 2 "$PROGRAM" missing
 expect_text err 'no such file or folder'
 expect_exit 2 "$PROGRAM" --no-such-option
