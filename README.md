@@ -52,7 +52,8 @@ counted in squares. This is examples/counter-tray.txt:
 | `...` or `:` | A right-angle fold, away from the printed side. |
 | `^` `>` `v` `<` | Where the top of a panel's printing is. Keep `v` apart from words. |
 | Words | The panel's name. With `tab` or `glue` among them, it's a glue tab. A sign that could be a line or an arrow is refused. |
-| `base` or `bottom` | As a whole name, the panel that it stands on. Without one, that's the largest. |
+| `header` | Among a wall's words, a header card that may stand above the rest. |
+| `base` or `bottom` | As a whole name, the panel that it stands on. Without one, that's the largest, but if `front` would then lie flat you're asked for a base. |
 | `front` | As a whole name, the wall that faces the front. |
 | `open` | Alone in a window or a closed-off notch, an intended opening. |
 | `open: top, front` | On a line of its own, whole sides that are meant to be open. |
@@ -62,6 +63,43 @@ counted in squares. This is examples/counter-tray.txt:
 In the lettered pattern, a cut between two panels has a letter for each: `A|B` for left and right,
 and `A/B` for above and below.
 
+## Headers and windows
+Write `header` in each wall that stands taller than the rest:
+
+    open: top
+        +---+---------------+---+
+        |tab:    front ^    :tab|
+        +---+...............+---+
+        |   :               :   |
+        | < :     base      : > |
+        |   :               :   |
+        +---+...............+---+
+        |tab:               :tab|
+        +---+               +---+
+            |               |
+            |   header v    |
+            |               |
+            |               |
+            |               |
+            +---------------+
+
+[Its report](test/golden/counter-display.out) begins:
+
+    This carton folds, with no problems.
+    Finished size: 4 wide x 2 deep x 4 high
+    Body: 4 wide x 2 deep x 1 high
+
+The body is as high as the highest panel that's neither a header nor a glue tab. Its six sides are
+the ones that are checked, and that `open:` lines name, so the air beside a header needs no marking.
+
+A window is a blank piece that's cut from inside one panel. If it ends up off the body's sides, as in
+a header or a sunken lid, it's a problem unless other card covers it or you write `open` in it:
+
+    Uncovered area: 1 x 1 cut out of panel 1 lid at line 5, column 15.
+
+**Off the body's sides, only windows inside one panel are looked for.** A notch in a panel's edge, a
+hole that crosses a fold, or a sunken lid that's too short isn't noticed there.
+
 ## What's proved, and what's tested
 The proofs are about runs that give a report. That a run doesn't crash, and that a good drawing isn't
 refused, are only tested.
@@ -69,8 +107,8 @@ refused, are only tested.
 | Proved | Only tested |
 |-|-|
 | **Lines.** There's a fold just where a row has dots on the grid, and a cut just where it has a solid line. A side is open just when an `open:` line names it. | Splitting the text into rows, finding the first corner, and reading words and arrows. |
-| **Panels.** Each is just the squares that its lines enclose, with just those lines as its borders, and just the arrows that were read in it. It has a fold or some writing. An opening says `open` and nothing else. No square with a fold or writing is dropped. | A panel's name and number, whether it's a glue tab, and the list of cut-out pieces. |
-| **Standing.** The base isn't a tab and lies print down. A panel that's given as the front in the report faces the front. | That they're the panels that you chose. |
+| **Panels.** Each is just the squares that its lines enclose, with just those lines as its borders, and just the arrows that were read in it. It has a fold or some writing. An opening says `open` and nothing else. No square with a fold or writing is dropped. | A panel's name and number, whether it's a glue tab or says `header`, and the list of cut-out pieces. |
+| **Standing.** The base isn't a tab and lies print down. A panel that's given as the front in the report faces the front. A guessed base doesn't lay the panel named `front` flat, unless the carton tears. | That they're the panels that you chose, and finding a panel by its name. |
 | **Folding.** Any two points on a panel stay as far apart as they were drawn. No panel gets a place unless dotted lines join it to the base. Every dotted line between panels of the carton is a right-angle fold, or else a fold that isn't is reported as a tear. That's checked on every run, and the check is proved exact. | That a carton is only said to tear if there's no way to fold it. |
 
 And for a carton that doesn't tear:
@@ -78,25 +116,28 @@ And for a carton that doesn't tear:
 | Proved | Only tested |
 |-|-|
 | **Size.** No panel but a glue tab sticks out of the finished size, and one reaches each side of it. | |
+| **Body.** It's the finished size with its top lowered to the highest panel that's neither a header nor a glue tab, unless that leaves no height. | That naming a header changes nothing about the size, the folds, the tabs or the labels. |
 | **Loose panels.** A panel is listed just when it gets no place. | |
 | **Glue tabs.** A tab is listed just when some square of it isn't against a panel other than a tab, and with the number of such squares. | |
-| **Uncovered areas.** A square of any of the six sides is listed just when no panel other than a tab is on it, and it isn't marked as open. Each area is all of one hole. | |
+| **Uncovered areas.** A square of any of the body's six sides is listed just when no panel other than a tab is on it, and it isn't marked as open. Each area is all of one hole. | |
+| **Windows.** A window that was found is listed just when its panel has a place and isn't a tab, and a square of it is off the body's sides with no panel but tabs on it. | Finding the windows, and which panel each is cut from. Their order. |
 | **Openings.** Each square that an opening excuses has a drawn square of its own, put there by carrying on or turning from a panel beside that opening. | Which panel it follows where they disagree, and that it stops at a fold. |
 | **Labels.** An arrow is listed just when it's upside down or sideways, on a wall or, with a chosen front, on a lid. | |
 | **Seams.** A seam's edges meet along its whole length. Wherever two edges meet there's just one seam, unless one is a cut that's hidden behind another panel. | Which of two overlapping panels hides the other, and the rows under "Matching edges". |
 | **Letters.** In the flat pattern's grid of characters, each seam's name is written in full at each of its edges, and there's no other capital from A to Z. No two seams have the same name. | That the grid is given the carton's seams and is printed, and its lines and captions, with other alphabets' capitals. |
 
-It's also proved that the report begins with the verdict, the size, the base, the front and one line
-for each listed fault, which gives that fault's own panel, side, place and number of squares. A carton
-passes just when there are none, so one that passes has no loose panel, no unsupported tab, and no
-unmarked hole in the six sides of its finished size. A hole in a panel that lies further in, such as a
-lid below a header card, isn't looked for (NOTES.md).
+It's also proved that the report begins with the verdict, the size, the body if it's lower, the base,
+the front and one line for each listed fault, which gives that fault's own panel, side, place and
+number of squares. A carton passes just when there are none, so one that passes has no loose panel, no
+unsupported tab, and no unmarked hole in the six sides of its body. Each window that was found in a
+panel other than a tab is then covered, or on a part of those sides that's marked as open.
 
 Also only tested: overlaps, panels that pass through each other, the views, that no fault is listed
 twice, that the command passes each step's result to the next, and the exit codes. The tests include:
 - Boxes with known faults, unfolded at random, with windows, slits, openings, tabs and a chosen front.
 - Random cartons with odd-shaped panels, which a plain model folds too (src/sketches.tests). Their size,
-  problems, overlaps, letters and shaded holes are read back from the report and compared.
+  body, problems, overlaps, letters and shaded holes are read back from the report and compared. Some
+  are displays, with headers and with windows that touch each other, an opening or a tongue.
 - Marked windows cut through the folds of random strips, and random cartons drawn the other way up.
   Neither may change what's uncovered.
 - Every symbol in Unicode, in place of a line or an arrow.
