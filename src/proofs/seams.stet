@@ -31,8 +31,6 @@ proof fn one_run_passes(meetings: Meetings, one: Seam, other: Seam, point: Point
   claim if one.passes(point) and other.passes(point) { one.start == other.start }
 
   if one.passes(point) and other.passes(point) {
-    prove are_alike(one.lips, other.lips) and one.along == other.along
-
     // Neither starts later than the other, or its edges would have met before its start.
     starts_no_later(meetings, one, other, point)
     starts_no_later(meetings, other, one, point)
