@@ -7,6 +7,8 @@ SPEC.md is a brief, so these were decided without the owner.
   from the printed face. A reverse fold can't be drawn.
 - **Should `--front` lift the refusal to lay the panel named `front` flat?** It doesn't: only naming
   or choosing a base does.
+- **Is a panel named `front header` the front?** No, since `front` has to be the whole name. It's a
+  header, and `--front` can choose it.
 
 ## Rules that must always hold
 1. Folding never stretches or shrinks a panel.
