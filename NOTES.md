@@ -3,39 +3,55 @@
 ## Open questions
 SPEC.md is a brief, so these were decided without the owner.
 
-- **Do folds ever go the other way?** The spec has one kind of dotted line, so every fold bends away
-  from the printed face. A reverse fold can't be drawn.
-- **Should `--front` lift the refusal to lay the panel named `front` flat?** It doesn't: only naming
-  or choosing a base does.
-- **Is a panel named `front header` the front?** No, since `front` has to be the whole name. It's a
-  header, and `--front` can choose it.
+- **Should a view draw a line between uncovered squares that are at different depths?** It doesn't:
+  they're shaded as one patch, as `open` squares are, though they're listed as separate areas.
+- **Should the message about an unknown sign list `~` among the lines?** It doesn't, since only the
+  views may change for a drawing with no `~` and no step.
 
 ## Rules that must always hold
 1. Folding never stretches or shrinks a panel.
-2. A cut line is never bent: a panel only gets its place in the carton through dotted lines.
-3. Every dotted line ends up as a right angle, or I'm told that the carton won't fold.
+2. A cut line is never bent: a panel only gets its place in the carton through folds.
+3. Every fold ends up as a right angle, bent the way that I drew it, or I'm told that the carton won't
+   fold.
 4. Every glue tab lies flat against another panel, all of it, or it's reported.
-5. Every uncovered square of the body's six sides is listed, unless I marked it as open.
+5. Every uncovered square of the body's surface, steps and risers included, is listed unless I marked
+   it as open.
 6. An arrow on a wall that doesn't point up is reported.
 7. Edges get the same letter only if they meet in the folded carton.
 8. An unmarked window in a panel is listed wherever it ends up, unless other card covers it or it's
    on a part of the body's sides that I marked as open.
-9. Naming a panel `header` never changes the finished size, how the carton folds, or what's said of
-   its tabs and labels.
+9. Naming a panel `header` or `step` never changes the finished size, how the carton folds, or what's
+   said of its tabs and labels.
 
 ## Other rules
+- `~~~` across, or `~` upright, is a reverse fold, which bends toward the printed side. In every other
+  rule it's a fold. `~` may stand at a corner too, and anywhere else it's refused as off the grid.
+- The base always lies print down, so card may end up below it. The body's bottom is then that low.
 - A header is a panel that ends up as a wall, with `header` among its words, in capitals or not.
   `Header-2` counts, and `headers` doesn't. There may be several.
 - The body is the finished size with its top lowered to the highest point of any panel that's neither
   a header nor a glue tab. If that leaves no height, it's the finished size.
-- The six sides are the body's, for `open:` lines, drawn openings and "Open side". The air above it
-  is no problem. The report gives the body's size only if it's lower than the finished size.
-- The top's view is of the body's top. A wall's view keeps its full height, and rows count from its
-  top. Above the body it shows card, `#` for a listed window's uncovered squares, and else `open`.
+- A step is a panel, other than a glue tab, that has `step` among its words, as with `header`, and
+  ends up facing the top, above the body's bottom. The body loses everything straight above the
+  smallest rectangle that holds a step, so where steps lie over each other the lowest counts.
+- The report gives the body's size, ignoring steps, only if it's lower than the finished size. Then
+  each step has a line, in panel order, with its height above the body's bottom, even if the body
+  loses nothing by it.
+- A side is all of the body's surface that faces that way, for `open:` lines, drawn openings, windows
+  and "Open side". The air above the body or a step is no problem.
+- An uncovered area lies in one plane, and says how far that's set in from where the side would be
+  without steps. Within a side, those that are set in least come first, and ties go in reading order.
+  An area is listed even if its view hides it. "Open side" is for one area that's all of a side.
+- A wall's view has the full finished height, and rows count from its top. Each square of a view looks
+  straight in through the air, and shows the first that it meets of: card other than a glue tab, `#`
+  for a listed window's uncovered square, or that side of the body. If it meets none, it's `open`. A
+  window's square that's on the side shows as the side does, so it's `open` if the side is marked.
+- A panel that's seen from its unprinted side has `plain` in place of its name, and no arrows. That
+  isn't a problem.
 - A glue tab doesn't add to the finished size, doesn't cover a side, can't hold up another tab, and
   can't be the base.
-- A label that ends up sideways is a problem too. On the lid, up is toward the back, so a label
-  there is judged only if a panel is the front. A label underneath is never judged.
+- A label that ends up sideways is a problem too. On a lid or a step, up is toward the back, so a
+  label there is judged only if a panel is the front. A label underneath is never judged.
 - Only the finished carton is checked, and not the order of folding or of overlapping layers. So a
   strip that winds round twice with both ends tucked inside passes, though it can't be made.
 - Overlaps and cut-out pieces are listed, but aren't problems in themselves. A panel that no folds
@@ -51,20 +67,25 @@ SPEC.md is a brief, so these were decided without the owner.
   the command line, a name that several panels have is refused, and `2` means panel number 2 even if
   another is named "2".
 - With no base named or chosen, a carton is refused with exit 2 if standing on the largest panel
-  would make the panel named `front` face the top or the bottom. A tear is reported first.
+  would make the panel named `front` face the top or the bottom. A tear is reported first. `--front`
+  doesn't lift the refusal: only naming or choosing a base does.
+- `front` has to be the whole name. So `front header` is a header but not the front, though `--front`
+  can choose it.
 - With no front chosen, or one named `front` that doesn't end up as a wall, the front is the side on
   the base's upper edge in the drawing.
 - An `open:` line names sides as the carton stands in that run, so `--base` and `--front` change
   which panels it's about. A drawn opening moves with its panels.
-- A drawn opening carries straight on from the panels around it, or turns if its line is dotted. It
-  doesn't carry on past a fold that touches it, so a window wraps round a corner with its card. It
-  never excuses more squares than it has. "open here" is a panel's name.
-- Where the panels around an opening disagree, it follows a dotted line before a solid one, and then
-  the longest border. Each square passes over a panel that would put it outside the body, or a header
-  that would put it outside the finished size. It excuses nothing if it ends up inside the body or
-  above it. It never follows a glue tab. Where two panels have an equal say, it excuses neither place.
+- A drawn opening carries straight on from the panels around it, or turns as a fold that it hangs by
+  does. It doesn't carry on past a fold that touches it, so a window wraps round a corner with its
+  card. It never excuses more squares than it has. "open here" is a panel's name.
+- Where the panels around an opening disagree, it follows a fold before a cut, and then the longest
+  border. Each square passes over a panel that would put it outside the body, ignoring steps, or a
+  header that would put it outside the finished size. If it ends up inside the body, above it or in
+  the air above a step, it stays there and excuses nothing. It never follows a glue tab. Where two
+  panels have an equal say, it excuses neither place.
 - Where panels overlap, the one that shows is taken to be one that isn't a tab, then one with an
-  arrow, then the largest, and then the first.
+  arrow, then the largest, and then the first. A view prefers one whose print faces it before it goes
+  by arrows, but the lettering of seams doesn't.
 - A fold is lettered where another edge meets it. A cut edge that's hidden behind another panel
   isn't lettered. After Z come AA, AB and so on.
 - The flat pattern has panels' names in lower case, so that a capital there is always a seam's.
