@@ -1,7 +1,7 @@
 // Reads the text of a drawing into lines, words and arrows on a grid of squares.
 import unicode
 import ./flat { Heading, Spot }
-import ./space { Side }
+import ./space { Bend, Side }
 
 // Terminal characters are about twice as tall as they're wide, so this looks square.
 pub const columns_per_square = 4
@@ -9,7 +9,7 @@ pub const rows_per_square = 2
 
 const open_keyword = "open:"
 
-pub type Line = cut | fold
+pub type Line = cut | fold(Bend)
 pub type Mark = word(Text) | arrow(Heading)
 
 // A place in the file, counted from 1 as an editor does.
@@ -54,14 +54,16 @@ pub fn Drawing.position_of(self, spot: Spot) -> Position {
 spec fn line_in_row(row: [Char], at: Int, spot: Spot) -> Line? {
   if spot.x % 2 == 0 and spot.y % 2 != 0 and 0 <= at < row.size {
     if row[at] == '|' { return :cut }
-    if row[at] == ':' { return :fold }
+    if row[at] == ':' { return :fold(:away) }
+    if row[at] == '~' { return :fold(:toward) }
   }
 
   if spot.x % 2 != 0 and spot.y % 2 == 0 and 2 <= at < row.size - 1 {
     (left, middle, right) = (row[at - 1], row[at], row[at + 1])
     if left == '-' and middle == '-' and right == '-' { return :cut }
-    if left == '.' and (middle == '.' or middle == ' ') and right == '.' { return :fold }
-    if left == ' ' and middle == '.' and right == ' ' { return :fold }
+    if left == '.' and (middle == '.' or middle == ' ') and right == '.' { return :fold(:away) }
+    if left == ' ' and middle == '.' and right == ' ' { return :fold(:away) }
+    if left == '~' and middle == '~' and right == '~' { return :fold(:toward) }
   }
 
   none
@@ -79,7 +81,8 @@ spec fn line_drawn(rows: [List<Char>], origin: Position, spot: Spot) -> Line? {
 
 // The first corner in the text sets the grid.
 pub fn parse(text: Str) -> Drawing {
-  // There's a fold just where dots were drawn, and a cut just where a solid line was.
+  // There's a fold just where dots were drawn, a reverse fold just where ~ was, and a cut just
+  // where a solid line was.
   claim if succeeds {
     every spot: Spot {
       result.lines.get(spot) == line_drawn(read_page(text).rows, result.origin, spot)
@@ -202,13 +205,15 @@ fn Drawing.spot_at(self, position: Position) -> Spot {
 
 table level_line(stroke: [Char]) -> Line? {
   ['-', '-', '-'] => :cut
-  ['.', '.', '.'] or [' ', '.', ' '] or ['.', ' ', '.'] => :fold
+  ['.', '.', '.'] or [' ', '.', ' '] or ['.', ' ', '.'] => :fold(:away)
+  ['~', '~', '~'] => :fold(:toward)
   else            => none
 }
 
 table upright_line(stroke: Char) -> Line? {
   '|'  => :cut
-  ':'  => :fold
+  ':'  => :fold(:away)
+  '~'  => :fold(:toward)
   else => none
 }
 
@@ -264,7 +269,7 @@ fn Drawing.take_corners(self, edit row: List<Char>, line: Int) {
     is_corner = spot.x % 2 == 0 and spot.y % 2 == 0
     if not is_corner or not Heading.all.any(heading => @lines.has(spot.step(heading))) { continue }
 
-    if row[at] is not ' ' | '+' | '-' | '.' | '|' | ':' {
+    if row[at] is not ' ' | '+' | '-' | '.' | '|' | ':' | '~' {
       fail BadDrawing { mistake: :off_grid, position }
     }
 
@@ -307,7 +312,7 @@ fn Drawing.read_word(self, chars: [Char], position: Position) -> Mark {
   word = text_of(chars)
   if chars.all(c => c is 'v' | 'V') { return :arrow(:down) }
   if chars.all(c => c is '-' | '.')
-      or ["+", "|", ":", "--", ".."].any(stroke => word.contains(stroke)) {
+      or ["+", "|", ":", "~", "--", ".."].any(stroke => word.contains(stroke)) {
     fail BadDrawing { mistake: :off_grid, position }
   }
 

@@ -14,8 +14,8 @@ test "solid lines are cuts and dotted lines are folds" {
   expect drawing.lines == Map.of_pairs([
     (Spot { x: 1, y: 0 }, Line.cut),
     (Spot { x: 0, y: 1 }, Line.cut),
-    (Spot { x: 2, y: 1 }, Line.fold),
-    (Spot { x: 1, y: 2 }, Line.fold),
+    (Spot { x: 2, y: 1 }, Line.fold(:away)),
+    (Spot { x: 1, y: 2 }, Line.fold(:away)),
   ])
   expect drawing.writings.is_empty()
   expect drawing.position_of(Spot { x: 2, y: 1 }) == Position { line: 3, column: 7 }
@@ -23,7 +23,24 @@ test "solid lines are cuts and dotted lines are folds" {
 
 test "dots may be spaced out" {
   drawing = parse(each("+.......+", "+ . . . +", "+. . . .+"))
-  expect drawing.lines.values() == [Line.fold, Line.fold]
+  expect drawing.lines.values() == [Line.fold(:away), Line.fold(:away)]
+}
+
+test "~ is a reverse fold, across or upright, and may stand at a corner" {
+  drawing = parse(each("+~~~+\n~\n+", "+~~~~\n~\n~"))
+  expect drawing.lines == Map.of_pairs([
+    (Spot { x: 1, y: 0 }, Line.fold(:toward)),
+    (Spot { x: 0, y: 1 }, Line.fold(:toward)),
+  ])
+  expect drawing.writings.is_empty()
+}
+
+test "~ is refused anywhere else" {
+  expect refusal("+---+\n| ~ |") == mistake_at(:off_grid, 2, 3)
+  expect refusal("+---+\n|{each("~~~", "~5 ", "a~b")}|") == mistake_at(:off_grid, 2, 2)
+  expect refusal("+{each("~ ~", "~~-", "~.~", "~2~")}+---+") == mistake_at(:off_grid, 1, 1)
+  expect refusal("+---+ ~ +---+") == mistake_at(:off_grid, 1, 7)
+  expect refusal("+---+   ~") == mistake_at(:off_grid, 1, 9)
 }
 
 test "the pattern may reach to the left of its first corner" {

@@ -1,17 +1,17 @@
 // Folds each panel into place, working outward from the base.
 import ./flat { Spot }
 import ./pattern { Border, Panel, PanelId }
-import ./space { Pose, is_hinged }
+import ./space { Bend, Pose, is_hinged }
 
 pub type Poses = Map<PanelId, Pose>
 
 // A fold that can't be a right angle once the other folds are made, so the card would tear.
 pub data Tear { panel: PanelId, neighbor: PanelId, edge: Spot }
 
-// The panel that hangs from this border, if it's a fold.
-fn hanging_from(border: Border) -> PanelId? {
+// The panel that hangs from this border, and which way it bends, if it's a fold.
+fn hanging_from(border: Border) -> (PanelId, Bend)? {
   match border.line {
-    :fold => border.neighbor
+    :fold(bend) => (try border.neighbor, bend)
     :cut => none
   }
 }
@@ -20,7 +20,7 @@ fn hanging_from(border: Border) -> PanelId? {
 pub spec fn comes_away(panels: [Panel], piece: Set<PanelId>) -> Bool {
   every id, panel in panels {
     every border in panel.borders {
-      if piece.has(id) and border.line == :fold and border.neighbor is some(neighbor) {
+      if piece.has(id) and border.line is :fold(_) and border.neighbor is some(neighbor) {
         piece.has(neighbor)
       }
     }
@@ -54,9 +54,9 @@ pub fn fold(panels: [Panel], base: PanelId, base_pose: Pose) -> Poses {
     for border in panels[id].borders {
       invariant poses.has(id) and poses.get(base) == base_pose and is_one_piece(panels, base, poses)
 
-      neighbor = hanging_from(border) else continue
+      (neighbor, bend) = hanging_from(border) else continue
       if not poses.has(neighbor) {
-        poses[neighbor] = pose.folded(border.edge, border.heading)
+        poses[neighbor] = pose.folded(border.edge, border.heading, bend)
         waiting.push_back(neighbor)
       }
     }
@@ -65,29 +65,29 @@ pub fn fold(panels: [Panel], base: PanelId, base_pose: Pose) -> Poses {
   poses
 }
 
-// Whether every dotted line between a placed panel and another panel is a right-angle fold.
+// Whether every fold between a placed panel and another panel is a right angle, bent as it's drawn.
 pub spec fn all_folds_are_made(panels: [Panel], poses: Poses) -> Bool {
   every id, panel in panels {
     every border in panel.borders {
       if poses.get(id) is some(near)
-          and border.line == :fold
+          and border.line is :fold(bend)
           and border.neighbor is some(neighbor) {
-        poses.get(neighbor) is some(far) and is_hinged(near, far, border.edge, border.heading)
+        poses.get(neighbor) is some(far) and is_hinged(near, far, border.edge, border.heading, bend)
       }
     }
   }
 }
 
-// Whether the tear names a dotted line between its two panels, and that isn't a right-angle fold.
+// Whether the tear names a fold between its two panels, and that isn't bent as it's drawn.
 pub spec fn is_torn(panels: [Panel], poses: Poses, tear: Tear) -> Bool {
   panels.get(tear.panel) is some(panel)
     and poses.get(tear.panel) is some(near)
     and any border in panel.borders {
       border.edge == tear.edge
-        and border.line == :fold
+        and border.line is :fold(bend)
         and border.neighbor == tear.neighbor
         and not (poses.get(tear.neighbor) is some(far)
-          and is_hinged(near, far, border.edge, border.heading))
+          and is_hinged(near, far, border.edge, border.heading, bend))
     }
 }
 
@@ -99,8 +99,8 @@ pub fn first_tear(panels: [Panel], poses: Poses) -> Tear? {
   for id, panel in panels {
     pose = poses.get(id) else continue
     for border in panel.borders {
-      neighbor = hanging_from(border) else continue
-      if poses.get(neighbor) != pose.folded(border.edge, border.heading) {
+      (neighbor, bend) = hanging_from(border) else continue
+      if poses.get(neighbor) != pose.folded(border.edge, border.heading, bend) {
         return Tear { panel: id, neighbor, edge: border.edge }
       }
     }

@@ -66,3 +66,8 @@ test "two hinges between the same panels have to be in line" {
     """)
     is some(Tear { panel: 0, neighbor: 1, .. })
 }
+
+test "a hinge can't bend both ways" {
+  expect tear("+-------+\n|       |\n+...+~~~+\n|       |\n+-------+") is not none
+  expect tear("+-------+\n|       |\n+~~~~~~~+\n|       |\n+-------+") is none
+}

@@ -285,3 +285,21 @@ test "a carton isn't stood on its front by a guess, and a chosen base is obeyed"
     )
   })
 }
+
+test "a reverse fold bends toward the print, and a hinge that bends both ways tears"
+    with scenarios {
+  name = each("divided-tray", "mixed-hinge")
+  with_tool(() => {
+    expect run_command("", input: carton_text(name))
+      == CommandResult { exit_code: 1, stdout: file_text(reports, "{name}.out") }
+  })
+}
+
+test "a reverse fold on the outline is refused" with scenarios {
+  with_tool(() => {
+    expect run_command("", input: "+-------+\n| base  |\n+.......+\n| wall  ~\n+-------+\n")
+      == refused(
+        "line 4, column 9: this fold has card on one side only: is there a gap in the outline?"
+      )
+  })
+}

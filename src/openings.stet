@@ -15,7 +15,7 @@ spec fn follows(pattern: Pattern, poses: Poses, border: Border, guide: Pose) -> 
   pose = poses.get(neighbor) else return false
   not panel.is_tab and match border.line {
     :cut => guide == pose
-    :fold => is_hinged(pose, guide, border.edge, reversed(border.heading))
+    :fold(bend) => is_hinged(pose, guide, border.edge, reversed(border.heading), bend)
   }
 }
 
@@ -123,7 +123,7 @@ pub fn land_openings(pattern: Pattern, poses: Poses, bounds: Bounds, body: Bound
 // One way for an opening to lie, and the corners where it stops lying that way.
 data Guide { pose: Pose, rank: Rank, corners: List<Corner>, follows_header: Bool }
 
-// A dotted line says where the opening goes, so those come first, and then the longest borders.
+// A fold says where the opening goes, so those come first, and then the longest borders.
 type Rank = (Bool, Int)
 
 // A fold touches this edge of an opening, and the heading leads across that fold's line.
@@ -249,9 +249,9 @@ fn ends_at_fold(drawing: Drawing, border: Border, heading: Heading) -> Bool {
   card = border.edge.step(border.heading)
   sideways: [Heading; 2] = if border.edge.is_level_edge() { [:left, :right] } else { [:up, :down] }
   border.line == :cut and sideways.any(way => match drawing.lines.get(card.step(way)) {
-    some(line) => line == :fold and heading == way
-    none =>
-      drawing.lines.get(border.edge.next(way)) == :fold and heading == reversed(border.heading)
+    some(line) => line is :fold(_) and heading == way
+    none => drawing.lines.get(border.edge.next(way)) is some(:fold(_))
+      and heading == reversed(border.heading)
   })
 }
 
@@ -286,6 +286,6 @@ fn pose_across(pattern: Pattern, poses: Poses, border: Border) -> Pose? {
   pose = try poses.get(neighbor)
   match border.line {
     :cut => pose
-    :fold => pose.folded(border.edge, reversed(border.heading))
+    :fold(bend) => pose.folded(border.edge, reversed(border.heading), bend)
   }
 }

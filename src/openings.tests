@@ -171,6 +171,21 @@ test "an opening carries on across a cut, and turns across a fold" {
   expect holes(low_front.replace("open", "    ")) == [(:front, 2)]
 }
 
+test "an opening that hangs by a reverse fold turns that way" {
+  outward = low_front.replace("+.......+\n        | OPEN", "+~~~~~~~+\n        | OPEN")
+  expect holes(outward) == [(:top, 2)]
+
+  // The wall hangs below the base, with its print facing in.
+  stand = """
+    open: front, back, left, right
+    +-------+---+-------+
+    | base  ~   ~ open  |
+    +-------+---+-------+
+    """
+  expect holes(stand).is_empty()
+  expect holes(stand.replace("~ open", ": open")) == [(:bottom, 2)]
+}
+
 test "a panel that says more than the word is card" {
   writing = each("open here", "OPEN  >  ")
   pattern = folded("+---+-----------+\n|   : {writing} |\n+---+-----------+").pattern

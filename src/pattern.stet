@@ -58,10 +58,10 @@ pub type Pattern {
   }
 
 spec fn is_beside_fold(drawing: Drawing, square: Spot) -> Bool {
-  any edge, line in drawing.lines { line == :fold and edge.is_edge_of(square) }
+  any edge, line in drawing.lines { line is :fold(_) and edge.is_edge_of(square) }
 }
 
-// Whether the square has a dotted line beside it or writing in it, so that it can't be waste.
+// Whether the square has a fold beside it or writing in it, so that it can't be waste.
 pub spec fn is_marked(drawing: Drawing, square: Spot) -> Bool {
   square.is_square()
     and (is_beside_fold(drawing, square)
@@ -286,7 +286,7 @@ fn squares_beside_folds(drawing: Drawing) -> List<Spot> {
 
   var squares = List<Spot>()
   for edge, line in drawing.lines {
-    if line is :fold { squares.extend(edge.squares_beside()) }
+    if line is :fold(_) { squares.extend(edge.squares_beside()) }
   }
 
   squares

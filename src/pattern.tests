@@ -22,7 +22,7 @@ test "lines divide the card into panels, in reading order" {
   expect [pattern.title(0), pattern.title(1), pattern.title(2)] == ["1", "2 long", "3 a"]
   expect pattern.panels[1].arrows == [:up, :right]
   expect pattern.panels[0].borders.map(border => (border.heading, border.line, border.neighbor))
-    == [(:up, :cut, none), (:right, :cut, none), (:down, :fold, 1), (:left, :cut, none)]
+    == [(:up, :cut, none), (:right, :cut, none), (:down, :fold(:away), 1), (:left, :cut, none)]
 }
 
 test "a blank piece that's cut all round drops out, and a slit leaves a panel whole" {
@@ -48,6 +48,13 @@ test "a gap in the outline is reported where the line stops" {
 test "a fold has to divide two panels" {
   expect refusal("+---+---+\n|   :   |\n+   +   +\n|       |\n+-------+")
     == (:fold_stops_short, 3, 5)
+}
+
+test "so does a reverse fold, and it makes a panel of a blank piece" {
+  expect refusal("+---+\n| a ~\n+---+") == (:fold_on_outline, 2, 5)
+  expect refusal("+---+---+\n|   ~   |\n+   +   +\n|       |\n+-------+")
+    == (:fold_stops_short, 3, 5)
+  expect Pattern.of(parse("+---+---+\n|   ~   |\n+---+---+")).panels.size == 2
 }
 
 test "writing belongs in a panel" {

@@ -64,10 +64,11 @@ pub fn Picture.new(
 }
 
 table stroke(line: Line, is_level: Bool) -> Char {
-  :cut  | true  => '-'
-  :cut  | false => '|'
-  :fold | true  => '.'
-  :fold | false => ':'
+  :cut           | true  => '-'
+  :cut           | false => '|'
+  :fold(:away)   | true  => '.'
+  :fold(:away)   | false => ':'
+  :fold(:toward) | _     => '~'
 }
 
 // A line that runs straight through a corner isn't broken by a +.

@@ -30,10 +30,17 @@ fn side_name(out: Vector) -> Text {
   outlooks.first_where(side => side.1 == out)?.0 else panic("it's a side")
 }
 
-// Returns none if the sketch has nothing to stand on.
-fn Trial.of(seed: u64, is_display: Bool = false, keyword: Str = "Header") -> Trial? {
+// Returns none if the sketch has nothing to stand on. A tiered one has reverse folds.
+fn Trial.of(
+  seed: u64,
+  is_display: Bool = false,
+  keyword: Str = "Header",
+  is_tiered: Bool = false,
+) -> Trial? {
   var rng = random.new(seed)
   var sketch = Sketch.of(edit rng, is_display)
+  if is_tiered { sketch.reverse_some_folds(edit rng) }
+
   ids = List.filled_by(sketch.cards.size, id => id)
   for id in ids {
     if is_display and rng.chance(0.4) { sketch.rename(id, keyword) }
@@ -296,7 +303,8 @@ fn Trial.opened(self) -> Set<Vector> {
         if @is_tab(id) { continue }
 
         is_dotted = @sketch.is_dotted.get(edge_of(cell, step)) == true
-        here = if is_dotted { tile.rolled(back) } else { tile.slid(back) }
+        is_reversed = @sketch.reverse_folds.has(edge_of(cell, step))
+        here = if is_dotted { tile.rolled(back, is_reversed) } else { tile.slid(back) }
         way = here.slid((-cell.0, -cell.1))
         says.increment((is_dotted, way))
         cards_along.get_or_insert(way, []).push((neighbor, back))
@@ -558,6 +566,23 @@ test "so do 600 fixed displays, which have plenty of windows and headers" {
   }
 
   kinds = ["1 x 1 cut out", "2 x 1 cut out", "1 x 2 cut out", "Header at", "Body", "Excused"]
+  expect kinds.filter(kind => lines.count(line => line.contains(kind)) < 20).is_empty()
+}
+
+test "a random tiered carton's report agrees with the model" (seed: u64, is_display: Bool) {
+  if Trial.of(seed, is_display, is_tiered: true) is some(trial) { _ = trial.compare() }
+}
+
+test "so do 800 fixed tiered ones" {
+  set_time_limit(120s)
+  var lines = List<Text>()
+  for seed in 0..800 {
+    if Trial.of(u64(seed), seed % 2 == 0, is_tiered: true) is some(trial) {
+      lines.append(trial.compare())
+    }
+  }
+
+  kinds = ["Tear", "Collision", "Upside-down", "Open side", "cut out", "Body", "Excused"]
   expect kinds.filter(kind => lines.count(line => line.contains(kind)) < 20).is_empty()
 }
 

@@ -43,7 +43,7 @@ pub spec fn is_lip(carton: Carton, shown: Map<Point, PanelId>, lip: Lip) -> Bool
 
 spec fn Lip.is_on(self, border: Border, pose: Pose, shown: Map<Point, PanelId>) -> Bool {
   along = if @heading is :up | :down { pose.across } else { pose.down }
-  is_joined = border.neighbor is some(neighbor) and (border.line == :fold or neighbor == @panel)
+  is_joined = border.neighbor is some(neighbor) and (border.line is :fold(_) or neighbor == @panel)
   is_showing = any square: Spot, point: Point {
     square.steps_to(@heading, @edge) and pose.puts(square, point) and shown.get(point) == @panel
   }
@@ -300,7 +300,7 @@ fn lip_on(id: PanelId, border: Border, pose: Pose, shown: Map<Point, PanelId>) -
 }
 
 fn joined_to(id: PanelId, border: Border) -> PanelId? {
-  if border.line is :fold or border.neighbor == id { border.neighbor } else { none }
+  if border.line is :fold(_) or border.neighbor == id { border.neighbor } else { none }
 }
 
 // A fold or a slit is one edge, though it has card on both sides. A cut edge that's hidden behind

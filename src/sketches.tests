@@ -44,10 +44,11 @@ pub fn groups(cells: [Cell], is_line: fn(Edge) -> Bool) -> List<List<Cell>> {
 pub data Card { cells: List<Cell>, name: Text, arrow: Size? }
 
 pub data Sketch {
-  is_dotted: Map<Edge, Bool>,  // For each line.
+  is_dotted: Map<Edge, Bool>,  // For each line, whether it's a fold of either kind.
   cards: List<Card>,           // In reading order.
   openings: List<List<Cell>>,
   writings: Map<Cell, Text>,
+  reverse_folds: Set<Edge> = Set(),
 }
 
 // A display has larger panels, with windows inside them.
@@ -160,6 +161,22 @@ fn Sketch.write_in(edit self, cells: [Cell], is_window: Bool, edit rng: Rng) {
   }
 }
 
+// Turns some hinges the other way. Now and then it turns only part of one, which tears.
+pub fn Sketch.reverse_some_folds(edit self, edit rng: Rng) {
+  areas = @cards.map(card => card.cells) + @openings
+  var is_reversed = Map<(Size?, Size?), Bool>()
+  for (x, y), is_dotted in @is_dotted {
+    if not is_dotted { continue }
+
+    one = (x.floor_div(2), y.floor_div(2))
+    other = (x - one.0, y - one.1)
+    hinge = (areas.find_where(area => area.has(one)), areas.find_where(area => area.has(other)))
+    if is_reversed.get_or_insert(hinge, rng.chance(0.35)) != (rng.below(300) == 0) {
+      @reverse_folds.add((x, y))
+    }
+  }
+}
+
 // Names a card, if there's room for six letters before its arrow.
 pub fn Sketch.rename(edit self, id: Size, name: Str) {
   cells = copy @cards[id].cells
@@ -172,12 +189,18 @@ pub fn Sketch.rename(edit self, id: Size, name: Str) {
 pub fn Sketch.text(self) -> Text {
   var marks = Map<(Int, Int), u8>()
   for (x, y), is_dotted in @is_dotted {
-    if x % 2 == 0 {
-      for at, c in (if is_dotted { "+...+" } else { "+---+" }).bytes {
-        marks[(2 * x - 2 + at, y)] = c
-      }
+    (level, upright) = if @reverse_folds.has((x, y)) {
+      ("+~~~+", "+~+")
+    } else if is_dotted {
+      ("+...+", "+:+")
     } else {
-      for at, c in (if is_dotted { "+:+" } else { "+|+" }).bytes { marks[(2 * x, y - 1 + at)] = c }
+      ("+---+", "+|+")
+    }
+
+    if x % 2 == 0 {
+      for at, c in level.bytes { marks[(2 * x - 2 + at, y)] = c }
+    } else {
+      for at, c in upright.bytes { marks[(2 * x, y - 1 + at)] = c }
     }
   }
 
@@ -254,12 +277,13 @@ pub fn Tile.slid(self, step: Cell) -> Tile {
 }
 
 // The next square, round a fold.
-pub fn Tile.rolled(self, step: Cell) -> Tile {
+pub fn Tile.rolled(self, step: Cell, is_reversed: Bool) -> Tile {
+  sign = if is_reversed { 1 } else { -1 }
   Tile {
-    middle: plus(plus(@middle, @toward(step)), times(@out, -1)),
-    right: if step.0 == 0 { @right } else { times(@out, -step.0) },
-    down: if step.1 == 0 { @down } else { times(@out, -step.1) },
-    out: @toward(step),
+    middle: plus(plus(@middle, @toward(step)), times(@out, sign)),
+    right: if step.0 == 0 { @right } else { times(@out, sign * step.0) },
+    down: if step.1 == 0 { @down } else { times(@out, sign * step.1) },
+    out: times(@toward(step), -sign),
   }
 }
 
@@ -276,9 +300,11 @@ pub fn Sketch.fold(self, base: Size, right: Vector) -> Map<Cell, Tile>? {
 
     tiles[cell] = tile
     for step in steps {
-      match @is_dotted.get(edge_of(cell, step)) {
+      edge = edge_of(cell, step)
+      match @is_dotted.get(edge) {
         none => waiting.push((beside(cell, step), tile.slid(step)))
-        some(true) => waiting.push((beside(cell, step), tile.rolled(step)))
+        some(true) =>
+          waiting.push((beside(cell, step), tile.rolled(step, @reverse_folds.has(edge))))
         some(false) => {}
       }
     }

@@ -113,25 +113,37 @@ pub fn Pose.is_wall(self) -> Bool {
   @across.dz != 0 or @down.dz != 0
 }
 
-// Whether a panel at `far` hangs from one at `near` by a right-angle fold on this edge, with the
-// print on the outside of the bend. `heading` leads from the near panel to the far one.
-pub spec fn is_hinged(near: Pose, far: Pose, edge: Spot, heading: Heading) -> Bool {
+// Which way a fold bends: away from the printed side, or toward it, as a reverse fold does.
+pub type Bend = away | toward
+
+// Whether a panel at `far` hangs from one at `near` by a right-angle fold on this edge, bent that
+// way. `heading` leads from the near panel to the far one.
+pub spec fn is_hinged(near: Pose, far: Pose, edge: Spot, heading: Heading, bend: Bend) -> Bool {
   along: Heading = if heading is :up | :down { :right } else { :down }
   near.coordinates(edge) == far.coordinates(edge)
     and near.toward(along) == far.toward(along)
-    and far.toward(heading) == opposite(near.facing())
-    and far.facing() == near.toward(heading)
+    and match bend {
+      :away =>
+        far.toward(heading) == opposite(near.facing()) and far.facing() == near.toward(heading)
+      :toward =>
+        far.toward(heading) == near.facing() and far.facing() == opposite(near.toward(heading))
+    }
 }
 
 // The pose of the panel beyond a fold on this edge.
-pub fn Pose.folded(self, edge: Spot, heading: Heading) -> Pose {
-  claim is_hinged(self, result, edge, heading)
+pub fn Pose.folded(self, edge: Spot, heading: Heading, bend: Bend) -> Pose {
+  claim is_hinged(self, result, edge, heading, bend)
+
+  onward = match bend {
+    :away => opposite(@facing())
+    :toward => @facing()
+  }
 
   (across, down) = match heading {
-    :up => (@across, @facing())
-    :right => (opposite(@facing()), @down)
-    :down => (@across, opposite(@facing()))
-    :left => (@facing(), @down)
+    :up => (@across, opposite(onward))
+    :right => (onward, @down)
+    :down => (@across, onward)
+    :left => (opposite(onward), @down)
   }
 
   Pose { origin: @place(edge).moved(across, -edge.x).moved(down, -edge.y), across, down }
