@@ -60,7 +60,7 @@ pub fn outermost(carton: Carton) -> Map<Point, PanelId> {
   shown
 }
 
-fn prominence(panel: Panel) -> (Bool, Bool, Int) {
+pub fn prominence(panel: Panel) -> (Bool, Bool, Int) {
   (not panel.is_tab, not panel.arrows.is_empty(), panel.squares.size)
 }
 

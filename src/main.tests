@@ -303,3 +303,10 @@ test "a reverse fold on the outline is refused" with scenarios {
       )
   })
 }
+
+test "a view shows the header behind it, and says if that faces away" with scenarios {
+  with_tool(() => {
+    expect run_command("", input: carton_text("unnamed-tier"))
+      == CommandResult { exit_code: 1, stdout: file_text(reports, "unnamed-tier.out") }
+  })
+}

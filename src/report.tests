@@ -478,25 +478,89 @@ fn Trial.compare_letters(self) -> List<Text> {
   @section("Matching edges") + @section("Flat pattern").filter(line => line.contains("/"))
 }
 
-// A square of a view is shaded just when it's a hole.
-fn Trial.compare_views(self, opened: Set<Vector>) {
+// What a square of a view shows. A card's name and arrow are as they're seen.
+type Seen = card(tag: Text, name: Text, sign: Text) | hole | air
+
+fn Trial.card_seen(self, stack: [Square], out: Vector, right: Vector, down: Vector) -> Seen {
+  printed = stack.filter(square => square.tile.out == out)
+  id = @showing(if printed.is_empty() { stack } else { printed }) else panic("there's card")
+  tile =
+    printed.first_where(square => square.id == id)?.tile else return :card("{id + 1}", "plain", "")
+  card = @sketch.cards[id]
+  way = card.arrow else return :card("{id + 1}", card.name, "")
+  pointing = tile.toward(steps[way])
+  seen =
+    steps.find((dot(pointing, right), dot(pointing, down))) else panic("it's in the view's plane")
+  :card("{id + 1}", card.name, signs[seen])
+}
+
+// Walks in from each square of each view, a square at a time, and returns the captions.
+fn Trial.compare_views(self, opened: Set<Vector>) -> List<Text> {
   page = @section("Sides")
-  solid = Set.of(@solid_squares().map(square => square.tile.middle))
-  surface = @surface()
+  stacks = @solid_squares().group_by(square => square.tile.middle)
   gaping = @sketch.panes().flat_map(pane => @gaping(pane))
+  var captions = List<Text>()
   for (name, out, right, down) in outlooks {
-    for (column, row), middle in @view_squares(out, right, down) {
-      top = page.find_where(line => line.contains(name)) else panic("the side has no view")
-      left = page[top].find_bytes(name) else panic("it was just found")
-      is_hole = if surface.has(middle) {
-        not solid.has(middle) and not opened.has(middle) and @open_side != name
-      } else {
-        gaping.has(middle)
+    surface = Set.of(@side_squares(out, right, down).values())
+    length = @length(out)
+    view = @view_squares(out, right, down).map((cell, start) => {
+      for depth in 0..=length {
+        middle = plus(start, times(out, -2 * depth))
+        if stacks.get(middle) is some(stack) { return (cell, @card_seen(stack, out, right, down)) }
+        if gaping.has(middle) { return (cell, Seen.hole) }
+        if surface.has(middle) {
+          return (cell, if opened.has(middle) or @open_side == name { Seen.air } else { Seen.hole })
+        }
       }
 
-      expect (page[top + 2 + 2 * row][left + 2 + 4 * column] == '#') == is_hole
+      (cell, Seen.air)
+    })
+
+    if view.is_empty() { continue }
+
+    top = page.find_where(line => line.contains(name)) else panic("the side has no view")
+    left = page[top].find_bytes(name) else panic("it was just found")
+    captions.append(compare_picture(page[top + 1..], left, Map.of_pairs(view)))
+  }
+
+  captions
+}
+
+// There's a line just where two squares differ, a square is shaded just when it's a hole, and each
+// other patch has its own caption, which is only cut short where the patch is narrow.
+fn compare_picture(rows: [Text], left: Int, view: Map<Cell, Seen>) -> List<Text> {
+  var lines = Set<Edge>(), captions = List<Text>()
+  for cell, seen in view {
+    expect (rows[1 + 2 * cell.1][left + 2 + 4 * cell.0] == '#') == (seen == :hole)
+    for step in steps {
+      edge = edge_of(cell, step)
+      is_line = view.get(beside(cell, step)) != seen
+      expect (rows[1 + edge.1][left + 2 + 2 * edge.0] is '-' | '|') == is_line
+      if is_line { lines.add(edge) }
     }
   }
+
+  for patch in groups(view.keys(), edge => lines.has(edge)) {
+    places =
+      Set.of(patch.flat_map(((x, y)) => List.filled_by(8, at => (2 * y + at / 4, 4 * x + at % 4))))
+    written = places.keys()
+      .map(((row, column)) => rows[row][left + column])
+      .filter(c => c is not ' ' | '+' | '-' | '|')
+      .sorted()
+    forms: List<Text> = match view.get(patch[0]) else panic("it's in the view") {
+      :card(tag, name, sign) => [tag + name + sign, if tag.size > 2 { tag } else { tag + sign }]
+      :air => ["open", "o"]
+      :hole => continue
+    }
+
+    is_wide = patch.any(((x, y)) => [1, 2, 3].all(more => patch.has((x + more, y))))
+    caption =
+      forms.first_where(form => form.bytes.sorted() == written) else panic("a wrong caption")
+    expect caption == forms[0] or not is_wide
+    captions.push(caption)
+  }
+
+  captions
 }
 
 // Compares the report with the model, and returns lines that say what the carton had in it.
@@ -529,10 +593,10 @@ fn Trial.compare(self) -> List<Text> {
   opened = @opened()
   areas = @uncovered_areas(opened)
   expect @section("Problems") == before + areas + after
-  @compare_views(opened)
+  captions = @compare_views(opened)
 
   excused: List<Text> = if areas == @uncovered_areas(Set()) { [] } else { ["Excused"] }
-  before + areas + after + @overlaps() + seams + excused + body
+  before + areas + after + @overlaps() + seams + excused + body + captions
 }
 
 test "a random carton's report agrees with the model" (seed: u64) {
@@ -582,7 +646,7 @@ test "so do 800 fixed tiered ones" {
     }
   }
 
-  kinds = ["Tear", "Collision", "Upside-down", "Open side", "cut out", "Body", "Excused"]
+  kinds = ["Tear", "Collision", "Upside-down", "Open side", "cut out", "Body", "Excused", "plain"]
   expect kinds.filter(kind => lines.count(line => line.contains(kind)) < 20).is_empty()
 }
 

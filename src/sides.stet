@@ -68,6 +68,19 @@ proof fn shown_at(view: View, square: Spot, point: Point) {
   claim view.shows(point)
 }
 
+// The spot of the view that looks straight at a point.
+pub fn View.spot_facing(self, point: Point) -> Spot {
+  Spot {
+    x: @pose.origin.distance_to(point, @pose.across),
+    y: @pose.origin.distance_to(point, @pose.down),
+  }
+}
+
+// How many squares further in than the view a point is.
+pub fn View.depth_of(self, point: Point) -> Int {
+  point.distance_to(@pose.origin, @pose.facing()) / 2
+}
+
 // A wall is seen at its full height, with any headers, and the top is the body's.
 pub fn view_of(carton: Carton, side: Side) -> View {
   claim every point: Point {

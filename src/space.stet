@@ -30,6 +30,11 @@ pub fn Point.moved(self, side: Side, distance: Int) -> Point {
   Point { x: @x + side.dx * distance, y: @y + side.dy * distance, z: @z + side.dz * distance }
 }
 
+// How far the other point is beyond this one in a direction.
+pub fn Point.distance_to(self, other: Point, direction: Side) -> Int {
+  (other.x - @x) * direction.dx + (other.y - @y) * direction.dy + (other.z - @z) * direction.dz
+}
+
 // Whether the other point is straight ahead or behind, for someone here who looks that way.
 pub spec fn Point.is_in_line(self, direction: Side, other: Point) -> Bool {
   match direction {

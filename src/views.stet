@@ -1,29 +1,25 @@
 // Draws each side of the carton as it's seen from outside.
 import ./carton { Carton }
-import ./contacts { outermost }
+import ./contacts { prominence }
 import ./drawing { Line, columns_per_square }
 import ./flat { Heading, Spot, connected }
 import ./pattern { PanelId }
 import ./picture { Picture }
 import ./sides { View, cover, gaping_squares, view_of }
-import ./space { Point, Side }
+import ./space { Point, Pose, Side, is_right_angle }
 
 const page_width = 100
 const gap = 4
 
 // The views under their names, as many to a row as fit the page. A side with no area is left out.
 pub fn draw_views(carton: Carton) -> List<Text> {
-  shown = outermost(carton)
-  gaping = Set.of(carton.windows.flat_map(window => gaping_squares(carton, window)))
+  gaping = carton.windows.flat_map(window => gaping_squares(carton, window))
   var page = List<Text>(), top = 0, left = 0
   for side in Side.all {
     view = view_of(carton, side)
     if view.frame.width() == 0 or view.frame.height() == 0 { continue }
 
-    lines = [copy side.name] + draw_view(carton, view, point => {
-      if gaping.has(point) { :missing } else { patch_at(carton, shown, side, point) }
-    })
-
+    lines = [copy side.name] + draw_view(carton, view, look(carton, side, view, gaping))
     width = max(lines[0].size, lines[1].size)
     if left > 0 and (side == :top or left + width > page_width) {
       top = page.size + 1
@@ -40,9 +36,53 @@ pub fn draw_views(carton: Carton) -> List<Text> {
 
 type Patch = panel(PanelId) | opening | missing
 
-fn draw_view(carton: Carton, view: View, patch_of: fn(Point) -> Patch) -> List<Text> {
+// What a square of a view meets first, and how far in that is.
+data Sight { patch: Patch, depth: Int }
+
+// Looks straight in through the air. At the same depth, what's met earlier here shows.
+fn look(carton: Carton, side: Side, view: View, gaping: [Point]) -> Map<Spot, Sight> {
+  var sights = Map<Spot, Sight>()
+  for (id, pose) in panels_across(carton, side) {
+    for square in carton.pattern.panels[id].squares {
+      meet(edit sights, view, pose.place(square), :panel(id))
+    }
+  }
+
+  for point in gaping { meet(edit sights, view, point, :missing) }
+
+  for point in view.frame.squares().map(square => view.pose.place(square)) {
+    if not carton.body.has(point) { continue }
+    meet(
+      edit sights,
+      view,
+      point,
+      if cover(carton, side, point) is :missing { :missing } else { :opening },
+    )
+  }
+
+  sights
+}
+
+// A square that's seen edge on falls between the view's squares, so it never shows.
+fn meet(edit sights: Map<Spot, Sight>, view: View, point: Point, patch: Patch) {
+  (spot, depth) = (view.spot_facing(point), view.depth_of(point))
+  if sights.get(spot) is some(nearer) and nearer.depth <= depth { return }
+  sights[spot] = Sight { patch, depth }
+}
+
+// The panels but tabs that face this side or away from it, the likeliest to show first.
+fn panels_across(carton: Carton, side: Side) -> List<(PanelId, Pose)> {
+  panels = carton.pattern.panels
+  carton.poses
+    .map((id, pose) => (id, pose))
+    .filter(((id, pose)) => not panels[id].is_tab and not is_right_angle(pose.facing(), side))
+    .sorted_by(((id, pose)) => (pose.facing() == side, prominence(panels[id]), -id))
+    .reversed()
+}
+
+fn draw_view(carton: Carton, view: View, sights: Map<Spot, Sight>) -> List<Text> {
   squares = view.frame.squares()
-  patches = Map.of(squares, square => (square, patch_of(view.pose.place(square))))
+  patches = Map.of(squares, square => (square, sights.get(square)?.patch else :opening))
   var outlines = Map<Spot, Line>()
   for square, patch in patches {
     for heading in Heading.all {
@@ -53,12 +93,10 @@ fn draw_view(carton: Carton, view: View, patch_of: fn(Point) -> Patch) -> List<T
   var picture = Picture(view.frame, columns_per_square / 2, outlines)
   for group in connected(squares, edge => outlines.has(edge)) {
     match patches.get(group[0]) else panic("every square has a patch") {
-      :panel(id) => picture.caption(
-        group,
-        "{id + 1}",
-        carton.pattern.panels[id].name,
-        arrows_seen(carton, id, view),
-      )
+      :panel(id) => {
+        (name, arrows) = print_seen(carton, id, view)
+        picture.caption(group, "{id + 1}", name, arrows)
+      }
       :opening => picture.caption_opening(group)
       :missing => for square in group { picture.shade(square, '#') }
     }
@@ -67,16 +105,16 @@ fn draw_view(carton: Carton, view: View, patch_of: fn(Point) -> Patch) -> List<T
   picture.lines()
 }
 
-fn patch_at(carton: Carton, shown: Map<Point, PanelId>, side: Side, point: Point) -> Patch {
-  match cover(carton, side, point) {
-    :card => :panel(shown.get(point) else panic("a covered square has a panel"))
-    :opening => :opening
-    :missing => :missing
-  }
-}
-
-fn arrows_seen(carton: Carton, id: PanelId, view: View) -> List<Heading> {
+// A panel's name and arrows, which can't be seen from behind.
+fn print_seen(carton: Carton, id: PanelId, view: View) -> (Str, List<Heading>) {
   pose = carton.poses.get(id) else panic("a panel in view has a pose")
-  arrows = carton.pattern.panels[id].arrows
-  Heading.all.filter(seen => arrows.any(drawn => pose.toward(drawn) == view.pose.toward(seen)))
+  if pose.facing() != view.pose.facing() { return ("plain", []) }
+
+  panel = carton.pattern.panels[id]
+  (
+    panel.name,
+    Heading.all.filter(
+      seen => panel.arrows.any(drawn => pose.toward(drawn) == view.pose.toward(seen))
+    ),
+  )
 }

@@ -37,12 +37,12 @@ test "a caption shrinks to fit, and sides with no area are left out" {
   expect views.join("\n") == """
     top      bottom
     +---+    +---+
-    |1 v|    |1 ^|
-    |ab |    |ab |
-    |cde|    |cde|
+    |   |    |1 ^|
+    | 1 |    |ab |
+    |   |    |cde|
     +---+    +---+
     """
-  expect draw_views(folded("+---+\n|^ab|\n+---+"))[2] == "|1 v|    |1 ^|"
+  expect draw_views(folded("+---+\n|^ab|\n+---+"))[2] == "| 1 |    |1 ^|"
 }
 
 test "an opening that's too narrow for the word is marked o" {

@@ -32,7 +32,7 @@ Sides, seen from outside (# is uncovered)
   +---------------+    +-------+    +---------------+    +-------+
   |               |    |       |    |               |    |       |
   |               |    |       |    |               |    |       |
-  |     open      |    | open  |    |               |    | open  |
+  |    8 plain    |    | open  |    |               |    | open  |
   |               |    |       |    |  8 header ^   |    |       |
   |               |    |       |    |               |    |       |
   +---------------+    +-------+    |               |    +-------+

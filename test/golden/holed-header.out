@@ -27,10 +27,10 @@ Matching edges
 Sides, seen from outside (# is uncovered)
   front            right            back             left
   +-----------+    +-----------+    +-----------+    +-----------+
-  |           |    |           |    |           |    |           |
-  |           |    |           |    |   +---+   |    |           |
-  |   open    |    |   open    |    |   |###|   |    |   open    |
-  |           |    |           |    |   +---+   |    |           |
+  |  5 plain  |    |           |    |           |    |           |
+  |   +---+   |    |           |    |   +---+   |    |           |
+  |   |###|   |    |   open    |    |   |###|   |    |   open    |
+  |   +---+   |    |           |    |   +---+   |    |           |
   |           |    |           |    |    5      |    |           |
   +-----------+    +-----------+    |  Header   |    +-----------+
   | 2 front ^ |    |     4     |    |   card    |    |###########|

@@ -29,7 +29,7 @@ Matching edges
 Sides, seen from outside (# is uncovered)
   front            right            back             left
   +-----------+    +-----------+    +-----------+    +-----------+
-  |   open    |    |   open    |    |           |    |   open    |
+  |  6 plain  |    |   open    |    |           |    |   open    |
   +-----------+    +-----------+    | 6 header  |    +-----------+
   | 2 front ^ |    |     5     |    |           |    |     3     |
   +-----------+    +-----------+    +-----------+    +-----------+

@@ -23,7 +23,7 @@ Matching edges
 Sides, seen from outside (# is uncovered)
   front            right        back             left
   +-----------+    +-------+    +-----------+    +-------+
-  |   open    |    | open  |    |           |    | open  |
+  |  5 plain  |    | open  |    |           |    | open  |
   +-----------+    +-------+    |   5 ^     |    +-------+
   |###########|    |       |    |  header   |    |       |
   +-----------+    |  4 ^  |    |           |    |  2 ^  |

@@ -23,10 +23,10 @@ Matching edges
 Sides, seen from outside (# is uncovered)
   front                right            back                 left
   +---------------+    +-----------+    +---------------+    +-----------+
-  |               |    |           |    |               |    |           |
-  |               |    |           |    |   +-------+   |    |           |
-  |     open      |    |   open    |    |   | open  |   |    |   open    |
-  |               |    |           |    |   +-------+   |    |           |
+  |    6 plain    |    |           |    |               |    |           |
+  |   +-------+   |    |           |    |   +-------+   |    |           |
+  |   | open  |   |    |   open    |    |   | open  |   |    |   open    |
+  |   +-------+   |    |           |    |   +-------+   |    |           |
   |               |    |           |    |  6 header ^   |    |           |
   +---------------+    +-----------+    |               |    +-----------+
   |   2 front ^   |    |     5     |    |               |    |     3     |
