@@ -1,18 +1,19 @@
 // The folded carton.
-import ./flat { Rectangle, Spot }
 import ./folding { Poses, fold, is_one_piece }
 import ./openings { Landings, are_marked, land_openings }
 import ./pattern { Panel, Pattern }
-import ./space { Bounds, Point, Pose, Side }
+import ./space { Bounds, Point, Side }
 import ./stance { Stance }
+import ./steps { Step, are_steps, find_steps }
 import ./windows { Window, find_windows }
 
 pub type Carton {
   pub readonly pattern: Pattern,
   pub readonly stance: Stance,
   pub readonly poses: Poses,
-  pub readonly bounds: Bounds,       // Around every panel but the glue tabs.
-  pub readonly body: Bounds,         // The same, less any height that only headers have.
+  pub readonly bounds: Bounds,  // Around every panel but the glue tabs.
+  pub readonly body: Bounds,    // The same, less any height that only headers have.
+  pub readonly steps: List<Step>,
   pub readonly covered: Set<Point>,  // The squares in space that those panels fill.
   pub readonly opened: Set<Point>,   // Those that the pattern's openings land on.
   pub readonly windows: List<Window>,
@@ -25,6 +26,7 @@ pub type Carton {
   }
   claim is_snug(@pattern.panels, @poses, @bounds)
   claim is_body(@pattern.panels, @poses, @bounds, @body)
+  claim are_steps(@pattern.panels, @poses, @body.low.z, @steps)
 
   // Each opened square has a square of its own in the drawing, which was marked as open.
   claim are_marked(@pattern, @poses, @landings)
@@ -90,6 +92,7 @@ pub fn Carton.of(take pattern: Pattern, stance: Stance) -> Carton {
   poses = fold(pattern.panels, stance.base, stance.base_pose)
   bounds = measure(pattern.panels, poses)
   body = measure_body(pattern.panels, poses, bounds)
+  steps = find_steps(pattern.panels, poses, body.low.z)
   covered = covered_squares(pattern.panels, poses)
   landings = land_openings(pattern, poses, bounds, body)
   opened = Set.of(landings.values())
@@ -100,6 +103,7 @@ pub fn Carton.of(take pattern: Pattern, stance: Stance) -> Carton {
     poses,
     bounds,
     body,
+    steps,
     covered,
     opened,
     windows,
@@ -138,7 +142,7 @@ fn measure(panels: [Panel], poses: Poses) -> Bounds {
 
     if panels[id].is_tab { continue }
 
-    (one, other) = far_corners(panels[id].squares, pose)
+    (one, other) = pose.far_corners(panels[id].squares)
     corners.push(one)
     corners.push(other)
   }
@@ -157,25 +161,6 @@ fn measure_body(panels: [Panel], poses: Poses, bounds: Bounds) -> Bounds {
   top = measure(panels, poses.filter((id, pose) => not panels[id].is_header(pose))).high.z
   if top == bounds.low.z { return bounds }
   Bounds { ..bounds, high: Point { ..bounds.high, z: top } }
-}
-
-// Two opposite corners of the rectangle around a panel, which between them reach as far as it does.
-fn far_corners(squares: [Spot], pose: Pose) -> (Point, Point) {
-  proved require every square in squares { square.is_square() }
-  claim every side: Side {
-    every square in squares {
-      pose.reach(square, side) <= max(result.0.reach(side), result.1.reach(side))
-    }
-  }
-
-  claim every side: Side {
-    any square in squares {
-      pose.reach(square, side) == max(result.0.reach(side), result.1.reach(side))
-    }
-  }
-
-  Rectangle { low, high } = Rectangle.around(squares)
-  (pose.place(low), pose.place(high))
 }
 
 fn covered_squares(panels: [Panel], poses: Poses) -> Set<Point> {

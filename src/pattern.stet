@@ -21,6 +21,7 @@ pub data Panel {
   name: Text,  // The words in it, which may be none.
   is_tab: Bool,
   says_header: Bool,
+  says_step: Bool,
   arrows: List<Heading>,
   squares: List<Spot>,  // The first is the first in reading order.
   borders: List<Border>,
@@ -174,6 +175,7 @@ pub fn Pattern.of(take drawing: Drawing) -> Pattern {
     name: piece.words().join(" "),
     is_tab: piece.says("tab") or piece.says("glue"),
     says_header: piece.says("header"),
+    says_step: piece.says("step"),
     arrows: piece.arrows(),
     squares: piece.squares,
     borders: piece.borders(drawing, panel_at),

@@ -13,6 +13,7 @@ import ./pattern { PanelId, Pattern }
 import ./seams { Lip, Seam, find_seams, letter }
 import ./sides { Area, View }
 import ./space { Bounds, Side }
+import ./steps { Step }
 import ./tabs { MisplacedTab }
 import ./views { draw_views }
 import ./windows { Window }
@@ -89,13 +90,21 @@ fn summary(carton: Carton, problem_count: Int) -> Text {
   }
 
   body_line = if body == bounds { "" } else { "Body: {dimensions(body)}\n" }
+  step_lines = carton.steps.map(step => step_line(carton, step)).join("")
   """
     This carton folds, with {problems}.
     Finished size: {dimensions(bounds)}
-    {body_line}Base: panel {pattern.title(stance.base)}{guess}
+    {body_line}{step_lines}Base: panel {pattern.title(stance.base)}{guess}
     Front: {front}
 
     """
+}
+
+fn step_line(carton: Carton, step: Step) -> Text {
+  claim result == step_told(carton, step)
+
+  height = carton.body.low.distance_to(step.tread.low, :top) / 2
+  "Step: panel {carton.pattern.title(step.panel)}, {height} high\n"
 }
 
 fn dimensions(box: Bounds) -> Text {

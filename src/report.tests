@@ -30,12 +30,13 @@ fn side_name(out: Vector) -> Text {
   outlooks.first_where(side => side.1 == out)?.0 else panic("it's a side")
 }
 
-// Returns none if the sketch has nothing to stand on. A tiered one has reverse folds.
+// Returns none if the sketch has nothing to stand on. A tiered one has reverse folds and steps.
 fn Trial.of(
   seed: u64,
   is_display: Bool = false,
   keyword: Str = "Header",
   is_tiered: Bool = false,
+  step_keyword: Str = "Step",
 ) -> Trial? {
   var rng = random.new(seed)
   var sketch = Sketch.of(edit rng, is_display)
@@ -43,7 +44,11 @@ fn Trial.of(
 
   ids = List.filled_by(sketch.cards.size, id => id)
   for id in ids {
-    if is_display and rng.chance(0.4) { sketch.rename(id, keyword) }
+    if is_display and rng.chance(0.4) {
+      sketch.rename(id, keyword)
+    } else if is_tiered and rng.chance(0.7) {
+      sketch.rename(id, step_keyword)
+    }
   }
 
   base = try rng.choice(ids.filter(id => sketch.cards[id].name != "tab"))
@@ -134,6 +139,16 @@ fn Trial.body_reach(self, direction: Vector) -> Int {
 
   top = reach_of(@solid_squares().filter(square => not @is_header(square.id)), direction)
   if top + @reach((0, 0, -1)) > 0 { top } else { @reach(direction) }
+}
+
+// The squares of each step.
+fn Trial.treads(self) -> List<List<Square>> {
+  bottom = -@reach((0, 0, -1))
+  @solid_squares()
+    .filter(square => @sketch.cards[square.id].name == "Step")
+    .filter(square => square.tile.out == (0, 0, 1) and square.tile.middle.2 > bottom)
+    .group_by(square => square.id)
+    .values()
 }
 
 fn Trial.length(self, direction: Vector) -> Int {
@@ -576,8 +591,13 @@ fn Trial.compare(self) -> List<Text> {
   height = (@body_reach((0, 0, 1)) + @reach((0, 0, -1))) / 2
   is_lowered = height < @length((0, 0, 1))
   body: List<Text> = if is_lowered { ["Body: {footprint} x {height} high"] } else { [] }
+  tiers = @treads().map(tread => {
+    level = (tread[0].tile.middle.2 + @reach((0, 0, -1))) / 2
+    "Step: panel {@title(tread[0].id)}, {level} high"
+  })
+
   expect @report.starts_with(
-    (@report.lines()[..2].map(line => copy line) + body + ["Base: "]).join("\n")
+    (@report.lines()[..2].map(line => copy line) + body + tiers + ["Base: "]).join("\n")
   )
   expect @section("Overlaps") == @overlaps()
   seams = @compare_letters()
@@ -596,7 +616,7 @@ fn Trial.compare(self) -> List<Text> {
   captions = @compare_views(opened)
 
   excused: List<Text> = if areas == @uncovered_areas(Set()) { [] } else { ["Excused"] }
-  before + areas + after + @overlaps() + seams + excused + body + captions
+  before + areas + after + @overlaps() + seams + excused + body + tiers + captions
 }
 
 test "a random carton's report agrees with the model" (seed: u64) {
@@ -646,11 +666,14 @@ test "so do 800 fixed tiered ones" {
     }
   }
 
-  kinds = ["Tear", "Collision", "Upside-down", "Open side", "cut out", "Body", "Excused", "plain"]
+  kinds = [
+    "Tear", "Collision", "Upside-down", "Open side", "cut out", "Body", "Excused", "plain",
+    "Step: ",
+  ]
   expect kinds.filter(kind => lines.count(line => line.contains(kind)) < 20).is_empty()
 }
 
-// All that the report says but the verdict, the body, what's uncovered and the views.
+// All that the report says but the verdict, the body, its steps, what's uncovered and the views.
 fn Trial.folding(self) -> List<Text> {
   heading = @report.lines()[1..]
     .filter(line => ["Finished", "Base", "Front"].any(word => line.starts_with(word)))
@@ -659,7 +682,11 @@ fn Trial.folding(self) -> List<Text> {
   sections =
     ["Panels", "Cut out", "Overlaps", "Matching", "Flat pattern"].flat_map(name => @section(name))
   (heading.map(line => copy line) + problems + sections).map(
-    line => line.replace("Poster", "Header").replace("poster", "header")
+    line => line
+      .replace("Poster", "Header")
+      .replace("poster", "header")
+      .replace("Tier", "Step")
+      .replace("tier", "step")
   )
 }
 
@@ -668,4 +695,10 @@ test "naming panels header changes nothing about the size, the folds, the tabs o
 ) {
   expect Trial.of(seed, is_display: true).map(trial => trial.folding())
     == Trial.of(seed, is_display: true, keyword: "Poster").map(trial => trial.folding())
+}
+
+test "nor does naming them step" (seed: u64, is_display: Bool) {
+  expect Trial.of(seed, is_display, is_tiered: true).map(trial => trial.folding())
+    == Trial.of(seed, is_display, is_tiered: true, step_keyword: "Tier")
+      .map(trial => trial.folding())
 }

@@ -1,5 +1,5 @@
 // Geometry in three dimensions: where a flat panel can be put, and what a fold does to it.
-import ./flat { Heading, Spot, is_middle }
+import ./flat { Heading, Rectangle, Spot, is_middle }
 
 // A place in space, in half squares as on the sheet, with x to the right, y to the back and z up.
 // Two panels touch on a square, or along an edge, just when they put its middle at the same point.
@@ -183,6 +183,25 @@ pub spec fn Bounds.reach(self, direction: Side) -> Int {
 pub spec fn Pose.reach(self, square: Spot, direction: Side) -> Int {
   lies_along = not is_right_angle(direction, @across) or not is_right_angle(direction, @down)
   extent(@coordinates(square), direction) + if lies_along { 1 } else { 0 }
+}
+
+// Two opposite corners of the rectangle around a panel, which between them reach as far as it does.
+pub fn Pose.far_corners(self, squares: [Spot]) -> (Point, Point) {
+  proved require every square in squares { square.is_square() }
+  claim every side: Side {
+    every square in squares {
+      @reach(square, side) <= max(result.0.reach(side), result.1.reach(side))
+    }
+  }
+
+  claim every side: Side {
+    any square in squares {
+      @reach(square, side) == max(result.0.reach(side), result.1.reach(side))
+    }
+  }
+
+  Rectangle { low, high } = Rectangle.around(squares)
+  (@place(low), @place(high))
 }
 
 // The smallest box that holds the points, which are corners of squares.

@@ -152,7 +152,14 @@ spec fn verdict(carton: Carton, outcome: Outcome) -> [u8] {
       ""
     })
     + "\n"
+    + carton.steps.flat_map(step => step_told(carton, step))
     + stance_lines(carton)
+}
+
+spec fn step_told(carton: Carton, step: Step) -> [u8] {
+  "Step: panel "
+    + title(carton.pattern, step.panel)
+    + ", {(step.tread.low.z - carton.body.low.z) / 2} high\n"
 }
 
 spec fn size_of(box: Bounds) -> [u8] {
