@@ -1,10 +1,11 @@
 // The folded carton.
+import ./body { Body }
 import ./folding { Poses, fold, is_one_piece }
 import ./openings { Landings, are_marked, land_openings }
 import ./pattern { Panel, Pattern }
 import ./space { Bounds, Point, Side }
 import ./stance { Stance }
-import ./steps { Step, are_steps, find_steps }
+import ./steps { are_steps, find_steps }
 import ./windows { Window, find_windows }
 
 pub type Carton {
@@ -12,8 +13,8 @@ pub type Carton {
   pub readonly stance: Stance,
   pub readonly poses: Poses,
   pub readonly bounds: Bounds,  // Around every panel but the glue tabs.
-  pub readonly body: Bounds,    // The same, less any height that only headers have.
-  pub readonly steps: List<Step>,
+  // The same, less any height that only headers have, and the air over steps.
+  pub readonly body: Body,
   pub readonly covered: Set<Point>,  // The squares in space that those panels fill.
   pub readonly opened: Set<Point>,   // Those that the pattern's openings land on.
   pub readonly windows: List<Window>,
@@ -25,8 +26,8 @@ pub type Carton {
     @covered.has(point) == is_covered(@pattern.panels, @poses, point)
   }
   claim is_snug(@pattern.panels, @poses, @bounds)
-  claim is_body(@pattern.panels, @poses, @bounds, @body)
-  claim are_steps(@pattern.panels, @poses, @body.low.z, @steps)
+  claim is_body(@pattern.panels, @poses, @bounds, @body.box)
+  claim are_steps(@pattern.panels, @poses, @bounds.low.z, @body.steps)
 
   // Each opened square has a square of its own in the drawing, which was marked as open.
   claim are_marked(@pattern, @poses, @landings)
@@ -91,8 +92,8 @@ pub fn Carton.of(take pattern: Pattern, stance: Stance) -> Carton {
 
   poses = fold(pattern.panels, stance.base, stance.base_pose)
   bounds = measure(pattern.panels, poses)
-  body = measure_body(pattern.panels, poses, bounds)
-  steps = find_steps(pattern.panels, poses, body.low.z)
+  steps = find_steps(pattern.panels, poses, bounds.low.z)
+  body = Body(measure_body(pattern.panels, poses, bounds), steps)
   covered = covered_squares(pattern.panels, poses)
   landings = land_openings(pattern, poses, bounds, body)
   opened = Set.of(landings.values())
@@ -103,7 +104,6 @@ pub fn Carton.of(take pattern: Pattern, stance: Stance) -> Carton {
     poses,
     bounds,
     body,
-    steps,
     covered,
     opened,
     windows,

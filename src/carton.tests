@@ -13,7 +13,7 @@ fn heights(low_wall: Str, high_wall: Str) -> (Int, Int) {
     |               |
     +---------------+
     """)
-  (carton.bounds.length(:top), carton.body.length(:top))
+  (carton.bounds.length(:top), carton.body.box.length(:top))
 }
 
 test "header has to be one of a wall's words" {
@@ -34,5 +34,5 @@ test "a panel that lies flat isn't a header, whatever it's called" {
     |   |
     +---+
     """)
-  expect carton.bounds.length(:top) == 2 and carton.body == carton.bounds
+  expect carton.bounds.length(:top) == 2 and carton.body.box == carton.bounds
 }

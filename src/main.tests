@@ -310,3 +310,16 @@ test "a view shows the header behind it, and says if that faces away" with scena
       == CommandResult { exit_code: 1, stdout: file_text(reports, "unnamed-tier.out") }
   })
 }
+
+test "with steps, a side is all of the body's surface that faces that way" with scenarios {
+  (name, arguments, exit_code) = each(
+    ("tiered-display", "", 0),
+    ("holed-tiers", "", 1),
+    ("three-tiers", "--front 3", 0),
+    ("trough", "", 1),
+  )
+  with_tool(() => {
+    expect run_command(arguments, input: carton_text(name))
+      == CommandResult { exit_code, stdout: file_text(reports, "{name}.out") }
+  })
+}

@@ -1,4 +1,5 @@
 // Works out where the openings that are drawn in the pattern end up.
+import ./body { Body }
 import ./drawing { Drawing }
 import ./flat { Heading, Spot, reversed }
 import ./folding { Poses }
@@ -56,7 +57,7 @@ spec fn must_land(
   pattern: Pattern,
   poses: Poses,
   bounds: Bounds,
-  body: Bounds,
+  body: Body,
   opening: Opening,
   square: Spot,
 ) -> Bool {
@@ -79,7 +80,7 @@ spec fn has_landed(
   pattern: Pattern,
   poses: Poses,
   bounds: Bounds,
-  body: Bounds,
+  body: Body,
   opening: Opening,
   landings: Landings,
 ) -> Bool {
@@ -90,9 +91,9 @@ spec fn has_landed(
 
 // An opening has no card to carry it, so it goes along with the panels around it. That lets a
 // window wrap round a corner, while no square is used twice.
-pub fn land_openings(pattern: Pattern, poses: Poses, bounds: Bounds, body: Bounds) -> Landings {
+pub fn land_openings(pattern: Pattern, poses: Poses, bounds: Bounds, body: Body) -> Landings {
   proved require every point: Point {
-    if body.has(point) { bounds.has(point) }
+    if body.box.has(point) { bounds.has(point) }
   }
 
   claim are_marked(pattern, poses, result)
@@ -131,9 +132,9 @@ data Corner { edge: Spot, heading: Heading }
 
 // A square goes with the first guide that keeps it in the carton, and lands if that's on a side.
 // If one that ranks as high disagrees, the drawing doesn't say which place is meant to be open.
-fn landing(guides: [Guide], bounds: Bounds, body: Bounds, square: Spot) -> Point? {
+fn landing(guides: [Guide], bounds: Bounds, body: Body, square: Spot) -> Point? {
   proved require every point: Point {
-    if body.has(point) { bounds.has(point) }
+    if body.box.has(point) { bounds.has(point) }
   }
 
   claim if result is some(point) {
@@ -165,9 +166,10 @@ fn landing(guides: [Guide], bounds: Bounds, body: Bounds, square: Spot) -> Point
   if body.has_on_surface(point) and not is_disputed { point } else { none }
 }
 
-// Above the body, only a header is part of the carton.
-fn Guide.reaches(self, bounds: Bounds, body: Bounds, square: Spot) -> Bool {
-  room = if @follows_header { bounds } else { body }
+// Above the body, only a header is part of the carton. The air over a step doesn't turn a square
+// away, or it could go on to excuse some other place.
+fn Guide.reaches(self, bounds: Bounds, body: Body, square: Spot) -> Bool {
+  room = if @follows_header { bounds } else { body.box }
   not @corners.any(corner => is_beyond(square, corner.edge, corner.heading))
     and room.has(@pose.place(square))
 }

@@ -11,7 +11,7 @@ import ./labels { TiltedLabel }
 import ./lettering { draw_pattern, seams_have_room }
 import ./pattern { PanelId, Pattern }
 import ./seams { Lip, Seam, find_seams, letter }
-import ./sides { Area, View }
+import ./sides { Area }
 import ./space { Bounds, Side }
 import ./steps { Step }
 import ./tabs { MisplacedTab }
@@ -89,8 +89,8 @@ fn summary(carton: Carton, problem_count: Int) -> Text {
     "the side on the base's upper edge (choose another with --front)"
   }
 
-  body_line = if body == bounds { "" } else { "Body: {dimensions(body)}\n" }
-  step_lines = carton.steps.map(step => step_line(carton, step)).join("")
+  body_line = if body.box == bounds { "" } else { "Body: {dimensions(body.box)}\n" }
+  step_lines = body.steps.map(step => step_line(carton, step)).join("")
   """
     This carton folds, with {problems}.
     Finished size: {dimensions(bounds)}
@@ -103,7 +103,7 @@ fn summary(carton: Carton, problem_count: Int) -> Text {
 fn step_line(carton: Carton, step: Step) -> Text {
   claim result == step_told(carton, step)
 
-  height = carton.body.low.distance_to(step.tread.low, :top) / 2
+  height = carton.body.box.low.distance_to(step.tread.low, :top) / 2
   "Step: panel {carton.pattern.title(step.panel)}, {height} high\n"
 }
 
@@ -137,7 +137,7 @@ fn fault_lines(carton: Carton, faults: Faults) -> List<Text> {
   flat: List<Text> = if faults.stays_flat { ["Flat: no wall stands up from the base."] } else { [] }
   loose = faults.loose.map(id => loose_line(pattern, id))
   crossings = faults.crossings.map(pair => crossing_line(pattern, pair))
-  areas = faults.uncovered.map(area => area_line(carton.body, area))
+  areas = faults.uncovered.map(area => area_line(area))
   windows = faults.windows.map(window => window_line(pattern, window))
   tabs = faults.tabs.map(tab => tab_line(pattern, tab))
   labels = faults.labels.map(label => label_line(carton, label))
@@ -156,16 +156,16 @@ fn crossing_line(pattern: Pattern, pair: (PanelId, PanelId)) -> Text {
   "Collision: panels {listing(pattern, [pair.0, pair.1])} pass through each other."
 }
 
-fn area_line(body: Bounds, area: Area) -> Text {
-  claim tells_area(body, area, result)
+fn area_line(area: Area) -> Text {
+  claim tells_area(area, result)
 
-  frame = View.of(body, area.side).frame
-  if area.squares.size == frame.width() * frame.height() {
+  if area.is_whole_side {
     return "Open side: nothing covers the {area.side.name} ({shape(area.squares)})."
   }
 
   corner = Rectangle.around(area.squares).low
-  "Uncovered area: {shape(area.squares)} on the {area.side.name},"
+  inset = if area.inset == 0 { "" } else { " set in {area.inset}," }
+  "Uncovered area: {shape(area.squares)} on the {area.side.name},{inset}"
     + " from column {corner.x / 2 + 1}, row {corner.y / 2 + 1} of its view."
 }
 

@@ -265,10 +265,39 @@ fn Trial.view_squares(self, out: Vector, right: Vector, down: Vector) -> Map<Cel
   middles
 }
 
-// Those that are on the body.
-fn Trial.side_squares(self, out: Vector, right: Vector, down: Vector) -> Map<Cell, Vector> {
-  top = @body_reach((0, 0, 1))
-  @view_squares(out, right, down).filter((_, middle) => middle.2 <= top)
+// The middle of each cube of the body.
+fn Trial.cubes(self) -> Set<Vector> {
+  (top, treads) =
+    (@body_reach((0, 0, 1)), @treads().map(tread => tread.map(square => square.tile.middle)))
+  var cubes = Set<Vector>()
+  for (x, y, bottom) in @view_squares((0, 0, -1), (1, 0, 0), (0, 1, 0)).values() {
+    under = treads.filter(
+      tread => tread.any(middle => middle.0 <= x)
+        and tread.any(middle => middle.0 >= x)
+        and tread.any(middle => middle.1 <= y)
+        and tread.any(middle => middle.1 >= y)
+    )
+    for z in bottom + 1..top by 2 {
+      if not under.any(tread => tread[0].2 < z) { cubes.add((x, y, z)) }
+    }
+  }
+
+  cubes
+}
+
+// The middle of each square of a side, by how far it's set in, and its column and row in the view.
+fn Trial.side_squares(self, out: Vector, right: Vector, down: Vector) -> Map<(Int, Cell), Vector> {
+  (cubes, length) = (@cubes(), @length(out))
+  var middles = Map<(Int, Cell), Vector>()
+  for cell, start in @view_squares(out, right, down) {
+    for inset in 0..=length {
+      middle = plus(start, times(out, -2 * inset))
+      is_face = cubes.has(plus(middle, times(out, -1))) and not cubes.has(plus(middle, out))
+      if is_face or length == 0 { middles[(inset, cell)] = middle }
+    }
+  }
+
+  middles
 }
 
 // Whether the cards along an opening, each with its step into it, end in a fold short of the cell.
@@ -356,21 +385,19 @@ fn Trial.uncovered_areas(self, opened: Set<Vector>) -> List<Text> {
     if @open_side == name { continue }
 
     middles = @side_squares(out, right, down)
-    holes = middles.filter_map((cell, middle) => if solid.has(middle) or opened.has(middle) {
-      none
-    } else {
-      cell
-    })
-
-    for area in groups(holes, _ => false) {
-      column = area.map(cell => cell.0).sorted()[0]
-      lines.push(
-        if area.size == middles.size {
-          "Open side: nothing covers the {name} ({outline(area)})."
-        } else {
-          "Uncovered area: {outline(area)} on the {name}, from column {column + 1}, row {area[0].1 + 1} of its view."
-        }
-      )
+    holes = middles.filter((_, middle) => not solid.has(middle) and not opened.has(middle)).keys()
+    for inset, plane in holes.sorted().group_by(hole => hole.0) {
+      place = if inset == 0 { "the {name}" } else { "the {name}, set in {inset}" }
+      for area in groups(plane.map(hole => hole.1), _ => false) {
+        column = area.map(cell => cell.0).sorted()[0]
+        lines.push(
+          if area.size == middles.size {
+            "Open side: nothing covers {place} ({outline(area)})."
+          } else {
+            "Uncovered area: {outline(area)} on {place}, from column {column + 1}, row {area[0].1 + 1} of its view."
+          }
+        )
+      }
     }
   }
 
@@ -668,7 +695,7 @@ test "so do 800 fixed tiered ones" {
 
   kinds = [
     "Tear", "Collision", "Upside-down", "Open side", "cut out", "Body", "Excused", "plain",
-    "Step: ",
+    "Step: ", "front, set in", "right, set in", "back, set in", "left, set in", "top, set in",
   ]
   expect kinds.filter(kind => lines.count(line => line.contains(kind)) < 20).is_empty()
 }

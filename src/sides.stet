@@ -81,29 +81,31 @@ pub fn View.depth_of(self, point: Point) -> Int {
   point.distance_to(@pose.origin, @pose.facing()) / 2
 }
 
-// A wall is seen at its full height, with any headers, and the top is the body's.
+// A wall is seen at its full height, with any headers, and the top is the body's. Each view lies
+// where its side would be without steps.
 pub fn view_of(carton: Carton, side: Side) -> View {
   claim every point: Point {
-    (result.shows(point) and carton.body.has(point)) == carton.body.has_on_side(side, point)
+    (result.shows(point) and carton.body.box.has(point)) == carton.body.box.has_on_side(side, point)
   }
 
-  View.of(if side == :top { carton.body } else { carton.bounds }, side)
+  View.of(if side == :top { carton.body.box } else { carton.bounds }, side)
 }
 
-pub type Cover = card | opening | missing
-
-pub fn cover(carton: Carton, side: Side, point: Point) -> Cover {
-  if carton.covered.has(point) { return :card }
-  if not carton.body.has(point) { return :opening }
-  if carton.opened.has(point) or carton.pattern.drawing.open_sides.has(side) {
-    :opening
-  } else {
-    :missing
-  }
+// Whether a square of this side has no card on it, and isn't meant to be open.
+pub fn is_missing(carton: Carton, side: Side, point: Point) -> Bool {
+  not carton.pattern.drawing.open_sides.has(side)
+    and not carton.covered.has(point)
+    and not carton.opened.has(point)
 }
 
-// Uncovered squares that hang together, as spots in their side's view.
-pub data Area { side: Side, view: View, squares: List<Spot> }
+// Uncovered squares that hang together in one plane, as spots in their side's view.
+pub data Area {
+  side: Side,
+  view: View,
+  inset: Int,  // How many squares further in than the view they are.
+  squares: List<Spot>,
+  is_whole_side: Bool,
+}
 
 // Whether this is a square of the body's side that has no card on it, and isn't meant to be open.
 spec fn is_hole(carton: Carton, side: Side, point: Point) -> Bool {
@@ -113,25 +115,37 @@ spec fn is_hole(carton: Carton, side: Side, point: Point) -> Bool {
     and not carton.pattern.drawing.open_sides.has(side)
 }
 
+// Whether the point is this many squares straight in from a spot of the view.
+spec fn View.looks_at(self, spot: Spot, inset: Int, point: Point) -> Bool {
+  out = @pose.facing()
+  @pose.coordinates(spot)
+    == (point.x + 2 * inset * out.dx, point.y + 2 * inset * out.dy, point.z + 2 * inset * out.dz)
+}
+
+spec fn Area.has(self, point: Point) -> Bool {
+  any square in @squares { @view.looks_at(square, @inset, point) }
+}
+
 spec fn is_listed(areas: [Area], side: Side, point: Point) -> Bool {
-  any area in areas {
-    area.side == side and any square in area.squares { area.view.pose.puts(square, point) }
-  }
+  any area in areas { area.side == side and area.has(point) }
 }
 
 // Whether the area is all of one hole, with each square once, as it's seen in its side's view.
 spec fn is_one_hole(carton: Carton, area: Area) -> Bool {
-  area.view == View.of(if area.side == :top { carton.body } else { carton.bounds }, area.side)
+  area.view == View.of(if area.side == :top { carton.body.box } else { carton.bounds }, area.side)
     and hangs_together(area.squares, _ => false)
     and has_no_repeats(area.squares)
-    and every square in area.squares {
+    and (every square in area.squares {
       every edge: Spot, other: Spot, point: Point {
         if edge.is_between(square, other)
-            and area.view.pose.puts(other, point)
+            and area.view.looks_at(other, area.inset, point)
             and is_hole(carton, area.side, point) {
           area.squares.has(other)
         }
       }
+    })
+    and area.is_whole_side == every point: Point {
+      if carton.body.has_on_side(area.side, point) { area.has(point) }
     }
 }
 
@@ -147,6 +161,7 @@ pub fn uncovered_areas(carton: Carton) -> List<Area> {
   Side.all.flat_map(side => uncovered_on(carton, side))
 }
 
+// Those that are set in least come first, and ties are in reading order.
 fn uncovered_on(carton: Carton, side: Side) -> List<Area> {
   claim every area in result { area.side == side and is_one_hole(carton, area) }
   claim every point: Point {
@@ -154,29 +169,21 @@ fn uncovered_on(carton: Carton, side: Side) -> List<Area> {
   }
 
   view = view_of(carton, side)
-  areas = connected(missing_squares(carton, side, view), _ => false)
-    .map(squares => Area { side, view, squares })
-  areas
-}
-
-fn missing_squares(carton: Carton, side: Side, view: View) -> List<Spot> {
-  proved require every point: Point {
-    (view.shows(point) and carton.body.has(point)) == carton.body.has_on_side(side, point)
+  var planes = Map<Int, List<Spot>>(), is_bare = true
+  for point in carton.body.squares_on(side) {
+    if is_missing(carton, side, point) {
+      planes.get_or_insert(view.depth_of(point), []).push(view.spot_facing(point))
+    } else {
+      is_bare = false
+    }
   }
 
-  claim every point: Point {
-    (any square in result { view.pose.puts(square, point) }) == is_hole(carton, side, point)
-  }
-
-  claim every square: Spot, point: Point {
-    if view.pose.puts(square, point) and is_hole(carton, side, point) { result.has(square) }
-  }
-
-  prove every point: Point {
-    if is_hole(carton, side, point) { view.shows(point) and cover(carton, side, point) == :missing }
-  }
-
-  view.frame.squares().filter(square => cover(carton, side, view.pose.place(square)) == :missing)
+  planes.keys().sorted().flat_map(inset => {
+    holes = planes.get(inset) else panic("it's one of the keys")
+    groups = connected(holes.sorted_by(hole => (hole.y, hole.x)), _ => false)
+    is_whole_side = is_bare and planes.size == 1 and groups.size == 1
+    groups.map(squares => Area { side, view, inset, squares, is_whole_side })
+  })
 }
 
 // Whether a square of the window ends up here, with no card on it, where no side is checked.

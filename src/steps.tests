@@ -7,7 +7,7 @@ fn treads(name: Str, fold: Str = ":") -> List<(Int, Int, Int)> {
     | base  :       {fold}{name.pad_end(11)}|
     +-------+-------+-----------+
     """)
-  carton.steps.map(
+  carton.body.steps.map(
     step => (
       step.tread.length(:right),
       step.tread.length(:back),
@@ -29,5 +29,5 @@ test "a wall, a loose panel, or one that lies on the body's bottom isn't a step"
     | base  : step  : step  : step  ~ step  | step  |
     +-------+-------+-------+-------+-------+-------+
     """)
-  expect carton.steps.map(step => step.panel) == [2]
+  expect carton.body.steps.map(step => step.panel) == [2]
 }

@@ -5,7 +5,7 @@ import ./drawing { Line, columns_per_square }
 import ./flat { Heading, Spot, connected }
 import ./pattern { PanelId }
 import ./picture { Picture }
-import ./sides { View, cover, gaping_squares, view_of }
+import ./sides { View, gaping_squares, is_missing, view_of }
 import ./space { Point, Pose, Side, is_right_angle }
 
 const page_width = 100
@@ -50,13 +50,12 @@ fn look(carton: Carton, side: Side, view: View, gaping: [Point]) -> Map<Spot, Si
 
   for point in gaping { meet(edit sights, view, point, :missing) }
 
-  for point in view.frame.squares().map(square => view.pose.place(square)) {
-    if not carton.body.has(point) { continue }
+  for point in carton.body.squares_on(side) {
     meet(
       edit sights,
       view,
       point,
-      if cover(carton, side, point) is :missing { :missing } else { :opening },
+      if is_missing(carton, side, point) { :missing } else { :opening },
     )
   }
 

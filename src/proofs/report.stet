@@ -39,22 +39,11 @@ spec fn shape_within(box: Rectangle, count: Int) -> [u8] {
     + " within {width} x {height}"
 }
 
-spec fn squares_on(box: Bounds, side: Side) -> Int {
-  Bounds { low, high } = box
-  (width, depth, height) = ((high.x - low.x) / 2, (high.y - low.y) / 2, (high.z - low.z) / 2)
-  match side {
-    :front | :back => width * height
-    :left | :right => depth * height
-    :top | :bottom => width * depth
-  }
-}
-
-spec fn tells_area(body: Bounds, area: Area, line: [u8]) -> Bool {
-  is_whole_side = area.squares.size == squares_on(body, area.side)
+spec fn tells_area(area: Area, line: [u8]) -> Bool {
   any box: Rectangle {
     box.fits(area.squares)
       and line
-        == if is_whole_side {
+        == if area.is_whole_side {
           "Open side: nothing covers the {area.side.name} ("
             + shape_within(box, area.squares.size)
             + ")."
@@ -62,6 +51,7 @@ spec fn tells_area(body: Bounds, area: Area, line: [u8]) -> Bool {
           "Uncovered area: "
             + shape_within(box, area.squares.size)
             + " on the {area.side.name},"
+            + (if area.inset == 0 { "" } else { " set in {area.inset}," })
             + " from column {box.low.x / 2 + 1}, row {box.low.y / 2 + 1} of its view."
         }
   }
@@ -116,7 +106,7 @@ spec fn tells_faults(carton: Carton, faults: Faults, lines: [Text]) -> Bool {
     and (every at, pair in faults.crossings {
       tells_crossing(carton.pattern, pair, lines[crossings + at])
     })
-    and (every at, area in faults.uncovered { tells_area(carton.body, area, lines[areas + at]) })
+    and (every at, area in faults.uncovered { tells_area(area, lines[areas + at]) })
     and (every at, window in faults.windows {
       tells_window(carton.pattern, window, lines[windows + at])
     })
@@ -146,20 +136,20 @@ spec fn verdict(carton: Carton, outcome: Outcome) -> [u8] {
     + (if count == 1 { " problem" } else { " problems" })
     + ".\nFinished size: "
     + size_of(carton.bounds)
-    + (if carton.body.high.z < carton.bounds.high.z {
-      "\nBody: " + size_of(carton.body)
+    + (if carton.body.box.high.z < carton.bounds.high.z {
+      "\nBody: " + size_of(carton.body.box)
     } else {
       ""
     })
     + "\n"
-    + carton.steps.flat_map(step => step_told(carton, step))
+    + carton.body.steps.flat_map(step => step_told(carton, step))
     + stance_lines(carton)
 }
 
 spec fn step_told(carton: Carton, step: Step) -> [u8] {
   "Step: panel "
     + title(carton.pattern, step.panel)
-    + ", {(step.tread.low.z - carton.body.low.z) / 2} high\n"
+    + ", {(step.tread.low.z - carton.body.box.low.z) / 2} high\n"
 }
 
 spec fn size_of(box: Bounds) -> [u8] {

@@ -1,0 +1,25 @@
+            +---------------+
+            |      lid      |
+            +...........+---+
+            |  riser v  |
+            +~~~~~~~~~~~+---+
+            |     step      |
+            |   +---+       |
+            |   |   |       |
+            |   +---+       |
+            |               |
+            +...............+
+            |    front ^    |
+        +---+...............+---+
+        |   :               :   |
+        |   :               :   |
+        |   :               :   |
+        |   :     base      :   |
+        |   :               :   |
+    +---+   :               :   |
+    |       :               :   |
+    +-------+...............+---+
+            |               |
+            |     back      |
+            |               |
+            +---------------+
