@@ -118,6 +118,57 @@ test "an opening passes over any other panel that would put it above the body" {
   expect holes(display) == [(:top, 1)]
 }
 
+// The step is cut from the wall, and would take the opening to a hole in its own rectangle.
+test "an opening in the air above a step stays there, and excuses nothing" {
+  marked = """
+    open: front, back, left, right
+    +-------------------+
+    |                   |
+    |       base        |
+    |                   |
+    +...................+
+    |       wall        |
+    |   +...........+   |
+    |   | step      |   |
+    |   +-------+   |   |
+    |   | open  |   |   |
+    |   |       +---+   |
+    |   |       |       |
+    |   +-------+       |
+    |                   |
+    +-------------------+
+    """
+  expect holes(marked) == [(:top, 2), (:top, 2), (:top, 2)]
+  expect holes(marked.replace(" open ", "      ")) == holes(marked)
+}
+
+test "an opening excuses a riser, and so does a line that marks its side" {
+  tiers = """
+    open: left, right
+    +-------+
+    | open  |
+    +~~~~~~~+
+    | step  |
+    +.......+
+    | front |
+    +.......+
+    |       |
+    | base  |
+    |       |
+    +.......+
+    |       |
+    |       |
+    |       |
+    +.......+
+    |  lid  |
+    +-------+
+    """
+  no_riser = tiers.replace("~", "-").replace("| open  |", "|       |")
+  expect holes(tiers).is_empty()
+  expect holes(no_riser) == [(:front, 2)]
+  expect holes("open: front\n{no_riser}").is_empty()
+}
+
 test "a fold that runs into a window doesn't turn it, if the wall goes on beside it" {
   expect holes("""
     open: top, back, left, right
