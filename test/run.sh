@@ -65,6 +65,26 @@ expect_exit 1 "$PROGRAM" display
 expect_text out 'This carton folds, with 10,000 problems.'
 expect_text out 'Body: 201 wide x 1 deep x 1 high'
 
+# A staircase 300 squares each way, with 300 steps and no ends.
+wide="+$(repeat - 1199)+"
+dotted="+$(repeat . 1199)+"
+reverse="+$(repeat '~' 1199)+"
+plain="|$(repeat ' ' 1199)|"
+step="| step $(repeat ' ' 1193)|"
+{
+  echo "$wide"
+  repeat "$plain\n" 599
+  printf '%s\n' "$dotted" "| base $(repeat ' ' 1193)|"
+  repeat "$plain\n" 598
+  printf '%s\n' "$dotted" "$plain" "$dotted" "$step"
+  repeat "$reverse\n$plain\n$dotted\n$step\n" 299
+  echo "$wide"
+} > stairs
+expect_exit 1 "$PROGRAM" stairs
+expect_text out 'This carton folds, with 2 problems.'
+expect_text out 'Step: panel 602 step, 300 high'
+expect_text out 'Open side: nothing covers the left (45,150 squares within 300 x 300).'
+
 expect_exit 2 "$PROGRAM" missing
 expect_text err 'no such file or folder'
 expect_exit 2 "$PROGRAM" --no-such-option
