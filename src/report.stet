@@ -90,21 +90,27 @@ fn summary(carton: Carton, problem_count: Int) -> Text {
   }
 
   body_line = if body.box == bounds { "" } else { "Body: {dimensions(body.box)}\n" }
-  step_lines = body.steps.map(step => step_line(carton, step)).join("")
   """
     This carton folds, with {problems}.
     Finished size: {dimensions(bounds)}
-    {body_line}{step_lines}Base: panel {pattern.title(stance.base)}{guess}
+    {body_line}{step_lines(carton)}Base: panel {pattern.title(stance.base)}{guess}
     Front: {front}
 
     """
 }
 
-fn step_line(carton: Carton, step: Step) -> Text {
-  claim result == step_told(carton, step)
+fn step_lines(carton: Carton) -> Text {
+  claim result == steps_told(carton, carton.body.steps)
 
-  height = carton.body.box.low.distance_to(step.tread.low, :top) / 2
-  "Step: panel {carton.pattern.title(step.panel)}, {height} high\n"
+  var lines = ""
+  for done, step in carton.body.steps {
+    invariant lines == steps_told(carton, carton.body.steps[..done])
+
+    height = carton.body.box.low.distance_to(step.tread.low, :top) / 2
+    lines.add("Step: panel {carton.pattern.title(step.panel)}, {height} high\n")
+  }
+
+  lines
 }
 
 fn dimensions(box: Bounds) -> Text {

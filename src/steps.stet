@@ -1,7 +1,8 @@
 // Finds the panels that lower the body's top, as the tiers of a display do.
+import ./flat { Spot }
 import ./folding { Poses }
 import ./pattern { Panel, PanelId }
-import ./space { Bounds, Side }
+import ./space { Bounds, Pose, Side }
 
 pub data Step {
   panel: PanelId,
@@ -18,14 +19,18 @@ spec fn is_step(panels: [Panel], poses: Poses, bottom: Int, id: PanelId) -> Bool
     and any square in panel.squares { pose.reach(square, :top) > bottom }
 }
 
-// Whether the step's panel reaches each side of its tread, and no further.
+// Whether the squares reach each side of the bounds, and no further.
+spec fn fits(bounds: Bounds, squares: [Spot], pose: Pose) -> Bool {
+  every side: Side {
+    (every square in squares { pose.reach(square, side) <= bounds.reach(side) })
+      and any square in squares { pose.reach(square, side) == bounds.reach(side) }
+  }
+}
+
 spec fn fits_tread(panels: [Panel], poses: Poses, step: Step) -> Bool {
   panels.get(step.panel) is some(panel)
     and poses.get(step.panel) is some(pose)
-    and every side: Side {
-      (every square in panel.squares { pose.reach(square, side) <= step.tread.reach(side) })
-        and any square in panel.squares { pose.reach(square, side) == step.tread.reach(side) }
-    }
+    and fits(step.tread, panel.squares, pose)
 }
 
 // Whether these are just the steps, in panel order.
@@ -46,13 +51,32 @@ pub fn find_steps(panels: [Panel], poses: Poses, bottom: Int) -> List<Step> {
 
   var steps = List<Step>()
   for id, panel in panels {
+    invariant every other: PanelId {
+      (any step in steps { step.panel == other })
+        == (other < id and is_step(panels, poses, bottom, other))
+    }
+
+    invariant every step in steps { fits_tread(panels, poses, step) }
+
     pose = poses.get(id) else continue
     if not panel.says_step or panel.is_tab or pose.facing() != :top { continue }
 
-    (one, other) = pose.far_corners(panel.squares)
-    tread = Bounds.around([one, other])
-    if tread.low.z > bottom { steps.push(Step { panel: id, tread }) }
+    tread = bounds_of(panel.squares, pose)
+    if tread.high.z > bottom { steps.push(Step { panel: id, tread }) }
   }
 
   steps
+}
+
+fn bounds_of(squares: [Spot], pose: Pose) -> Bounds {
+  proved require every square in squares { square.is_square() }
+  claim fits(result, squares, pose)
+
+  (one, other) = pose.far_corners(squares)
+  bounds = Bounds.around([one, other])
+  prove every side: Side {
+    bounds.reach(side) == max(one.reach(side), other.reach(side))
+  }
+
+  bounds
 }

@@ -64,7 +64,7 @@ fn look(carton: Carton, side: Side, view: View, gaping: [Point]) -> Map<Spot, Si
 
 // A square that's seen edge on falls between the view's squares, so it never shows.
 fn meet(edit sights: Map<Spot, Sight>, view: View, point: Point, patch: Patch) {
-  (spot, depth) = (view.spot_facing(point), view.depth_of(point))
+  (spot, depth) = view.locate(point)
   if sights.get(spot) is some(nearer) and nearer.depth <= depth { return }
   sights[spot] = Sight { patch, depth }
 }

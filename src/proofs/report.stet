@@ -142,14 +142,16 @@ spec fn verdict(carton: Carton, outcome: Outcome) -> [u8] {
       ""
     })
     + "\n"
-    + carton.body.steps.flat_map(step => step_told(carton, step))
+    + steps_told(carton, carton.body.steps)
     + stance_lines(carton)
 }
 
-spec fn step_told(carton: Carton, step: Step) -> [u8] {
-  "Step: panel "
-    + title(carton.pattern, step.panel)
-    + ", {(step.tread.low.z - carton.body.box.low.z) / 2} high\n"
+spec fn steps_told(carton: Carton, steps: [Step]) -> [u8] {
+  steps.flat_map(
+    step => "Step: panel "
+      + title(carton.pattern, step.panel)
+      + ", {(step.tread.low.z - carton.body.box.low.z) / 2} high\n"
+  )
 }
 
 spec fn size_of(box: Bounds) -> [u8] {
