@@ -75,8 +75,6 @@ fn lower_tops(edit tops: List<List<Int>>, box: Bounds, step: Step) {
 
   Bounds { low, high } = step.tread
   for row in (low.y - box.low.y) / 2..(high.y - box.low.y) / 2 {
-    invariant are_lowered(old tops, tops, box, step, (row, 0))
-
     for column in (low.x - box.low.x) / 2..(high.x - box.low.x) / 2 {
       invariant are_lowered(old tops, tops, box, step, (row, column))
 

@@ -205,13 +205,11 @@ fn uncovered_on(carton: Carton, side: Side) -> List<Area> {
   view = view_of(carton, side)
   surface = carton.body.squares_on(side)
   prove view.pose.facing() == side and view.pose.origin.reach(side) % 2 == 0
-  prove every point in surface { view.is_whole_depth(point) }
 
   planes = holes_by_inset(carton, side, view, surface)
   insets = planes.keys().sorted()
   var areas = List<Area>()
   for done, inset in insets {
-    invariant every area in areas { area.side == side and is_one_hole(carton, area) }
     invariant every point: Point {
       is_listed(areas, side, point)
         == (is_hole(carton, side, point)

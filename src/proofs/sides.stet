@@ -54,7 +54,6 @@ proof fn only_one_is_whole(
   if groups.size > 1 {
     other = groups[if at == 0 { 1 } else { 0 }][0]
     prove has_hole(carton, side, view, other, inset) and not groups[at].has(other)
-    prove not is_all_of_side(carton, side, view, inset, groups[at])
   } else {
     prove every spot: Spot {
       groups[at].has(spot) == has_hole(carton, side, view, spot, inset)
