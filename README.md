@@ -50,9 +50,11 @@ counted in squares. This is examples/counter-tray.txt:
 |-|-|
 | `---` or `\|` | A cut. Put `+` at corners. A blank piece that's cut all round drops out. |
 | `...` or `:` | A right-angle fold, away from the printed side. |
+| `~~~` or `~` | A reverse fold: a right angle toward the printed side. |
 | `^` `>` `v` `<` | Where the top of a panel's printing is. Keep `v` apart from words. |
 | Words | The panel's name. With `tab` or `glue` among them, it's a glue tab. A sign that could be a line or an arrow is refused. |
 | `header` | Among a wall's words, a header card that may stand above the rest. |
+| `step` | Among the words of a panel that ends up facing the top, a lower tier with air above it. |
 | `base` or `bottom` | As a whole name, the panel that it stands on. Without one, that's the largest, but if `front` would then lie flat you're asked for a base. |
 | `front` | As a whole name, the wall that faces the front. |
 | `open` | Alone in a window or a closed-off notch, an intended opening. |
@@ -89,7 +91,7 @@ Write `header` in each wall that stands taller than the rest:
     Finished size: 4 wide x 2 deep x 4 high
     Body: 4 wide x 2 deep x 1 high
 
-The body is as high as the highest panel that's neither a header nor a glue tab. Its six sides are
+The body is as high as the highest panel that's neither a header nor a glue tab. Its sides are
 the ones that are checked, and that `open:` lines name, so the air beside a header needs no marking.
 
 A window is a blank piece that's cut from inside one panel. If it ends up off the body's sides, as in
@@ -100,16 +102,73 @@ a header or a sunken lid, it's a problem unless other card covers it or you writ
 **Off the body's sides, only windows inside one panel are looked for.** A notch in a panel's edge, a
 hole that crosses a fold, or a sunken lid that's too short isn't noticed there.
 
+## Stepped displays
+Draw a reverse fold wherever the print is on the inside of the bend, as at the foot of a riser, and
+write `step` in each lower tier. This one has two tiers, and a header that rises from the lid to face
+the shopper:
+
+            +---------------+
+            |               |
+            |   header ^    |
+            |               |
+            +~~~~~~~~~~~~~~~+
+            |     lid ^     |
+            +...............+
+            |    riser ^    |
+            +~~~~~~~~~~~~~~~+
+            |               |
+            |    step ^     |
+            |               |
+        +---+...............+---+
+        |tab:    front ^    :tab|
+        +---+...............+---+
+        |   :               :   |
+        |   :               :   |
+        |   :     base      :   |
+    +---+   :               :   +---+
+    |  <    :               :    >  |
+    +---+---+...............+---+---+
+        |tab:               :tab|
+        |   :    back v     :   |
+        |   :               :   |
+        +---+               +---+
+            |               |
+            |    header     |
+            |               |
+            +---------------+
+
+[Its report](test/golden/tiered-display.out) begins:
+
+    This carton folds, with no problems.
+    Finished size: 4 wide x 3 deep x 4 high
+    Body: 4 wide x 3 deep x 2 high
+    Step: panel 4 step, 1 high
+
+The body loses everything straight above a step, though the `Body:` line ignores that. A side is all
+of the body's surface that faces that way, so the top includes the steps and the front includes the
+risers, and `open: front` marks the risers too. A hole that's further in than its side would be
+without steps says by how many squares:
+
+    Uncovered area: 1 x 1 on the front, set in 3, from column 4, row 1 of its view.
+
+**A step counts as its whole rectangle,** the smallest one that holds it. So the corner that an
+L-shaped step leaves out is a hole at the step's height, even if something taller stands there. Make
+such a tier from several rectangular steps, each on a fold of its own.
+
+Each view looks straight in through the air, so the front's shows risers and headers, and the top's
+shows steps. A hole is listed even if something hides it there. A panel that's seen from its unprinted
+side says `plain` in place of its name. That isn't a problem, but it shows a header that faces away.
+
 ## What's proved, and what's tested
 The proofs are about runs that give a report. That a run doesn't crash, and that a good drawing isn't
 refused, are only tested.
 
 | Proved | Only tested |
 |-|-|
-| **Lines.** There's a fold just where a row has dots on the grid, and a cut just where it has a solid line. A side is open just when an `open:` line names it. | Splitting the text into rows, finding the first corner, and reading words and arrows. |
-| **Panels.** Each is just the squares that its lines enclose, with just those lines as its borders, and just the arrows that were read in it. It has a fold or some writing. An opening says `open` and nothing else. No square with a fold or writing is dropped. | A panel's name and number, whether it's a glue tab or says `header`, and the list of cut-out pieces. |
+| **Lines.** There's a fold just where a row has dots on the grid, a reverse fold just where it has `~`, and a cut just where it has a solid line. A side is open just when an `open:` line names it. | Splitting the text into rows, finding the first corner, and reading words and arrows. |
+| **Panels.** Each is just the squares that its lines enclose, with just those lines as its borders, and just the arrows that were read in it. It has a fold or some writing. An opening says `open` and nothing else. No square with a fold or writing is dropped. | A panel's name and number, whether it's a glue tab or says `header` or `step`, and the list of cut-out pieces. |
 | **Standing.** The base isn't a tab and lies print down. A panel that's given as the front in the report faces the front. A guessed base doesn't lay the panel named `front` flat, unless the carton tears. | That they're the panels that you chose, and finding a panel by its name. |
-| **Folding.** Any two points on a panel stay as far apart as they were drawn. No panel gets a place unless dotted lines join it to the base. Every dotted line between panels of the carton is a right-angle fold, or else a fold that isn't is reported as a tear. That's checked on every run, and the check is proved exact. | That a carton is only said to tear if there's no way to fold it. |
+| **Folding.** Any two points on a panel stay as far apart as they were drawn. No panel gets a place unless folds join it to the base. Every fold between panels of the carton is a right angle, bent the way that it's drawn, or else one that isn't is reported as a tear. That's checked on every run, and the check is proved exact. | That a carton is only said to tear if there's no way to fold it. |
 
 And for a carton that doesn't tear:
 
@@ -117,28 +176,31 @@ And for a carton that doesn't tear:
 |-|-|
 | **Size.** No panel but a glue tab sticks out of the finished size, and one reaches each side of it. | |
 | **Body.** It's the finished size with its top lowered to the highest panel that's neither a header nor a glue tab, unless that leaves no height. | That naming a header changes nothing about the size, the folds, the tabs or the labels. |
+| **Steps.** They're just the panels, other than tabs, that say `step` and face the top above the body's bottom. The sides are the surface of what's left of the body once all that's above each one's rectangle is gone. | That naming a step changes nothing about the size, the folds, the tabs or the labels. |
 | **Loose panels.** A panel is listed just when it gets no place. | |
 | **Glue tabs.** A tab is listed just when some square of it isn't against a panel other than a tab, and with the number of such squares. | |
-| **Uncovered areas.** A square of any of the body's six sides is listed just when no panel other than a tab is on it, and it isn't marked as open. Each area is all of one hole. | |
+| **Uncovered areas.** A square of the body's surface, steps and risers included, is listed just when no panel other than a tab is on it, and it isn't marked as open. Each area is all of one hole in one plane, with how far that's set in. It's an open side just when it's all of its side. | Their order. |
 | **Windows.** A window that was found is listed just when its panel has a place and isn't a tab, and a square of it is off the body's sides with no panel but tabs on it. | Finding the windows, and which panel each is cut from. Their order. |
-| **Openings.** Each square that an opening excuses has a drawn square of its own, put there by carrying on or turning from a panel beside that opening. | Which panel it follows where they disagree, and that it stops at a fold. |
-| **Labels.** An arrow is listed just when it's upside down or sideways, on a wall or, with a chosen front, on a lid. | |
+| **Openings.** Each square that an opening excuses has a drawn square of its own, put there by carrying on or turning from a panel beside that opening. | Which panel it follows where they disagree, that it stops at a fold, and that it stays in the air above a step. |
+| **Labels.** An arrow is listed just when it's upside down or sideways, on a wall or, with a chosen front, on a lid or a step. | |
 | **Seams.** A seam's edges meet along its whole length. Wherever two edges meet there's just one seam, unless one is a cut that's hidden behind another panel. | Which of two overlapping panels hides the other, and the rows under "Matching edges". |
 | **Letters.** In the flat pattern's grid of characters, each seam's name is written in full at each of its edges, and there's no other capital from A to Z. No two seams have the same name. | That the grid is given the carton's seams and is printed, and its lines and captions, with other alphabets' capitals. |
 
-It's also proved that the report begins with the verdict, the size, the body if it's lower, the base,
-the front and one line for each listed fault, which gives that fault's own panel, side, place and
-number of squares. A carton passes just when there are none, so one that passes has no loose panel, no
-unsupported tab, and no unmarked hole in the six sides of its body. Each window that was found in a
-panel other than a tab is then covered, or on a part of those sides that's marked as open.
+It's also proved that the report begins with the verdict, the size, the body if it's lower, each
+step and its height, the base, the front and one line for each listed fault, which gives that fault's
+own panel, side, place and number of squares. A carton passes just when there are none, so one that
+passes has no loose panel, no unsupported tab, and no unmarked hole in the surface of its body. Each
+window that was found in a panel other than a tab is then covered, or on a part of that surface that's
+marked as open.
 
 Also only tested: overlaps, panels that pass through each other, the views, that no fault is listed
 twice, that the command passes each step's result to the next, and the exit codes. The tests include:
 - Boxes with known faults, unfolded at random, with windows, slits, openings, tabs and a chosen front.
 - Random cartons with odd-shaped panels, which a plain model folds too (src/sketches.tests). Their size,
-  body, problems, overlaps, letters and shaded holes are read back from the report and compared. Some
-  are displays, with headers and with windows that touch each other, an opening or a tongue.
+  body, steps, problems, overlaps, letters and views are read back from the report and compared. Some
+  are displays, with headers and with windows that touch each other, an opening or a tongue. Some have
+  reverse folds and steps, and the model builds their bodies out of cubes.
 - Marked windows cut through the folds of random strips, and random cartons drawn the other way up.
   Neither may change what's uncovered.
 - Every symbol in Unicode, in place of a line or an arrow.
-- All 216 shapes of six squares.
+- All 216 shapes of six squares, and a staircase of 300 steps.
