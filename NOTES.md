@@ -3,10 +3,11 @@
 ## Open questions
 SPEC.md is a brief, so these were decided without the owner.
 
-- **Should a view draw a line between uncovered squares that are at different depths?** It doesn't:
-  they're shaded as one patch, as `open` squares are, though they're listed as separate areas.
-- **Should the message about an unknown sign list `~` among the lines?** It doesn't, since only the
-  views may change for a drawing with no `~` and no step.
+- **Should two inch marks on one line pair up, if they're in different panels?** They do, since
+  wording is everything from one quote to the next. So `| 12" pizza : 9" deep |` has the wording
+  `" pizza : 9"`, and no fold there. If the drawing makes sense without that piece of line, it's
+  read as one panel, and only the report shows it. Telling the two apart would mean that a `:` or
+  a `|` in a label could split its panel.
 
 ## Rules that must always hold
 1. Folding never stretches or shrinks a panel.
@@ -22,10 +23,20 @@ SPEC.md is a brief, so these were decided without the owner.
    on a part of the body's sides that I marked as open.
 9. Naming a panel `header` or `step` never changes the finished size, how the carton folds, or what's
    said of its tabs and labels.
+10. Changing the words in a panel's quotes never changes its name, its kind, or what's said of its
+    arrows.
 
 ## Other rules
 - `~~~` across, or `~` upright, is a reverse fold, which bends toward the printed side. In every other
   rule it's a fold. `~` may stand at a corner too, and anywhere else it's refused as off the grid.
+- Wording is everything from one `"` to the next on the same line, paired from the left, and may be
+  empty. It may have any characters that are one column wide, and none of them is a line, a corner,
+  an arrow or part of a name. A quote with no partner, or a curly one, is part of a word.
+- Wording is writing: it makes a piece a panel, even one that says `open`, and it's refused outside
+  the pattern, or as off the grid if it covers a corner that a line runs into. It ends a word that it
+  touches, so `a"b"c` is named `a c`, and the full stop in `"Hi".` is refused as if it stood alone.
+- Wording is shown only in the last column under `Panels`, even if the carton tears: exactly as it
+  was written, with its quotes, in reading order and one space apart.
 - The base always lies print down, so card may end up below it. The body's bottom is then that low.
 - A header is a panel that ends up as a wall, with `header` among its words, in capitals or not.
   `Header-2` counts, and `headers` doesn't. There may be several.
@@ -46,6 +57,8 @@ SPEC.md is a brief, so these were decided without the owner.
   straight in through the air, and shows the first that it meets of: card other than a glue tab, `#`
   for a listed window's uncovered square, or that side of the body. If it meets none, it's `open`. A
   window's square that's on the side shows as the side does, so it's `open` if the side is marked.
+- A view draws no line between uncovered squares at different depths. They're shaded as one patch,
+  though they're listed as separate areas.
 - A panel that's seen from its unprinted side has `plain` in place of its name, and no arrows. That
   isn't a problem.
 - A glue tab doesn't add to the finished size, doesn't cover a side, can't hold up another tab, and
@@ -95,4 +108,5 @@ SPEC.md is a brief, so these were decided without the owner.
   two areas, a line is off the grid, there's writing outside it, or a character isn't one column wide.
 - So is a word that could be a line or an arrow: one with a symbol such as `─`, `=`, `▼` or `;`, one
   with no letter or number but `v`, or one that's written in a line, as in `+-2-+`. Currency signs
-  and `& % # @ ? © ® ™ ° × №` may be in a name, even alone. A no-break space is a space.
+  and `& % # @ ? © ® ™ ° × №` may be in a name, even alone. Outside wording, a no-break space is a
+  space. The message about an unknown sign ends `draw with + - | . : ~ and ^ > v <`.
