@@ -32,7 +32,7 @@ pub table Mistake  | message: Str {
   no_pattern       | "there's no pattern here: draw its corners with +"
   odd_width        | "this character isn't one column wide: use spaces, and not tabs"
   off_grid         | "this isn't on the grid: corners are 4 columns and 2 lines apart"
-  unknown_sign     | "this isn't a line, an arrow or a name: draw with + - | . : and ^ > v <"
+  unknown_sign     | "this isn't a line, an arrow or a name: draw with + - | . : ~ and ^ > v <"
   unknown_side     | "expected a side: front, right, back, left, top or bottom"
   outline_gap      | "this line has no card on either side: is there a gap in the outline?"
   fold_on_outline  | "this fold has card on one side only: is there a gap in the outline?"

@@ -185,6 +185,14 @@ test "a line or an arrow that can't be read doesn't pass for a name" with scenar
   })
 }
 
+test "the message about an unknown sign lists every line and arrow" with scenarios {
+  with_tool(() => {
+    expect run_command("", input: "+---+\n| = |\n+---+") == refused(
+      "line 2, column 3: this isn't a line, an arrow or a name: draw with + - | . : ~ and ^ > v <"
+    )
+  })
+}
+
 test "a front that lies flat is passed over, and the report says so" with scenarios {
   with_tool(() => {
     expect run_command("crate --base back").stdout
