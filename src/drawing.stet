@@ -1,4 +1,4 @@
-// Reads the text of a drawing into lines, words and arrows on a grid of squares.
+// Reads the text of a drawing into lines, words, wording and arrows on a grid of squares.
 import unicode
 import ./flat { Heading, Spot }
 import ./space { Bend, Side }
@@ -8,9 +8,15 @@ pub const columns_per_square = 4
 pub const rows_per_square = 2
 
 const open_keyword = "open:"
+const quote: Char = '"'
+
+// Stands in for each character of wording. It isn't one column wide, so no drawing has it.
+const mask: Char = '\0'
 
 pub type Line = cut | fold(Bend)
-pub type Mark = word(Text) | arrow(Heading)
+
+// Wording is what's printed on a label, just as it was written, with its quotes.
+pub type Mark = word(Text) | arrow(Heading) | wording(Text)
 
 // A place in the file, counted from 1 as an editor does.
 pub data Position { line: Int, column: Int }
@@ -82,18 +88,19 @@ spec fn line_drawn(rows: [List<Char>], origin: Position, spot: Spot) -> Line? {
 // The first corner in the text sets the grid.
 pub fn parse(text: Str) -> Drawing {
   // There's a fold just where dots were drawn, a reverse fold just where ~ was, and a cut just
-  // where a solid line was.
+  // where a solid line was, other than in wording.
   claim if succeeds {
     every spot: Spot {
-      result.lines.get(spot) == line_drawn(read_page(text).rows, result.origin, spot)
+      result.lines.get(spot)
+        == line_drawn(read_page(text).rows.map(row => masked(row)), result.origin, spot)
     }
   }
 
   claim if succeeds { are_marked_open(lines_of(text), result.open_sides) }
 
   page = read_page(text)
-  spec drawn = page.rows
-  var rows = take page.rows
+  var rows = page.rows.map(row => masked(row))
+  spec drawn = rows
   var drawing = Drawing {
     origin: first_corner(rows),
     lines: Map(),
@@ -112,7 +119,7 @@ pub fn parse(text: Str) -> Drawing {
 
   for index, edit row in rows {
     drawing.take_corners(edit row, index + 1)
-    drawing.read_writings(row, index + 1)
+    drawing.read_writings(row, page.rows[index], index + 1)
   }
 
   drawing
@@ -182,7 +189,20 @@ fn characters(text: Str, line: Int) -> List<Char> {
     fail BadDrawing { mistake: :odd_width, position: Position { line, column: at + 1 } }
   }
 
-  row.map(c => if c.is_space() { ' ' } else { c })
+  row
+}
+
+// The row with its wording masked, and a plain space for each other kind. Blanks wouldn't do for
+// wording, since a dot between two blanks is a fold.
+fn masked(row: [Char]) -> List<Char> {
+  var shown = List<Char>(), is_open = false
+  for at, c in row {
+    was_open = copy is_open
+    if c == quote { is_open = not was_open and row[at + 1..].has(quote) }
+    shown.push(if was_open or is_open { mask } else if c.is_space() { ' ' } else { c })
+  }
+
+  shown
 }
 
 fn first_corner(rows: [List<Char>]) -> Position {
@@ -285,8 +305,8 @@ table arrow_sign(sign: Char) -> Heading? {
   else       => none
 }
 
-// Reads what's left of a row once its lines are gone.
-fn Drawing.read_writings(edit self, row: [Char], line: Int) {
+// Reads what's left of a row once its lines are gone. Wording comes from the row as it was written.
+fn Drawing.read_writings(edit self, row: [Char], written: [Char], line: Int) {
   var at = 0
   while at < row.size {
     start = at
@@ -296,8 +316,11 @@ fn Drawing.read_writings(edit self, row: [Char], line: Int) {
     position = Position { line, column: start + 1 }
     mark: Mark = if arrow_sign(row[start]) is some(heading) {
       :arrow(heading)
+    } else if row[start] == mask {
+      at += 1 + (written[at..].find(quote) else panic("only a pair of quotes is masked"))
+      :wording(text_of(written[start..at]))
     } else {
-      while at < row.size and row[at] != ' ' and arrow_sign(row[at]) is none { at += 1 }
+      while at < row.size and is_in_a_word(row[at]) { at += 1 }
       @read_word(row[start..at], position)
     }
 
@@ -306,6 +329,8 @@ fn Drawing.read_writings(edit self, row: [Char], line: Int) {
     @writings.push(Writing { mark, square: Spot { x: spot.x | 1, y: spot.y | 1 }, position })
   }
 }
+
+fn is_in_a_word(c: Char) -> Bool { c != ' ' and c != mask and arrow_sign(c) is none }
 
 // A line or an arrow that passed for a name would go unchecked, so a doubtful word is refused.
 fn Drawing.read_word(self, chars: [Char], position: Position) -> Mark {

@@ -137,7 +137,8 @@ test "ordinary names are read" {
     "-20% NEW!",
     "€ 3.50",
     "(side 2)",
-    "Bob's \"best\"",
+    "Bob's “best”",
+    `12" pizza`,
     "Acme™ 3×2",
     "½ lid",
     "TV",
@@ -148,4 +149,57 @@ test "ordinary names are read" {
     "крышка",
   )
   expect marks("+---+\n {name}") == name.words().map(word => Mark.word(word))
+}
+
+test "wording runs from one quote to the next, and nothing in it is an arrow or a word" {
+  wording = each(`"Vitamin V, 2+1 free"`, `"<5% = ▼ glue"`, `"a\"`, `""`, "\" a\u{a0}  b \"")
+  expect marks("+---+\n front ^  {wording}") == [:word("front"), :arrow(:up), :wording(wording)]
+  expect marks("+---+\n Bob's \"best\"") == [:word("Bob's"), :wording(`"best"`)]
+}
+
+test "wording needn't stand apart" {
+  expect marks("+---+\n" + ` ta"x"b"y""z"v`)
+    == [:word("ta"), :wording(`"x"`), :word("b"), :wording(`"y"`), :wording(`"z"`), :arrow(:down)]
+}
+
+test "quotes pair up from the left, and one with no partner on its line is part of a word" {
+  expect marks("+---+\n" + ` "hot" 12" ^`) == [:wording(`"hot"`), :word(`12"`), :arrow(:up)]
+  expect marks("+---+\n" + ` "a""b`) == [:wording(`"a"`), :word(`"b`)]
+  expect marks("+---+\n 12\"\n 9\"") == [:word(`12"`), :word(`9"`)]
+  expect refusal("+---+\n" + `| " |`) == mistake_at(:unknown_sign, 2, 3)
+}
+
+test "two inch marks pair up, even across a fold" {
+  drawing = parse("+-------+-------+\n" + `| 12" a : 9" b  |`)
+  expect drawing.lines.get(Spot { x: 4, y: 1 }) is none
+  expect drawing.writings.map(writing => writing.mark)
+    == [:word("12"), :wording(`" a : 9"`), :word("b")]
+}
+
+test "nothing in wording is a line or a corner, wherever it falls on the grid" {
+  wording = "\"{each("|", ":", "~", "+", "-", ".", ". ").repeat(9)}\""
+  row = " ".repeat(each(0..4)) + wording
+  drawing = parse("{row}\n{row}\n+---+\n\n{row}\n{row}")
+  expect drawing.origin == Position { line: 3, column: 1 }
+  expect drawing.lines.keys() == [Spot { x: 1, y: 0 }]
+  expect drawing.writings.map(writing => writing.mark) == List.filled(4, Mark.wording(wording))
+}
+
+test "a full stop after wording doesn't pass for a spaced-out fold" {
+  expect refusal("+---+\n\n" + `  "Hi".   a`) == mistake_at(:off_grid, 3, 7)
+}
+
+test "like a word, wording can't cover a corner that a line runs into" {
+  expect refusal("+---+\n    |\n  {each("abcde", `"abc"`, `"a b"`, `"a+b"`)}")
+    == mistake_at(:off_grid, 3, 5)
+}
+
+test "wording has to be one column wide too" {
+  expect refusal("+---+\n \"{each("\t", "箱", "\u{301}", "\u{1b}", "\0")}\"")
+    == mistake_at(:odd_width, 2, 3)
+}
+
+test "quotes in a comment aren't wording, and a # in wording isn't a comment" {
+  expect marks("+---+\n# \"a\"\n\"#1\"\n\"open: top\"")
+    == [:wording(`"#1"`), :wording(`"open: top"`)]
 }

@@ -61,4 +61,22 @@ test "writing belongs in a panel" {
   expect refusal("+---+\n| a |   a far note\n+---+") == (:stray_writing, 2, 9)
 }
 
+test "so does wording" {
+  expect refusal("+---+\n| a |   \"a: b\"\n+---+") == (:stray_writing, 2, 9)
+  expect refusal("  \"2+1 free\"\n+---+\n| a |\n+---+") == (:stray_writing, 1, 3)
+  expect refusal("+---+\n| \"a|b\"\n+---+") == (:outline_gap, 1, 5)
+}
+
+test "wording makes a piece a panel, and says nothing of its name or its kind" {
+  pattern = Pattern.of(parse("""
+    +-----------+-----------+---------------------------+
+    |  "open"   | open ""   | "glue tab header step ^"  |
+    +-----------+-----------+---------------------------+
+    """))
+  expect pattern.panels.map(panel => panel.name) == ["", "open", ""]
+  expect not pattern.panels.any(
+    panel => panel.is_tab or panel.says_header or panel.says_step or not panel.arrows.is_empty()
+  )
+}
+
 test "a drawing needs a panel" { expect refusal("+---+\n|   |\n+---+") == (:no_panels, 1, 1) }
