@@ -331,3 +331,69 @@ test "with steps, a side is all of the body's surface that faces that way" with 
       == CommandResult { exit_code, stdout: file_text(reports, "{name}.out") }
   })
 }
+
+test "wording is shown under Panels, and is no part of a name" with scenarios {
+  (name, arguments, exit_code) = each(
+    ("worded-box", "", 0),
+    ("worded-tray", "", 1),
+    ("worded-tier", "", 1),
+    ("quoted-keywords", "", 1),
+    ("worded-floor", "--base floor --front face", 0),
+    ("inch-marks", "", 0),
+  )
+  with_tool(() => {
+    expect run_command(arguments, input: carton_text(name))
+      == CommandResult { exit_code, stdout: file_text(reports, "{name}.out") }
+  })
+}
+
+test "a panel can't be chosen by its wording" with scenarios {
+  with_tool(() => {
+    expect run_command(
+      each("--base header", "--front header"),
+      input: carton_text("quoted-keywords"),
+    ) == refused(`no panel is called "header"`)
+  })
+}
+
+test "wording is shown for a carton that tears" with scenarios {
+  torn = """
+    +-------+
+    |"b" "a"|
+    +...+~~~+
+    | wall  |
+    +-------+
+    """
+  with_tool(() => {
+    expect run_command("", input: torn).stdout.contains("""
+      Panels
+        1       2 x 1  line 2, column 3  "b" "a"
+        2 wall  2 x 1  line 4, column 3
+
+      """)
+  })
+}
+
+test "a sign beside wording is still refused, and so is wording outside the pattern"
+    with scenarios {
+  (row, message) = each(
+    (
+      `|  "2 for 1" = 50%  |`,
+      "column 14: this isn't a line, an arrow or a name: draw with + - | . : ~ and ^ > v <",
+    ),
+    (
+      `|      front ^      |   "Price: 2.99"`,
+      "column 25: this is outside the pattern: begin a comment's line with #",
+    ),
+  )
+  input = """
+    +-------------------+
+    {row}
+    +...................+
+    |       base        |
+    +-------------------+
+    """
+  with_tool(() => {
+    expect run_command("", input: input) == refused("line 2, {message}")
+  })
+}

@@ -18,7 +18,8 @@ pub data Border {
 }
 
 pub data Panel {
-  name: Text,  // The words in it, which may be none.
+  name: Text,            // The words in it, which may be none.
+  wordings: List<Text>,  // In reading order.
   is_tab: Bool,
   says_header: Bool,
   says_step: Bool,
@@ -173,6 +174,7 @@ pub fn Pattern.of(take drawing: Drawing) -> Pattern {
   panel_at = index_by_square(pieces)
   panels = pieces.map(piece => Panel {
     name: piece.words().join(" "),
+    wordings: piece.wordings(),
     is_tab: piece.says("tab") or piece.says("glue"),
     says_header: piece.says("header"),
     says_step: piece.says("step"),
@@ -428,6 +430,10 @@ fn check_lines(drawing: Drawing, region_at: Map<Spot, Size>) {
 
 fn Region.words(self) -> List<Text> {
   @writings.filter_map(writing => if writing.mark is :word(word) { copy word } else { none })
+}
+
+fn Region.wordings(self) -> List<Text> {
+  @writings.filter_map(writing => if writing.mark is :wording(text) { copy text } else { none })
 }
 
 // Whether the keyword is one of its words, where "Glue-flap" and "tab2" count and "table" doesn't.

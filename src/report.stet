@@ -46,7 +46,7 @@ pub fn write(carton: Carton, outcome: Outcome) -> Report {
 
 fn torn_sections(pattern: Pattern) -> List<Text> {
   [
-    section("Panels", panel_table(pattern, _ => "")),
+    section("Panels", panel_table(pattern, _ => none)),
     section("Flat pattern", draw_pattern(pattern, [])),
   ]
 }
@@ -257,11 +257,14 @@ fn whereabouts(carton: Carton, id: PanelId) -> Text {
   "faces the {pose.facing().name}"
 }
 
-fn panel_table(pattern: Pattern, remark: fn(PanelId) -> Text) -> List<Text> {
+fn panel_table(pattern: Pattern, remark: fn(PanelId) -> Text?) -> List<Text> {
   var rows = List<List<Text>>()
   for id, panel in pattern.panels {
     position = pattern.drawing.position_of(panel.squares[0])
-    rows.push([pattern.title(id), shape(panel.squares), "{position}", remark(id)])
+    var row: List<Text> = [pattern.title(id), shape(panel.squares), "{position}"]
+    if remark(id) is some(text) { row.push(text) }
+    row.push(panel.wordings.join(" "))
+    rows.push(row)
   }
 
   aligned(rows)

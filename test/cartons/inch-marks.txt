@@ -1,0 +1,10 @@
+open: top
+    +-------------------+
+    |    12" pizza ^    |
++---+...................+---+
+|   :                   :   |
+| < :       base        : > |
+|   :                   :   |
++---+...................+---+
+    |    9" deep v      |
+    +-------------------+

@@ -1,0 +1,12 @@
+open: top
+        +-------------------+
+        |    "header" ^     |
+        |   +-------+       |
+        |   |"open" |       |
+        |   +-------+       |
+        |      "base"       |
+    +---+...................+---+
+    | < :       base        : > |
+    +---+...................+---+
+        |     "front" v     |
+        +-------------------+

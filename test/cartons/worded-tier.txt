@@ -1,0 +1,21 @@
+        +---------------+
+        |     lid ^     |
+        +...............+
+        |  "<5% fat" ^  |
+        +~~~~~~~~~~~~~~~+
+        |               |
+        |  "Step up" ^  |
+        |               |
+        +...............+
+        |    front ^    |
+    +---+...............+---+
+    |   :               :   |
+    |   :               :   |
+    |   :     base      :   |
++---+   :               :   +---+
+|  <    :               :    >  |
++-------+...............+-------+
+        |               |
+        |    back v     |
+        |               |
+        +---------------+

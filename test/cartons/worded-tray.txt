@@ -1,0 +1,14 @@
+open: top
++-----------+-------------------+
+|    tab    :                   |
+|"glue here":  "Super glue" ^   |
+|           :                   |
++---+-------+...................+-------+
+    |       :                   :       |
+    |   <   :       base        :   >   |
+    |       :                   :       |
+    +-------+...................+-------+
+            |                   |
+            |  "Tab cola"  ^    |
+            |                   |
+            +-------------------+
