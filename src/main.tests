@@ -1,5 +1,8 @@
 // These tests run the real main on a simulated machine.
+import random
+import unicode
 import server/scenarios { CommandResult, run_command }
+import ./sketches { Sketch }
 
 const crate = """
               +-------+
@@ -396,4 +399,82 @@ test "a sign beside wording is still refused, and so is wording outside the patt
   with_tool(() => {
     expect run_command("", input: input) == refused("line 2, {message}")
   })
+}
+
+fn report_lines(text: Str) -> List<Text>? {
+  answer = examine(text, Choice {}) catch _ { return none }
+  answer.text.lines().map(line => copy line)
+}
+
+// Adds wording to a random carton, checks its report, and returns the rows that gained some.
+fn rows_with_wording(seed: u64) -> List<Text> {
+  var rng = random.new(seed)
+  var sketch = Sketch.of(edit rng, is_display: rng.chance(0.5))
+  sketch.reverse_some_folds(edit rng)
+  for id in 0..sketch.cards.size {
+    if rng.choice(["header", "step", "base", "front"]) is some(name) and rng.chance(0.3) {
+      sketch.rename(id, name)
+    }
+  }
+
+  plain = report_lines(sketch.text())
+  var wordings = List<Text>()
+  for id in 0..sketch.cards.size { wordings.push(sketch.add_wording(id, edit rng).join(" ")) }
+  worded = report_lines(sketch.text())
+  var expected = plain else {
+    expect worded is none
+    return []
+  }
+
+  first = 1 + (expected.find("Panels") else panic("every report lists its panels"))
+  width = expected[first..first + wordings.size].map(row => row.size).max() else 0
+  for id, wording in wordings {
+    if not wording.is_empty() {
+      expected[first + id] = "{expected[first + id].pad_end(width)}  {wording}"
+    }
+  }
+
+  expect worded == expected
+  expected.filter(line => line.has('"'))
+}
+
+test "whatever wording says, it changes nothing in a report but its own column" (seed: u64) {
+  _ = rows_with_wording(seed)
+}
+
+test "nor in 600 fixed reports, which have plenty of keywords and signs in their wording" {
+  set_time_limit(120s)
+  var rows = List<Text>()
+  for seed in 0..600 { rows.append(rows_with_wording(u64(seed))) }
+
+  kinds = [
+    `"tab"`,
+    `"glue"`,
+    `"header"`,
+    `"step"`,
+    `"base"`,
+    `"front"`,
+    `"open"`,
+    " v ",
+    "^",
+    "|",
+    ":",
+    "~",
+    "+",
+    `""`,
+    "loose",
+  ]
+  expect kinds.filter(kind => rows.count(row => row.contains(kind)) < 10).is_empty()
+}
+
+test "every character that's one column wide is shown just as it was written" {
+  chars = List
+    .filled_by(0x20000, code => Char.of(u32(code)))
+    .filter_map(c => c)
+    .filter(c => unicode.char_width(c) == 1 and not c.is_unsafe_to_print() and c != '"')
+  wordings = chars.chunks(397).map(chunk => "\"{drawing.text_of(chunk)}\"")
+  (cut, blank) = ("+{"-".repeat(399)}+\n", "|{" ".repeat(399)}|\n")
+  rows = wordings.map(wording => "|{wording}{" ".repeat(399 - wording.char_count())}|\n")
+  expect examine(cut + rows.join(blank) + cut, Choice {}).text
+    .contains("faces the bottom  {wordings.join(" ")}\n")
 }

@@ -186,6 +186,40 @@ pub fn Sketch.rename(edit self, id: Size, name: Str) {
   @cards[id].name = name
 }
 
+// Each of these would mean something, or be refused, outside quotes.
+const label_pieces = [
+  "|", ":", "~", "+", "---", "...", "=", "#", " ", "^", ">", " v ", "<", "tab", "glue", "header",
+  "step", "base", "bottom", "front", "open",
+]
+
+// Writes wording along some of a card's free cells, and returns it in reading order.
+pub fn Sketch.add_wording(edit self, id: Size, edit rng: Rng) -> List<Text> {
+  // A name may run on into the cell after its own.
+  var free = @cards[id].cells.filter(
+    cell => not @writings.has(cell) and not @writings.has(beside(cell, (-1, 0)))
+  )
+  var wordings = List<Text>()
+  while not free.is_empty() {
+    first = free.remove(0)
+    var last = first, words = ""
+    while free.first() == beside(last, (1, 0))
+        and not @is_dotted.has(edge_of(last, (1, 0)))
+        and rng.chance(0.7) {
+      last = free.remove(0)
+    }
+
+    if rng.chance(0.3) { continue }
+
+    room = 4 * (last.0 - first.0) + 1
+    while words.size < room and rng.chance(0.6) { words.add(pick(label_pieces, edit rng)) }
+    wording = "\"{words.first_bytes(room)}\""
+    @writings[first] = wording
+    wordings.push(wording)
+  }
+
+  wordings
+}
+
 pub fn Sketch.text(self) -> Text {
   var marks = Map<(Int, Int), u8>()
   for (x, y), is_dotted in @is_dotted {

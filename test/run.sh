@@ -85,6 +85,16 @@ expect_text out 'This carton folds, with 2 problems.'
 expect_text out 'Step: panel 602 step, 300 high'
 expect_text out 'Open side: nothing covers the left (45,150 squares within 300 x 300).'
 
+# A card 200 squares each way, with 39,900 pieces of wording.
+{
+  echo "$cut+"
+  repeat "|$(repeat '":|~+v" ' 99)\"glue\" |\n" 399
+  echo "$cut+"
+} > labels
+expect_exit 1 "$PROGRAM" labels
+expect_text out 'Finished size: 200 wide x 200 deep x 0 high'
+[ "$(grep -oF '":|~+v"' out | wc -l)" -eq $((99 * 399)) ] || { echo 'wording was lost'; exit 1; }
+
 expect_exit 2 "$PROGRAM" missing
 expect_text err 'no such file or folder'
 expect_exit 2 "$PROGRAM" --no-such-option
