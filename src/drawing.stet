@@ -192,17 +192,46 @@ fn characters(text: Str, line: Int) -> List<Char> {
   row
 }
 
+// Whether a character is one of a pair of quotes, or between them. They pair up from the left.
+spec fn is_wording(row: [Char], at: Int) -> Bool {
+  0 <= at < row.size
+    and if row[..at].count(c => c == quote) % 2 == 1 {
+      row[at..].has(quote)
+    } else {
+      row[at] == quote and row[at + 1..].has(quote)
+    }
+}
+
 // The row with its wording masked, and a plain space for each other kind. Blanks wouldn't do for
 // wording, since a dot between two blanks is a fold.
 fn masked(row: [Char]) -> List<Char> {
+  claim result.size == row.size
+  claim every at in 0..row.size {
+    result[at]
+      == if is_wording(row, at) { mask } else if row[at].is_space() { ' ' } else { row[at] }
+  }
+
   var shown = List<Char>(), is_open = false
   for at, c in row {
+    invariant is_open == (row[..at].count(each => each == quote) % 2 == 1 and row[at..].has(quote))
+
     was_open = copy is_open
     if c == quote { is_open = not was_open and row[at + 1..].has(quote) }
     shown.push(if was_open or is_open { mask } else if c.is_space() { ' ' } else { c })
   }
 
   shown
+}
+
+// Lines, corners, words and arrows are read from the masked row, so other wording can't change
+// them.
+pub proof fn wording_is_hidden(one: [Char], other: [Char]) {
+  require one.size == other.size
+  require every at in 0..one.size {
+    one[at] == other[at] or (is_wording(one, at) and one[at] != quote and other[at] != quote)
+  }
+
+  claim masked(one) == masked(other)
 }
 
 fn first_corner(rows: [List<Char>]) -> Position {

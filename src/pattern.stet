@@ -50,6 +50,7 @@ pub type Pattern {
   claim every panel in @panels {
     is_card(@drawing, panel.squares) and are_arrows(@drawing, panel.squares, panel.arrows)
   }
+  claim every panel in @panels { panel.wordings == wordings_in(@drawing, panel.squares) }
   claim every opening in @openings { says_open(@drawing, opening.squares) }
   // Nothing that was drawn is lost.
   claim every square: Spot {
@@ -91,6 +92,12 @@ pub spec fn are_arrows(drawing: Drawing, squares: [Spot], arrows: [Heading]) -> 
       squares.has(writing.square) and writing.mark == :arrow(arrow)
     }
   }
+}
+
+// The wording that was read in the squares, in the order that it was read.
+pub spec fn wordings_in(drawing: Drawing, squares: [Spot]) -> [Text] {
+  writings_in(drawing.writings, squares)
+    .filter_map(writing => if writing.mark is :wording(text) { copy text } else { none })
 }
 
 // Whether the region has just what was drawn in it and around it.
