@@ -53,6 +53,7 @@ counted in squares. This is examples/counter-tray.txt:
 | `~~~` or `~` | A reverse fold: a right angle toward the printed side. |
 | `^` `>` `v` `<` | Where the top of a panel's printing is. Keep `v` apart from words. |
 | Words | The panel's name. With `tab` or `glue` among them, it's a glue tab. A sign that could be a line or an arrow is refused. |
+| `"words"` | A label's wording, as it will be printed. It's no part of the name. |
 | `header` | Among a wall's words, a header card that may stand above the rest. |
 | `step` | Among the words of a panel that ends up facing the top, a lower tier with air above it. |
 | `base` or `bottom` | As a whole name, the panel that it stands on. Without one, that's the largest, but if `front` would then lie flat you're asked for a base. |
@@ -64,6 +65,45 @@ counted in squares. This is examples/counter-tray.txt:
 `--base` and `--front` override the drawing, and take a panel's name or its number in the report.
 In the lettered pattern, a cut between two panels has a letter for each: `A|B` for left and right,
 and `A/B` for above and below.
+
+## Wording
+Put a label's wording in double quotes. It may have any characters that are one column wide:
+
+                +-------------------+
+                |                   |
+                |  "2+1 free" lid ^ |
+                |                   |
+                +...................+
+                |      front ^      |
+                |    "Vitamin V"    |
+                |  "Price: 2.99"    |
+        +-------+...................+-------+
+        |       :                   :       |
+        |   <   :       base        :   >   |
+        |       :                   :       |
+        +-------+...................+-------+
+                |                   |
+                | "salt  /  lime" v |
+                |                   |
+                +-------------------+
+
+[Its report](test/golden/worded-box.out) shows the wording in one place, just as you wrote it:
+
+    Panels
+      1 lid    5 x 2  line 2, column 15   faces the top     "2+1 free"
+      2 front  5 x 2  line 6, column 15   faces the front   "Vitamin V" "Price: 2.99"
+      3        2 x 2  line 10, column 7   faces the left
+      4 base   5 x 2  line 10, column 15  faces the bottom
+      5        2 x 2  line 10, column 35  faces the right
+      6        5 x 2  line 14, column 15  faces the back    "salt  /  lime"
+
+Nothing in wording makes a line, an arrow, a glue tab, a header, a step, a base, a front or an opening.
+It isn't part of the name, so panel 2 is still `front`, for `--base` and `--front` too. Like other
+writing, it makes a piece a panel, even one that also says `open`, and it's refused outside the pattern.
+
+A quote with no partner on its line is part of a word, so `12" pizza` is a name. **Two on one line
+always pair up, even in different panels.** In `| 12" pizza : 9" deep |` the `:` is wording and not a
+fold, so put the names on different lines, or write `12in`.
 
 ## Headers and windows
 Write `header` in each wall that stands taller than the rest:
@@ -165,7 +205,8 @@ refused, are only tested.
 
 | Proved | Only tested |
 |-|-|
-| **Lines.** There's a fold just where a row has dots on the grid, a reverse fold just where it has `~`, and a cut just where it has a solid line. A side is open just when an `open:` line names it. | Splitting the text into rows, finding the first corner, and reading words and arrows. |
+| **Lines.** There's a fold just where a row has dots on the grid, a reverse fold just where it has `~`, and a cut just where it has a solid line, other than in wording. A side is open just when an `open:` line names it. | Splitting the text into rows, finding the first corner, and reading words and arrows. |
+| **Wording.** Before a row's lines are read, just its pairs of quotes and what's between them are masked. Other wording of the same length leaves the masked row the same. A panel has just the wording that was read in it, in that order. | That wording never changes a panel's name, its kind or its arrows. Reading its text, and its column in the report. |
 | **Panels.** Each is just the squares that its lines enclose, with just those lines as its borders, and just the arrows that were read in it. It has a fold or some writing. An opening says `open` and nothing else. No square with a fold or writing is dropped. | A panel's name and number, whether it's a glue tab or says `header` or `step`, and the list of cut-out pieces. |
 | **Standing.** The base isn't a tab and lies print down. A panel that's given as the front in the report faces the front. A guessed base doesn't lay the panel named `front` flat, unless the carton tears. | That they're the panels that you chose, and finding a panel by its name. |
 | **Folding.** Any two points on a panel stay as far apart as they were drawn. No panel gets a place unless folds join it to the base. Every fold between panels of the carton is a right angle, bent the way that it's drawn, or else one that isn't is reported as a tear. That's checked on every run, and the check is proved exact. | That a carton is only said to tear if there's no way to fold it. |
@@ -202,5 +243,7 @@ twice, that the command passes each step's result to the next, and the exit code
   reverse folds and steps, and the model builds their bodies out of cubes.
 - Marked windows cut through the folds of random strips, and random cartons drawn the other way up.
   Neither may change what's uncovered.
-- Every symbol in Unicode, in place of a line or an arrow.
+- Random cartons with keywords, lines and arrows in their wording, which may change only its own column.
+- Every symbol in Unicode, in place of a line or an arrow, and every one-column character below U+20000
+  in wording.
 - All 216 shapes of six squares, and a staircase of 300 steps.
