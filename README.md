@@ -201,41 +201,47 @@ side says `plain` in place of its name. That isn't a problem, but it shows a hea
 
 ## What's proved, and what's tested
 The proofs are about runs that give a report. That a run doesn't crash, and that a good drawing isn't
-refused, are only tested.
+refused, are only tested. So is reading words and arrows: the rules below take it as given which panels
+are glue tabs, which say `header` or `step`, and which way each arrow was drawn.
+
+**Only the finished shape is checked,** and not the order of the folds or of layers that overlap. So a
+carton can pass though it can't be made, as when a strip lies against a panel and then comes out on its
+other side.
 
 | Proved | Only tested |
 |-|-|
-| **Lines.** There's a fold just where a row has dots on the grid, a reverse fold just where it has `~`, and a cut just where it has a solid line, other than in wording. A side is open just when an `open:` line names it. | Splitting the text into rows, finding the first corner, and reading words and arrows. |
-| **Wording.** Before a row's lines are read, just its pairs of quotes and what's between them are masked. Other wording of the same length leaves the masked row the same. A panel has just the wording that was read in it, in that order. | That wording never changes a panel's name, its kind or its arrows. Reading its text, and its column in the report. |
-| **Panels.** Each is just the squares that its lines enclose, with just those lines as its borders, and just the arrows that were read in it. It has a fold or some writing. An opening says `open` and nothing else. No square with a fold or writing is dropped. | A panel's name and number, whether it's a glue tab or says `header` or `step`, and the list of cut-out pieces. |
+| **Lines.** Outside wording, there's a fold just where you drew dots on the grid, a reverse fold just where you drew `~`, and a cut just where you drew a solid line. A whole side is marked as open just when an `open:` line names it. | Splitting the text into rows, and finding the first corner. |
+| **Wording.** Quotes pair up from the left of each line, and nothing between a pair is read as a cut or a fold. Each piece of wording that's read goes to the panel that it's in, in order. | That wording never changes a panel's name, its kind or its arrows, and that it's read and shown as you wrote it. |
+| **Panels.** Each is just the squares that its lines enclose, with just those lines as its borders, and just the arrows that were read in it. It has a fold or some writing. An opening says `open` and nothing else. No square with a fold or writing is dropped. | A panel's name and number, and the list of cut-out pieces. |
 | **Standing.** The base isn't a tab and lies print down. A panel that's given as the front in the report faces the front. A guessed base doesn't lay the panel named `front` flat, unless the carton tears. | That they're the panels that you chose, and finding a panel by its name. |
-| **Folding.** Any two points on a panel stay as far apart as they were drawn. No panel gets a place unless folds join it to the base. Every fold between panels of the carton is a right angle, bent the way that it's drawn, or else one that isn't is reported as a tear. That's checked on every run, and the check is proved exact. | That a carton is only said to tear if there's no way to fold it. |
+| **Folding.** Any two points on a panel stay as far apart as they were drawn. A cut is never bent: only panels that folds join to the base are part of the carton. Each of their folds is a right angle, bent the way that it's drawn, or else one that isn't is reported as a tear. That's checked on every run, and the check is proved right. | That a carton is only said to tear if there's no way to fold it. |
 
 And for a carton that doesn't tear:
 
 | Proved | Only tested |
 |-|-|
+| **Loose panels.** A panel is listed just when no folds join it to the base. It then adds nothing to the size, covers nothing, and has its arrows and windows left unchecked. | |
 | **Size.** No panel but a glue tab sticks out of the finished size, and one reaches each side of it. | |
 | **Body.** It's the finished size with its top lowered to the highest panel that's neither a header nor a glue tab, unless that leaves no height. | That naming a header changes nothing about the size, the folds, the tabs or the labels. |
-| **Steps.** They're just the panels, other than tabs, that say `step` and face the top above the body's bottom. The sides are the surface of what's left of the body once all that's above each one's rectangle is gone. | That naming a step changes nothing about the size, the folds, the tabs or the labels. |
-| **Loose panels.** A panel is listed just when it gets no place. | |
+| **Steps.** They're just the panels, other than tabs, that say `step` and face the top above the body's bottom. The body loses just what's straight above each step's rectangle. | That naming a step changes nothing about the size, the folds, the tabs or the labels. |
 | **Glue tabs.** A tab is listed just when some square of it isn't against a panel other than a tab, and with the number of such squares. | |
-| **Uncovered areas.** A square of the body's surface, steps and risers included, is listed just when no panel other than a tab is on it, and it isn't marked as open. Each area is all of one hole in one plane, with how far that's set in. It's an open side just when it's all of its side. | Their order. |
-| **Windows.** A window that was found is listed just when its panel has a place and isn't a tab, and a square of it is off the body's sides with no panel but tabs on it. | Finding the windows, and which panel each is cut from. Their order. |
-| **Openings.** Each square that an opening excuses has a drawn square of its own, put there by carrying on or turning from a panel beside that opening. | Which panel it follows where they disagree, that it stops at a fold, and that it stays in the air above a step. |
-| **Labels.** An arrow is listed just when it's upside down or sideways, on a wall or, with a chosen front, on a lid or a step. | |
+| **Uncovered areas.** A square of the body's surface, steps and risers included, is listed just when no panel other than a tab is on it, and it isn't marked as open. Each area is one whole hole in one plane, with how far that's set in. It's called an open side just when it's all of its side. | Their order. |
+| **Windows.** A window that was found is listed as "cut out of" its panel just when a square of it ends up off the body's sides, with no panel other than a tab on it. Windows in tabs aren't listed. | Finding the windows, and which panel each is cut from. Their order. |
+| **Openings.** A drawn opening never excuses more squares than it has. Each lies where it would if it carried straight on from a panel beside the opening, or hung from that panel by their fold. | Which panel it follows where they disagree, that it stops at a fold, and that it stays in the air above a step. |
+| **Labels.** An arrow is listed just when it ends up upside down or sideways on a wall, or on a lid or a step if the report gives a panel as the front. A label with no arrow isn't checked, even if it has wording. | |
 | **Seams.** A seam's edges meet along its whole length. Wherever two edges meet there's just one seam, unless one is a cut that's hidden behind another panel. | Which of two overlapping panels hides the other, and the rows under "Matching edges". |
-| **Letters.** In the flat pattern's grid of characters, each seam's name is written in full at each of its edges, and there's no other capital from A to Z. No two seams have the same name. | That the grid is given the carton's seams and is printed, and its lines and captions, with other alphabets' capitals. |
+| **Letters.** When the flat pattern is lettered, each seam's letter is written in full at each of its edges, and there's no other capital from A to Z. No two seams have the same letter. | That it's lettered with this carton's seams, and printed that way. Its lines and captions, and that those have no capitals of other alphabets. |
 
-It's also proved that the report begins with the verdict, the size, the body if it's lower, each
-step and its height, the base, the front and one line for each listed fault, which gives that fault's
-own panel, side, place and number of squares. A carton passes just when there are none, so one that
-passes has no loose panel, no unsupported tab, and no unmarked hole in the surface of its body. Each
-window that was found in a panel other than a tab is then covered, or on a part of that surface that's
-marked as open.
+The top of the report is proved too: the verdict, the size, the body if it's lower, each step's height,
+the base and the front. Then each listed fault has one line, with the right panel, side, place and number
+of squares.
+
+A carton passes just when no fault is listed. So one that passes has no loose panel, no unsupported tab,
+and no unmarked hole in the surface of its body. Each window that was found, other than in a tab, is
+covered or is on a part of that surface that's marked as open.
 
 Also only tested: overlaps, panels that pass through each other, the views, that no fault is listed
-twice, that the command passes each step's result to the next, and the exit codes. The tests include:
+twice, that the command joins the proved parts together rightly, and the exit codes. The tests include:
 - Boxes with known faults, unfolded at random, with windows, slits, openings, tabs and a chosen front.
 - Random cartons with odd-shaped panels, which a plain model folds too (src/sketches.tests). Their size,
   body, steps, problems, overlaps, letters and views are read back from the report and compared. Some
