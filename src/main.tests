@@ -350,6 +350,14 @@ test "wording is shown under Panels, and is no part of a name" with scenarios {
   })
 }
 
+test "inch marks hide no fold, arrow or window" with scenarios {
+  (name, exit_code) = each(("sized-tray", 0), ("sized-header", 1))
+  with_tool(() => {
+    expect run_command("", input: carton_text(name))
+      == CommandResult { exit_code, stdout: file_text(reports, "{name}.out") }
+  })
+}
+
 test "a panel can't be chosen by its wording" with scenarios {
   with_tool(() => {
     expect run_command(
