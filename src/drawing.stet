@@ -192,14 +192,24 @@ fn characters(text: Str, line: Int) -> List<Char> {
   row
 }
 
-// Whether a character is one of a pair of quotes, or between them. They pair up from the left.
+fn is_digit_or_fraction(c: Char) -> Bool { unicode.is_digit(c) or c is '¼'..='¾' | '⅐'..='⅟' | '↉' }
+
+spec fn is_inch_mark(row: [Char], at: Int) -> Bool {
+  0 < at < row.size and row[at] == quote and is_digit_or_fraction(row[at - 1])
+}
+
+// Whether wording carries on after this character. It begins at a quote that's not an inch mark and
+// has another after it, and ends at that one.
+spec fn is_open_after(row: [Char], at: Int) -> Bool {
+  if not (0 <= at < row.size) { return false }
+  if row[at] != quote { return is_open_after(row, at - 1) }
+
+  not is_open_after(row, at - 1) and not is_inch_mark(row, at) and row[at + 1..].has(quote)
+}
+
+// Whether a character is one of a pair of quotes, or between them.
 spec fn is_wording(row: [Char], at: Int) -> Bool {
-  0 <= at < row.size
-    and if row[..at].count(c => c == quote) % 2 == 1 {
-      row[at..].has(quote)
-    } else {
-      row[at] == quote and row[at + 1..].has(quote)
-    }
+  is_open_after(row, at - 1) or is_open_after(row, at)
 }
 
 // The row with its wording masked, and a plain space for each other kind. Blanks wouldn't do for
@@ -211,9 +221,14 @@ fn masked(row: [Char]) -> List<Char> {
       == if is_wording(row, at) { mask } else if row[at].is_space() { ' ' } else { row[at] }
   }
 
+  // An inch mark never begins wording, whatever follows it.
+  claim every at in 1..row.size {
+    if is_inch_mark(row, at) and result[at - 1] != mask { result[at] == quote }
+  }
+
   var shown = List<Char>(), is_open = false
   for at, c in row {
-    invariant is_open == (row[..at].count(each => each == quote) % 2 == 1 and row[at..].has(quote))
+    invariant is_open == is_open_after(row, at - 1)
 
     was_open = copy is_open
     if c == quote { is_open = not was_open and row[at + 1..].has(quote) }

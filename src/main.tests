@@ -414,6 +414,24 @@ fn report_lines(text: Str) -> List<Text>? {
   answer.text.lines().map(line => copy line)
 }
 
+// A % is just part of its word, as an inch mark should be, and a report has none of its own.
+test "sizes in inches, among wording, get a random carton the report that other names do" (
+  seed: u64,
+) {
+  var rng = random.new(seed)
+  var sketch = Sketch.of(edit rng, is_display: rng.chance(0.5))
+  for id in 0..sketch.cards.size {
+    for cell in sketch.free_cells(id) {
+      if rng.choice(["6%", "12%", "a2%", `"a"`, `"1"`]) is some(writing) and rng.chance(0.5) {
+        sketch.writings[cell] = writing
+      }
+    }
+  }
+
+  expect report_lines(sketch.text().replace("%", "\""))
+    == report_lines(sketch.text()).map(lines => lines.map(line => line.replace("%", "\"")))
+}
+
 // Adds wording to a random carton, checks its report, and returns the rows that gained some.
 fn rows_with_wording(seed: u64) -> List<Text> {
   var rng = random.new(seed)

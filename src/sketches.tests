@@ -192,12 +192,16 @@ const label_pieces = [
   "step", "base", "bottom", "front", "open",
 ]
 
-// Writes wording along some of a card's free cells, and returns it in reading order.
-pub fn Sketch.add_wording(edit self, id: Size, edit rng: Rng) -> List<Text> {
-  // A name may run on into the cell after its own.
-  var free = @cards[id].cells.filter(
+// The cells of a card that have no writing. A name may run on into the cell after its own.
+pub fn Sketch.free_cells(self, id: Size) -> List<Cell> {
+  @cards[id].cells.filter(
     cell => not @writings.has(cell) and not @writings.has(beside(cell, (-1, 0)))
   )
+}
+
+// Writes wording along some of a card's free cells, and returns it in reading order.
+pub fn Sketch.add_wording(edit self, id: Size, edit rng: Rng) -> List<Text> {
+  var free = @free_cells(id)
   var wordings = List<Text>()
   while not free.is_empty() {
     first = free.remove(0)
