@@ -1,13 +1,7 @@
 # Notes
 
 ## Open questions
-SPEC.md is a brief, so these were decided without the owner.
-
-- **Should two inch marks on one line pair up, if they're in different panels?** They do, since
-  wording is everything from one quote to the next. So `| 12" pizza : 9" deep |` has the wording
-  `" pizza : 9"`, and no fold there. If the drawing makes sense without that piece of line, it's
-  read as one panel, and only the report shows it. Telling the two apart would mean that a `:` or
-  a `|` in a label could split its panel.
+None.
 
 ## Rules that must always hold
 1. Folding never stretches or shrinks a panel.
@@ -32,6 +26,8 @@ SPEC.md is a brief, so these were decided without the owner.
 - Wording is everything from one `"` to the next on the same line, paired from the left, and may be
   empty. It may have any characters that are one column wide, and none of them is a line, a corner,
   an arrow or part of a name. A quote with no partner, or a curly one, is part of a word.
+- A quote straight after a digit of any script, or a fraction such as `½` or `⅜`, is an inch mark. It
+  never begins wording, though it ends wording that has begun. `²` and `①` don't count as digits.
 - Wording is writing: it makes a piece a panel, even one that says `open`, and it's refused outside
   the pattern, or as off the grid if it covers a corner that a line runs into. It ends a word that it
   touches, so `a"b"c` is named `a c`, and the full stop in `"Hi".` is refused as if it stood alone.

@@ -101,9 +101,9 @@ Nothing in wording makes a line, an arrow, a glue tab, a header, a step, a base,
 It isn't part of the name, so panel 2 is still `front`, for `--base` and `--front` too. Like other
 writing, it makes a piece a panel, even one that also says `open`, and it's refused outside the pattern.
 
-A quote with no partner on its line is part of a word, so `12" pizza` is a name. **Two on one line
-always pair up, even in different panels.** In `| 12" pizza : 9" deep |` the `:` is wording and not a
-fold, so put the names on different lines, or write `12in`.
+A quote straight after a digit, or a fraction such as `½`, is an inch mark. It's part of its word and
+never begins wording, so `| 12" pizza : 9½" deep |` is two names and a fold. It still ends wording that
+has begun, as in `"No. 1"`. A quote with no partner on its line is part of a word too.
 
 ## Headers and windows
 Write `header` in each wall that stands taller than the rest:

@@ -231,7 +231,11 @@ fn masked(row: [Char]) -> List<Char> {
     invariant is_open == is_open_after(row, at - 1)
 
     was_open = copy is_open
-    if c == quote { is_open = not was_open and row[at + 1..].has(quote) }
+    if c == quote {
+      follows_number = at > 0 and is_digit_or_fraction(row[at - 1])
+      is_open = not was_open and not follows_number and row[at + 1..].has(quote)
+    }
+
     shown.push(if was_open or is_open { mask } else if c.is_space() { ' ' } else { c })
   }
 

@@ -169,11 +169,26 @@ test "quotes pair up from the left, and one with no partner on its line is part 
   expect refusal("+---+\n" + `| " |`) == mistake_at(:unknown_sign, 2, 3)
 }
 
-test "two inch marks pair up, even across a fold" {
+test "an inch mark is part of its word, and never begins wording" {
   drawing = parse("+-------+-------+\n" + `| 12" a : 9" b  |`)
-  expect drawing.lines.get(Spot { x: 4, y: 1 }) is none
+  expect drawing.lines.get(Spot { x: 4, y: 1 }) == Line.fold(:away)
   expect drawing.writings.map(writing => writing.mark)
-    == [:word("12"), :wording(`" a : 9"`), :word("b")]
+    == [:word(`12"`), :word("a"), :word(`9"`), :word("b")]
+  expect marks("+---+\n" + ` 6"x4"^ 9½""a"`)
+    == [:word(`6"x4"`), :arrow(:up), :word(`9½"`), :wording(`"a"`)]
+}
+
+test "a quote after a digit still ends wording" {
+  expect marks("+---+\n" + ` "No. 1" ^ "½""2"`)
+    == [:wording(`"No. 1"`), :arrow(:up), :wording(`"½"`), :wording(`"2"`)]
+}
+
+test "a quote is an inch mark just after a digit of any script, or a fraction" {
+  chars = List.filled_by(0x20000, code => Char.of(u32(code))).filter_map(c => c)
+  expect chars.filter(c => c != quote and masked([c, quote, quote])[1] == quote) == chars.filter(
+    c => unicode.category(c) == :decimal_number
+      or (unicode.category(c) == :other_number and unicode.nfkd("{c}").contains("\u{2044}"))
+  )
 }
 
 test "nothing in wording is a line or a corner, wherever it falls on the grid" {
