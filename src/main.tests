@@ -343,6 +343,7 @@ test "wording is shown under Panels, and is no part of a name" with scenarios {
     ("quoted-keywords", "", 1),
     ("worded-floor", "--base floor --front face", 0),
     ("inch-marks", "", 0),
+    ("priced-tray", "", 0),
   )
   with_tool(() => {
     expect run_command(arguments, input: carton_text(name))
@@ -355,6 +356,26 @@ test "inch marks hide no fold, arrow or window" with scenarios {
   with_tool(() => {
     expect run_command("", input: carton_text(name))
       == CommandResult { exit_code, stdout: file_text(reports, "{name}.out") }
+  })
+}
+
+test "a forgotten quote that would hide a fold is refused" with scenarios {
+  input = """
+    open: top, back, left
+    +-----------+-----------+
+    | "Fresh ^  : "Tasty" ^ |
+    +...........+-----------+
+    |           |
+    |   base    |
+    |           |
+    |           |
+    |           |
+    +-----------+
+    """
+  with_tool(() => {
+    expect run_command("", input: input) == refused(
+      "line 3, column 13: this is in quotes, but carries on a line: add a quote, or move the wording"
+    )
   })
 }
 
