@@ -85,6 +85,25 @@ spec fn line_drawn(rows: [List<Char>], origin: Position, spot: Spot) -> Line? {
   }
 }
 
+// The character at a place in the rows, unless it's wording.
+spec fn sign_at(rows: [List<Char>], index: Int, at: Int) -> Char? {
+  if 0 <= index < rows.size and not is_wording(rows[index], at) {
+    rows[index].get(at)
+  } else {
+    none
+  }
+}
+
+// Whether an upright line is drawn at the spot, in quotes or not, and straight above or below it,
+// outside wording, is a + or the same sign.
+spec fn is_joined_upright(rows: [List<Char>], origin: Position, spot: Spot) -> Bool {
+  (index, at) = (origin.line - 1 + spot.y, origin.column - 1 + 2 * spot.x)
+  (above, below) = (sign_at(rows, index - 1, at), sign_at(rows, index + 1, at))
+  spot.y % 2 != 0
+    and line_drawn(rows, origin, spot) is not none
+    and (above == '+' or below == '+' or above == rows[index][at] or below == rows[index][at])
+}
+
 // The first corner in the text sets the grid.
 pub fn parse(text: Str) -> Drawing {
   // There's a fold just where dots were drawn, a reverse fold just where ~ was, and a cut just
@@ -93,6 +112,15 @@ pub fn parse(text: Str) -> Drawing {
     every spot: Spot {
       result.lines.get(spot)
         == line_drawn(read_page(text).rows.map(row => masked(row)), result.origin, spot)
+    }
+  }
+
+  // Quotes never hide an upright line that runs into a +, or that carries on outside wording.
+  claim if succeeds {
+    every spot: Spot {
+      if is_joined_upright(read_page(text).rows, result.origin, spot) {
+        result.lines.get(spot) == line_drawn(read_page(text).rows, result.origin, spot)
+      }
     }
   }
 
