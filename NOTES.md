@@ -1,7 +1,11 @@
 # Notes
 
 ## Open questions
-None.
+SPEC.md is a brief, so these were decided without the owner.
+
+- **Does a line carry on across a corner that's left blank?** Not for the rule about quotes. "Straight
+  above or below" is taken to mean on the very next line, so wording can still hide a piece of a line
+  that has neither a `+` nor its own sign at either end. Looking further would refuse some good labels.
 
 ## Rules that must always hold
 1. Folding never stretches or shrinks a panel.
@@ -18,7 +22,9 @@ None.
 9. Naming a panel `header` or `step` never changes the finished size, how the carton folds, or what's
    said of its tabs and labels.
 10. Changing the words in a panel's quotes never changes its name, its kind, or what's said of its
-    arrows.
+    arrows, though it may get the drawing refused by rule 11.
+11. Quotes never hide an upright cut or fold that runs into a `+`, or that carries on outside wording.
+    It's read as I drew it, or the drawing is refused.
 
 ## Other rules
 - `~~~` across, or `~` upright, is a reverse fold, which bends toward the printed side. In every other
@@ -28,6 +34,9 @@ None.
   an arrow or part of a name. A quote with no partner, or a curly one, is part of a word.
 - A quote straight after a digit of any script, or a fraction such as `½` or `⅜`, is an inch mark. It
   never begins wording, though it ends wording that has begun. `²` and `①` don't count as digits.
+- Of several signs in wording that carry on a line, the first in reading order is given. That comes
+  ahead of every complaint but those about a character's width, an `open:` line or having no pattern.
+  A sign in a comment or an `open:` line carries nothing on.
 - Wording is writing: it makes a piece a panel, even one that says `open`, and it's refused outside
   the pattern, or as off the grid if it covers a corner that a line runs into. It ends a word that it
   touches, so `a"b"c` is named `a c`, and the full stop in `"Hi".` is refused as if it stood alone.

@@ -105,6 +105,14 @@ A quote straight after a digit, or a fraction such as `½`, is an inch mark. It'
 never begins wording, so `| 12" pizza : 9½" deep |` is two names and a fold. It still ends wording that
 has begun, as in `"No. 1"`. A quote with no partner on its line is part of a word too.
 
+A forgotten quote could hide a line, as in `| "Fresh ^  : "Tasty" ^ |`. So a drawing is refused if its
+wording has a `|`, `:` or `~` just where that would be an upright line, and straight above or below it,
+outside wording, is a `+` or the same sign. If the sign is meant as wording, move it along by a column.
+
+**Otherwise such a sign is wording,** so `"Price: 2.99"` works with its colon on the grid. A forgotten
+quote can therefore still hide an arrow, or a line with no `+` at its ends. Put `+` at every corner, and
+check the wording under `Panels`.
+
 ## Headers and windows
 Write `header` in each wall that stands taller than the rest:
 

@@ -39,6 +39,7 @@ pub table Mistake  | message: Str {
   odd_width        | "this character isn't one column wide: use spaces, and not tabs"
   off_grid         | "this isn't on the grid: corners are 4 columns and 2 lines apart"
   unknown_sign     | "this isn't a line, an arrow or a name: draw with + - | . : ~ and ^ > v <"
+  hidden_line      | "this is in quotes, but carries on a line: add a quote, or move the wording"
   unknown_side     | "expected a side: front, right, back, left, top or bottom"
   outline_gap      | "this line has no card on either side: is there a gap in the outline?"
   fold_on_outline  | "this fold has card on one side only: is there a gap in the outline?"
@@ -135,6 +136,8 @@ pub fn parse(text: Str) -> Drawing {
     writings: [],
     open_sides: page.open_sides,
   }
+
+  drawing.check_wording(rows, page.rows)
 
   spec origin = drawing.origin
   for index, edit row in rows {
@@ -240,14 +243,15 @@ spec fn is_wording(row: [Char], at: Int) -> Bool {
   is_open_after(row, at - 1) or is_open_after(row, at)
 }
 
+spec fn shown_at(row: [Char], at: Int) -> Char {
+  if is_wording(row, at) { mask } else if row[at].is_space() { ' ' } else { row[at] }
+}
+
 // The row with its wording masked, and a plain space for each other kind. Blanks wouldn't do for
 // wording, since a dot between two blanks is a fold.
 fn masked(row: [Char]) -> List<Char> {
   claim result.size == row.size
-  claim every at in 0..row.size {
-    result[at]
-      == if is_wording(row, at) { mask } else if row[at].is_space() { ' ' } else { row[at] }
-  }
+  claim every at in 0..row.size { result[at] == shown_at(row, at) }
 
   // An inch mark never begins wording, whatever follows it.
   claim every at in 1..row.size {
@@ -311,6 +315,53 @@ table upright_line(stroke: Char) -> Line? {
   ':'  => :fold(:away)
   '~'  => :fold(:toward)
   else => none
+}
+
+// Whether `rows` are the rows that were written, with their wording masked.
+spec fn are_masked(rows: [List<Char>], written: [List<Char>]) -> Bool {
+  rows.size == written.size and every index in 0..rows.size {
+    rows[index].size == written[index].size
+      and every at in 0..rows[index].size { rows[index][at] == shown_at(written[index], at) }
+  }
+}
+
+// Refuses wording that hides part of an upright line, as it may if a quote was forgotten.
+fn Drawing.check_wording(self, rows: [List<Char>], written: [List<Char>]) {
+  proved require are_masked(rows, written)
+  claim succeeds == every spot: Spot {
+    if is_joined_upright(written, @origin, spot) {
+      line_drawn(rows, @origin, spot) == line_drawn(written, @origin, spot)
+    }
+  }
+
+  for index, row in rows {
+    for at, c in row {
+      invariant every spot: Spot {
+        if is_joined_upright(written, @origin, spot)
+            and (@origin.line - 1 + spot.y < index
+              or (@origin.line - 1 + spot.y == index and @origin.column - 1 + 2 * spot.x < at)) {
+          line_drawn(rows, @origin, spot) == line_drawn(written, @origin, spot)
+        }
+      }
+
+      if c != mask { continue }
+
+      position = Position { line: index + 1, column: at + 1 }
+      spot = @spot_at(position)
+      sign = written[index][at]
+      if spot.x % 2 != 0 or spot.y % 2 == 0 or upright_line(sign) is none { continue }
+
+      if joins(rows, index - 1, at, sign) or joins(rows, index + 1, at, sign) {
+        prove is_joined_upright(written, @origin, spot)
+        prove line_drawn(rows, @origin, spot) is none
+        fail BadDrawing { mistake: :hidden_line, position }
+      }
+    }
+  }
+}
+
+fn joins(rows: [List<Char>], index: Int, at: Int, sign: Char) -> Bool {
+  rows.get(index) is some(row) and row.get(at) is some(c) and (c == '+' or c == sign)
 }
 
 // Records the lines in a row, and blanks them out.

@@ -194,10 +194,35 @@ test "a quote is an inch mark just after a digit of any script, or a fraction" {
 test "nothing in wording is a line or a corner, wherever it falls on the grid" {
   wording = "\"{each("|", ":", "~", "+", "-", ".", ". ").repeat(9)}\""
   row = " ".repeat(each(0..4)) + wording
-  drawing = parse("{row}\n{row}\n+---+\n\n{row}\n{row}")
-  expect drawing.origin == Position { line: 3, column: 1 }
+  drawing = parse("{row}\n{row}\n\n+---+\n\n{row}\n{row}")
+  expect drawing.origin == Position { line: 4, column: 1 }
   expect drawing.lines.keys() == [Spot { x: 1, y: 0 }]
   expect drawing.writings.map(writing => writing.mark) == List.filled(4, Mark.wording(wording))
+}
+
+test "wording is refused where it would hide a line that runs into a + or carries on" {
+  sign = each('|', ':', '~')
+  (above, below) = each(('+', '-'), ('-', '+'), (sign, ' '), (' ', sign))
+  expect refusal("+---{above}---+\n| \"a{sign}b\" |\n+---{below}---+")
+    == mistake_at(:hidden_line, 2, 5)
+}
+
+test "and not for another sign, one that's further off, or one in wording or a comment" {
+  beyond = each(
+    "+-------+",
+    "+---|---+\n    |",
+    "\n    :\n+---+",
+    `   "+"`,
+    `   ":"`,
+    "#   +",
+    "open: top",
+  )
+  expect marks("+-------+\n| \"a:b\" |\n{beyond}").first() == Mark.wording(`"a:b"`)
+}
+
+test "the first hidden line is the one that's given, ahead of the corners that it leaves bare" {
+  expect refusal("+\n\n    +   +\n   \":   |\"\n\n\"   ~\"\n    +")
+    == mistake_at(:hidden_line, 4, 5)
 }
 
 test "a full stop after wording doesn't pass for a spaced-out fold" {

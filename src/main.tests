@@ -2,6 +2,7 @@
 import random
 import unicode
 import server/scenarios { CommandResult, run_command }
+import ./drawing { Position }
 import ./sketches { Sketch }
 
 const crate = """
@@ -453,6 +454,22 @@ test "sizes in inches, among wording, get a random carton the report that other 
     == report_lines(sketch.text()).map(lines => lines.map(line => line.replace("%", "\"")))
 }
 
+// Where wording first has the sign of an upright line by a corner. A sketch has + at each of those.
+fn sign_by_a_corner(plain: Str, worded: Str) -> Position? {
+  (before, rows) = (plain.lines(), worded.lines())
+  for y, row in rows {
+    for x, sign in row.bytes {
+      if sign is '|' | ':' | '~'
+          and sign != before[y][x]
+          and (rows[y - 1][x] == '+' or rows[y + 1][x] == '+') {
+        return Position { line: y + 1, column: x + 1 }
+      }
+    }
+  }
+
+  none
+}
+
 // Adds wording to a random carton, checks its report, and returns the rows that gained some.
 fn rows_with_wording(seed: u64) -> List<Text> {
   var rng = random.new(seed)
@@ -464,11 +481,16 @@ fn rows_with_wording(seed: u64) -> List<Text> {
     }
   }
 
-  plain = report_lines(sketch.text())
+  drawn = sketch.text()
   var wordings = List<Text>()
   for id in 0..sketch.cards.size { wordings.push(sketch.add_wording(id, edit rng).join(" ")) }
+  if sign_by_a_corner(drawn, sketch.text()) is some(position) {
+    expect examine(sketch.text(), Choice {}) fails BadDrawing { mistake: :hidden_line, position }
+    return ["refused"]
+  }
+
   worded = report_lines(sketch.text())
-  var expected = plain else {
+  var expected = report_lines(drawn) else {
     expect worded is none
     return []
   }
@@ -485,7 +507,9 @@ fn rows_with_wording(seed: u64) -> List<Text> {
   expected.filter(line => line.has('"'))
 }
 
-test "whatever wording says, it changes nothing in a report but its own column" (seed: u64) {
+test "unless wording carries on a line, it changes nothing in a report but its own column" (
+  seed: u64,
+) {
   _ = rows_with_wording(seed)
 }
 
@@ -510,6 +534,7 @@ test "nor in 600 fixed reports, which have plenty of keywords and signs in their
     "+",
     `""`,
     "loose",
+    "refused",
   ]
   expect kinds.filter(kind => rows.count(row => row.contains(kind)) < 10).is_empty()
 }

@@ -64,7 +64,11 @@ test "writing belongs in a panel" {
 test "so does wording" {
   expect refusal("+---+\n| a |   \"a: b\"\n+---+") == (:stray_writing, 2, 9)
   expect refusal("  \"2+1 free\"\n+---+\n| a |\n+---+") == (:stray_writing, 1, 3)
-  expect refusal("+---+\n| \"a|b\"\n+---+") == (:outline_gap, 1, 5)
+  expect refusal("+---+\n| \"a b\"\n+---+") == (:outline_gap, 1, 5)
+}
+
+test "a line that wording hides is blamed on the quotes, and not on the outline" {
+  expect refusal("+---+\n| \"a|b\"\n+---+") == (:hidden_line, 2, 5)
 }
 
 test "wording makes a piece a panel, and says nothing of its name or its kind" {
