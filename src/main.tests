@@ -380,6 +380,14 @@ test "a forgotten quote that would hide a fold is refused" with scenarios {
   })
 }
 
+test "gluetab and tabs are reported if they land on nothing, and tablets isn't a tab"
+    with scenarios {
+  with_tool(() => {
+    expect run_command("--base 4", input: carton_text("glued-flaps"))
+      == CommandResult { exit_code: 1, stdout: file_text(reports, "glued-flaps.out") }
+  })
+}
+
 test "a panel can't be chosen by its wording" with scenarios {
   with_tool(() => {
     expect run_command(

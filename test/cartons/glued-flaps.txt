@@ -1,0 +1,12 @@
+open: top, left, right
++-----------+
+| GlueFlap  |
++...........+-------+
+|  front ^  :gluetab|
++...........+-------+
+|   table   |
++...........+-------+
+| tablets v : tabs  |
++...........+-------+
+|"gluetab"  |
++-----------+
