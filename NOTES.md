@@ -66,6 +66,8 @@ SPEC.md is a brief, so these were decided without the owner.
   though they're listed as separate areas.
 - A panel that's seen from its unprinted side has `plain` in place of its name, and no arrows. That
   isn't a problem.
+- A glue tab's word may be in capitals or not, and ends at whatever isn't a letter. So `dust-tabs`,
+  `tab2` and `GlueFlap` count, and `table`, `tablets` and `SideGlue` don't.
 - A glue tab doesn't add to the finished size, doesn't cover a side, can't hold up another tab, and
   can't be the base.
 - A label that ends up sideways is a problem too. On a lid or a step, up is toward the back, so a

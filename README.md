@@ -52,7 +52,7 @@ counted in squares. This is examples/counter-tray.txt:
 | `...` or `:` | A right-angle fold, away from the printed side. |
 | `~~~` or `~` | A reverse fold: a right angle toward the printed side. |
 | `^` `>` `v` `<` | Where the top of a panel's printing is. Keep `v` apart from words. |
-| Words | The panel's name. With `tab` or `glue` among them, it's a glue tab. A sign that could be a line or an arrow is refused. |
+| Words | The panel's name. With `tab`, `tabs` or a word that begins with `glue` among them, it's a glue tab. A sign that could be a line or an arrow is refused. |
 | `"words"` | A label's wording, as it will be printed. It's no part of the name. |
 | `header` | Among a wall's words, a header card that may stand above the rest. |
 | `step` | Among the words of a panel that ends up facing the top, a lower tier with air above it. |

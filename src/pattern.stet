@@ -182,9 +182,9 @@ pub fn Pattern.of(take drawing: Drawing) -> Pattern {
   panels = pieces.map(piece => Panel {
     name: piece.words().join(" "),
     wordings: piece.wordings(),
-    is_tab: piece.says("tab") or piece.says("glue"),
-    says_header: piece.says("header"),
-    says_step: piece.says("step"),
+    is_tab: piece.has_word(word => word is "tab" | "tabs" or word.starts_with("glue")),
+    says_header: piece.has_word(word => word == "header"),
+    says_step: piece.has_word(word => word == "step"),
     arrows: piece.arrows(),
     squares: piece.squares,
     borders: piece.borders(drawing, panel_at),
@@ -443,12 +443,12 @@ fn Region.wordings(self) -> List<Text> {
   @writings.filter_map(writing => if writing.mark is :wording(text) { copy text } else { none })
 }
 
-// Whether the keyword is one of its words, where "Glue-flap" and "tab2" count and "table" doesn't.
-fn Region.says(self, keyword: Str) -> Bool {
+// Tries each run of letters in its name without capitals, so "Glue-flap2" has "glue" and "flap".
+fn Region.has_word(self, is_keyword: fn(Str) -> Bool) -> Bool {
   @words().any(
     word => unicode
       .split_where(word, c => not unicode.is_letter(c))
-      .any(part => unicode.equals_no_case(part, keyword))
+      .any(part => is_keyword(unicode.fold_simple(part)))
   )
 }
 
