@@ -189,6 +189,24 @@ test "a line or an arrow that can't be read doesn't pass for a name" with scenar
   })
 }
 
+test "a circumflex doesn't hide an upside-down label" with scenarios {
+  input = """
+    open: top, left, right
+    +-----------+
+    |  front ^  |
+    +...........+
+    |   base    |
+    +...........+
+    |  offer ˆ  |
+    +-----------+
+    """
+  with_tool(() => {
+    expect run_command("", input: input) == refused(
+      "line 7, column 10: this isn't a line, an arrow or a name: draw with + - | . : ~ and ^ > v <"
+    )
+  })
+}
+
 test "the message about an unknown sign lists every line and arrow" with scenarios {
   with_tool(() => {
     expect run_command("", input: "+---+\n| = |\n+---+") == refused(
