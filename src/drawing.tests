@@ -131,6 +131,27 @@ test "only signs that a product's name could have are taken for writing" {
     == alone.filter(c => unicode.category(c) is :math_symbol | :modifier_symbol | :other_symbol)
 }
 
+// Unicode counts some accents and signs as letters, though they're in no alphabet.
+fn is_sign_letter(c: Char) -> Bool {
+  unicode.category(c) == :modifier_letter and unicode.script(c) == :common
+}
+
+test "a name may have any letter, alone or in a word, but one that looks like an arrow" {
+  letters = List
+    .filled_by(0x20000, code => Char.of(u32(code)))
+    .filter_map(c => c)
+    .filter(c => unicode.is_letter(c) and unicode.char_width(c) == 1)
+  (before, after) = each(("", ""), ("a", ""), ("", "a"), ("1", "a"))
+  refused = letters.filter(c => refusal("+---+\n {before}{c}{after}") is not none)
+  expect text_of(letters.filter(c => is_sign_letter(c) and not refused.has(c)))
+    == "ʹ\u{02ba}ʻʼʽʾʿˀˁˈˉˊ\u{02cb}ˌˍˎˏːˑˬ\u{02ee}\u{374}\u{640}ⸯꜗꜘꜙꜚꜝꜞꜟꧏｰﾞﾟ"
+  expect text_of(refused) == "ˆˇꜛꜜꞈ"
+  for c in refused {
+    expect refusal("+---+\n {before}{c}{after}") == mistake_at(:unknown_sign, 2, 2)
+    expect marks("+---+\n \"{c}\"") == [:wording("\"{c}\"")]
+  }
+}
+
 test "ordinary names are read" {
   name = each(
     "Salt & Pepper",
