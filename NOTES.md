@@ -114,6 +114,8 @@ SPEC.md is a brief, so these were decided without the owner.
 - A drawing is refused, with a line and a column, if its outline has a gap, a fold doesn't divide
   two areas, a line is off the grid, there's writing outside it, or a character isn't one column wide.
 - So is a word that could be a line or an arrow: one with a symbol such as `─`, `=`, `▼` or `;`, one
-  with no letter or number but `v`, or one that's written in a line, as in `+-2-+`. Currency signs
-  and `& % # @ ? © ® ™ ° × №` may be in a name, even alone. Outside wording, a no-break space is a
-  space. The message about an unknown sign ends `draw with + - | . : ~ and ^ > v <`.
+  with `ˆ`, `ˇ`, `ꞈ`, `ꜛ` or `ꜜ`, one with no letter or number but `v`, or one that's written in a line,
+  as in `+-2-+`. Any other letter may be in a name, even one such as `Λ` or `ˬ`. So may currency signs
+  and `& % # @ ? © ® ™ ° × №`, even alone. The message about an unknown sign ends
+  `draw with + - | . : ~ and ^ > v <`.
+- Outside wording, a no-break space is a space.

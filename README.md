@@ -258,6 +258,6 @@ twice, that the command joins the proved parts together rightly, and the exit co
 - Marked windows cut through the folds of random strips, and random cartons drawn the other way up.
   Neither may change what's uncovered.
 - Random cartons with keywords, lines and arrows in their wording, which may change only its own column.
-- Every symbol in Unicode, in place of a line or an arrow, and every one-column character below U+20000
-  in wording.
+- Every symbol in Unicode, in place of a line or an arrow. Below U+20000, every letter in a name, and
+  every one-column character in wording.
 - All 216 shapes of six squares, and a staircase of 300 steps.

@@ -502,7 +502,8 @@ fn is_name_sign(c: Char) -> Bool {
 // Such as an arrow or part of a box. A missed shift key turns : into ; and | into \.
 fn is_drawing_sign(c: Char) -> Bool {
   is_symbol = unicode.category(c) is :math_symbol | :modifier_symbol | :other_symbol
-  (is_symbol and not is_name_sign(c)) or c is ';' | '\\'
+  is_arrow_letter = c is 'ˆ' | 'ˇ' | 'ꞈ' | 'ꜛ' | 'ꜜ'  // Unicode counts these as letters.
+  (is_symbol and not is_name_sign(c)) or is_arrow_letter or c is ';' | '\\'
 }
 
 fn is_stroke(c: Char) -> Bool {
