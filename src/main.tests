@@ -303,6 +303,13 @@ test "with a header, the sides that are checked are the body's" with scenarios {
   })
 }
 
+test "o marks a hole to hang a header by, and is a name in a flap" with scenarios {
+  with_tool(() => {
+    expect run_command("", input: carton_text("hung-header"))
+      == CommandResult { exit_code: 1, stdout: file_text(reports, "hung-header.out") }
+  })
+}
+
 test "a carton isn't stood on its front by a guess, and a chosen base is obeyed" with scenarios {
   with_tool(() => {
     scenarios.write_file("case", carton_text("shipping-case"))

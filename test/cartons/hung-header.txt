@@ -1,0 +1,12 @@
+open: top, left, right
++-------------------+
+|      front ^      |
++...................+---+
+|       base        : o |
++...................+---+
+|     header v      |
+|   +---+   +---+   |
+|   | o |   |   |   |
+|   +---+   +---+   |
+|                   |
++-------------------+
