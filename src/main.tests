@@ -546,10 +546,10 @@ test "unless wording carries on a line, it changes nothing in a report but its o
   _ = rows_with_wording(seed)
 }
 
-test "nor in 600 fixed reports, which have plenty of keywords and signs in their wording" {
+test "nor in 800 fixed reports, which have plenty of keywords and signs in their wording" {
   set_time_limit(120s)
   var rows = List<Text>()
-  for seed in 0..600 { rows.append(rows_with_wording(u64(seed))) }
+  for seed in 0..800 { rows.append(rows_with_wording(u64(seed))) }
 
   kinds = [
     `"tab"`,

@@ -75,10 +75,12 @@ spec fn writings_in(writings: [Writing], squares: [Spot]) -> [Writing] {
   writings.filter(writing => squares.has(writing.square))
 }
 
-// Whether the word "open" is written in these squares, and nothing else.
+// Whether "open" is written in these squares, or "o" if they're cut all round, and nothing else.
 pub spec fn says_open(drawing: Drawing, squares: [Spot]) -> Bool {
   writings_in(drawing.writings, squares) is [Writing { mark: :word(word), .. }]
-    and word.lower_ascii() == "open"
+    and (word.lower_ascii() == "open"
+      or (word.lower_ascii() == "o"
+        and not any square in squares { is_beside_fold(drawing, square) }))
 }
 
 pub spec fn is_card(drawing: Drawing, squares: [Spot]) -> Bool {

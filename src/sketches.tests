@@ -151,6 +151,9 @@ fn Sketch.write_in(edit self, cells: [Cell], is_window: Bool, edit rng: Rng) {
   if is_wide and rng.below(if is_window { 2 } else { 8 }) == 0 {
     @writings[cells[0]] = "open"
     @openings.push(copy cells)
+  } else if is_window and not is_wide and not has_fold and (cells[0].0 + cells[0].1) % 3 == 0 {
+    @writings[cells[0]] = if cells[0].0 % 2 == 0 { "o" } else { "O" }
+    @openings.push(copy cells)
   } else if has_fold or not is_window {
     // Some names look like the letters of seams.
     name = pick(if has_fold { ["", "", "tab", "B"] } else { ["A", "A", "A", "tab"] }, edit rng)
