@@ -98,6 +98,8 @@ SPEC.md is a brief, so these were decided without the owner.
 - A drawn opening carries straight on from the panels around it, or turns as a fold that it hangs by
   does. It doesn't carry on past a fold that touches it, so a window wraps round a corner with its
   card. It never excuses more squares than it has. "open here" is a panel's name.
+- `o` or `O` alone in a piece that's cut all round, of any size, means what `open` does. With a fold,
+  it's a panel's name, where `open` would be an opening.
 - Where the panels around an opening disagree, it follows a fold before a cut, and then the longest
   border. Each square passes over a panel that would put it outside the body, ignoring steps, or a
   header that would put it outside the finished size. If it ends up inside the body, above it or in

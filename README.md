@@ -59,6 +59,7 @@ counted in squares. This is examples/counter-tray.txt:
 | `base` or `bottom` | As a whole name, the panel that it stands on. Without one, that's the largest, but if `front` would then lie flat you're asked for a base. |
 | `front` | As a whole name, the wall that faces the front. |
 | `open` | Alone in a window or a closed-off notch, an intended opening. |
+| `o` or `O` | The same, alone in a piece that's cut all round, such as a hole that's too narrow for `open`. |
 | `open: top, front` | On a line of its own, whole sides that are meant to be open. |
 | `# words` | On a line of its own, a comment. |
 
@@ -143,7 +144,7 @@ The body is as high as the highest panel that's neither a header nor a glue tab.
 the ones that are checked, and that `open:` lines name, so the air beside a header needs no marking.
 
 A window is a blank piece that's cut from inside one panel. If it ends up off the body's sides, as in
-a header or a sunken lid, it's a problem unless other card covers it or you write `open` in it:
+a header or a sunken lid, it's a problem unless other card covers it or you write `open` or `o` in it:
 
     Uncovered area: 1 x 1 cut out of panel 1 lid at line 5, column 15.
 
@@ -220,7 +221,7 @@ other side.
 |-|-|
 | **Lines.** Outside wording, there's a fold just where you drew dots on the grid, a reverse fold just where you drew `~`, and a cut just where you drew a solid line. A whole side is marked as open just when an `open:` line names it. | Splitting the text into rows, and finding the first corner. |
 | **Wording.** Quotes pair up from the left of each line, and nothing between a pair is read as a cut or a fold. Each piece of wording that's read goes to the panel that it's in, in order. | That wording never changes a panel's name, its kind or its arrows, and that it's read and shown as you wrote it. |
-| **Panels.** Each is just the squares that its lines enclose, with just those lines as its borders, and just the arrows that were read in it. It has a fold or some writing. An opening says `open` and nothing else. No square with a fold or writing is dropped. | A panel's name and number, and the list of cut-out pieces. |
+| **Panels.** Each is just the squares that its lines enclose, with just those lines as its borders, and just the arrows that were read in it. It has a fold or some writing. An opening says `open` and nothing else, or `o` and nothing else if it's cut all round, and no panel does. No square with a fold or writing is dropped. | A panel's name and number, and the list of cut-out pieces. |
 | **Standing.** The base isn't a tab and lies print down. A panel that's given as the front in the report faces the front. A guessed base doesn't lay the panel named `front` flat, unless the carton tears. | That they're the panels that you chose, and finding a panel by its name. |
 | **Folding.** Any two points on a panel stay as far apart as they were drawn. A cut is never bent: only panels that folds join to the base are part of the carton. Each of their folds is a right angle, bent the way that it's drawn, or else one that isn't is reported as a tear. That's checked on every run, and the check is proved right. | That a carton is only said to tear if there's no way to fold it. |
 

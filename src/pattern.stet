@@ -30,7 +30,7 @@ pub data Panel {
 
 pub fn Panel.is_header(self, pose: Pose) -> Bool { @says_header and pose.is_wall() }
 
-// A part of the drawing that says just "open". There's no card there, and that's intended.
+// A part of the drawing that says just "open" or "o". There's no card there, and that's intended.
 pub data Opening { squares: List<Spot>, borders: List<Border> }
 
 pub type Pattern {
@@ -167,7 +167,7 @@ pub fn Pattern.of(take drawing: Drawing) -> Pattern {
       }
     }
 
-    if region.writings is [Writing { mark: :word(word), .. }] and word.lower_ascii() == "open" {
+    if region.is_opening() {
       gaps.push(region)
     } else if region.has_fold or not region.writings.is_empty() {
       pieces.push(region)
@@ -191,6 +191,10 @@ pub fn Pattern.of(take drawing: Drawing) -> Pattern {
     squares: piece.squares,
     borders: piece.borders(drawing, panel_at),
   })
+
+  prove every square: Spot, id: PanelId {
+    (panel_at.get(square) == id) == (id < panels.size and panels[id].squares.has(square))
+  }
 
   openings =
     gaps.map(gap => Opening { squares: gap.squares, borders: gap.borders(drawing, panel_at) })
@@ -435,6 +439,12 @@ fn check_lines(drawing: Drawing, region_at: Map<Spot, Size>) {
   }
 
   if first is some(bad) { fail bad }
+}
+
+// There's no room for "open" in a window that's one square wide, so "o" will do if it has no fold.
+fn Region.is_opening(self) -> Bool {
+  @writings is [Writing { mark: :word(word), .. }]
+    and (word.lower_ascii() == "open" or (word.lower_ascii() == "o" and not @has_fold))
 }
 
 fn Region.words(self) -> List<Text> {

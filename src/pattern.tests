@@ -83,4 +83,21 @@ test "wording makes a piece a panel, and says nothing of its name or its kind" {
   )
 }
 
+test "o is an opening only when it's alone in a piece that's cut all round" {
+  (piece, openings) = each(
+    ("| o |", 1),
+    ("|O  |", 1),
+    (": o |", 0),
+    ("~ O |", 0),
+    ("|o ^|", 0),
+    ("|o o|", 0),
+    (`|o""|`, 0),
+    (`|"o"|`, 0),
+    ("|oo |", 0),
+    ("| 0 |", 0),
+  )
+  pattern = Pattern.of(parse("+---+---+\n| a {piece}\n+---+---+"))
+  expect (pattern.openings.size, pattern.panels.size) == (openings, 2 - openings)
+}
+
 test "a drawing needs a panel" { expect refusal("+---+\n|   |\n+---+") == (:no_panels, 1, 1) }
