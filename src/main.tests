@@ -170,6 +170,17 @@ test "a no-break space, or any other of one column, reads as a space" with scena
   })
 }
 
+test "a pasted drawing may have no-break spaces in its comments and open: lines" with scenarios {
+  pasted = counter_tray.utf8_lossy()
+    .replace("# An", " # An")
+    .replace("open: top", " open: top ")
+    .replace(" ", "\u{a0}")
+  with_tool(() => {
+    expect run_command("", input: pasted)
+      == CommandResult { exit_code: 1, stdout: counter_tray_report.utf8_lossy() }
+  })
+}
+
 test "a line or an arrow that can't be read doesn't pass for a name" with scenarios {
   unmarked = tea_box_with("| open  |", "|       |")
   input = each(
