@@ -168,7 +168,8 @@ spec fn names_side(line: Str, side: Side) -> Bool {
 // Whether these are just the sides that the `open:` lines name.
 spec fn are_marked_open(lines: [Str], sides: [Side]) -> Bool {
   every side: Side {
-    sides.has(side) == any line in lines {
+    sides.has(side) == any written in lines {
+      line = written.replace("\u{a0}", " ")
       not line.trim_start().starts_with("#")
         and line.trim_start().lower_ascii().starts_with(open_keyword)
         and names_side(line, side)

@@ -475,6 +475,55 @@ test "a sign beside wording is still refused, and so is wording outside the patt
   })
 }
 
+fn report_or_refusal(text: Str) -> Text {
+  answer = examine(text, Choice {}) catch e {
+    return match e {
+      BadDrawing(bad) => "{bad.position}: {bad.mistake.message}"
+      BadChoice(bad) => bad.message
+    }
+  }
+
+  answer.text
+}
+
+// A sample with a comment, and with some lines padded, cut short or dotted in another way.
+fn damaged_lines(edit rng: random.Rng) -> List<Text> {
+  sample = cartons[rng.below(cartons.size)].1.utf8_lossy()
+  var lines = "# A sample\n{sample}".lines().map(line => copy line)
+  for _ in 0..rng.below(4) {
+    edit line = lines[if rng.chance(0.5) { rng.below(2) } else { rng.below(lines.size) }]
+    line = match rng.below(6) {
+      0 => "  {line}"
+      1 => "{line} \t "
+      2 => "{line.first_bytes(rng.below(line.size + 1))} "
+      3 => line.replace("...+", " . ")
+      4 => " open: {["", "lid", "top , left", "top back"][rng.below(4)]} "
+      else => " \t {line}"
+    }
+  }
+
+  lines
+}
+
+test "outside wording, no-break spaces change neither a report nor a refusal" (seed: u64) {
+  var rng = random.new(seed)
+  lines = damaged_lines(edit rng)
+  var pasted = ""
+  for line in lines {
+    chars = line.char_list()
+    for at, c in chars {
+      may_be_wording = chars[..at].has('"') and chars[at..].has('"')
+      pasted.push_char(
+        if c == ' ' and not may_be_wording and rng.chance(0.5) { '\u{a0}' } else { c }
+      )
+    }
+
+    pasted.push('\n')
+  }
+
+  expect report_or_refusal(pasted) == report_or_refusal(lines.join("\n"))
+}
+
 fn report_lines(text: Str) -> List<Text>? {
   answer = examine(text, Choice {}) catch _ { return none }
   answer.text.lines().map(line => copy line)
