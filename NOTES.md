@@ -25,6 +25,7 @@ SPEC.md is a brief, so these were decided without the owner.
     arrows, though it may get the drawing refused by rule 11.
 11. Quotes never hide an upright cut or fold that runs into a `+`, or that carries on outside wording.
     It's read as I drew it, or the drawing is refused.
+12. Outside wording, a no-break space (U+00A0) in place of a space never changes the answer.
 
 ## Other rules
 - `~~~` across, or `~` upright, is a reverse fold, which bends toward the printed side. In every other
@@ -120,4 +121,5 @@ SPEC.md is a brief, so these were decided without the owner.
   as in `+-2-+`. Any other letter may be in a name, even one such as `Λ` or `ˬ`. So may currency signs
   and `& % # @ ? © ® ™ ° × №`, even alone. The message about an unknown sign ends
   `draw with + - | . : ~ and ^ > v <`.
-- Outside wording, a no-break space is a space.
+- Other spaces that are one column wide, such as U+2009 and U+202F, are spaces in the pattern, but not
+  in an `open:` line or before a comment's `#`.

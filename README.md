@@ -63,6 +63,8 @@ counted in squares. This is examples/counter-tray.txt:
 | `open: top, front` | On a line of its own, whole sides that are meant to be open. |
 | `# words` | On a line of its own, a comment. |
 
+Outside wording, a no-break space is just a space, so a drawing can be pasted from a page or an e-mail.
+
 `--base` and `--front` override the drawing, and take a panel's name or its number in the report.
 In the lettered pattern, a cut between two panels has a letter for each: `A|B` for left and right,
 and `A/B` for above and below.

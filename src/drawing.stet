@@ -185,16 +185,21 @@ fn read_page(text: Str) -> Page {
 
   var rows = List<List<Char>>(), open_sides = List<Side>()
   lines = lines_of(text)
-  for index, line in lines {
+  for index, written in lines {
     invariant are_marked_open(lines[..index], open_sides)
 
+    line = written.replace("\u{a0}", " ")
     if line.trim_start().starts_with("#") {
       rows.push([])
     } else if line.trim_start().lower_ascii().starts_with(open_keyword) {
       open_sides.extend(read_sides(line, index + 1))
       rows.push([])
     } else {
-      rows.push(characters(line, index + 1))
+      // Wording keeps its no-break spaces, but any at the end of the line go as plain ones do.
+      var row = written.char_list()
+      row.truncate(line.trim_end().char_count())
+      check_widths(row, index + 1)
+      rows.push(row)
     }
   }
 
@@ -214,14 +219,11 @@ fn read_sides(text: Str, line: Int) -> List<Side> {
   names.words().list().map(name => Side.from_name(name) else fail bad)
 }
 
-fn characters(text: Str, line: Int) -> List<Char> {
-  row = text.trim_end().char_list()
+fn check_widths(row: [Char], line: Int) {
   if row.find_where(c => c.is_unsafe_to_print() or c == '\t' or unicode.char_width(c) != 1)
       is some(at) {
     fail BadDrawing { mistake: :odd_width, position: Position { line, column: at + 1 } }
   }
-
-  row
 }
 
 fn is_digit_or_fraction(c: Char) -> Bool { unicode.is_digit(c) or c is '¼'..='¾' | '⅐'..='⅟' | '↉' }

@@ -83,6 +83,16 @@ test "a line of its own marks whole sides as open" {
   expect refusal("+---+\nopen:") == mistake_at(:unknown_side, 2, 6)
 }
 
+test "a no-break space at the end of a line is dropped, as a plain one is" {
+  space = each(" ", "\u{a0}")
+  expect refusal("+---+ .{space}") == mistake_at(:off_grid, 1, 7)
+  expect parse("+---+\t{space}") == parse("+---+")
+}
+
+test "a column counts a no-break space as one" {
+  expect refusal("+---+\n\u{a0}\u{a0}open: lid") == mistake_at(:unknown_side, 2, 8)
+}
+
 test "what can't be placed on the grid is refused" {
   expect refusal("") == mistake_at(:no_pattern, 1, 1)
   expect refusal("+---+\n| . |") == mistake_at(:off_grid, 2, 3)
