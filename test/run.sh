@@ -95,6 +95,15 @@ expect_exit 1 "$PROGRAM" labels
 expect_text out 'Finished size: 200 wide x 200 deep x 0 high'
 [ "$(grep -oF '":|~+v"' out | wc -l)" -eq $((99 * 399)) ] || { echo 'wording was lost'; exit 1; }
 
+# The strip again, with a size on each panel, and then with a quote that hides its last fold.
+sed '2s/   /6" /g' strip > sizes
+expect_exit 1 "$PROGRAM" sizes
+expect_text out 'This carton folds, with 2 problems.'
+expect_text out '20000 6"'
+sed '2s/6" :6" |$/ "a:6" |/' sizes > forgotten
+expect_exit 2 "$PROGRAM" forgotten
+expect_text err 'line 2, column 79997: this is in quotes'
+
 expect_exit 2 "$PROGRAM" missing
 expect_text err 'no such file or folder'
 expect_exit 2 "$PROGRAM" --no-such-option
