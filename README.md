@@ -116,6 +116,12 @@ outside wording, is a `+` or the same sign. If the sign is meant as wording, mov
 quote can therefore still hide an arrow, or a line with no `+` at its ends. Put `+` at every corner, and
 check the wording under `Panels`.
 
+**Curly quotes don't make wording.** They're part of a name, so `“Super glue”` makes a wall a glue tab.
+Type straight ones, as in `"Super glue"`.
+
+**Wording can't run on to a second line.** `"Now with` above `extra glue"` is a name too, and makes a
+glue tab. Give each line its own pair of quotes: `"Now with"` above `"extra glue"`.
+
 ## Headers and windows
 Write `header` in each wall that stands taller than the rest:
 
@@ -152,6 +158,10 @@ a header or a sunken lid, it's a problem unless other card covers it or you writ
 
 **Off the body's sides, only windows inside one panel are looked for.** A notch in a panel's edge, a
 hole that crosses a fold, or a sunken lid that's too short isn't noticed there.
+
+**Nor is the hole that a tongue leaves in a sunken lid,** where a piece is cut on three sides and folded
+down. To have it listed, write `step` in the lid and leave `top` out of the `open:` line. The lid is
+then part of the body's top, and every hole in it is looked for.
 
 ## Stepped displays
 Draw a reverse fold wherever the print is on the inside of the bend, as at the foot of a riser, and
@@ -206,6 +216,10 @@ without steps says by how many squares:
 L-shaped step leaves out is a hole at the step's height, even if something taller stands there. Make
 such a tier from several rectangular steps, each on a fold of its own.
 
+**A window that cuts a step in two leaves two steps,** even if it's marked as open. The body rises to its
+full height between them, so areas are listed there that are really in the air. Make the window
+shallower than the step, so that a strip of card at least one square deep joins the two parts.
+
 Each view looks straight in through the air, so the front's shows risers and headers, and the top's
 shows steps. A hole is listed even if something hides it there. A panel that's seen from its unprinted
 side says `plain` in place of its name. That isn't a problem, but it shows a header that faces away.
@@ -221,8 +235,8 @@ other side.
 
 | Proved | Only tested |
 |-|-|
-| **Lines.** Outside wording, there's a fold just where you drew dots on the grid, a reverse fold just where you drew `~`, and a cut just where you drew a solid line. A whole side is marked as open just when an `open:` line names it. | Splitting the text into rows, and finding the first corner. |
-| **Wording.** Quotes pair up from the left of each line, and nothing between a pair is read as a cut or a fold. Each piece of wording that's read goes to the panel that it's in, in order. | That wording never changes a panel's name, its kind or its arrows, and that it's read and shown as you wrote it. |
+| **Lines.** Outside wording, there's a fold just where you drew dots on the grid, a reverse fold just where you drew `~`, and a cut just where you drew a solid line. An upright line that runs into a `+`, or carries on outside wording on the next line, is read as you drew it, whatever quotes are around it. A whole side is marked as open just when an `open:` line names it, with plain or no-break spaces. | Splitting the text into rows, and finding the first corner. That no-break spaces change nothing else outside wording. |
+| **Wording.** Quotes pair up from the left of each line, but an inch mark never begins a pair. Nothing between a pair is read as a cut or a fold. Each piece of wording that's read goes to the panel that it's in, in order. | Which characters are digits or fractions, and the place that's given for a hidden line. That wording never changes a panel's name, its kind or its arrows, and that it's read and shown as you wrote it. |
 | **Panels.** Each is just the squares that its lines enclose, with just those lines as its borders, and just the arrows that were read in it. It has a fold or some writing. An opening says `open` and nothing else, or `o` and nothing else if it's cut all round, and no panel does. No square with a fold or writing is dropped. | A panel's name and number, and the list of cut-out pieces. |
 | **Standing.** The base isn't a tab and lies print down. A panel that's given as the front in the report faces the front. A guessed base doesn't lay the panel named `front` flat, unless the carton tears. | That they're the panels that you chose, and finding a panel by its name. |
 | **Folding.** Any two points on a panel stay as far apart as they were drawn. A cut is never bent: only panels that folds join to the base are part of the carton. Each of their folds is a right angle, bent the way that it's drawn, or else one that isn't is reported as a tear. That's checked on every run, and the check is proved right. | That a carton is only said to tear if there's no way to fold it. |
@@ -260,7 +274,9 @@ twice, that the command joins the proved parts together rightly, and the exit co
   reverse folds and steps, and the model builds their bodies out of cubes.
 - Marked windows cut through the folds of random strips, and random cartons drawn the other way up.
   Neither may change what's uncovered.
-- Random cartons with keywords, lines and arrows in their wording, which may change only its own column.
+- Random cartons with keywords, lines and arrows in their wording, which may change only its own column,
+  unless it carries on a line and is refused. Others have sizes in inches all over them.
+- The samples, some of them damaged, with no-break spaces put in at random.
 - Every symbol in Unicode, in place of a line or an arrow. Below U+20000, every letter in a name, and
   every one-column character in wording.
 - All 216 shapes of six squares, and a staircase of 300 steps.
