@@ -355,8 +355,6 @@ fn Drawing.check_wording(self, rows: [List<Char>], written: [List<Char>]) {
       if spot.x % 2 != 0 or spot.y % 2 == 0 or upright_line(sign) is none { continue }
 
       if joins(rows, index - 1, at, sign) or joins(rows, index + 1, at, sign) {
-        prove is_joined_upright(written, @origin, spot)
-        prove line_drawn(rows, @origin, spot) is none
         fail BadDrawing { mistake: :hidden_line, position }
       }
     }
