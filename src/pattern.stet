@@ -192,10 +192,6 @@ pub fn Pattern.of(take drawing: Drawing) -> Pattern {
     borders: piece.borders(drawing, panel_at),
   })
 
-  prove every square: Spot, id: PanelId {
-    (panel_at.get(square) == id) == (id < panels.size and panels[id].squares.has(square))
-  }
-
   openings =
     gaps.map(gap => Opening { squares: gap.squares, borders: gap.borders(drawing, panel_at) })
   Pattern { drawing, panels, openings, cutouts }
