@@ -361,6 +361,7 @@ fn Drawing.check_wording(self, rows: [List<Char>], written: [List<Char>]) {
   }
 }
 
+// Whether a masked row has a + or the same sign at this place, which may be off the page.
 fn joins(rows: [List<Char>], index: Int, at: Int, sign: Char) -> Bool {
   rows.get(index) is some(row) and row.get(at) is some(c) and (c == '+' or c == sign)
 }
