@@ -1,12 +1,5 @@
 # Notes
 
-## Open questions
-SPEC.md is a brief, so these were decided without the owner.
-
-- **Does a line carry on across a corner that's left blank?** Not for the rule about quotes. "Straight
-  above or below" is taken to mean on the very next line, so wording can still hide a piece of a line
-  that has neither a `+` nor its own sign at either end. Looking further would refuse some good labels.
-
 ## Rules that must always hold
 1. Folding never stretches or shrinks a panel.
 2. A cut line is never bent: a panel only gets its place in the carton through folds.
@@ -23,8 +16,8 @@ SPEC.md is a brief, so these were decided without the owner.
    said of its tabs and labels.
 10. Changing the words in a panel's quotes never changes its name, its kind, or what's said of its
     arrows, though it may get the drawing refused by rule 11.
-11. Quotes never hide an upright cut or fold that runs into a `+`, or that carries on outside wording.
-    It's read as I drew it, or the drawing is refused.
+11. Quotes never hide an upright cut or fold that runs into a `+`, or that carries on outside wording,
+    on the very next line above or below. It's read as I drew it, or the drawing is refused.
 12. Outside wording, a no-break space (U+00A0) in place of a space never changes the answer.
 
 ## Other rules
@@ -84,9 +77,9 @@ SPEC.md is a brief, so these were decided without the owner.
   after the other uncovered areas, in reading order, each with the size and place of its whole piece.
 - A tongue may pass through a slit. Card has no thickness.
 - If a ring of folds would tear, the report names one fold in it, and checks nothing else.
-- If several panels are named `base`, `bottom` or `front`, the first in reading order is used. On
-  the command line, a name that several panels have is refused, and `2` means panel number 2 even if
-  another is named "2".
+- A panel named `base` wins over one named `bottom`, even an earlier one. Of several with the same
+  name, whether `base`, `bottom` or `front`, the first in reading order is used. On the command line,
+  a name that several panels have is refused, and `2` means panel number 2 even if another is named "2".
 - With no base named or chosen, a carton is refused with exit 2 if standing on the largest panel
   would make the panel named `front` face the top or the bottom. A tear is reported first. `--front`
   doesn't lift the refusal: only naming or choosing a base does.
