@@ -17,12 +17,39 @@ const crate = """
               +-------+
   """
 
-fn with_tool(scene: fn()) {
-  scenarios.run(main, autostart: false, files: [("crate", crate)], scene)
+const examples = embed "../examples/"
+const cartons = embed "../test/cartons/"
+const reports = embed "../test/golden/"
+
+fn file_text(files: [(Str, [u8])], name: Str) -> Text? {
+  files.first_where(file => file.0 == name).map(file => file.1.utf8_lossy())
+}
+
+// The drawing of this name, from examples/ or test/cartons/.
+fn sample(name: Str) -> Text {
+  file_text(examples, "{name}.txt")
+    else file_text(cartons, "{name}.txt")
+    else panic("no such sample")
+}
+
+fn golden(name: Str, exit_code: Int) -> CommandResult {
+  stdout = file_text(reports, "{name}.out") else panic("no such report")
+  CommandResult { exit_code, stdout }
 }
 
 fn refused(message: Str) -> CommandResult {
   CommandResult { exit_code: 2, stderr: "carton: {message}\n" }
+}
+
+fn with_tool(scene: fn()) {
+  scenarios.run(main, autostart: false, files: [("crate", crate)], scene)
+}
+
+// Runs a sample, and compares all that it prints with its report in test/golden/.
+fn expect_golden(name: Str, exit_code: Int, arguments: Str = "") {
+  with_tool(() => {
+    expect run_command(arguments, input: sample(name)) == golden(name, exit_code)
+  })
 }
 
 test "the drawing comes from a file or from standard input" with scenarios {
@@ -141,23 +168,16 @@ test "a problem is reported, and exits with 1" with scenarios {
   })
 }
 
-const tea_box: [u8] = embed "../examples/tea-box.txt"
-const tea_box_report: [u8] = embed "../test/golden/tea-box.out"
-const counter_tray: [u8] = embed "../examples/counter-tray.txt"
-const counter_tray_report: [u8] = embed "../test/golden/counter-tray.out"
-
 test "the examples give their whole reports" with scenarios {
+  (name, exit_code) = each(("tea-box", 0), ("counter-tray", 1))
   with_tool(() => {
-    scenarios.write_file("box", tea_box)
-    scenarios.write_file("tray", counter_tray)
-    expect run_command("box") == CommandResult { stdout: tea_box_report.utf8_lossy() }
-    expect run_command("tray")
-      == CommandResult { exit_code: 1, stdout: counter_tray_report.utf8_lossy() }
+    scenarios.write_file("example", sample(name))
+    expect run_command("example") == golden(name, exit_code)
   })
 }
 
 fn tea_box_with(drawn: Str, replacement: Str) -> Text {
-  tea_box.utf8_lossy().replace(drawn, replacement)
+  sample("tea-box").replace(drawn, replacement)
 }
 
 test "a no-break space, or any other of one column, reads as a space" with scenarios {
@@ -165,19 +185,17 @@ test "a no-break space, or any other of one column, reads as a space" with scena
   with_tool(() => {
     expect run_command("", input: tea_box_with("back ^", "back{space}v")).stdout
       .contains("Upside-down label: the v on panel 7 back ends up on the back")
-    expect run_command("", input: tea_box_with("  ", " {space}"))
-      == CommandResult { stdout: tea_box_report.utf8_lossy() }
+    expect run_command("", input: tea_box_with("  ", " {space}")) == golden("tea-box", 0)
   })
 }
 
 test "a pasted drawing may have no-break spaces in its comments and open: lines" with scenarios {
-  pasted = counter_tray.utf8_lossy()
+  pasted = sample("counter-tray")
     .replace("# An", " # An")
     .replace("open: top", " open: top ")
     .replace(" ", "\u{a0}")
   with_tool(() => {
-    expect run_command("", input: pasted)
-      == CommandResult { exit_code: 1, stdout: counter_tray_report.utf8_lossy() }
+    expect run_command("", input: pasted) == golden("counter-tray", 1)
   })
 }
 
@@ -284,20 +302,8 @@ test "an edge that ends in a slit is matched with it" with scenarios {
   })
 }
 
-const cartons = embed "../test/cartons/"
-const reports = embed "../test/golden/"
-
-fn file_text(files: [(Str, [u8])], name: Str) -> Text {
-  (files.first_where(file => file.0 == name) else panic("there's no such file")).1.utf8_lossy()
-}
-
-fn carton_text(name: Str) -> Text { file_text(cartons, "{name}.txt") }
-
 test "a hole in a sunken lid is listed, though the top is marked as open" with scenarios {
-  with_tool(() => {
-    expect run_command("", input: carton_text("holed-lid"))
-      == CommandResult { exit_code: 1, stdout: file_text(reports, "holed-lid.out") }
-  })
+  expect_golden("holed-lid", 1)
 }
 
 test "with a header, the sides that are checked are the body's" with scenarios {
@@ -308,24 +314,17 @@ test "with a header, the sides that are checked are the body's" with scenarios {
     ("marked-windows", 0),
     ("low-front", 1),
   )
-  with_tool(() => {
-    expect run_command("", input: carton_text(name))
-      == CommandResult { exit_code, stdout: file_text(reports, "{name}.out") }
-  })
+  expect_golden(name, exit_code)
 }
 
 test "o marks a hole to hang a header by, and is a name in a flap" with scenarios {
-  with_tool(() => {
-    expect run_command("", input: carton_text("hung-header"))
-      == CommandResult { exit_code: 1, stdout: file_text(reports, "hung-header.out") }
-  })
+  expect_golden("hung-header", 1)
 }
 
 test "a carton isn't stood on its front by a guess, and a chosen base is obeyed" with scenarios {
   with_tool(() => {
-    scenarios.write_file("case", carton_text("shipping-case"))
-    expect run_command("case --base 10")
-      == CommandResult { stdout: file_text(reports, "shipping-case.out") }
+    scenarios.write_file("case", sample("shipping-case"))
+    expect run_command("case --base 10") == golden("shipping-case", 0)
     expect run_command("case --base front").stdout.contains("Base: panel 5 front\n")
     expect run_command(each("case", "case --front front", "case --front 6")) == refused(
       "standing on the largest panel would make panel 5 front face the bottom:"
@@ -337,10 +336,7 @@ test "a carton isn't stood on its front by a guess, and a chosen base is obeyed"
 test "a reverse fold bends toward the print, and a hinge that bends both ways tears"
     with scenarios {
   name = each("divided-tray", "mixed-hinge")
-  with_tool(() => {
-    expect run_command("", input: carton_text(name))
-      == CommandResult { exit_code: 1, stdout: file_text(reports, "{name}.out") }
-  })
+  expect_golden(name, 1)
 }
 
 test "a reverse fold on the outline is refused" with scenarios {
@@ -353,10 +349,7 @@ test "a reverse fold on the outline is refused" with scenarios {
 }
 
 test "a view shows the header behind it, and says if that faces away" with scenarios {
-  with_tool(() => {
-    expect run_command("", input: carton_text("unnamed-tier"))
-      == CommandResult { exit_code: 1, stdout: file_text(reports, "unnamed-tier.out") }
-  })
+  expect_golden("unnamed-tier", 1)
 }
 
 test "with steps, a side is all of the body's surface that faces that way" with scenarios {
@@ -366,10 +359,7 @@ test "with steps, a side is all of the body's surface that faces that way" with 
     ("three-tiers", "--front 3", 0),
     ("trough", "", 1),
   )
-  with_tool(() => {
-    expect run_command(arguments, input: carton_text(name))
-      == CommandResult { exit_code, stdout: file_text(reports, "{name}.out") }
-  })
+  expect_golden(name, exit_code, arguments)
 }
 
 test "wording is shown under Panels, and is no part of a name" with scenarios {
@@ -382,18 +372,12 @@ test "wording is shown under Panels, and is no part of a name" with scenarios {
     ("inch-marks", "", 0),
     ("priced-tray", "", 0),
   )
-  with_tool(() => {
-    expect run_command(arguments, input: carton_text(name))
-      == CommandResult { exit_code, stdout: file_text(reports, "{name}.out") }
-  })
+  expect_golden(name, exit_code, arguments)
 }
 
 test "inch marks hide no fold, arrow or window" with scenarios {
   (name, exit_code) = each(("sized-tray", 0), ("sized-header", 1))
-  with_tool(() => {
-    expect run_command("", input: carton_text(name))
-      == CommandResult { exit_code, stdout: file_text(reports, "{name}.out") }
-  })
+  expect_golden(name, exit_code)
 }
 
 test "a forgotten quote that would hide a fold is refused" with scenarios {
@@ -418,18 +402,13 @@ test "a forgotten quote that would hide a fold is refused" with scenarios {
 
 test "gluetab and tabs are reported if they land on nothing, and tablets isn't a tab"
     with scenarios {
-  with_tool(() => {
-    expect run_command("--base 4", input: carton_text("glued-flaps"))
-      == CommandResult { exit_code: 1, stdout: file_text(reports, "glued-flaps.out") }
-  })
+  expect_golden("glued-flaps", 1, "--base 4")
 }
 
 test "a panel can't be chosen by its wording" with scenarios {
   with_tool(() => {
-    expect run_command(
-      each("--base header", "--front header"),
-      input: carton_text("quoted-keywords"),
-    ) == refused(`no panel is called "header"`)
+    expect run_command(each("--base header", "--front header"), input: sample("quoted-keywords"))
+      == refused(`no panel is called "header"`)
   })
 }
 
