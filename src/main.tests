@@ -405,6 +405,38 @@ test "gluetab and tabs are reported if they land on nothing, and tablets isn't a
   expect_golden("glued-flaps", 1, "--base 4")
 }
 
+test "a card with no walls is flat, and its window is a hole in both of its sides" with scenarios {
+  expect_golden("flat-card", 1)
+}
+
+test "a collision is listed first, and then the holes and the labels" with scenarios {
+  expect_golden("crossed-post", 1)
+}
+
+test "a slit is lettered where an edge ends in it" with scenarios { expect_golden("slit-base", 0) }
+
+test "base wins over an earlier bottom" with scenarios { expect_golden("bottom-and-base", 0) }
+
+test "spaced-out dots and other arrows are printed in the usual way" with scenarios {
+  expect_golden("spaced-dots", 1)
+}
+
+test "after Z comes AA, and the flat pattern widens for it" with scenarios {
+  expect_golden("many-seams", 0)
+}
+
+test "a name that two panels have is refused, and so is a front that's the lid" with scenarios {
+  box = sample("bottom-and-base")
+  with_tool(() => {
+    expect run_command(
+      "--base end",
+      input: box.replace(" ^ :  front ^  : ^ ", "end:  front ^  :end"),
+    ) == refused(`several panels are called "end": choose from 3, 5`)
+    expect run_command("--front bottom", input: box)
+      == refused(`the front has to be a wall, and "bottom" doesn't fold into one`)
+  })
+}
+
 test "a panel can't be chosen by its wording" with scenarios {
   with_tool(() => {
     expect run_command(each("--base header", "--front header"), input: sample("quoted-keywords"))

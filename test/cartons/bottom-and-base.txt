@@ -1,0 +1,9 @@
+                +-----------+
+                |  bottom   |
++-----------+---+...........+---+
+|           :   :           :   |
+|  back ^   : ^ :  front ^  : ^ |
+|           :   :           :   |
++-----------+---+...........+---+
+                |   base    |
+                +-----------+

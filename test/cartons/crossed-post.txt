@@ -1,0 +1,6 @@
+open: front, back
++-----------+---+---+-----------+
+|  floor    : ^ :   :  post <   |
+|           :   :   :           |
+|           :   :   :           |
++-----------+---+---+-----------+

@@ -1,0 +1,10 @@
+open: left, right
++---+---+---+---+---+---+---+---+---+---+---+---+---+---+
+|   |   |   |   |   |   |   |   |   |   |   |   |   |   |
++...+...+...+...+...+...+...+...+...+...+...+...+...+...+
+|                        front ^                        |
++.......................................................+
+|                          base                         |
++.......................................................+
+|                         back v                        |
++-------------------------------------------------------+

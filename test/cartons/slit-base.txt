@@ -1,0 +1,8 @@
+open: front, back, left, top
++-----------+---+-------+---+
+|  base     :   :       :   |
+|   +       :   :       :   |
+|   |       :   :       :   |
+|   +       :   :       :   |
+|           :   :       :   |
++-----------+---+-------+---+
