@@ -447,7 +447,7 @@ fn Drawing.read_writings(edit self, row: [Char], written: [Char], line: Int) {
       :arrow(heading)
     } else if row[start] == mask {
       at += 1 + (written[at..].find(quote) else panic("only a pair of quotes is masked"))
-      :wording(text_of(written[start..at]))
+      :wording(Text.from_chars(written[start..at]))
     } else {
       while at < row.size and is_in_a_word(row[at]) { at += 1 }
       @read_word(row[start..at], position)
@@ -463,7 +463,7 @@ fn is_in_a_word(c: Char) -> Bool { c != ' ' and c != mask and arrow_sign(c) is n
 
 // A line or an arrow that passed for a name would go unchecked, so a doubtful word is refused.
 fn Drawing.read_word(self, chars: [Char], position: Position) -> Mark {
-  word = text_of(chars)
+  word = Text.from_chars(chars)
   if chars.all(c => c is 'v' | 'V') { return :arrow(:down) }
   if chars.all(c => c is '-' | '.')
       or ["+", "|", ":", "~", "--", ".."].any(stroke => word.contains(stroke)) {
@@ -510,10 +510,4 @@ fn is_drawing_sign(c: Char) -> Bool {
 
 fn is_stroke(c: Char) -> Bool {
   c is '.' | '·' | '…' or unicode.category(c) is :dash_punctuation | :connector_punctuation
-}
-
-pub fn text_of(row: [Char]) -> Text {
-  var text = ""
-  for c in row { text.push_char(c) }
-  text
 }

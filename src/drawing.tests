@@ -132,7 +132,8 @@ test "a measurement can't be written in a line" {
 
 test "only signs that a product's name could have are taken for writing" {
   alone = symbols().filter(c => has_a_name("+---+\n| {c}"))
-  expect text_of(alone.filter(c => unicode.category(c) != :currency_symbol)) == "#%&?@©®°×№™"
+  expect Text.from_chars(alone.filter(c => unicode.category(c) != :currency_symbol))
+    == "#%&?@©®°×№™"
 
   // Against a word, punctuation is part of it. Arrows, bars and boxes are symbols.
   joined =
@@ -153,9 +154,9 @@ test "a name may have any letter, alone or in a word, but one that looks like an
     .filter(c => unicode.is_letter(c) and unicode.char_width(c) == 1)
   (before, after) = each(("", ""), ("a", ""), ("", "a"), ("1", "a"))
   refused = letters.filter(c => refusal("+---+\n {before}{c}{after}") is not none)
-  expect text_of(letters.filter(c => is_sign_letter(c) and not refused.has(c)))
+  expect Text.from_chars(letters.filter(c => is_sign_letter(c) and not refused.has(c)))
     == "ʹ\u{02ba}ʻʼʽʾʿˀˁˈˉˊ\u{02cb}ˌˍˎˏːˑˬ\u{02ee}\u{374}\u{640}ⸯꜗꜘꜙꜚꜝꜞꜟꧏｰﾞﾟ"
-  expect text_of(refused) == "ˆˇꜛꜜꞈ"
+  expect Text.from_chars(refused) == "ˆˇꜛꜜꞈ"
   for c in refused {
     expect refusal("+---+\n {before}{c}{after}") == mistake_at(:unknown_sign, 2, 2)
     expect marks("+---+\n \"{c}\"") == [:wording("\"{c}\"")]

@@ -648,7 +648,7 @@ test "every character that's one column wide is shown just as it was written" {
     .filled_by(0x20000, code => Char.of(u32(code)))
     .filter_map(c => c)
     .filter(c => unicode.char_width(c) == 1 and not c.is_unsafe_to_print() and c != '"')
-  wordings = chars.chunks(397).map(chunk => "\"{drawing.text_of(chunk)}\"")
+  wordings = chars.chunks(397).map(chunk => "\"{Text.from_chars(chunk)}\"")
   (cut, blank) = ("+{"-".repeat(399)}+\n", "|{" ".repeat(399)}|\n")
   rows = wordings.map(wording => "|{wording}{" ".repeat(399 - wording.char_count())}|\n")
   expect examine(cut + rows.join(blank) + cut, Choice {}).text

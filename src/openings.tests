@@ -334,7 +334,7 @@ test "so does one that's as long as two narrow panels, from fold to fold" {
 fn turned(text: Str) -> Text {
   width = text.lines().map(row => row.size).max() else panic("it has a row")
   rows =
-    text.lines().reversed().map(row => drawing.text_of(row.pad_end(width).char_list().reversed()))
+    text.lines().reversed().map(row => Text.from_chars(row.pad_end(width).char_list().reversed()))
   rows.join("\n").replace("nepo", "open").replace("bat", "tab")
 }
 

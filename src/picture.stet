@@ -1,6 +1,6 @@
 // Draws lines and captions in characters, in the same style as the input.
 import unicode
-import ./drawing { Line, text_of }
+import ./drawing { Line }
 import ./flat { Heading, Rectangle, Spot }
 
 pub type Picture {
@@ -195,5 +195,5 @@ fn Picture.is_blank(self, top: Int, left: Int, height: Int, width: Int) -> Bool 
 pub fn Picture.lines(self) -> List<Text> {
   margin =
     @rows.filter_map(row => row.find_where(c => c != ' ')).min() else panic("a picture has a line")
-  @rows.map(row => copy text_of(row[margin..]).trim_end())
+  @rows.map(row => copy Text.from_chars(row[margin..]).trim_end())
 }
