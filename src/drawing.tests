@@ -1,3 +1,5 @@
+import ./helpers { all_chars }
+
 fn marks(text: Str) -> List<Mark> { parse(text).writings.map(writing => writing.mark) }
 
 fn mistake_at(mistake: Mistake, line: Int, column: Int) -> BadDrawing {
@@ -107,12 +109,7 @@ test "what can't be placed on the grid is refused" {
 }
 
 // Each punctuation mark and symbol that Unicode has.
-fn symbols() -> List<Char> {
-  List
-    .filled_by(0x20000, code => Char.of(u32(code)))
-    .filter_map(c => c)
-    .filter(c => unicode.is_punctuation_or_symbol(c))
-}
+fn symbols() -> List<Char> { all_chars().filter(c => unicode.is_punctuation_or_symbol(c)) }
 
 fn has_a_name(text: Str) -> Bool {
   refusal(text) is none and marks(text).any(mark => mark is :word(_))
@@ -148,10 +145,7 @@ fn is_sign_letter(c: Char) -> Bool {
 }
 
 test "a name may have any letter, alone or in a word, but one that looks like an arrow" {
-  letters = List
-    .filled_by(0x20000, code => Char.of(u32(code)))
-    .filter_map(c => c)
-    .filter(c => unicode.is_letter(c) and unicode.char_width(c) == 1)
+  letters = all_chars().filter(c => unicode.is_letter(c) and unicode.char_width(c) == 1)
   (before, after) = each(("", ""), ("a", ""), ("", "a"), ("1", "a"))
   refused = letters.filter(c => refusal("+---+\n {before}{c}{after}") is not none)
   expect Text.from_chars(letters.filter(c => is_sign_letter(c) and not refused.has(c)))
@@ -216,7 +210,7 @@ test "a quote after a digit still ends wording" {
 }
 
 test "a quote is an inch mark just after a digit of any script, or a fraction" {
-  chars = List.filled_by(0x20000, code => Char.of(u32(code))).filter_map(c => c)
+  chars = all_chars()
   expect chars.filter(c => c != quote and masked([c, quote, quote])[1] == quote) == chars.filter(
     c => unicode.category(c) == :decimal_number
       or (unicode.category(c) == :other_number and unicode.nfkd("{c}").contains("\u{2044}"))

@@ -1,9 +1,8 @@
 // These tests work the other way round from the program. They start from a box whose faults are
 // known, unfold it into a drawing, and expect the program to find just those faults. They share no
 // geometry with it.
-import ./drawing
+import ./helpers { folded }
 import ./labels { Tilt }
-import ./pattern { Pattern }
 import ./seams { find_seams }
 import ./stance { Choice }
 
@@ -94,11 +93,6 @@ fn draw(pieces: [List<Cell>], hinges: [(Int, Int)], writings: [Text], slits: [Ce
   text
 }
 
-fn stand(text: Str, base: Str, front: Text? = none) -> Carton {
-  pattern = Pattern.of(drawing.parse(text))
-  Carton.of(pattern, stance.choose(pattern, Choice { base, front }))
-}
-
 table side_name(out: Vector) -> Str {
   (0, -1, 0) => "front"
   (1, 0, 0)  => "right"
@@ -169,7 +163,7 @@ test "an unfolded box folds up again, with just the faults that it was given" (
 
   writings =
     List.filled_by(faces.size, index => "{face_names[index]} {arrows[index].sign}") + ["tab"]
-  carton = stand(draw(pieces, hinges, writings), face_names[0])
+  carton = folded(draw(pieces, hinges, writings), Choice { base: face_names[0] })
   :folds(faults) = inspect(carton) else panic("a net can't tear")
 
   expect (carton.bounds.length(:right), carton.bounds.length(:back), carton.bounds.length(:top))
@@ -294,7 +288,8 @@ test "a box with windows, slits, several tabs and a chosen front has just its kn
 
   open_line = if open_side is some(side) { "open: {side.name}\n" } else { "" }
   front_name = face_names[faces.find_where(face => face.out == front) else panic("it's a wall")]
-  carton = stand(open_line + draw(pieces, hinges, writings, slits), face_names[0], copy front_name)
+  choice = Choice { base: face_names[0], front: front_name }
+  carton = folded(open_line + draw(pieces, hinges, writings, slits), choice)
   :folds(faults) = inspect(carton) else panic("a net can't tear")
   panels = carton.pattern.panels
 
@@ -351,7 +346,8 @@ test "of the 216 shapes of six squares, 64 fold into a cube" {
   shapes = hexominoes()
   expect shapes.size == 216
   expect shapes.count(shape => {
-    carton = stand(draw(shape.map(cell => List.filled(1, cell)), every_pair, []), "1")
+    carton =
+      folded(draw(shape.map(cell => List.filled(1, cell)), every_pair, []), Choice { base: "1" })
     inspect(carton) is :folds(faults) and faults.uncovered.is_empty()
   }) == 64
 }

@@ -3,6 +3,7 @@ import random
 import unicode
 import server/scenarios { CommandResult, run_command }
 import ./drawing { Position }
+import ./helpers { all_chars }
 import ./sketches { Sketch }
 
 const crate = """
@@ -644,10 +645,8 @@ test "nor in 800 fixed reports, which have plenty of keywords and signs in their
 }
 
 test "every character that's one column wide is shown just as it was written" {
-  chars = List
-    .filled_by(0x20000, code => Char.of(u32(code)))
-    .filter_map(c => c)
-    .filter(c => unicode.char_width(c) == 1 and not c.is_unsafe_to_print() and c != '"')
+  chars =
+    all_chars().filter(c => unicode.char_width(c) == 1 and not c.is_unsafe_to_print() and c != '"')
   wordings = chars.chunks(397).map(chunk => "\"{Text.from_chars(chunk)}\"")
   (cut, blank) = ("+{"-".repeat(399)}+\n", "|{" ".repeat(399)}|\n")
   rows = wordings.map(wording => "|{wording}{" ".repeat(399 - wording.char_count())}|\n")

@@ -1,8 +1,6 @@
 import random
-import ./carton { Carton }
-import ./drawing
 import ./helpers { folded }
-import ./sides { Area, uncovered_areas }
+import ./sides { uncovered_areas }
 import ./sketches { Cell, Edge, Sketch, beside, edge_of, steps }
 import ./space { Side }
 import ./stance { Choice }
@@ -274,11 +272,6 @@ test "an opening follows a dotted line first, and then the longest border" {
   expect guides.map(guide => guide.pose.facing()) == [:left, :bottom, :front]
 }
 
-fn holes_on(text: Str, base: Str) -> List<Area> {
-  pattern = Pattern.of(drawing.parse(text))
-  uncovered_areas(Carton.of(pattern, stance.choose(pattern, Choice { base })))
-}
-
 // For some of the strip's length, the window takes all of its breadth but a square at each side.
 fn strip(
   panel_at: [Int],
@@ -307,6 +300,12 @@ fn strip(
   Sketch { is_dotted, cards: [], openings: [], writings }.text()
 }
 
+fn expect_same_holes(windowed_strip: Str, whole_strip: Str) {
+  choice = Choice { base: "1" }
+  expect uncovered_areas(folded(windowed_strip, choice))
+    == uncovered_areas(folded(whole_strip, choice))
+}
+
 type Length = Int where 1 <= it <= 5
 type Breadth = Int where 4 <= it <= 8
 
@@ -320,14 +319,15 @@ test "cutting a marked window through any folds leaves the same squares uncovere
   panel_at = List.filled_by(6, panel => List.filled(lengths[panel], panel)).flat_map(run => run)
   start = 1 + Int(picks.0) % (panel_at.size - 3)
   end = start + 2 + Int(picks.1) % (panel_at.size - 2 - start)
-  expect holes_on(strip(panel_at, breadth, is_upright, start, end), "1")
-    == holes_on(strip(panel_at, breadth, is_upright, 0, 0), "1")
+  expect_same_holes(
+    strip(panel_at, breadth, is_upright, start, end),
+    strip(panel_at, breadth, is_upright, 0, 0),
+  )
 }
 
 test "so does one that's as long as two narrow panels, from fold to fold" {
   panel_at = [0, 0, 0, 0, 1, 2, 3, 4, 4, 4, 5]
-  expect holes_on(strip(panel_at, 4, false, 4, 6), "1")
-    == holes_on(strip(panel_at, 4, false, 0, 0), "1")
+  expect_same_holes(strip(panel_at, 4, false, 4, 6), strip(panel_at, 4, false, 0, 0))
 }
 
 // The drawing, with its sheet turned upside down.
@@ -339,7 +339,7 @@ fn turned(text: Str) -> Text {
 }
 
 fn hole_sizes(text: Str) -> List<Int> {
-  holes_on(text, "Z").map(area => area.squares.size).sorted()
+  uncovered_areas(folded(text, Choice { base: "Z" })).map(area => area.squares.size).sorted()
 }
 
 // The opening hangs from two panels, by a square of dotted line each.

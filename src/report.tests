@@ -1,6 +1,6 @@
 // These tests compare whole sections of the report with a plain model's, on random cartons.
 import random
-import ./drawing
+import ./helpers { folded }
 import ./inspection { inspect }
 import ./sketches {
   Cell, Edge, Pane, Sketch, Tile, Vector, beside, dot, edge_of, groups, plus, signs, steps, times,
@@ -70,9 +70,7 @@ fn Trial.of(
 
   open_side = outlooks.get(rng.below(12)).map(side => copy side.0)
   text = sketch.text() + if open_side is some(name) { "open: {name}\n" } else { "" }
-  pattern = Pattern.of(drawing.parse(text))
-  choice = Choice { base: "{base + 1}", front: front.map(id => "{id + 1}") }
-  carton = Carton.of(pattern, stance.choose(pattern, choice))
+  carton = folded(text, Choice { base: "{base + 1}", front: front.map(id => "{id + 1}") })
   Trial {
     sketch,
     tiles,
