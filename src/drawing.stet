@@ -1,11 +1,9 @@
 // Reads the text of a drawing into lines, words, wording and arrows on a grid of squares.
 import unicode
 import ./flat { Heading, Spot }
+import ./grid { columns_per_square, first_corner, rows_per_square, spot_at }
+import ./mistakes { BadDrawing, Position }
 import ./space { Bend, Side }
-
-// Terminal characters are about twice as tall as they're wide, so this looks square.
-pub const columns_per_square = 4
-pub const rows_per_square = 2
 
 const open_keyword = "open:"
 const quote: Char = '"'
@@ -18,13 +16,6 @@ pub type Line = cut | fold(Bend)
 // Wording is what's printed on a label, just as it was written, with its quotes.
 pub type Mark = word(Text) | arrow(Heading) | wording(Text)
 
-// A place in the file, counted from 1 as an editor does.
-pub data Position { line: Int, column: Int }
-
-Position is Shown {
-  fn text(self) -> Text { "line {@line}, column {@column}" }
-}
-
 pub data Writing { mark: Mark, square: Spot, position: Position }
 
 pub data Drawing {
@@ -33,22 +24,6 @@ pub data Drawing {
   writings: List<Writing>,
   open_sides: List<Side>,  // Those that an `open:` line marks as intended openings.
 }
-
-pub table Mistake  | message: Str {
-  no_pattern       | "there's no pattern here: draw its corners with +"
-  odd_width        | "this character isn't one column wide: use spaces, and not tabs"
-  off_grid         | "this isn't on the grid: corners are 4 columns and 2 lines apart"
-  unknown_sign     | "this isn't a line, an arrow or a name: draw with + - | . : ~ and ^ > v <"
-  hidden_line      | "this is in quotes, but carries on a line: add a quote, or move the wording"
-  unknown_side     | "expected a side: front, right, back, left, top or bottom"
-  outline_gap      | "this line has no card on either side: is there a gap in the outline?"
-  fold_on_outline  | "this fold has card on one side only: is there a gap in the outline?"
-  fold_stops_short | "this fold has the same panel on both sides: it has to run from cut to cut"
-  stray_writing    | "this is outside the pattern: begin a comment's line with #"
-  no_panels        | "there's no panel here: a panel has a fold, a name or an arrow"
-}
-
-pub data BadDrawing { mistake: Mistake, position: Position }
 
 pub fn Drawing.position_of(self, spot: Spot) -> Position {
   Position {
@@ -105,7 +80,6 @@ spec fn is_joined_upright(rows: [List<Char>], origin: Position, spot: Spot) -> B
     and (above == '+' or below == '+' or above == rows[index][at] or below == rows[index][at])
 }
 
-// The first corner in the text sets the grid.
 pub fn parse(text: Str) -> Drawing {
   // There's a fold just where dots were drawn, a reverse fold just where ~ was, and a cut just
   // where a solid line was, other than in wording.
@@ -288,24 +262,6 @@ pub proof fn wording_is_hidden(one: [Char], other: [Char]) {
   claim masked(one) == masked(other)
 }
 
-fn first_corner(rows: [List<Char>]) -> Position {
-  for index, row in rows {
-    if row.find('+') is some(at) { return Position { line: index + 1, column: at + 1 } }
-  }
-
-  fail BadDrawing { mistake: :no_pattern, position: Position { line: 1, column: 1 } }
-}
-
-// The corner, edge or square that a character is drawn on.
-fn Drawing.spot_at(self, position: Position) -> Spot {
-  columns = position.column - @origin.column
-  between_corners = if columns % columns_per_square == 0 { 0 } else { 1 }
-  Spot {
-    x: 2 * columns.floor_div(columns_per_square) + between_corners,
-    y: position.line - @origin.line,
-  }
-}
-
 table level_line(stroke: [Char]) -> Line? {
   ['-', '-', '-'] => :cut
   ['.', '.', '.'] or [' ', '.', ' '] or ['.', ' ', '.'] => :fold(:away)
@@ -350,7 +306,7 @@ fn Drawing.check_wording(self, rows: [List<Char>], written: [List<Char>]) {
       if c != mask { continue }
 
       position = Position { line: index + 1, column: at + 1 }
-      spot = @spot_at(position)
+      spot = spot_at(@origin, position)
       sign = written[index][at]
       if spot.x % 2 != 0 or spot.y % 2 == 0 or upright_line(sign) is none { continue }
 
@@ -396,7 +352,7 @@ fn Drawing.take_lines(edit self, edit row: List<Char>, line: Int) {
             }
     }
 
-    spot = @spot_at(Position { line, column: at + 1 })
+    spot = spot_at(@origin, Position { line, column: at + 1 })
     if spot.x % 2 != 0 { continue }
 
     if spot.y % 2 != 0 {
@@ -414,7 +370,7 @@ fn Drawing.take_lines(edit self, edit row: List<Char>, line: Int) {
 fn Drawing.take_corners(self, edit row: List<Char>, line: Int) {
   for at in 0..row.size {
     position = Position { line, column: at + 1 }
-    spot = @spot_at(position)
+    spot = spot_at(@origin, position)
     is_corner = spot.x % 2 == 0 and spot.y % 2 == 0
     if not is_corner or not Heading.all.any(heading => @lines.has(spot.step(heading))) { continue }
 
@@ -454,7 +410,7 @@ fn Drawing.read_writings(edit self, row: [Char], written: [Char], line: Int) {
     }
 
     // Writing on the grid belongs to the square after it, since no line runs through writing.
-    spot = @spot_at(position)
+    spot = spot_at(@origin, position)
     @writings.push(Writing { mark, square: Spot { x: spot.x | 1, y: spot.y | 1 }, position })
   }
 }
@@ -487,7 +443,7 @@ fn is_name(word: [Char]) -> Bool {
 // Such as "-2-" anywhere, or "-12" where a line would run from one corner to the next.
 fn Drawing.is_in_a_line(self, word: [Char], position: Position) -> Bool {
   strokes = [word[0], word[word.size - 1]].count(c => is_stroke(c))
-  before = @spot_at(Position { ..position, column: position.column - 1 })
+  before = spot_at(@origin, Position { ..position, column: position.column - 1 })
   follows_corner = before.x % 2 == 0 and before.y % 2 == 0
   strokes == 2 or (strokes == 1 and follows_corner and word.size == columns_per_square - 1)
 }

@@ -1,4 +1,5 @@
 import ./helpers { all_chars }
+import ./mistakes { Mistake }
 
 fn marks(text: Str) -> List<Mark> { parse(text).writings.map(writing => writing.mark) }
 

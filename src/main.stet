@@ -3,8 +3,9 @@ import cli
 import io
 import system
 import ./carton { Carton }
-import ./drawing { BadDrawing }
+import ./drawing
 import ./inspection
+import ./mistakes { BadDrawing }
 import ./pattern { Pattern }
 import ./report { Report }
 import ./stance { BadChoice, Choice }

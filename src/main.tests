@@ -2,8 +2,8 @@
 import random
 import unicode
 import server/scenarios { CommandResult, run_command }
-import ./drawing { Position }
 import ./helpers { all_chars }
+import ./mistakes { Position }
 import ./sketches { Sketch }
 
 const crate = """

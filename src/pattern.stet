@@ -1,9 +1,10 @@
 // Finds the panels in a drawing.
 import unicode
-import ./drawing { BadDrawing, Drawing, Line, Mistake, Writing }
+import ./drawing { Drawing, Line, Writing }
 import ./flat {
   Heading, Rectangle, Spot, are_apart, connected, hangs_together, has_no_repeats, is_fenced,
 }
+import ./mistakes { BadDrawing, Mistake }
 import ./space { Pose }
 
 // A panel's index in its pattern. Users see it counted from 1.

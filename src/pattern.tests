@@ -1,4 +1,5 @@
-import ./drawing { Position, parse }
+import ./drawing { parse }
+import ./mistakes { Position }
 
 fn refusal(text: Str) -> (Mistake, Int, Int)? {
   _ = Pattern.of(parse(text)) catch BadDrawing { mistake, position: Position { line, column } } {
