@@ -3,9 +3,9 @@ import unicode
 import ./flat { Heading, Spot }
 import ./grid { columns_per_square, first_corner, rows_per_square, spot_at }
 import ./mistakes { BadDrawing, Position }
+import ./page { are_marked_open, lines_of, read_page }
 import ./space { Bend, Side }
 
-const open_keyword = "open:"
 const quote: Char = '"'
 
 // Stands in for each character of wording. It isn't one column wide, so no drawing has it.
@@ -128,76 +128,6 @@ pub fn parse(text: Str) -> Drawing {
   }
 
   drawing
-}
-
-fn lines_of(text: Str) -> List<Str> { text.trim_prefix("\u{feff}").lines() }
-
-// Whether a side's name is one of the words after the line's keyword.
-spec fn names_side(line: Str, side: Side) -> Bool {
-  start = line.size - line.trim_start().size + open_keyword.size
-  start <= line.size
-    and line.bytes[start..].lower_ascii().replace(",", " ").word_list().has(side.name.bytes)
-}
-
-// Whether these are just the sides that the `open:` lines name.
-spec fn are_marked_open(lines: [Str], sides: [Side]) -> Bool {
-  every side: Side {
-    sides.has(side) == any written in lines {
-      line = written.replace("\u{a0}", " ")
-      not line.trim_start().starts_with("#")
-        and line.trim_start().lower_ascii().starts_with(open_keyword)
-        and names_side(line, side)
-    }
-  }
-}
-
-// A comment or an `open:` line leaves an empty row.
-data Page { rows: List<List<Char>>, open_sides: List<Side> }
-
-fn read_page(text: Str) -> Page {
-  claim if succeeds { are_marked_open(lines_of(text), result.open_sides) }
-
-  var rows = List<List<Char>>(), open_sides = List<Side>()
-  lines = lines_of(text)
-  for index, written in lines {
-    invariant are_marked_open(lines[..index], open_sides)
-
-    line = written.replace("\u{a0}", " ")
-    if line.trim_start().starts_with("#") {
-      rows.push([])
-    } else if line.trim_start().lower_ascii().starts_with(open_keyword) {
-      open_sides.extend(read_sides(line, index + 1))
-      rows.push([])
-    } else {
-      // Wording keeps its no-break spaces, but any at the end of the line go as plain ones do.
-      var row = written.char_list()
-      row.truncate(line.trim_end().char_count())
-      check_widths(row, index + 1)
-      rows.push(row)
-    }
-  }
-
-  Page { rows, open_sides }
-}
-
-// Reads a line such as "open: top, front".
-fn read_sides(text: Str, line: Int) -> List<Side> {
-  claim if succeeds {
-    every side: Side { result.has(side) == names_side(text, side) }
-  }
-
-  start = text.size - text.trim_start().size + open_keyword.size
-  bad = BadDrawing { mistake: :unknown_side, position: Position { line, column: start + 1 } }
-  names = text[start..].lower_ascii().replace(",", " ")
-  if names.is_blank() { fail bad }
-  names.words().list().map(name => Side.from_name(name) else fail bad)
-}
-
-fn check_widths(row: [Char], line: Int) {
-  if row.find_where(c => c.is_unsafe_to_print() or c == '\t' or unicode.char_width(c) != 1)
-      is some(at) {
-    fail BadDrawing { mistake: :odd_width, position: Position { line, column: at + 1 } }
-  }
 }
 
 fn is_digit_or_fraction(c: Char) -> Bool { unicode.is_digit(c) or c is '¼'..='¾' | '⅐'..='⅟' | '↉' }

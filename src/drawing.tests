@@ -1,16 +1,4 @@
-import ./helpers { all_chars }
-import ./mistakes { Mistake }
-
-fn marks(text: Str) -> List<Mark> { parse(text).writings.map(writing => writing.mark) }
-
-fn mistake_at(mistake: Mistake, line: Int, column: Int) -> BadDrawing {
-  BadDrawing { mistake, position: Position { line, column } }
-}
-
-fn refusal(text: Str) -> BadDrawing? {
-  _ = parse(text) catch e { return e }
-  none
-}
+import ./helpers { all_chars, marks, mistake_at, refusal }
 
 test "solid lines are cuts and dotted lines are folds" {
   drawing = parse("# a comment\n  +---+\n  |   :\n  +...+\n")
@@ -74,26 +62,6 @@ test "each way of writing an arrow is read" {
 
 test "writing on the grid belongs to the square after it" {
   expect parse("    +---+\n\na").writings[0].square == Spot { x: -1, y: 3 }
-}
-
-test "a file from Windows reads the same" {
-  expect parse("\u{feff}+---+\r\n| a |\r\n") == parse("+---+\n| a |\n")
-}
-
-test "a line of its own marks whole sides as open" {
-  expect parse("Open: top, Front\n+---+\n  open: left").open_sides == [:top, :front, :left]
-  expect refusal("+---+\nopen: lid") == mistake_at(:unknown_side, 2, 6)
-  expect refusal("+---+\nopen:") == mistake_at(:unknown_side, 2, 6)
-}
-
-test "a no-break space at the end of a line is dropped, as a plain one is" {
-  space = each(" ", "\u{a0}")
-  expect refusal("+---+ .{space}") == mistake_at(:off_grid, 1, 7)
-  expect parse("+---+\t{space}") == parse("+---+")
-}
-
-test "a column counts a no-break space as one" {
-  expect refusal("+---+\n\u{a0}\u{a0}open: lid") == mistake_at(:unknown_side, 2, 8)
 }
 
 test "what can't be placed on the grid is refused" {
@@ -259,14 +227,4 @@ test "a full stop after wording doesn't pass for a spaced-out fold" {
 test "like a word, wording can't cover a corner that a line runs into" {
   expect refusal("+---+\n    |\n  {each("abcde", `"abc"`, `"a b"`, `"a+b"`)}")
     == mistake_at(:off_grid, 3, 5)
-}
-
-test "wording has to be one column wide too" {
-  expect refusal("+---+\n \"{each("\t", "箱", "\u{301}", "\u{1b}", "\0")}\"")
-    == mistake_at(:odd_width, 2, 3)
-}
-
-test "quotes in a comment aren't wording, and a # in wording isn't a comment" {
-  expect marks("+---+\n# \"a\"\n\"#1\"\n\"open: top\"")
-    == [:wording(`"#1"`), :wording(`"open: top"`)]
 }

@@ -1,6 +1,7 @@
 // What the other tests share.
 import ./carton { Carton }
-import ./drawing
+import ./drawing { Mark }
+import ./mistakes { BadDrawing, Mistake, Position }
 import ./pattern { Pattern }
 import ./stance { Choice }
 
@@ -12,4 +13,15 @@ pub fn folded(text: Str, choice: Choice = Choice {}) -> Carton {
 // Every character below U+20000. Those above it are mostly ideographs, which are two columns wide.
 pub fn all_chars() -> List<Char> {
   List.filled_by(0x20000, code => Char.of(u32(code))).filter_map(c => c)
+}
+
+pub fn marks(text: Str) -> List<Mark> { drawing.parse(text).writings.map(writing => writing.mark) }
+
+pub fn mistake_at(mistake: Mistake, line: Int, column: Int) -> BadDrawing {
+  BadDrawing { mistake, position: Position { line, column } }
+}
+
+pub fn refusal(text: Str) -> BadDrawing? {
+  _ = drawing.parse(text) catch e { return e }
+  none
 }
