@@ -5,11 +5,7 @@ import ./grid { columns_per_square, first_corner, rows_per_square, spot_at }
 import ./mistakes { BadDrawing, Position }
 import ./page { are_marked_open, lines_of, read_page }
 import ./space { Bend, Side }
-
-const quote: Char = '"'
-
-// Stands in for each character of wording. It isn't one column wide, so no drawing has it.
-const mask: Char = '\0'
+import ./wording { Glyph, Row, quote }
 
 pub type Line = cut | fold(Bend)
 
@@ -33,15 +29,14 @@ pub fn Drawing.position_of(self, spot: Spot) -> Position {
 }
 
 // The line that a row of the file shows at a spot. The spot's middle is `at` characters along it.
-spec fn line_in_row(row: [Char], at: Int, spot: Spot) -> Line? {
-  if spot.x % 2 == 0 and spot.y % 2 != 0 and 0 <= at < row.size {
-    if row[at] == '|' { return :cut }
-    if row[at] == ':' { return :fold(:away) }
-    if row[at] == '~' { return :fold(:toward) }
+spec fn line_in_row(row: [Glyph], at: Int, spot: Spot) -> Line? {
+  if spot.x % 2 == 0 and spot.y % 2 != 0 and row.get(at) is some(:sign(sign)) {
+    return upright_drawn_as(sign)
   }
 
   if spot.x % 2 != 0 and spot.y % 2 == 0 and 2 <= at < row.size - 1 {
-    (left, middle, right) = (row[at - 1], row[at], row[at + 1])
+    (:sign(left), :sign(middle), :sign(right)) =
+      (row[at - 1], row[at], row[at + 1]) else return none
     if left == '-' and middle == '-' and right == '-' { return :cut }
     if left == '.' and (middle == '.' or middle == ' ') and right == '.' { return :fold(:away) }
     if left == ' ' and middle == '.' and right == ' ' { return :fold(:away) }
@@ -51,8 +46,15 @@ spec fn line_in_row(row: [Char], at: Int, spot: Spot) -> Line? {
   none
 }
 
-// The line that's drawn at a spot, on a grid with a corner at `origin`.
-spec fn line_drawn(rows: [List<Char>], origin: Position, spot: Spot) -> Line? {
+spec fn upright_drawn_as(c: Char) -> Line? {
+  if c == '|' { return :cut }
+  if c == ':' { return :fold(:away) }
+  if c == '~' { return :fold(:toward) }
+  none
+}
+
+// The line that's drawn at a spot outside wording, on a grid with a corner at `origin`.
+spec fn line_drawn(rows: [Row], origin: Position, spot: Spot) -> Line? {
   index = origin.line - 1 + spot.y
   if 0 <= index < rows.size {
     line_in_row(rows[index], origin.column - 1 + 2 * spot.x, spot)
@@ -61,23 +63,20 @@ spec fn line_drawn(rows: [List<Char>], origin: Position, spot: Spot) -> Line? {
   }
 }
 
-// The character at a place in the rows, unless it's wording.
-spec fn sign_at(rows: [List<Char>], index: Int, at: Int) -> Char? {
-  if 0 <= index < rows.size and not is_wording(rows[index], at) {
-    rows[index].get(at)
-  } else {
-    none
-  }
+spec fn glyph_at(rows: [Row], index: Int, at: Int) -> Glyph? {
+  if 0 <= index < rows.size { rows[index].get(at) } else { none }
 }
 
-// Whether an upright line is drawn at the spot, in quotes or not, and straight above or below it,
-// outside wording, is a + or the same sign.
-spec fn is_joined_upright(rows: [List<Char>], origin: Position, spot: Spot) -> Bool {
+// The upright line that's drawn at a spot, in quotes or not, if straight above or below it, outside
+// wording, is a + or the same sign.
+spec fn joined_upright(rows: [Row], origin: Position, spot: Spot) -> Line? {
+  if spot.x % 2 != 0 or spot.y % 2 == 0 { return none }
+
   (index, at) = (origin.line - 1 + spot.y, origin.column - 1 + 2 * spot.x)
-  (above, below) = (sign_at(rows, index - 1, at), sign_at(rows, index + 1, at))
-  spot.y % 2 != 0
-    and line_drawn(rows, origin, spot) is not none
-    and (above == '+' or below == '+' or above == rows[index][at] or below == rows[index][at])
+  some(:sign(c) | :wording(c)) = glyph_at(rows, index, at) else return none
+  (above, below) = (glyph_at(rows, index - 1, at), glyph_at(rows, index + 1, at))
+  is_joined = above == :sign('+') or below == :sign('+') or above == :sign(c) or below == :sign(c)
+  if is_joined { upright_drawn_as(c) } else { none }
 }
 
 pub fn parse(text: Str) -> Drawing {
@@ -85,16 +84,15 @@ pub fn parse(text: Str) -> Drawing {
   // where a solid line was, other than in wording.
   claim if succeeds {
     every spot: Spot {
-      result.lines.get(spot)
-        == line_drawn(read_page(text).rows.map(row => masked(row)), result.origin, spot)
+      result.lines.get(spot) == line_drawn(read_page(text).rows, result.origin, spot)
     }
   }
 
   // Quotes never hide an upright line that runs into a +, or that carries on outside wording.
   claim if succeeds {
     every spot: Spot {
-      if is_joined_upright(read_page(text).rows, result.origin, spot) {
-        result.lines.get(spot) == line_drawn(read_page(text).rows, result.origin, spot)
+      if joined_upright(read_page(text).rows, result.origin, spot) is some(line) {
+        result.lines.get(spot) == line
       }
     }
   }
@@ -102,7 +100,7 @@ pub fn parse(text: Str) -> Drawing {
   claim if succeeds { are_marked_open(lines_of(text), result.open_sides) }
 
   page = read_page(text)
-  var rows = page.rows.map(row => masked(row))
+  var rows = take page.rows
   spec drawn = rows
   var drawing = Drawing {
     origin: first_corner(rows),
@@ -111,7 +109,7 @@ pub fn parse(text: Str) -> Drawing {
     open_sides: page.open_sides,
   }
 
-  drawing.check_wording(rows, page.rows)
+  check_for_hidden_lines(rows, drawing.origin)
 
   spec origin = drawing.origin
   for index, edit row in rows {
@@ -124,79 +122,20 @@ pub fn parse(text: Str) -> Drawing {
 
   for index, edit row in rows {
     drawing.take_corners(edit row, index + 1)
-    drawing.read_writings(row, page.rows[index], index + 1)
+    drawing.read_writings(row, index + 1)
   }
 
   drawing
 }
 
-fn is_digit_or_fraction(c: Char) -> Bool { unicode.is_digit(c) or c is '¼'..='¾' | '⅐'..='⅟' | '↉' }
-
-spec fn is_inch_mark(row: [Char], at: Int) -> Bool {
-  0 < at < row.size and row[at] == quote and is_digit_or_fraction(row[at - 1])
-}
-
-// Whether wording carries on after this character. It begins at a quote that's not an inch mark and
-// has another after it, and ends at that one.
-spec fn is_open_after(row: [Char], at: Int) -> Bool {
-  if not (0 <= at < row.size) { return false }
-  if row[at] != quote { return is_open_after(row, at - 1) }
-
-  not is_open_after(row, at - 1) and not is_inch_mark(row, at) and row[at + 1..].has(quote)
-}
-
-// Whether a character is one of a pair of quotes, or between them.
-spec fn is_wording(row: [Char], at: Int) -> Bool {
-  is_open_after(row, at - 1) or is_open_after(row, at)
-}
-
-spec fn shown_at(row: [Char], at: Int) -> Char {
-  if is_wording(row, at) { mask } else if row[at].is_space() { ' ' } else { row[at] }
-}
-
-// The row with its wording masked, and a plain space for each other kind. Blanks wouldn't do for
-// wording, since a dot between two blanks is a fold.
-fn masked(row: [Char]) -> List<Char> {
-  claim result.size == row.size
-  claim every at in 0..row.size { result[at] == shown_at(row, at) }
-
-  // An inch mark never begins wording, whatever follows it.
-  claim every at in 1..row.size {
-    if is_inch_mark(row, at) and result[at - 1] != mask { result[at] == quote }
+fn level_line(stroke: [Glyph]) -> Line? {
+  [:sign(left), :sign(middle), :sign(right)] = stroke else return none
+  match (left, middle, right) {
+    ('-', '-', '-') => :cut
+    ('.', '.', '.') | (' ', '.', ' ') | ('.', ' ', '.') => :fold(:away)
+    ('~', '~', '~') => :fold(:toward)
+    else => none
   }
-
-  var shown = List<Char>(), is_open = false
-  for at, c in row {
-    invariant is_open == is_open_after(row, at - 1)
-
-    was_open = copy is_open
-    if c == quote {
-      follows_number = at > 0 and is_digit_or_fraction(row[at - 1])
-      is_open = not was_open and not follows_number and row[at + 1..].has(quote)
-    }
-
-    shown.push(if was_open or is_open { mask } else if c.is_space() { ' ' } else { c })
-  }
-
-  shown
-}
-
-// Lines, corners, words and arrows are read from the masked row, so other wording can't change
-// them.
-pub proof fn wording_is_hidden(one: [Char], other: [Char]) {
-  require one.size == other.size
-  require every at in 0..one.size {
-    one[at] == other[at] or (is_wording(one, at) and one[at] != quote and other[at] != quote)
-  }
-
-  claim masked(one) == masked(other)
-}
-
-table level_line(stroke: [Char]) -> Line? {
-  ['-', '-', '-'] => :cut
-  ['.', '.', '.'] or [' ', '.', ' '] or ['.', ' ', '.'] => :fold(:away)
-  ['~', '~', '~'] => :fold(:toward)
-  else            => none
 }
 
 table upright_line(stroke: Char) -> Line? {
@@ -206,54 +145,42 @@ table upright_line(stroke: Char) -> Line? {
   else => none
 }
 
-// Whether `rows` are the rows that were written, with their wording masked.
-spec fn are_masked(rows: [List<Char>], written: [List<Char>]) -> Bool {
-  rows.size == written.size and every index in 0..rows.size {
-    rows[index].size == written[index].size
-      and every at in 0..rows[index].size { rows[index][at] == shown_at(written[index], at) }
-  }
-}
-
 // Refuses wording that hides part of an upright line, as it may if a quote was forgotten.
-fn Drawing.check_wording(self, rows: [List<Char>], written: [List<Char>]) {
-  proved require are_masked(rows, written)
+fn check_for_hidden_lines(rows: [Row], origin: Position) {
   claim succeeds == every spot: Spot {
-    if is_joined_upright(written, @origin, spot) {
-      line_drawn(rows, @origin, spot) == line_drawn(written, @origin, spot)
-    }
+    if joined_upright(rows, origin, spot) is some(line) { line_drawn(rows, origin, spot) == line }
   }
 
   for index, row in rows {
-    for at, c in row {
+    for at, glyph in row {
       invariant every spot: Spot {
-        if is_joined_upright(written, @origin, spot)
-            and (@origin.line - 1 + spot.y < index
-              or (@origin.line - 1 + spot.y == index and @origin.column - 1 + 2 * spot.x < at)) {
-          line_drawn(rows, @origin, spot) == line_drawn(written, @origin, spot)
+        if joined_upright(rows, origin, spot) is some(line)
+            and (origin.line - 1 + spot.y < index
+              or (origin.line - 1 + spot.y == index and origin.column - 1 + 2 * spot.x < at)) {
+          line_drawn(rows, origin, spot) == line
         }
       }
 
-      if c != mask { continue }
-
+      :wording(c) = glyph else continue
       position = Position { line: index + 1, column: at + 1 }
-      spot = spot_at(@origin, position)
-      sign = written[index][at]
-      if spot.x % 2 != 0 or spot.y % 2 == 0 or upright_line(sign) is none { continue }
+      spot = spot_at(origin, position)
+      if spot.x % 2 != 0 or spot.y % 2 == 0 or upright_line(c) is none { continue }
 
-      if joins(rows, index - 1, at, sign) or joins(rows, index + 1, at, sign) {
+      if line_runs_into(rows, index - 1, at, c) or line_runs_into(rows, index + 1, at, c) {
         fail BadDrawing { mistake: :hidden_line, position }
       }
     }
   }
 }
 
-// Whether a masked row has a + or the same sign at this place, which may be off the page.
-fn joins(rows: [List<Char>], index: Int, at: Int, sign: Char) -> Bool {
-  rows.get(index) is some(row) and row.get(at) is some(c) and (c == '+' or c == sign)
+// Whether an upright line that's drawn with this stroke would meet a + or more of itself at this
+// place, which may be off the page.
+fn line_runs_into(rows: [Row], index: Int, at: Int, stroke: Char) -> Bool {
+  rows.get(index) is some(row) and row.get(at) is some(:sign(c)) and (c == '+' or c == stroke)
 }
 
 // Records the lines in a row, and blanks them out.
-fn Drawing.take_lines(edit self, edit row: List<Char>, line: Int) {
+fn Drawing.take_lines(edit self, edit row: Row, line: Int) {
   proved require every spot, _ in @lines { @origin.line + spot.y != line }
   claim @origin == old @origin
   claim every spot: Spot {
@@ -286,29 +213,30 @@ fn Drawing.take_lines(edit self, edit row: List<Char>, line: Int) {
     if spot.x % 2 != 0 { continue }
 
     if spot.y % 2 != 0 {
-      @lines[spot] = upright_line(row[at]) else continue
-      row[at] = ' '
+      :sign(stroke) = row[at] else continue
+      @lines[spot] = upright_line(stroke) else continue
+      row[at] = :sign(' ')
     } else {
       end = min(at + columns_per_square, row.size)
       @lines[spot.step(:right)] = level_line(row[at + 1..end]) else continue
-      for stroke in at + 1..end { row[stroke] = ' ' }
+      for stroke in at + 1..end { row[stroke] = :sign(' ') }
     }
   }
 }
 
 // Blanks out the corners that lines run into, where any line character will do.
-fn Drawing.take_corners(self, edit row: List<Char>, line: Int) {
+fn Drawing.take_corners(self, edit row: Row, line: Int) {
   for at in 0..row.size {
     position = Position { line, column: at + 1 }
     spot = spot_at(@origin, position)
     is_corner = spot.x % 2 == 0 and spot.y % 2 == 0
     if not is_corner or not Heading.all.any(heading => @lines.has(spot.step(heading))) { continue }
 
-    if row[at] is not ' ' | '+' | '-' | '.' | '|' | ':' | '~' {
+    if row[at] is not :sign(' ' | '+' | '-' | '.' | '|' | ':' | '~') {
       fail BadDrawing { mistake: :off_grid, position }
     }
 
-    row[at] = ' '
+    row[at] = :sign(' ')
   }
 }
 
@@ -320,23 +248,25 @@ table arrow_sign(sign: Char) -> Heading? {
   else       => none
 }
 
-// Reads what's left of a row once its lines are gone. Wording comes from the row as it was written.
-fn Drawing.read_writings(edit self, row: [Char], written: [Char], line: Int) {
+// Reads what's left of a row once its lines are gone.
+fn Drawing.read_writings(edit self, row: [Glyph], line: Int) {
   var at = 0
   while at < row.size {
     start = at
     at += 1
-    if row[start] == ' ' { continue }
+    if row[start] is :sign(' ') { continue }
 
     position = Position { line, column: start + 1 }
-    mark: Mark = if arrow_sign(row[start]) is some(heading) {
-      :arrow(heading)
-    } else if row[start] == mask {
-      at += 1 + (written[at..].find(quote) else panic("only a pair of quotes is masked"))
-      :wording(Text.from_chars(written[start..at]))
-    } else {
-      while at < row.size and is_in_a_word(row[at]) { at += 1 }
-      @read_word(row[start..at], position)
+    mark: Mark = match row[start] {
+      :wording(_) => {
+        at += 1 + (row[at..].find(:wording(quote)) else panic("wording ends with a quote"))
+        :wording(Text.from_chars(chars_of(row[start..at])))
+      }
+      :sign(c) if arrow_sign(c) is some(heading) => :arrow(heading)
+      :sign(_) => {
+        while at < row.size and is_in_a_word(row[at]) { at += 1 }
+        @read_word(chars_of(row[start..at]), position)
+      }
     }
 
     // Writing on the grid belongs to the square after it, since no line runs through writing.
@@ -345,7 +275,9 @@ fn Drawing.read_writings(edit self, row: [Char], written: [Char], line: Int) {
   }
 }
 
-fn is_in_a_word(c: Char) -> Bool { c != ' ' and c != mask and arrow_sign(c) is none }
+fn chars_of(glyphs: [Glyph]) -> List<Char> { glyphs.map(glyph => glyph.char()) }
+
+fn is_in_a_word(glyph: Glyph) -> Bool { glyph is :sign(c) and c != ' ' and arrow_sign(c) is none }
 
 // A line or an arrow that passed for a name would go unchecked, so a doubtful word is refused.
 fn Drawing.read_word(self, chars: [Char], position: Position) -> Mark {

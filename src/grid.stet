@@ -1,15 +1,16 @@
 // Lays a grid of squares over the characters of a drawing.
 import ./flat { Spot }
 import ./mistakes { BadDrawing, Position }
+import ./wording { Row }
 
 // Terminal characters are about twice as tall as they're wide, so this looks square.
 pub const columns_per_square = 4
 pub const rows_per_square = 2
 
 // The grid's origin, which is where the spot (0, 0) is in the file.
-pub fn first_corner(rows: [List<Char>]) -> Position {
+pub fn first_corner(rows: [Row]) -> Position {
   for index, row in rows {
-    if row.find('+') is some(at) { return Position { line: index + 1, column: at + 1 } }
+    if row.find(:sign('+')) is some(at) { return Position { line: index + 1, column: at + 1 } }
   }
 
   fail BadDrawing { mistake: :no_pattern, position: Position { line: 1, column: 1 } }
