@@ -2,12 +2,13 @@
 import unicode
 import ./flat { Heading, Spot }
 import ./grid { columns_per_square, first_corner, rows_per_square, spot_at }
+import ./lines {
+  Line, check_for_hidden_lines, joined_upright, line_drawn, take_corners, take_lines,
+}
 import ./mistakes { BadDrawing, Position }
 import ./page { are_marked_open, lines_of, read_page }
-import ./space { Bend, Side }
-import ./wording { Glyph, Row, quote }
-
-pub type Line = cut | fold(Bend)
+import ./space { Side }
+import ./wording { Glyph, quote }
 
 // Wording is what's printed on a label, just as it was written, with its quotes.
 pub type Mark = word(Text) | arrow(Heading) | wording(Text)
@@ -26,57 +27,6 @@ pub fn Drawing.position_of(self, spot: Spot) -> Position {
     line: @origin.line + spot.y * rows_per_square / 2,
     column: @origin.column + spot.x * columns_per_square / 2,
   }
-}
-
-// The line that a row of the file shows at a spot. The spot's middle is `at` characters along it.
-spec fn line_in_row(row: [Glyph], at: Int, spot: Spot) -> Line? {
-  if spot.x % 2 == 0 and spot.y % 2 != 0 and row.get(at) is some(:sign(sign)) {
-    return upright_drawn_as(sign)
-  }
-
-  if spot.x % 2 != 0 and spot.y % 2 == 0 and 2 <= at < row.size - 1 {
-    (:sign(left), :sign(middle), :sign(right)) =
-      (row[at - 1], row[at], row[at + 1]) else return none
-    if left == '-' and middle == '-' and right == '-' { return :cut }
-    if left == '.' and (middle == '.' or middle == ' ') and right == '.' { return :fold(:away) }
-    if left == ' ' and middle == '.' and right == ' ' { return :fold(:away) }
-    if left == '~' and middle == '~' and right == '~' { return :fold(:toward) }
-  }
-
-  none
-}
-
-spec fn upright_drawn_as(c: Char) -> Line? {
-  if c == '|' { return :cut }
-  if c == ':' { return :fold(:away) }
-  if c == '~' { return :fold(:toward) }
-  none
-}
-
-// The line that's drawn at a spot outside wording, on a grid with a corner at `origin`.
-spec fn line_drawn(rows: [Row], origin: Position, spot: Spot) -> Line? {
-  index = origin.line - 1 + spot.y
-  if 0 <= index < rows.size {
-    line_in_row(rows[index], origin.column - 1 + 2 * spot.x, spot)
-  } else {
-    none
-  }
-}
-
-spec fn glyph_at(rows: [Row], index: Int, at: Int) -> Glyph? {
-  if 0 <= index < rows.size { rows[index].get(at) } else { none }
-}
-
-// The upright line that's drawn at a spot, in quotes or not, if straight above or below it, outside
-// wording, is a + or the same sign.
-spec fn joined_upright(rows: [Row], origin: Position, spot: Spot) -> Line? {
-  if spot.x % 2 != 0 or spot.y % 2 == 0 { return none }
-
-  (index, at) = (origin.line - 1 + spot.y, origin.column - 1 + 2 * spot.x)
-  some(:sign(c) | :wording(c)) = glyph_at(rows, index, at) else return none
-  (above, below) = (glyph_at(rows, index - 1, at), glyph_at(rows, index + 1, at))
-  is_joined = above == :sign('+') or below == :sign('+') or above == :sign(c) or below == :sign(c)
-  if is_joined { upright_drawn_as(c) } else { none }
 }
 
 pub fn parse(text: Str) -> Drawing {
@@ -101,143 +51,17 @@ pub fn parse(text: Str) -> Drawing {
 
   page = read_page(text)
   var rows = take page.rows
-  spec drawn = rows
-  var drawing = Drawing {
-    origin: first_corner(rows),
-    lines: Map(),
-    writings: [],
-    open_sides: page.open_sides,
-  }
+  origin = first_corner(rows)
+  check_for_hidden_lines(rows, origin)
 
-  check_for_hidden_lines(rows, drawing.origin)
-
-  spec origin = drawing.origin
+  lines = take_lines(edit rows, origin)
+  var drawing = Drawing { origin, lines, writings: [], open_sides: page.open_sides }
   for index, edit row in rows {
-    invariant every spot: Spot {
-      drawing.lines.get(spot) == line_drawn(drawn[..index], origin, spot)
-    }
-
-    drawing.take_lines(edit row, index + 1)
-  }
-
-  for index, edit row in rows {
-    drawing.take_corners(edit row, index + 1)
+    take_corners(edit row, origin, index + 1, drawing.lines)
     drawing.read_writings(row, index + 1)
   }
 
   drawing
-}
-
-fn level_line(stroke: [Glyph]) -> Line? {
-  [:sign(left), :sign(middle), :sign(right)] = stroke else return none
-  match (left, middle, right) {
-    ('-', '-', '-') => :cut
-    ('.', '.', '.') | (' ', '.', ' ') | ('.', ' ', '.') => :fold(:away)
-    ('~', '~', '~') => :fold(:toward)
-    else => none
-  }
-}
-
-table upright_line(stroke: Char) -> Line? {
-  '|'  => :cut
-  ':'  => :fold(:away)
-  '~'  => :fold(:toward)
-  else => none
-}
-
-// Refuses wording that hides part of an upright line, as it may if a quote was forgotten.
-fn check_for_hidden_lines(rows: [Row], origin: Position) {
-  claim succeeds == every spot: Spot {
-    if joined_upright(rows, origin, spot) is some(line) { line_drawn(rows, origin, spot) == line }
-  }
-
-  for index, row in rows {
-    for at, glyph in row {
-      invariant every spot: Spot {
-        if joined_upright(rows, origin, spot) is some(line)
-            and (origin.line - 1 + spot.y < index
-              or (origin.line - 1 + spot.y == index and origin.column - 1 + 2 * spot.x < at)) {
-          line_drawn(rows, origin, spot) == line
-        }
-      }
-
-      :wording(c) = glyph else continue
-      position = Position { line: index + 1, column: at + 1 }
-      spot = spot_at(origin, position)
-      if spot.x % 2 != 0 or spot.y % 2 == 0 or upright_line(c) is none { continue }
-
-      if line_runs_into(rows, index - 1, at, c) or line_runs_into(rows, index + 1, at, c) {
-        fail BadDrawing { mistake: :hidden_line, position }
-      }
-    }
-  }
-}
-
-// Whether an upright line that's drawn with this stroke would meet a + or more of itself at this
-// place, which may be off the page.
-fn line_runs_into(rows: [Row], index: Int, at: Int, stroke: Char) -> Bool {
-  rows.get(index) is some(row) and row.get(at) is some(:sign(c)) and (c == '+' or c == stroke)
-}
-
-// Records the lines in a row, and blanks them out.
-fn Drawing.take_lines(edit self, edit row: Row, line: Int) {
-  proved require every spot, _ in @lines { @origin.line + spot.y != line }
-  claim @origin == old @origin
-  claim every spot: Spot {
-    @lines.get(spot)
-      == if @origin.line + spot.y == line {
-        line_in_row(old row, @origin.column - 1 + 2 * spot.x, spot)
-      } else {
-        (old @lines).get(spot)
-      }
-  }
-
-  for at in 0..row.size {
-    invariant every later in at..row.size {
-      row[later] == (old row)[later]
-        or ((line - @origin.line) % 2 == 0
-          and later - (later + 1 - @origin.column).floor_mod(4) < at)
-    }
-
-    invariant every spot: Spot {
-      @lines.get(spot)
-        == if @origin.line + spot.y == line
-            and @origin.column - 1 + 2 * (spot.x - spot.x.floor_mod(2)) < at {
-              line_in_row(old row, @origin.column - 1 + 2 * spot.x, spot)
-            } else {
-              (old @lines).get(spot)
-            }
-    }
-
-    spot = spot_at(@origin, Position { line, column: at + 1 })
-    if spot.x % 2 != 0 { continue }
-
-    if spot.y % 2 != 0 {
-      :sign(stroke) = row[at] else continue
-      @lines[spot] = upright_line(stroke) else continue
-      row[at] = :sign(' ')
-    } else {
-      end = min(at + columns_per_square, row.size)
-      @lines[spot.step(:right)] = level_line(row[at + 1..end]) else continue
-      for stroke in at + 1..end { row[stroke] = :sign(' ') }
-    }
-  }
-}
-
-// Blanks out the corners that lines run into, where any line character will do.
-fn Drawing.take_corners(self, edit row: Row, line: Int) {
-  for at in 0..row.size {
-    position = Position { line, column: at + 1 }
-    spot = spot_at(@origin, position)
-    is_corner = spot.x % 2 == 0 and spot.y % 2 == 0
-    if not is_corner or not Heading.all.any(heading => @lines.has(spot.step(heading))) { continue }
-
-    if row[at] is not :sign(' ' | '+' | '-' | '.' | '|' | ':' | '~') {
-      fail BadDrawing { mistake: :off_grid, position }
-    }
-
-    row[at] = :sign(' ')
-  }
 }
 
 table arrow_sign(sign: Char) -> Heading? {

@@ -1,9 +1,10 @@
 // Finds the panels in a drawing.
 import unicode
-import ./drawing { Drawing, Line, Writing }
+import ./drawing { Drawing, Writing }
 import ./flat {
   Heading, Rectangle, Spot, are_apart, connected, hangs_together, has_no_repeats, is_fenced,
 }
+import ./lines { Line }
 import ./mistakes { BadDrawing, Mistake }
 import ./space { Pose }
 

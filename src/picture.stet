@@ -1,7 +1,7 @@
 // Draws lines and captions in characters, in the same style as the input.
 import unicode
-import ./drawing { Line }
 import ./flat { Heading, Rectangle, Spot }
+import ./lines { Line }
 
 pub type Picture {
   pub readonly frame: Rectangle,

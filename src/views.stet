@@ -1,9 +1,9 @@
 // Draws each side of the carton as it's seen from outside.
 import ./carton { Carton }
 import ./contacts { prominence }
-import ./drawing { Line }
 import ./flat { Heading, Spot, connected }
 import ./grid { columns_per_square }
+import ./lines { Line }
 import ./pattern { PanelId }
 import ./picture { Picture }
 import ./sides { View, gaping_squares, is_missing, view_of }

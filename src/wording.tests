@@ -1,6 +1,7 @@
-import ./drawing { Line, parse }
+import ./drawing { parse }
 import ./flat { Spot }
 import ./helpers { all_chars, marks, mistake_at, refusal }
+import ./lines { Line }
 
 test "wording runs from one quote to the next, and nothing in it is an arrow or a word" {
   wording = each(`"Vitamin V, 2+1 free"`, `"<5% = ▼ glue"`, `"a\"`, `""`, "\" a\u{a0}  b \"")
