@@ -1,9 +1,10 @@
 // What the other tests share.
 import ./carton { Carton }
-import ./drawing { Mark }
+import ./drawing
 import ./mistakes { BadDrawing, Mistake, Position }
 import ./pattern { Pattern }
 import ./stance { Choice }
+import ./writing { Mark }
 
 pub fn folded(text: Str, choice: Choice = Choice {}) -> Carton {
   pattern = Pattern.of(drawing.parse(text))

@@ -1,5 +1,6 @@
-import ./drawing { Mark, parse }
+import ./drawing { parse }
 import ./helpers { marks, mistake_at, refusal }
+import ./writing { Mark }
 
 test "solid lines are cuts and dotted lines are folds" {
   drawing = parse("# a comment\n  +---+\n  |   :\n  +...+\n")

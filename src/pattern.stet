@@ -1,12 +1,13 @@
 // Finds the panels in a drawing.
 import unicode
-import ./drawing { Drawing, Writing }
+import ./drawing { Drawing }
 import ./flat {
   Heading, Rectangle, Spot, are_apart, connected, hangs_together, has_no_repeats, is_fenced,
 }
 import ./lines { Line }
 import ./mistakes { BadDrawing, Mistake }
 import ./space { Pose }
+import ./writing { Writing }
 
 // A panel's index in its pattern. Users see it counted from 1.
 pub type PanelId = Size
