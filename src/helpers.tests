@@ -1,10 +1,13 @@
 // What the other tests share.
 import ./carton { Carton }
 import ./drawing
+import ./main { examine }
 import ./mistakes { BadDrawing, Mistake, Position }
 import ./pattern { Pattern }
-import ./stance { Choice }
+import ./stance { BadChoice, Choice }
 import ./writing { Mark }
+
+pub const cartons = embed "../test/cartons/"
 
 pub fn folded(text: Str, choice: Choice = Choice {}) -> Carton {
   pattern = Pattern.of(drawing.parse(text))
@@ -25,4 +28,16 @@ pub fn mistake_at(mistake: Mistake, line: Int, column: Int) -> BadDrawing {
 pub fn refusal(text: Str) -> BadDrawing? {
   _ = drawing.parse(text) catch e { return e }
   none
+}
+
+// What the command would print, on either of its outputs.
+pub fn report_or_refusal(text: Str) -> Text {
+  answer = examine(text, Choice {}) catch e {
+    return match e {
+      BadDrawing(bad) => "{bad.position}: {bad.mistake.message}"
+      BadChoice(bad) => bad.message
+    }
+  }
+
+  answer.text
 }

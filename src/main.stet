@@ -34,7 +34,7 @@ fn read_input(file: cli.FileOrDash?) -> List<u8> {
   reader.read_all()
 }
 
-fn examine(text: Str, choice: Choice) -> Report {
+pub fn examine(text: Str, choice: Choice) -> Report {
   pattern = Pattern.of(drawing.parse(text))
   carton = Carton.of(pattern, stance.choose(pattern, choice))
   report.write(carton, inspection.inspect(carton))

@@ -1,10 +1,6 @@
 // These tests run the real main on a simulated machine.
-import random
-import unicode
 import server/scenarios { CommandResult, run_command }
-import ./helpers { all_chars }
-import ./mistakes { Position }
-import ./sketches { Sketch }
+import ./helpers { cartons }
 
 const crate = """
               +-------+
@@ -19,7 +15,6 @@ const crate = """
   """
 
 const examples = embed "../examples/"
-const cartons = embed "../test/cartons/"
 const reports = embed "../test/golden/"
 
 fn file_text(files: [(Str, [u8])], name: Str) -> Text? {
@@ -252,44 +247,6 @@ test "a front that lies flat is passed over, and the report says so" with scenar
   })
 }
 
-type Owner = Int where 0 <= it < 6
-
-// Squares with the same owner are joined. Each pair of owners has one kind of line between them.
-test "a jumble of panels gets a whole report" (
-  owners: [[Owner; 4]; 3],
-  folds: [[Bool; 6]; 6],
-  words: [[Owner; 4]; 3],
-) {
-  names = ["   ", "   ", "   ", "tab", " ^ ", "a <"]
-  var text = "+---+---+---+---+---+\n"
-  for y, row in owners {
-    var middle = "| a :", below = if y == 2 { "+---+" } else { "+    " }
-    for x, owner in row {
-      middle += names[words[y][x]] + stroke(folds, owner, row.get(x + 1), [" ", ":", "|"])
-      below += stroke(folds, owner, owners.get(y + 1).map(next => next[x]), ["   ", "...", "---"])
-        + " "
-    }
-
-    text += "{middle}\n{below}\n"
-  }
-
-  answer = examine(text, Choice { base: "1" })
-  expect answer.is_sound == not answer.text.contains("\nProblems\n")
-  expect answer.text.contains("\nFlat pattern")
-}
-
-// Chooses among no line, a fold and a cut.
-fn stroke(folds: [[Bool; 6]; 6], owner: Owner, neighbor: Owner?, strokes: [Text; 3]) -> Text {
-  other = neighbor else return strokes[2]
-  if other == owner {
-    strokes[0]
-  } else if folds[min(owner, other)][max(owner, other)] {
-    strokes[1]
-  } else {
-    strokes[2]
-  }
-}
-
 test "an edge that ends in a slit is matched with it" with scenarios {
   divided = """
     +-------+---+---+---+
@@ -485,171 +442,4 @@ test "a sign beside wording is still refused, and so is wording outside the patt
   with_tool(() => {
     expect run_command("", input: input) == refused("line 2, {message}")
   })
-}
-
-fn report_or_refusal(text: Str) -> Text {
-  answer = examine(text, Choice {}) catch e {
-    return match e {
-      BadDrawing(bad) => "{bad.position}: {bad.mistake.message}"
-      BadChoice(bad) => bad.message
-    }
-  }
-
-  answer.text
-}
-
-// A sample with a comment, and with some lines padded, cut short or dotted in another way.
-fn damaged_lines(edit rng: random.Rng) -> List<Text> {
-  sample = cartons[rng.below(cartons.size)].1.utf8_lossy()
-  var lines = "# A sample\n{sample}".lines().map(line => copy line)
-  for _ in 0..rng.below(4) {
-    edit line = lines[if rng.chance(0.5) { rng.below(2) } else { rng.below(lines.size) }]
-    line = match rng.below(6) {
-      0 => "  {line}"
-      1 => "{line} \t "
-      2 => "{line.first_bytes(rng.below(line.size + 1))} "
-      3 => line.replace("...+", " . ")
-      4 => " open: {["", "lid", "top , left", "top back"][rng.below(4)]} "
-      else => " \t {line}"
-    }
-  }
-
-  lines
-}
-
-test "outside wording, no-break spaces change neither a report nor a refusal" (seed: u64) {
-  var rng = random.new(seed)
-  lines = damaged_lines(edit rng)
-  var pasted = ""
-  for line in lines {
-    chars = line.char_list()
-    for at, c in chars {
-      may_be_wording = chars[..at].has('"') and chars[at..].has('"')
-      pasted.push_char(
-        if c == ' ' and not may_be_wording and rng.chance(0.5) { '\u{a0}' } else { c }
-      )
-    }
-
-    pasted.push('\n')
-  }
-
-  expect report_or_refusal(pasted) == report_or_refusal(lines.join("\n"))
-}
-
-fn report_lines(text: Str) -> List<Text>? {
-  answer = examine(text, Choice {}) catch _ { return none }
-  answer.text.lines().map(line => copy line)
-}
-
-// A % is just part of its word, as an inch mark should be, and a report has none of its own.
-test "sizes in inches, among wording, get a random carton the report that other names do" (
-  seed: u64,
-) {
-  var rng = random.new(seed)
-  var sketch = Sketch.of(edit rng, is_display: rng.chance(0.5))
-  for id in 0..sketch.cards.size {
-    for cell in sketch.free_cells(id) {
-      if rng.choice(["6%", "12%", "a2%", `"a"`, `"1"`]) is some(writing) and rng.chance(0.5) {
-        sketch.writings[cell] = writing
-      }
-    }
-  }
-
-  expect report_lines(sketch.text().replace("%", "\""))
-    == report_lines(sketch.text()).map(lines => lines.map(line => line.replace("%", "\"")))
-}
-
-// Where wording first has the sign of an upright line by a corner. A sketch has + at each of those.
-fn sign_by_a_corner(plain: Str, worded: Str) -> Position? {
-  (before, rows) = (plain.lines(), worded.lines())
-  for y, row in rows {
-    for x, sign in row.bytes {
-      if sign is '|' | ':' | '~'
-          and sign != before[y][x]
-          and (rows[y - 1][x] == '+' or rows[y + 1][x] == '+') {
-        return Position { line: y + 1, column: x + 1 }
-      }
-    }
-  }
-
-  none
-}
-
-// Adds wording to a random carton, checks its report, and returns the rows that gained some.
-fn rows_with_wording(seed: u64) -> List<Text> {
-  var rng = random.new(seed)
-  var sketch = Sketch.of(edit rng, is_display: rng.chance(0.5))
-  sketch.reverse_some_folds(edit rng)
-  for id in 0..sketch.cards.size {
-    if rng.choice(["header", "step", "base", "front"]) is some(name) and rng.chance(0.3) {
-      sketch.rename(id, name)
-    }
-  }
-
-  drawn = sketch.text()
-  var wordings = List<Text>()
-  for id in 0..sketch.cards.size { wordings.push(sketch.add_wording(id, edit rng).join(" ")) }
-  if sign_by_a_corner(drawn, sketch.text()) is some(position) {
-    expect examine(sketch.text(), Choice {}) fails BadDrawing { mistake: :hidden_line, position }
-    return ["refused"]
-  }
-
-  worded = report_lines(sketch.text())
-  var expected = report_lines(drawn) else {
-    expect worded is none
-    return []
-  }
-
-  first = 1 + (expected.find("Panels") else panic("every report lists its panels"))
-  width = expected[first..first + wordings.size].map(row => row.size).max() else 0
-  for id, wording in wordings {
-    if not wording.is_empty() {
-      expected[first + id] = "{expected[first + id].pad_end(width)}  {wording}"
-    }
-  }
-
-  expect worded == expected
-  expected.filter(line => line.has('"'))
-}
-
-test "unless wording carries on a line, it changes nothing in a report but its own column" (
-  seed: u64,
-) {
-  _ = rows_with_wording(seed)
-}
-
-test "nor in 800 fixed reports, which have plenty of keywords and signs in their wording" {
-  set_time_limit(120s)
-  var rows = List<Text>()
-  for seed in 0..800 { rows.append(rows_with_wording(u64(seed))) }
-
-  kinds = [
-    `"tab"`,
-    `"glue"`,
-    `"header"`,
-    `"step"`,
-    `"base"`,
-    `"front"`,
-    `"open"`,
-    " v ",
-    "^",
-    "|",
-    ":",
-    "~",
-    "+",
-    `""`,
-    "loose",
-    "refused",
-  ]
-  expect kinds.filter(kind => rows.count(row => row.contains(kind)) < 10).is_empty()
-}
-
-test "every character that's one column wide is shown just as it was written" {
-  chars =
-    all_chars().filter(c => unicode.char_width(c) == 1 and not c.is_unsafe_to_print() and c != '"')
-  wordings = chars.chunks(397).map(chunk => "\"{Text.from_chars(chunk)}\"")
-  (cut, blank) = ("+{"-".repeat(399)}+\n", "|{" ".repeat(399)}|\n")
-  rows = wordings.map(wording => "|{wording}{" ".repeat(399 - wording.char_count())}|\n")
-  expect examine(cut + rows.join(blank) + cut, Choice {}).text
-    .contains("faces the bottom  {wordings.join(" ")}\n")
 }

@@ -1,7 +1,6 @@
-// These tests compare whole sections of the report with a plain model's, on random cartons.
+// Most of these tests compare whole sections of the report with a plain model's, on random cartons.
 import random
-import ./helpers { folded }
-import ./inspection { inspect }
+import ./main { examine }
 import ./sketches {
   Cell, Edge, Pane, Sketch, Tile, Vector, beside, dot, edge_of, groups, plus, signs, steps, times,
 }
@@ -70,13 +69,13 @@ fn Trial.of(
 
   open_side = outlooks.get(rng.below(12)).map(side => copy side.0)
   text = sketch.text() + if open_side is some(name) { "open: {name}\n" } else { "" }
-  carton = folded(text, Choice { base: "{base + 1}", front: front.map(id => "{id + 1}") })
+  choice = Choice { base: "{base + 1}", front: front.map(id => "{id + 1}") }
   Trial {
     sketch,
     tiles,
     has_front: front is not none,
     open_side,
-    report: write(carton, inspect(carton)).text,
+    report: examine(text, choice).text,
   }
 }
 
@@ -726,4 +725,42 @@ test "nor does naming them step" (seed: u64, is_display: Bool) {
   expect Trial.of(seed, is_display, is_tiered: true).map(trial => trial.folding())
     == Trial.of(seed, is_display, is_tiered: true, step_keyword: "Tier")
       .map(trial => trial.folding())
+}
+
+type Owner = Int where 0 <= it < 6
+
+// Squares with the same owner are joined. Each pair of owners has one kind of line between them.
+test "a jumble of panels gets a whole report" (
+  owners: [[Owner; 4]; 3],
+  folds: [[Bool; 6]; 6],
+  words: [[Owner; 4]; 3],
+) {
+  names = ["   ", "   ", "   ", "tab", " ^ ", "a <"]
+  var text = "+---+---+---+---+---+\n"
+  for y, row in owners {
+    var middle = "| a :", below = if y == 2 { "+---+" } else { "+    " }
+    for x, owner in row {
+      middle += names[words[y][x]] + stroke(folds, owner, row.get(x + 1), [" ", ":", "|"])
+      below += stroke(folds, owner, owners.get(y + 1).map(next => next[x]), ["   ", "...", "---"])
+        + " "
+    }
+
+    text += "{middle}\n{below}\n"
+  }
+
+  answer = examine(text, Choice { base: "1" })
+  expect answer.is_sound == not answer.text.contains("\nProblems\n")
+  expect answer.text.contains("\nFlat pattern")
+}
+
+// Chooses among no line, a fold and a cut.
+fn stroke(folds: [[Bool; 6]; 6], owner: Owner, neighbor: Owner?, strokes: [Text; 3]) -> Text {
+  other = neighbor else return strokes[2]
+  if other == owner {
+    strokes[0]
+  } else if folds[min(owner, other)][max(owner, other)] {
+    strokes[1]
+  } else {
+    strokes[2]
+  }
 }
