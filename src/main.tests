@@ -28,6 +28,10 @@ fn sample(name: Str) -> Text {
     else panic("no such sample")
 }
 
+fn tea_box_with(drawn: Str, replacement: Str) -> Text {
+  sample("tea-box").replace(drawn, replacement)
+}
+
 fn golden(name: Str, exit_code: Int) -> CommandResult {
   stdout = file_text(reports, "{name}.out") else panic("no such report")
   CommandResult { exit_code, stdout }
@@ -48,6 +52,12 @@ fn expect_golden(name: Str, exit_code: Int, arguments: Str = "") {
   })
 }
 
+fn expect_refusal(input: Str, message: Str) {
+  with_tool(() => { expect run_command("", input: input) == refused(message) })
+}
+
+// Input and exit codes
+
 test "the drawing comes from a file or from standard input" with scenarios {
   with_tool(() => {
     expect run_command("crate").stdout.starts_with("This carton folds, with no problems.\n")
@@ -67,60 +77,11 @@ test "input that can't be used exits with 2" with scenarios {
   })
 }
 
-test "the size depends on the base and the front" with scenarios {
-  (arguments, size) = each(
-    ("crate", "2 wide x 1 deep x 2 high"),
-    ("crate --base FRONT", "2 wide x 2 deep x 1 high"),
-    ("crate --front 3", "1 wide x 2 deep x 2 high"),
-  )
+test "the examples give their whole reports" with scenarios {
+  (name, exit_code) = each(("tea-box", 0), ("counter-tray", 1))
   with_tool(() => {
-    run = run_command(arguments)
-    expect run.exit_code == 0
-    expect run.stdout.contains("Finished size: {size}\n")
-  })
-}
-
-test "with no base named, the largest panel is used and the report says so" with scenarios {
-  with_tool(() => {
-    expect run_command("", input: crate.replace("base", "    ").replace("front", "     ")).stdout
-      .contains("Base: panel 2 back (the largest panel; choose another with --base)\n")
-    expect run_command("", input: crate.replace("base", "    ")).stderr
-      .contains("would make panel 4 front face the top")
-  })
-}
-
-test "a panel named bottom is the base, unless one is named base" with scenarios {
-  with_tool(() => {
-    expect run_command("", input: crate.replace(" base  ", "Bottom ")).stdout
-      .contains("Base: panel 6 Bottom\n")
-    expect run_command("", input: crate.replace("  lid  ", "bottom ")).stdout
-      .contains("Base: panel 6 base\n")
-  })
-}
-
-test "a piece that drops out is listed with its size and place" with scenarios {
-  with_tool(() => {
-    expect run_command("", input: "+---+-------+\n| a |       |\n+---+-------+").stdout
-      .contains("\nCut out\n  2 x 1 at line 2, column 7\n")
-  })
-}
-
-test "a choice that can't be met exits with 2" with scenarios {
-  with_tool(() => {
-    expect run_command("crate --base 7") == refused(`no panel is called "7"`)
-    expect run_command("crate --base end")
-      == refused(`several panels are called "end": choose from 3, 5`)
-    expect run_command("crate --front lid")
-      == refused(`the front has to be a wall, and "lid" doesn't fold into one`)
-  })
-}
-
-test "a tear is reported, even if it keeps the chosen front from being a wall" with scenarios {
-  torn = "+---+---+\n|   :   |\n+...+...+---+\n|   :   : a |\n+---+---+---+"
-  with_tool(() => {
-    expect run_command("--base 1 --front a", input: torn.replace("...+...", "...+---")).stdout
-      .contains("Front: panel 5 a\n")
-    expect run_command("--base 1 --front a", input: torn) == run_command("--base 1", input: torn)
+    scenarios.write_file("example", sample(name))
+    expect run_command("example") == golden(name, exit_code)
   })
 }
 
@@ -164,16 +125,102 @@ test "a problem is reported, and exits with 1" with scenarios {
   })
 }
 
-test "the examples give their whole reports" with scenarios {
-  (name, exit_code) = each(("tea-box", 0), ("counter-tray", 1))
+// The base and the front
+
+test "the size depends on the base and the front" with scenarios {
+  (arguments, size) = each(
+    ("crate", "2 wide x 1 deep x 2 high"),
+    ("crate --base FRONT", "2 wide x 2 deep x 1 high"),
+    ("crate --front 3", "1 wide x 2 deep x 2 high"),
+  )
   with_tool(() => {
-    scenarios.write_file("example", sample(name))
-    expect run_command("example") == golden(name, exit_code)
+    run = run_command(arguments)
+    expect run.exit_code == 0
+    expect run.stdout.contains("Finished size: {size}\n")
   })
 }
 
-fn tea_box_with(drawn: Str, replacement: Str) -> Text {
-  sample("tea-box").replace(drawn, replacement)
+test "with no base named, the largest panel is used and the report says so" with scenarios {
+  with_tool(() => {
+    expect run_command("", input: crate.replace("base", "    ").replace("front", "     ")).stdout
+      .contains("Base: panel 2 back (the largest panel; choose another with --base)\n")
+    expect run_command("", input: crate.replace("base", "    ")).stderr
+      .contains("would make panel 4 front face the top")
+  })
+}
+
+test "a panel named bottom is the base, unless one is named base" with scenarios {
+  with_tool(() => {
+    expect run_command("", input: crate.replace(" base  ", "Bottom ")).stdout
+      .contains("Base: panel 6 Bottom\n")
+    expect run_command("", input: crate.replace("  lid  ", "bottom ")).stdout
+      .contains("Base: panel 6 base\n")
+  })
+}
+
+test "base wins over an earlier bottom" with scenarios { expect_golden("bottom-and-base", 0) }
+
+test "a carton isn't stood on its front by a guess, and a chosen base is obeyed" with scenarios {
+  with_tool(() => {
+    scenarios.write_file("case", sample("shipping-case"))
+    expect run_command("case --base 10") == golden("shipping-case", 0)
+    expect run_command("case --base front").stdout.contains("Base: panel 5 front\n")
+    expect run_command(each("case", "case --front front", "case --front 6")) == refused(
+      "standing on the largest panel would make panel 5 front face the bottom:"
+        + ` name a panel "base", or use --base`
+    )
+  })
+}
+
+test "a front that lies flat is passed over, and the report says so" with scenarios {
+  with_tool(() => {
+    expect run_command("crate --base back").stdout
+      .contains("Front: the side on the base's upper edge")
+  })
+}
+
+test "a choice that can't be met exits with 2" with scenarios {
+  with_tool(() => {
+    expect run_command("crate --base 7") == refused(`no panel is called "7"`)
+    expect run_command("crate --base end")
+      == refused(`several panels are called "end": choose from 3, 5`)
+    expect run_command("crate --front lid")
+      == refused(`the front has to be a wall, and "lid" doesn't fold into one`)
+  })
+}
+
+test "a name that two panels have is refused, and so is a front that's the lid" with scenarios {
+  box = sample("bottom-and-base")
+  with_tool(() => {
+    expect run_command(
+      "--base end",
+      input: box.replace(" ^ :  front ^  : ^ ", "end:  front ^  :end"),
+    ) == refused(`several panels are called "end": choose from 3, 5`)
+    expect run_command("--front bottom", input: box)
+      == refused(`the front has to be a wall, and "bottom" doesn't fold into one`)
+  })
+}
+
+test "a panel can't be chosen by its wording" with scenarios {
+  with_tool(() => {
+    expect run_command(each("--base header", "--front header"), input: sample("quoted-keywords"))
+      == refused(`no panel is called "header"`)
+  })
+}
+
+test "a tear is reported, even if it keeps the chosen front from being a wall" with scenarios {
+  torn = "+---+---+\n|   :   |\n+...+...+---+\n|   :   : a |\n+---+---+---+"
+  with_tool(() => {
+    expect run_command("--base 1 --front a", input: torn.replace("...+...", "...+---")).stdout
+      .contains("Front: panel 5 a\n")
+    expect run_command("--base 1 --front a", input: torn) == run_command("--base 1", input: torn)
+  })
+}
+
+// Lines, arrows and spaces
+
+test "spaced-out dots and other arrows are printed in the usual way" with scenarios {
+  expect_golden("spaced-dots", 1)
 }
 
 test "a no-break space, or any other of one column, reads as a space" with scenarios {
@@ -225,39 +272,132 @@ test "a circumflex doesn't hide an upside-down label" with scenarios {
     |  offer ˆ  |
     +-----------+
     """
-  with_tool(() => {
-    expect run_command("", input: input) == refused(
-      "line 7, column 10: this isn't a line, an arrow or a name: draw with + - | . : ~ and ^ > v <"
-    )
-  })
+  expect_refusal(
+    input,
+    "line 7, column 10: this isn't a line, an arrow or a name: draw with + - | . : ~ and ^ > v <",
+  )
 }
 
 test "the message about an unknown sign lists every line and arrow" with scenarios {
-  with_tool(() => {
-    expect run_command("", input: "+---+\n| = |\n+---+") == refused(
-      "line 2, column 3: this isn't a line, an arrow or a name: draw with + - | . : ~ and ^ > v <"
-    )
-  })
+  expect_refusal(
+    "+---+\n| = |\n+---+",
+    "line 2, column 3: this isn't a line, an arrow or a name: draw with + - | . : ~ and ^ > v <",
+  )
 }
 
-test "a front that lies flat is passed over, and the report says so" with scenarios {
-  with_tool(() => {
-    expect run_command("crate --base back").stdout
-      .contains("Front: the side on the base's upper edge")
-  })
+// Wording
+
+test "wording is shown under Panels, and is no part of a name" with scenarios {
+  (name, arguments, exit_code) = each(
+    ("worded-box", "", 0),
+    ("worded-tray", "", 1),
+    ("worded-tier", "", 1),
+    ("quoted-keywords", "", 1),
+    ("worded-floor", "--base floor --front face", 0),
+    ("inch-marks", "", 0),
+    ("priced-tray", "", 0),
+  )
+  expect_golden(name, exit_code, arguments)
 }
 
-test "an edge that ends in a slit is matched with it" with scenarios {
-  divided = """
-    +-------+---+---+---+
-    | base  :   :   :   |
-    +   +   +   +   +   +
-    |   |   :   :   :   |
-    +-------+---+---+---+
+test "wording is shown for a carton that tears" with scenarios {
+  torn = """
+    +-------+
+    |"b" "a"|
+    +...+~~~+
+    | wall  |
+    +-------+
     """
   with_tool(() => {
-    expect run_command("", input: divided).stdout.contains("A  1 long  slit in 1 base = 4\n")
+    expect run_command("", input: torn).stdout.contains("""
+      Panels
+        1       2 x 1  line 2, column 3  "b" "a"
+        2 wall  2 x 1  line 4, column 3
+
+      """)
   })
+}
+
+test "inch marks hide no fold, arrow or window" with scenarios {
+  (name, exit_code) = each(("sized-tray", 0), ("sized-header", 1))
+  expect_golden(name, exit_code)
+}
+
+test "a forgotten quote that would hide a fold is refused" with scenarios {
+  input = """
+    open: top, back, left
+    +-----------+-----------+
+    | "Fresh ^  : "Tasty" ^ |
+    +...........+-----------+
+    |           |
+    |   base    |
+    |           |
+    |           |
+    |           |
+    +-----------+
+    """
+  expect_refusal(
+    input,
+    "line 3, column 13: this is in quotes, but carries on a line: add a quote, or move the wording",
+  )
+}
+
+test "a sign beside wording is refused, and so is wording outside the pattern" with scenarios {
+  (row, message) = each(
+    (
+      `|  "2 for 1" = 50%  |`,
+      "column 14: this isn't a line, an arrow or a name: draw with + - | . : ~ and ^ > v <",
+    ),
+    (
+      `|      front ^      |   "Price: 2.99"`,
+      "column 25: this is outside the pattern: begin a comment's line with #",
+    ),
+  )
+  input = """
+    +-------------------+
+    {row}
+    +...................+
+    |       base        |
+    +-------------------+
+    """
+  expect_refusal(input, "line 2, {message}")
+}
+
+// Folds, collisions and glue tabs
+
+test "a reverse fold bends toward the print, and a hinge that bends both ways tears"
+    with scenarios {
+  name = each("divided-tray", "mixed-hinge")
+  expect_golden(name, 1)
+}
+
+test "a reverse fold on the outline is refused" with scenarios {
+  expect_refusal(
+    "+-------+\n| base  |\n+.......+\n| wall  ~\n+-------+\n",
+    "line 4, column 9: this fold has card on one side only: is there a gap in the outline?",
+  )
+}
+
+test "a collision is listed first, and then the holes and the labels" with scenarios {
+  expect_golden("crossed-post", 1)
+}
+
+test "gluetab and tabs are reported if they land on nothing, and tablets isn't a tab"
+    with scenarios {
+  expect_golden("glued-flaps", 1, "--base 4")
+}
+
+// Windows, headers and steps
+
+test "a piece that drops out is listed with its size and place" with scenarios {
+  with_tool(() => {
+    expect run_command("", input: "+---+-------+\n| a |       |\n+---+-------+").stdout
+      .contains("\nCut out\n  2 x 1 at line 2, column 7\n")
+  })
+}
+
+test "a card with no walls is flat, and its window is a hole in both of its sides" with scenarios {
+  expect_golden("flat-card", 1)
 }
 
 test "a hole in a sunken lid is listed, though the top is marked as open" with scenarios {
@@ -279,33 +419,6 @@ test "o marks a hole to hang a header by, and is a name in a flap" with scenario
   expect_golden("hung-header", 1)
 }
 
-test "a carton isn't stood on its front by a guess, and a chosen base is obeyed" with scenarios {
-  with_tool(() => {
-    scenarios.write_file("case", sample("shipping-case"))
-    expect run_command("case --base 10") == golden("shipping-case", 0)
-    expect run_command("case --base front").stdout.contains("Base: panel 5 front\n")
-    expect run_command(each("case", "case --front front", "case --front 6")) == refused(
-      "standing on the largest panel would make panel 5 front face the bottom:"
-        + ` name a panel "base", or use --base`
-    )
-  })
-}
-
-test "a reverse fold bends toward the print, and a hinge that bends both ways tears"
-    with scenarios {
-  name = each("divided-tray", "mixed-hinge")
-  expect_golden(name, 1)
-}
-
-test "a reverse fold on the outline is refused" with scenarios {
-  with_tool(() => {
-    expect run_command("", input: "+-------+\n| base  |\n+.......+\n| wall  ~\n+-------+\n")
-      == refused(
-        "line 4, column 9: this fold has card on one side only: is there a gap in the outline?"
-      )
-  })
-}
-
 test "a view shows the header behind it, and says if that faces away" with scenarios {
   expect_golden("unnamed-tier", 1)
 }
@@ -320,126 +433,23 @@ test "with steps, a side is all of the body's surface that faces that way" with 
   expect_golden(name, exit_code, arguments)
 }
 
-test "wording is shown under Panels, and is no part of a name" with scenarios {
-  (name, arguments, exit_code) = each(
-    ("worded-box", "", 0),
-    ("worded-tray", "", 1),
-    ("worded-tier", "", 1),
-    ("quoted-keywords", "", 1),
-    ("worded-floor", "--base floor --front face", 0),
-    ("inch-marks", "", 0),
-    ("priced-tray", "", 0),
-  )
-  expect_golden(name, exit_code, arguments)
-}
+// Matching edges
 
-test "inch marks hide no fold, arrow or window" with scenarios {
-  (name, exit_code) = each(("sized-tray", 0), ("sized-header", 1))
-  expect_golden(name, exit_code)
-}
-
-test "a forgotten quote that would hide a fold is refused" with scenarios {
-  input = """
-    open: top, back, left
-    +-----------+-----------+
-    | "Fresh ^  : "Tasty" ^ |
-    +...........+-----------+
-    |           |
-    |   base    |
-    |           |
-    |           |
-    |           |
-    +-----------+
+test "an edge that ends in a slit is matched with it" with scenarios {
+  divided = """
+    +-------+---+---+---+
+    | base  :   :   :   |
+    +   +   +   +   +   +
+    |   |   :   :   :   |
+    +-------+---+---+---+
     """
   with_tool(() => {
-    expect run_command("", input: input) == refused(
-      "line 3, column 13: this is in quotes, but carries on a line: add a quote, or move the wording"
-    )
+    expect run_command("", input: divided).stdout.contains("A  1 long  slit in 1 base = 4\n")
   })
-}
-
-test "gluetab and tabs are reported if they land on nothing, and tablets isn't a tab"
-    with scenarios {
-  expect_golden("glued-flaps", 1, "--base 4")
-}
-
-test "a card with no walls is flat, and its window is a hole in both of its sides" with scenarios {
-  expect_golden("flat-card", 1)
-}
-
-test "a collision is listed first, and then the holes and the labels" with scenarios {
-  expect_golden("crossed-post", 1)
 }
 
 test "a slit is lettered where an edge ends in it" with scenarios { expect_golden("slit-base", 0) }
 
-test "base wins over an earlier bottom" with scenarios { expect_golden("bottom-and-base", 0) }
-
-test "spaced-out dots and other arrows are printed in the usual way" with scenarios {
-  expect_golden("spaced-dots", 1)
-}
-
 test "after Z comes AA, and the flat pattern widens for it" with scenarios {
   expect_golden("many-seams", 0)
-}
-
-test "a name that two panels have is refused, and so is a front that's the lid" with scenarios {
-  box = sample("bottom-and-base")
-  with_tool(() => {
-    expect run_command(
-      "--base end",
-      input: box.replace(" ^ :  front ^  : ^ ", "end:  front ^  :end"),
-    ) == refused(`several panels are called "end": choose from 3, 5`)
-    expect run_command("--front bottom", input: box)
-      == refused(`the front has to be a wall, and "bottom" doesn't fold into one`)
-  })
-}
-
-test "a panel can't be chosen by its wording" with scenarios {
-  with_tool(() => {
-    expect run_command(each("--base header", "--front header"), input: sample("quoted-keywords"))
-      == refused(`no panel is called "header"`)
-  })
-}
-
-test "wording is shown for a carton that tears" with scenarios {
-  torn = """
-    +-------+
-    |"b" "a"|
-    +...+~~~+
-    | wall  |
-    +-------+
-    """
-  with_tool(() => {
-    expect run_command("", input: torn).stdout.contains("""
-      Panels
-        1       2 x 1  line 2, column 3  "b" "a"
-        2 wall  2 x 1  line 4, column 3
-
-      """)
-  })
-}
-
-test "a sign beside wording is still refused, and so is wording outside the pattern"
-    with scenarios {
-  (row, message) = each(
-    (
-      `|  "2 for 1" = 50%  |`,
-      "column 14: this isn't a line, an arrow or a name: draw with + - | . : ~ and ^ > v <",
-    ),
-    (
-      `|      front ^      |   "Price: 2.99"`,
-      "column 25: this is outside the pattern: begin a comment's line with #",
-    ),
-  )
-  input = """
-    +-------------------+
-    {row}
-    +...................+
-    |       base        |
-    +-------------------+
-    """
-  with_tool(() => {
-    expect run_command("", input: input) == refused("line 2, {message}")
-  })
 }
