@@ -10,9 +10,17 @@ import ./stance { Choice }
 data Trial {
   sketch: Sketch,
   tiles: Map<Cell, Tile>?,
-  has_front: Bool,
   open_side: Text?,
+  choice: Choice,
   report: Text,
+}
+
+// A display has large panels, windows and headers. A tiered carton has reverse folds and steps.
+table Style      | is_display: Bool | is_tiered: Bool {
+  plain          | false            | false
+  display        | true             | false
+  tiered         | false            | true
+  tiered_display | true             | true
 }
 
 // Each side's name, the way that it faces, and the right and the down of its view.
@@ -29,24 +37,18 @@ fn side_name(out: Vector) -> Text {
   outlooks.first_where(side => side.1 == out)?.0 else panic("it's a side")
 }
 
-// Returns none if the sketch has nothing to stand on. A tiered one has reverse folds and steps.
-fn Trial.of(
-  seed: u64,
-  is_display: Bool = false,
-  keyword: Str = "Header",
-  is_tiered: Bool = false,
-  step_keyword: Str = "Step",
-) -> Trial? {
+// Returns none if the sketch has nothing to stand on.
+fn Trial.of(seed: u64, style: Style) -> Trial? {
   var rng = random.new(seed)
-  var sketch = Sketch.of(edit rng, is_display)
-  if is_tiered { sketch.reverse_some_folds(edit rng) }
+  var sketch = Sketch.of(edit rng, style.is_display)
+  if style.is_tiered { sketch.reverse_some_folds(edit rng) }
 
   ids = List.filled_by(sketch.cards.size, id => id)
   for id in ids {
-    if is_display and rng.chance(0.4) {
-      sketch.rename(id, keyword)
-    } else if is_tiered and rng.chance(0.7) {
-      sketch.rename(id, step_keyword)
+    if style.is_display and rng.chance(0.4) {
+      sketch.rename(id, "Header")
+    } else if style.is_tiered and rng.chance(0.7) {
+      sketch.rename(id, "Step")
     }
   }
 
@@ -68,15 +70,13 @@ fn Trial.of(
   }
 
   open_side = outlooks.get(rng.below(12)).map(side => copy side.0)
-  text = sketch.text() + if open_side is some(name) { "open: {name}\n" } else { "" }
   choice = Choice { base: "{base + 1}", front: front.map(id => "{id + 1}") }
-  Trial {
-    sketch,
-    tiles,
-    has_front: front is not none,
-    open_side,
-    report: examine(text, choice).text,
-  }
+  Trial { sketch, tiles, open_side, choice, report: report_on(sketch, open_side, choice) }
+}
+
+fn report_on(sketch: Sketch, open_side: Text?, choice: Choice) -> Text {
+  open_line = if open_side is some(name) { "open: {name}\n" } else { "" }
+  examine(sketch.text() + open_line, choice).text
 }
 
 // The lines under the heading that begins this way.
@@ -232,7 +232,7 @@ fn Trial.tilted_labels(self) -> List<Text> {
   var lines = List<Text>()
   for id, card in @sketch.cards {
     (some(tile), some(way)) = (@tile(card.cells[0]), card.arrow) else continue
-    if tile.out.2 < 0 or (tile.out.2 > 0 and not @has_front) { continue }
+    if tile.out.2 < 0 or (tile.out.2 > 0 and @choice.front is none) { continue }
 
     pointing = tile.toward(steps[way])
     uprightness = if tile.out.2 == 0 { pointing.2 } else { pointing.1 }
@@ -643,58 +643,58 @@ fn Trial.compare(self) -> List<Text> {
   before + areas + after + @overlaps() + seams + excused + body + tiers + captions
 }
 
+// Returns lines that say what the carton had in it.
+fn compare_trial(seed: u64, style: Style) -> List<Text> {
+  trial = Trial.of(seed, style) else return []
+  trial.compare()
+}
+
+// Compares the cartons of the first seeds, which take the styles in turn. So that a change to the
+// sketches can't quietly stop testing something, each of `kinds` has to turn up often.
+fn compare_fixed_trials(count: Int, styles: [Style], kinds: [Str]) {
+  var lines = List<Text>()
+  for seed in 0..count {
+    lines.append(compare_trial(u64(seed), styles[seed % styles.size]))
+  }
+
+  expect kinds.filter(kind => lines.count(line => line.contains(kind)) < 20).is_empty()
+}
+
 test "a random carton's report agrees with the model" (seed: u64) {
-  if Trial.of(seed) is some(trial) { _ = trial.compare() }
+  _ = compare_trial(seed, :plain)
 }
 
 test "so do 1,000 fixed ones, which have plenty of each kind of fault" {
   set_time_limit(120s)
-  var lines = List<Text>()
-  for seed in 0..1000 {
-    if Trial.of(u64(seed)) is some(trial) { lines.append(trial.compare()) }
-  }
-
   kinds = [
     "Tear", "Flat", "Loose", "Collision", "doesn't land", "no panel behind", "Upside-down",
     "Sideways", "ends up on the top", ": 2 squares", "Open side", "Uncovered", "squares within",
     "Excused", "fold of", "slit in", "AA ", "2 long", "/",
   ]
-  expect kinds.filter(kind => lines.count(line => line.contains(kind)) < 20).is_empty()
+  compare_fixed_trials(1000, [:plain], kinds)
 }
 
 test "a random display's report agrees with the model" (seed: u64) {
-  if Trial.of(seed, is_display: true) is some(trial) { _ = trial.compare() }
+  _ = compare_trial(seed, :display)
 }
 
 test "so do 600 fixed displays, which have plenty of windows and headers" {
   set_time_limit(120s)
-  var lines = List<Text>()
-  for seed in 0..600 {
-    if Trial.of(u64(seed), is_display: true) is some(trial) { lines.append(trial.compare()) }
-  }
-
   kinds = ["1 x 1 cut out", "2 x 1 cut out", "1 x 2 cut out", "Header at", "Body", "Excused"]
-  expect kinds.filter(kind => lines.count(line => line.contains(kind)) < 20).is_empty()
+  compare_fixed_trials(600, [:display], kinds)
 }
 
 test "a random tiered carton's report agrees with the model" (seed: u64, is_display: Bool) {
-  if Trial.of(seed, is_display, is_tiered: true) is some(trial) { _ = trial.compare() }
+  _ = compare_trial(seed, if is_display { :tiered_display } else { :tiered })
 }
 
 test "so do 800 fixed tiered ones" {
   set_time_limit(120s)
-  var lines = List<Text>()
-  for seed in 0..800 {
-    if Trial.of(u64(seed), seed % 2 == 0, is_tiered: true) is some(trial) {
-      lines.append(trial.compare())
-    }
-  }
-
   kinds = [
     "Tear", "Collision", "Upside-down", "Open side", "cut out", "Body", "Excused", "plain",
     "Step: ", "front, set in", "right, set in", "back, set in", "left, set in", "top, set in",
   ]
-  expect kinds.filter(kind => lines.count(line => line.contains(kind)) < 20).is_empty()
+  compare_fixed_trials(800, [:tiered_display, :tiered], kinds)
 }
 
 // All that the report says but the verdict, the body, its steps, what's uncovered and the views.
@@ -705,26 +705,30 @@ fn Trial.folding(self) -> List<Text> {
     .filter(line => not line.starts_with("Uncovered") and not line.starts_with("Open side"))
   sections =
     ["Panels", "Cut out", "Overlaps", "Matching", "Flat pattern"].flat_map(name => @section(name))
-  (heading.map(line => copy line) + problems + sections).map(
-    line => line
-      .replace("Poster", "Header")
-      .replace("poster", "header")
-      .replace("Tier", "Step")
-      .replace("tier", "step")
-  )
+  heading.map(line => copy line) + problems + sections
+}
+
+// Gives the cards that have a keyword as their name a plain name of the same length.
+fn Trial.expect_same_folding(self, keyword: Str, name: Str) {
+  var sketch = copy @sketch
+  for id, card in @sketch.cards {
+    if card.name == keyword { sketch.rename(id, name) }
+  }
+
+  renamed = Trial { ..self, sketch, report: report_on(sketch, @open_side, @choice) }
+  expect @folding() == renamed.folding()
+    .map(line => line.replace(name, keyword).replace(name.lower_ascii(), keyword.lower_ascii()))
 }
 
 test "naming panels header changes nothing about the size, the folds, the tabs or the labels" (
   seed: u64,
 ) {
-  expect Trial.of(seed, is_display: true).map(trial => trial.folding())
-    == Trial.of(seed, is_display: true, keyword: "Poster").map(trial => trial.folding())
+  if Trial.of(seed, :display) is some(trial) { trial.expect_same_folding("Header", "Poster") }
 }
 
 test "nor does naming them step" (seed: u64, is_display: Bool) {
-  expect Trial.of(seed, is_display, is_tiered: true).map(trial => trial.folding())
-    == Trial.of(seed, is_display, is_tiered: true, step_keyword: "Tier")
-      .map(trial => trial.folding())
+  style: Style = if is_display { :tiered_display } else { :tiered }
+  if Trial.of(seed, style) is some(trial) { trial.expect_same_folding("Step", "Tier") }
 }
 
 type Owner = Int where 0 <= it < 6
