@@ -1,7 +1,7 @@
 import random
 import ./helpers { folded }
 import ./sides { uncovered_areas }
-import ./sketches { Cell, Edge, Sketch, beside, edge_of, steps }
+import ./sketches { Cell, Edge, Sketch, beside, directions, edge_of }
 import ./space { Side }
 import ./stance { Choice }
 
@@ -291,9 +291,11 @@ fn strip(
   }
 
   for cell, owner in owners {
-    for step in steps {
-      other = owners.get(beside(cell, step)) else -2
-      if other != owner { is_dotted[edge_of(cell, step)] = owner >= 0 and other >= 0 }
+    for direction in directions {
+      other = owners.get(beside(cell, direction)) else -2
+      if other != owner {
+        is_dotted[edge_of(cell, direction)] = owner >= 0 and other >= 0
+      }
     }
   }
 

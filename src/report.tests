@@ -2,7 +2,8 @@
 import random
 import ./main { examine }
 import ./sketches {
-  Cell, Edge, Pane, Sketch, Tile, Vector, beside, dot, edge_of, groups, plus, signs, steps, times,
+  Cell, Edge, Pane, Sketch, Tile, Vector, beside, directions, dot, edge_of, groups, plus, signs,
+  times,
 }
 import ./stance { Choice }
 
@@ -183,9 +184,10 @@ fn Trial.loose_panels(self) -> List<Text> {
 fn Trial.collisions(self) -> List<Text> {
   var passing = Map<Vector, List<Square>>(), pairs = Set<(Size, Size)>()
   for square in @squares() {
-    for step in steps {
-      if @sketch.is_dotted.has(edge_of(square.cell, step)) { continue }
-      passing.get_or_insert(plus(square.tile.middle, square.tile.toward(step)), []).push(square)
+    for direction in directions {
+      if @sketch.is_dotted.has(edge_of(square.cell, direction)) { continue }
+      passing.get_or_insert(plus(square.tile.middle, square.tile.toward(direction)), [])
+        .push(square)
     }
   }
 
@@ -234,7 +236,7 @@ fn Trial.tilted_labels(self) -> List<Text> {
     (some(tile), some(way)) = (@tile(card.cells[0]), card.arrow) else continue
     if tile.out.2 < 0 or (tile.out.2 > 0 and @choice.front is none) { continue }
 
-    pointing = tile.toward(steps[way])
+    pointing = tile.toward(directions[way])
     uprightness = if tile.out.2 == 0 { pointing.2 } else { pointing.1 }
     if uprightness > 0 { continue }
 
@@ -297,30 +299,30 @@ fn Trial.side_squares(self, out: Vector, right: Vector, down: Vector) -> Map<(In
   middles
 }
 
-// Whether the cards along an opening, each with its step into it, end in a fold short of the cell.
+// Whether the cards along an opening, each with the way into it, end in a fold short of the cell.
 fn Trial.is_round_corner(self, cards: [(Cell, Cell)], cell: Cell) -> Bool {
   lines = @sketch.is_dotted
-  steps.any(step => {
-    last = cards.map(card => along(card.0, step)).max() else panic("there's a card")
-    along(cell, step) > last and cards.any(((card, inward)) => {
+  directions.any(direction => {
+    last = cards.map(card => along(card.0, direction)).max() else panic("there's a card")
+    along(cell, direction) > last and cards.any(((card, inward)) => {
       // The fold is on the card itself, or on the next square along the cut.
-      folders: List<Cell> = if inward == step {
-        steps
-          .filter(way => along(way, step) == 0 and not lines.has(edge_of(card, way)))
+      folders: List<Cell> = if inward == direction {
+        directions
+          .filter(way => along(way, direction) == 0 and not lines.has(edge_of(card, way)))
           .map(way => beside(card, way))
       } else {
         [card]
       }
 
-      along(card, step) == last
-        and along(inward, step) >= 0
+      along(card, direction) == last
+        and along(inward, direction) >= 0
         and lines.get(edge_of(card, inward)) == false
-        and folders.any(folder => lines.get(edge_of(folder, step)) == true)
+        and folders.any(folder => lines.get(edge_of(folder, direction)) == true)
     })
   })
 }
 
-fn along(cell: Cell, step: Cell) -> Int { cell.0 * step.0 + cell.1 * step.1 }
+fn along(cell: Cell, direction: Cell) -> Int { cell.0 * direction.0 + cell.1 * direction.1 }
 
 fn Trial.surface(self) -> Set<Vector> {
   Set.of(outlooks.flat_map(side => @side_squares(side.1, side.2, side.3).values()))
@@ -337,14 +339,14 @@ fn Trial.opened(self) -> Set<Vector> {
     var says = Map<(Bool, Tile), Int>(), cards_along = Map<Tile, List<(Cell, Cell)>>()
     var from_headers = Set<Tile>()
     for cell in opening {
-      for step in steps {
-        neighbor = beside(cell, step)
-        back = (-step.0, -step.1)
+      for direction in directions {
+        neighbor = beside(cell, direction)
+        back = (-direction.0, -direction.1)
         (some(id), some(tile)) = (@sketch.card_at(neighbor), @tile(neighbor)) else continue
         if @is_tab(id) { continue }
 
-        is_dotted = @sketch.is_dotted.get(edge_of(cell, step)) == true
-        is_reversed = @sketch.reverse_folds.has(edge_of(cell, step))
+        is_dotted = @sketch.is_dotted.get(edge_of(cell, direction)) == true
+        is_reversed = @sketch.reverse_folds.has(edge_of(cell, direction))
         here = if is_dotted { tile.rolled(back, is_reversed) } else { tile.slid(back) }
         way = here.slid((-cell.0, -cell.1))
         says.increment((is_dotted, way))
@@ -401,7 +403,7 @@ fn Trial.uncovered_areas(self, opened: Set<Vector>) -> List<Text> {
   lines
 }
 
-// Where the squares of a window end up, if that's off the six sides and no card is there.
+// Where the squares of a window end up, if that's off the body's sides and no card is there.
 fn Trial.gaping(self, pane: Pane) -> List<Vector> {
   first = @sketch.cards[pane.card].cells[0]
   tile = @tile(first) else return []
@@ -431,18 +433,18 @@ fn Trial.showing(self, stack: [Square]) -> Size? {
 }
 
 // One square's length of an edge, as the row of matching edges names it.
-data Rim { edge: Edge, step: Cell, point: Vector, name: Text }
+data Rim { edge: Edge, direction: Cell, point: Vector, name: Text }
 
 fn Trial.rims(self) -> List<Rim> {
   var rims = List<Rim>()
   for _, stack in @squares().group_by(square => square.tile.middle) {
     for Square { id, cell, tile } in stack {
-      for step in steps {
-        edge = edge_of(cell, step)
+      for direction in directions {
+        edge = edge_of(cell, direction)
         is_dotted = @sketch.is_dotted.get(edge) else continue
-        name = match @sketch.card_at(beside(cell, step)) {
+        name = match @sketch.card_at(beside(cell, direction)) {
           some(other) if other == id or is_dotted => {
-            if step.0 + step.1 < 0 { continue }
+            if direction.0 + direction.1 < 0 { continue }
             if is_dotted {
               "fold of {@title(id)} and {@title(other)}"
             } else {
@@ -452,7 +454,7 @@ fn Trial.rims(self) -> List<Rim> {
           else => if @showing(stack) == id { @title(id) } else { continue }
         }
 
-        rims.push(Rim { edge, step, point: plus(tile.middle, tile.toward(step)), name })
+        rims.push(Rim { edge, direction, point: plus(tile.middle, tile.toward(direction)), name })
       }
     }
   }
@@ -481,7 +483,12 @@ fn Trial.lettered_rims(self, rims: [Rim], name_width: Int) -> List<(Text, Rim)> 
 
       marked = rims.filter(rim => {
         column = margin + (rim.edge.0 - left) * (name_width + 1)
-        is_its_side = if rim.step.0 + rim.step.1 > 0 { end == column } else { start == column + 1 }
+        is_its_side = if rim.direction.0 + rim.direction.1 > 0 {
+          end == column
+        } else {
+          start == column + 1
+        }
+
         rim.edge.1 - top == row
           and (start <= column < end or (is_its_side and line[column] is '|' | '/'))
       })
@@ -527,9 +534,9 @@ fn Trial.card_seen(self, stack: [Square], out: Vector, right: Vector, down: Vect
     printed.first_where(square => square.id == id)?.tile else return :card("{id + 1}", "plain", "")
   card = @sketch.cards[id]
   way = card.arrow else return :card("{id + 1}", card.name, "")
-  pointing = tile.toward(steps[way])
-  seen =
-    steps.find((dot(pointing, right), dot(pointing, down))) else panic("it's in the view's plane")
+  pointing = tile.toward(directions[way])
+  seen = directions.find((dot(pointing, right), dot(pointing, down)))
+    else panic("it's in the view's plane")
   :card("{id + 1}", card.name, signs[seen])
 }
 
@@ -571,9 +578,9 @@ fn compare_picture(rows: [Text], left: Int, view: Map<Cell, Seen>) -> List<Text>
   var lines = Set<Edge>(), captions = List<Text>()
   for cell, seen in view {
     expect (rows[1 + 2 * cell.1][left + 2 + 4 * cell.0] == '#') == (seen == :hole)
-    for step in steps {
-      edge = edge_of(cell, step)
-      is_line = view.get(beside(cell, step)) != seen
+    for direction in directions {
+      edge = edge_of(cell, direction)
+      is_line = view.get(beside(cell, direction)) != seen
       expect (rows[1 + edge.1][left + 2 + 2 * edge.0] is '-' | '|') == is_line
       if is_line { lines.add(edge) }
     }

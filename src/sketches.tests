@@ -10,11 +10,16 @@ pub type Edge = (Int, Int)
 // A direction, or a place in half squares.
 pub type Vector = (Int, Int, Int)
 
-pub const steps: [Cell; 4] = [(0, -1), (1, 0), (0, 1), (-1, 0)]
+// Up, right, down and left on the sheet, and the arrow for each.
+pub const directions: [Cell; 4] = [(0, -1), (1, 0), (0, 1), (-1, 0)]
 pub const signs = ["^", ">", "v", "<"]
 
-pub fn beside(cell: Cell, step: Cell) -> Cell { (cell.0 + step.0, cell.1 + step.1) }
-pub fn edge_of(cell: Cell, step: Cell) -> Edge { (2 * cell.0 + step.0, 2 * cell.1 + step.1) }
+pub fn beside(cell: Cell, direction: Cell) -> Cell { (cell.0 + direction.0, cell.1 + direction.1) }
+
+pub fn edge_of(cell: Cell, direction: Cell) -> Edge {
+  (2 * cell.0 + direction.0, 2 * cell.1 + direction.1)
+}
+
 pub fn plus(a: Vector, b: Vector) -> Vector { (a.0 + b.0, a.1 + b.1, a.2 + b.2) }
 pub fn times(v: Vector, n: Int) -> Vector { (v.0 * n, v.1 * n, v.2 * n) }
 pub fn dot(a: Vector, b: Vector) -> Int { a.0 * b.0 + a.1 * b.1 + a.2 * b.2 }
@@ -29,8 +34,8 @@ pub fn groups(cells: [Cell], is_line: fn(Edge) -> Bool) -> List<List<Cell>> {
 
       _ = left.swap_remove(cell)
       group.push(cell)
-      for step in steps {
-        if not is_line(edge_of(cell, step)) { waiting.push(beside(cell, step)) }
+      for direction in directions {
+        if not is_line(edge_of(cell, direction)) { waiting.push(beside(cell, direction)) }
       }
     }
 
@@ -40,7 +45,7 @@ pub fn groups(cells: [Cell], is_line: fn(Edge) -> Bool) -> List<List<Cell>> {
   found
 }
 
-// An arrow is an index in `steps`.
+// An arrow is an index in `directions`.
 pub data Card { cells: List<Cell>, name: Text, arrow: Size? }
 
 pub data Sketch {
@@ -75,9 +80,9 @@ pub fn Sketch.of(edit rng: Rng, is_display: Bool = false) -> Sketch {
 
   var is_dotted = Map<Edge, Bool>()
   for cell, owner in owners {
-    for step in steps {
-      edge = edge_of(cell, step)
-      other = owners.get(beside(cell, step))
+    for direction in directions {
+      edge = edge_of(cell, direction)
+      other = owners.get(beside(cell, direction))
       if other != owner {
         // A stray fold may close a ring, and tear.
         is_stray = not is_large and rng.below(60) == 0
@@ -107,22 +112,22 @@ fn add_flap(
   edit rng: Rng,
 ) {
   way = rng.below(4)
-  (step, along) = (steps[way], steps[(way + 1) % 4])
-  outline = owners.keys().filter(cell => not owners.has(beside(cell, step)))
+  (direction, along) = (directions[way], directions[(way + 1) % 4])
+  outline = owners.keys().filter(cell => not owners.has(beside(cell, direction)))
   newest = outline.filter(cell => owners.get(cell) == owner - 1)
   var from = pick(if newest.is_empty() or rng.chance(0.4) { outline } else { newest }, edit rng)
   parent = copy owners.get(from)
   depth = rng.between(1, 4 + extra)
   for _ in 0..rng.between(1, 4) + extra {
-    if owners.get(from) != parent or owners.has(beside(from, step)) { return }
+    if owners.get(from) != parent or owners.has(beside(from, direction)) { return }
 
-    hinges.add(edge_of(from, step))
-    var cell = beside(from, step)
+    hinges.add(edge_of(from, direction))
+    var cell = beside(from, direction)
     for _ in 0..depth {
       if owners.has(cell) { break }
 
       owners[cell] = owner
-      cell = beside(cell, step)
+      cell = beside(cell, direction)
     }
 
     from = beside(from, along)
@@ -132,21 +137,23 @@ fn add_flap(
 // Cuts pieces from inside the panels. Some touch each other, and some hang on by a fold, as
 // tongues.
 fn pierce(edit owners: Map<Cell, Int>, edit hinges: Set<Edge>, edit rng: Rng) {
-  inner = owners.keys()
-    .filter(cell => steps.all(step => owners.get(beside(cell, step)) == owners.get(cell)))
+  inner = owners.keys().filter(
+    cell => directions.all(direction => owners.get(beside(cell, direction)) == owners.get(cell))
+  )
   for piece in 0..inner.size / 4 {
     cell = pick(inner, edit rng)
-    for each_cell in [cell, beside(cell, pick(steps, edit rng))] {
+    for each_cell in [cell, beside(cell, pick(directions, edit rng))] {
       if inner.has(each_cell) { owners[each_cell] = -10 - piece }
     }
 
-    if rng.below(8) == 0 { hinges.add(edge_of(cell, pick(steps, edit rng))) }
+    if rng.below(8) == 0 { hinges.add(edge_of(cell, pick(directions, edit rng))) }
   }
 }
 
 // Makes an area an opening or a panel, or leaves it blank to drop out.
 fn Sketch.write_in(edit self, cells: [Cell], is_window: Bool, edit rng: Rng) {
-  has_fold = cells.any(cell => steps.any(step => @is_dotted.get(edge_of(cell, step)) == true))
+  has_fold =
+    cells.any(cell => directions.any(direction => @is_dotted.get(edge_of(cell, direction)) == true))
   is_wide = cells.has(beside(cells[0], (1, 0))) and not @is_dotted.has(edge_of(cells[0], (1, 0)))
   if is_wide and rng.below(if is_window { 2 } else { 8 }) == 0 {
     @writings[cells[0]] = "open"
@@ -290,7 +297,12 @@ pub fn Sketch.panes(self) -> List<Pane> {
   for id, card in @cards {
     for hole in groups(sheet.filter(cell => not card.cells.has(cell)), _ => false)[1..] {
       for gap in gaps.filter(gap => hole.has(gap[0])) {
-        if not gap.any(cell => steps.any(step => card.cells.has(beside(cell, step)))) { continue }
+        if not gap.any(
+          cell => directions.any(direction => card.cells.has(beside(cell, direction)))
+        ) {
+          continue
+        }
+
         for cells in pieces.filter(piece => gap.has(piece[0])) {
           panes.push(Pane { card: id, cells })
         }
@@ -310,21 +322,23 @@ pub fn Sketch.position(self, cell: Cell) -> Text {
 // Where a square's middle is, and the directions of its right, its down and its print.
 pub data Tile { middle: Vector, right: Vector, down: Vector, out: Vector }
 
-pub fn Tile.toward(self, step: Cell) -> Vector { plus(times(@right, step.0), times(@down, step.1)) }
+pub fn Tile.toward(self, direction: Cell) -> Vector {
+  plus(times(@right, direction.0), times(@down, direction.1))
+}
 
 // The square that's some way off, with no fold between.
-pub fn Tile.slid(self, step: Cell) -> Tile {
-  Tile { ..self, middle: plus(@middle, times(@toward(step), 2)) }
+pub fn Tile.slid(self, offset: Cell) -> Tile {
+  Tile { ..self, middle: plus(@middle, times(@toward(offset), 2)) }
 }
 
 // The next square, round a fold.
-pub fn Tile.rolled(self, step: Cell, is_reversed: Bool) -> Tile {
+pub fn Tile.rolled(self, direction: Cell, is_reversed: Bool) -> Tile {
   sign = if is_reversed { 1 } else { -1 }
   Tile {
-    middle: plus(plus(@middle, @toward(step)), times(@out, sign)),
-    right: if step.0 == 0 { @right } else { times(@out, sign * step.0) },
-    down: if step.1 == 0 { @down } else { times(@out, sign * step.1) },
-    out: times(@toward(step), -sign),
+    middle: plus(plus(@middle, @toward(direction)), times(@out, sign)),
+    right: if direction.0 == 0 { @right } else { times(@out, sign * direction.0) },
+    down: if direction.1 == 0 { @down } else { times(@out, sign * direction.1) },
+    out: times(@toward(direction), -sign),
   }
 }
 
@@ -340,12 +354,12 @@ pub fn Sketch.fold(self, base: Size, right: Vector) -> Map<Cell, Tile>? {
     }
 
     tiles[cell] = tile
-    for step in steps {
-      edge = edge_of(cell, step)
+    for direction in directions {
+      edge = edge_of(cell, direction)
       match @is_dotted.get(edge) {
-        none => waiting.push((beside(cell, step), tile.slid(step)))
+        none => waiting.push((beside(cell, direction), tile.slid(direction)))
         some(true) =>
-          waiting.push((beside(cell, step), tile.rolled(step, @reverse_folds.has(edge))))
+          waiting.push((beside(cell, direction), tile.rolled(direction, @reverse_folds.has(edge))))
         some(false) => {}
       }
     }

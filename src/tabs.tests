@@ -38,7 +38,7 @@ test "a tab that's cut off is reported" {
   expect misplaced_tabs(folded(sleeve.replace(":tab", "|tab"))).map(tab => tab.panel) == [4]
 }
 
-test "a tab is known by a whole word" {
+test "a tab's word may be followed by a hyphen or a digit, but table isn't one" {
   (name, is_tab) = each(("Glue-flap", true), ("tab2     ", true), ("table    ", false))
   carton = folded("+---+-----------+\n|   : {name} |\n+---+-----------+")
   expect carton.pattern.panels[1].is_tab == is_tab
