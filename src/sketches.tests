@@ -158,8 +158,8 @@ fn Sketch.write_in(edit self, cells: [Cell], is_window: Bool, edit rng: Rng) {
   if is_wide and rng.below(if is_window { 2 } else { 8 }) == 0 {
     @writings[cells[0]] = "open"
     @openings.push(copy cells)
-  } else if is_window and not is_wide and not has_fold and (cells[0].0 + cells[0].1) % 3 == 0 {
-    @writings[cells[0]] = if cells[0].0 % 2 == 0 { "o" } else { "O" }
+  } else if is_window and not is_wide and not has_fold and narrow_mark(cells[0]) is some(mark) {
+    @writings[cells[0]] = mark
     @openings.push(copy cells)
   } else if has_fold or not is_window {
     // Some names look like the letters of seams.
@@ -169,6 +169,14 @@ fn Sketch.write_in(edit self, cells: [Cell], is_window: Bool, edit rng: Rng) {
     if arrow is some(way) { @writings[cells[cells.size - 1]] = signs[way] }
     @cards.push(Card { cells, name, arrow })
   }
+}
+
+// Marks a third of the windows that are too narrow for "open", with either letter. Any even spread
+// would do. This one takes no random number, since that would change the cartons of the fixed
+// seeds, whose counts were chosen to give enough of each rare fault.
+fn narrow_mark(cell: Cell) -> Text? {
+  if (cell.0 + cell.1) % 3 != 0 { return none }
+  if cell.0 % 2 == 0 { "o" } else { "O" }
 }
 
 // Turns some hinges the other way. Now and then it turns only part of one, which tears.
