@@ -1,5 +1,6 @@
 import ./helpers { folded }
-import ./sides { uncovered_areas, uncovered_windows }
+import ./sides { uncovered_areas }
+import ./windows { uncovered_windows }
 
 fn bounds(low: (Int, Int, Int), high: (Int, Int, Int)) -> Bounds {
   Bounds {

@@ -4,10 +4,10 @@ import ./contacts { crossings }
 import ./folding { Tear, all_folds_are_made, first_tear, is_torn }
 import ./labels { TiltedLabel, lists_tilted_labels, tilted_labels }
 import ./pattern { PanelId }
-import ./sides { Area, lists_holes, lists_windows, uncovered_areas, uncovered_windows }
+import ./sides { Area, lists_holes, uncovered_areas }
 import ./space { Point, Side }
 import ./tabs { MisplacedTab, lands_flat, lists_misplaced_tabs, misplaced_tabs }
-import ./windows { Window }
+import ./windows { Window, lists_windows, uncovered_windows }
 
 pub type Outcome = tears(Tear) | folds(Faults)
 

@@ -1,10 +1,9 @@
-// Finds what isn't covered: on each side of the carton as it's seen from outside, and in windows.
+// Finds the holes in each side of the body.
 part proofs/sides
 
 import ./carton { Carton }
 import ./flat { Rectangle, Spot, are_apart, connected, hangs_together, has_no_repeats }
 import ./space { Bounds, Point, Pose, Side, opposite }
-import ./windows { Window }
 
 // A side, laid out as a flat picture with the spot (0, 0) at its upper left.
 pub data View { pose: Pose, frame: Rectangle }
@@ -315,44 +314,4 @@ fn areas_in_plane(
   }
 
   groups.map(squares => Area { side, view, inset, squares, is_whole_side })
-}
-
-// Whether a square of the window ends up here, with no card on it, where no side is checked.
-spec fn gapes_at(carton: Carton, window: Window, point: Point) -> Bool {
-  carton.pattern.panels.get(window.panel) is some(panel)
-    and not panel.is_tab
-    and carton.poses.get(window.panel) is some(pose)
-    and (any square in window.squares { pose.puts(square, point) })
-    and not carton.covered.has(point)
-    and every side: Side { not carton.body.has_on_side(side, point) }
-}
-
-pub spec fn lists_windows(carton: Carton, listed: [Window]) -> Bool {
-  every window: Window {
-    listed.has(window)
-      == (carton.windows.has(window) and any point: Point { gapes_at(carton, window, point) })
-  }
-}
-
-pub fn uncovered_windows(carton: Carton) -> List<Window> {
-  claim lists_windows(carton, result)
-
-  carton.windows.filter(window => is_gaping(carton, window))
-}
-
-fn is_gaping(carton: Carton, window: Window) -> Bool {
-  claim result == any point: Point { gapes_at(carton, window, point) }
-
-  gaping_squares(carton, window).first() is not none
-}
-
-pub fn gaping_squares(carton: Carton, window: Window) -> List<Point> {
-  claim every point: Point { result.has(point) == gapes_at(carton, window, point) }
-
-  pose = carton.poses.get(window.panel) else return []
-  if carton.pattern.panels[window.panel].is_tab { return [] }
-
-  window.squares
-    .map(square => pose.place(square))
-    .filter(point => not carton.covered.has(point) and not carton.body.has_on_surface(point))
 }

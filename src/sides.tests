@@ -43,51 +43,3 @@ test "separate gaps in one side are separate areas" {
 test "a glue tab doesn't cover a side" {
   expect areas("open: top\n" + tray.replace("|   :", "|tab:")) == [(:left, [(0, 0)])]
 }
-
-// The lid is below the top of the back. Beyond it, card winds right round and lies on it again.
-const wound = """
-  open: top, bottom, front, back, left, right
-      +-----------+
-      | second    |
-      |           |
-      |           |
-      |           |
-      |           |
-      +...........+
-      |           |
-      +...........+
-      |           |
-      |           |
-      |           |
-      |           |
-      |           |
-      +...........+
-      |           |
-      +...........+
-      | first     |
-      |   +---+   |
-      |   |   |   |
-      |   +---+   |
-      |           |
-      +...........+
-      |           |
-      +...........+
-      |           |
-      |           |
-      |   base    |
-      |           |
-      |           |
-      +...........+
-      |           |
-      |           |
-      |           |
-      +-----------+
-  """
-
-test "a window off the sides is listed, unless it's covered, in a glue tab or in a loose panel" {
-  bare = wound.replace("second", "tab   ")
-  expect uncovered_windows(folded(wound)).is_empty()
-  expect uncovered_windows(folded(bare)).size == 1
-  expect uncovered_windows(folded(bare.replace("first", "tab  "))).is_empty()
-  expect uncovered_windows(folded(bare.replace(".", "-"))).is_empty()
-}

@@ -6,8 +6,9 @@ import ./grid { columns_per_square }
 import ./lines { Line }
 import ./pattern { PanelId }
 import ./picture { Picture }
-import ./sides { View, gaping_squares, is_missing, view_of }
+import ./sides { View, is_missing, view_of }
 import ./space { Point, Pose, Side, is_right_angle }
+import ./windows { gaping_squares }
 
 const page_width = 100
 const gap = 4

@@ -1,4 +1,5 @@
 import ./drawing
+import ./helpers { folded }
 
 // Each window's panel, and its number of squares.
 fn windows_in(text: Str) -> List<(Text, Int)> {
@@ -73,4 +74,52 @@ test "a notch isn't a window, and nor is a piece that crosses a fold" {
     +---------------+-------+
     """)
     .is_empty()
+}
+
+// The lid is below the top of the back. Beyond it, card winds right round and lies on it again.
+const wound = """
+  open: top, bottom, front, back, left, right
+      +-----------+
+      | second    |
+      |           |
+      |           |
+      |           |
+      |           |
+      +...........+
+      |           |
+      +...........+
+      |           |
+      |           |
+      |           |
+      |           |
+      |           |
+      +...........+
+      |           |
+      +...........+
+      | first     |
+      |   +---+   |
+      |   |   |   |
+      |   +---+   |
+      |           |
+      +...........+
+      |           |
+      +...........+
+      |           |
+      |           |
+      |   base    |
+      |           |
+      |           |
+      +...........+
+      |           |
+      |           |
+      |           |
+      +-----------+
+  """
+
+test "a window off the sides is listed, unless it's covered, in a glue tab or in a loose panel" {
+  bare = wound.replace("second", "tab   ")
+  expect uncovered_windows(folded(wound)).is_empty()
+  expect uncovered_windows(folded(bare)).size == 1
+  expect uncovered_windows(folded(bare.replace("first", "tab  "))).is_empty()
+  expect uncovered_windows(folded(bare.replace(".", "-"))).is_empty()
 }
