@@ -111,6 +111,11 @@ pub fn Carton.of(take pattern: Pattern, stance: Stance) -> Carton {
   }
 }
 
+// Whether a square of this side has no card on it, and isn't meant to be open.
+pub fn Carton.is_missing(self, side: Side, point: Point) -> Bool {
+  not @pattern.drawing.open_sides.has(side) and not @covered.has(point) and not @opened.has(point)
+}
+
 fn measure(panels: [Panel], poses: Poses) -> Bounds {
   proved require every panel in panels {
     every square in panel.squares { square.is_square() }

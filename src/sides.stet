@@ -2,125 +2,9 @@
 part proofs/sides
 
 import ./carton { Carton }
-import ./flat { Rectangle, Spot, are_apart, connected, hangs_together, has_no_repeats }
-import ./space { Bounds, Point, Pose, Side, opposite }
-
-// A side, laid out as a flat picture with the spot (0, 0) at its upper left.
-pub data View { pose: Pose, frame: Rectangle }
-
-// Walls are seen upright, and the top and bottom as they look when the front is tipped.
-table view_axes(side: Side) -> (Side, Side) {
-  :front  => (:right, :bottom)
-  :right  => (:back, :bottom)
-  :back   => (:left, :bottom)
-  :left   => (:front, :bottom)
-  :top    => (:right, :front)
-  :bottom => (:right, :back)
-}
-
-// Whether one of the view's squares is at this point.
-pub spec fn View.shows(self, point: Point) -> Bool {
-  any square: Spot { @frame.has_square(square) and @pose.puts(square, point) }
-}
-
-// Whether it looks at the side from outside, upright or tipped, and counts from its upper left.
-pub spec fn View.faces(self, side: Side) -> Bool {
-  down: Side = match side {
-    :top => :front
-    :bottom => :back
-    else => :bottom
-  }
-
-  @pose.facing() == side and @pose.down == down and @frame.low.x == 0 and @frame.low.y == 0
-}
-
-pub fn View.of(bounds: Bounds, side: Side) -> View {
-  // The view shows the whole side, and nothing else.
-  claim every point: Point { result.shows(point) == bounds.has_on_side(side, point) }
-  claim result.faces(side)
-
-  (across, down) = view_axes(side)
-  origin = bounds.corner(side, opposite(across), opposite(down))
-  far_corner = Spot { x: 2 * bounds.length(across), y: 2 * bounds.length(down) }
-  view = View {
-    pose: Pose { origin, across, down },
-    frame: Rectangle { low: Spot { x: 0, y: 0 }, high: far_corner },
-  }
-
-  prove every point: Point {
-    if bounds.has_on_side(side, point) { view.shows(point) }
-  } by {
-    shown_at(
-      view,
-      Spot { x: distance(origin, point, across), y: distance(origin, point, down) },
-      point,
-    )
-  }
-
-  view
-}
-
-spec fn distance(from: Point, to: Point, direction: Side) -> Int {
-  (to.x - from.x) * direction.dx + (to.y - from.y) * direction.dy + (to.z - from.z) * direction.dz
-}
-
-proof fn shown_at(view: View, square: Spot, point: Point) {
-  require view.frame.has_square(square), view.pose.puts(square, point)
-  claim view.shows(point)
-}
-
-// Whether the point is this many squares straight in from a spot of the view.
-spec fn View.looks_at(self, spot: Spot, inset: Int, point: Point) -> Bool {
-  opaque
-
-  out = @pose.facing()
-  @pose.coordinates(spot)
-    == (point.x + 2 * inset * out.dx, point.y + 2 * inset * out.dy, point.z + 2 * inset * out.dz)
-}
-
-spec fn View.is_at_inset(self, point: Point, inset: Int) -> Bool {
-  any spot: Spot { @looks_at(spot, inset, point) }
-}
-
-// Whether the point is a whole number of squares further in than the view.
-spec fn View.is_whole_depth(self, point: Point) -> Bool {
-  (@pose.origin.reach(@pose.facing()) - point.reach(@pose.facing())) % 2 == 0
-}
-
-// The spot of the view that looks straight at a point, and how many squares further in that is.
-pub fn View.locate(self, point: Point) -> (Spot, Int) {
-  claim if @is_whole_depth(point) {
-    every spot: Spot, inset: Int { @looks_at(spot, inset, point) == (result == (spot, inset)) }
-  }
-
-  Pose { origin, across, down } = @pose
-  spot = Spot { x: origin.distance_to(point, across), y: origin.distance_to(point, down) }
-  (spot, point.distance_to(origin, @pose.facing()) / 2)
-}
-
-spec fn is_view_of(carton: Carton, side: Side, view: View) -> Bool {
-  opaque
-
-  view == View.of(if side == :top { carton.body.box } else { carton.bounds }, side)
-}
-
-// A wall is seen at its full height, with any headers, and the top is the body's. Each view lies
-// where its side would be without steps.
-pub fn view_of(carton: Carton, side: Side) -> View {
-  claim is_view_of(carton, side, result)
-  claim every point: Point {
-    (result.shows(point) and carton.body.box.has(point)) == carton.body.box.has_on_side(side, point)
-  }
-
-  View.of(if side == :top { carton.body.box } else { carton.bounds }, side)
-}
-
-// Whether a square of this side has no card on it, and isn't meant to be open.
-pub fn is_missing(carton: Carton, side: Side, point: Point) -> Bool {
-  not carton.pattern.drawing.open_sides.has(side)
-    and not carton.covered.has(point)
-    and not carton.opened.has(point)
-}
+import ./flat { Spot, are_apart, connected, hangs_together, has_no_repeats }
+import ./space { Point, Side }
+import ./views { View, is_view_of, view_of }
 
 // Uncovered squares that hang together in one plane, as spots in their side's view.
 pub data Area {
@@ -230,7 +114,7 @@ fn holes_by_inset(
   surface: [Point],
 ) -> Map<Int, List<Spot>> {
   proved require every point: Point { surface.has(point) == carton.body.has_on_side(side, point) }
-  proved require every point in surface { view.is_whole_depth(point) }
+  proved require every point in surface { view.has_whole_inset(point) }
   claim every inset: Int, spot: Spot {
     (result.get(inset) is some(holes) and holes.has(spot))
       == has_hole(carton, side, view, spot, inset)
@@ -256,7 +140,7 @@ fn holes_by_inset(
       }
     }
 
-    if not is_missing(carton, side, point) { continue }
+    if not carton.is_missing(side, point) { continue }
 
     (spot, inset) = view.locate(point)
     planes.get_or_insert(inset, []).push(spot)
@@ -267,7 +151,7 @@ fn holes_by_inset(
 
 fn is_bare_at(carton: Carton, side: Side, view: View, surface: [Point], inset: Int) -> Bool {
   proved require every point: Point { surface.has(point) == carton.body.has_on_side(side, point) }
-  proved require every point in surface { view.is_whole_depth(point) }
+  proved require every point in surface { view.has_whole_inset(point) }
   claim result == is_bare_plane(carton, side, view, inset)
 
   for done, point in surface {
@@ -275,7 +159,7 @@ fn is_bare_at(carton: Carton, side: Side, view: View, surface: [Point], inset: I
       is_hole(carton, side, earlier) and view.is_at_inset(earlier, inset)
     }
 
-    if not is_missing(carton, side, point) or view.locate(point).1 != inset { return false }
+    if not carton.is_missing(side, point) or view.locate(point).1 != inset { return false }
   }
 
   true

@@ -16,10 +16,6 @@ fn areas(text: Str) -> List<(Side, List<(Int, Int)>)> {
     .map(area => (area.side, area.squares.map(square => (square.x / 2, square.y / 2))))
 }
 
-test "each view looks at its side from outside" (side: Side) {
-  expect View.of(folded(tray).bounds, side).pose.facing() == side
-}
-
 test "a tray's top is listed, unless it's marked as open" {
   expect areas(tray) == [(:top, [(0, 0), (1, 0), (2, 0)])]
   expect areas("open: front\n{tray}") == areas(tray)

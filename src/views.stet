@@ -1,14 +1,124 @@
-// Draws each side of the carton as it's seen from outside.
+// Each side of the carton as it's seen from outside: where its view lies in space, and its picture.
 import ./carton { Carton }
 import ./contacts { prominence }
-import ./flat { Heading, Spot, connected }
+import ./flat { Heading, Rectangle, Spot, connected }
 import ./grid { columns_per_square }
 import ./lines { Line }
 import ./pattern { PanelId }
 import ./picture { Picture }
-import ./sides { View, is_missing, view_of }
-import ./space { Point, Pose, Side, is_right_angle }
+import ./space { Bounds, Point, Pose, Side, is_right_angle, opposite }
 import ./windows { gaping_squares }
+
+// A side, laid out as a flat picture with the spot (0, 0) at its upper left.
+pub data View { pose: Pose, frame: Rectangle }
+
+// Walls are seen upright, and the top and bottom as they look when the front is tipped.
+table view_axes(side: Side) -> (Side, Side) {
+  :front  => (:right, :bottom)
+  :right  => (:back, :bottom)
+  :back   => (:left, :bottom)
+  :left   => (:front, :bottom)
+  :top    => (:right, :front)
+  :bottom => (:right, :back)
+}
+
+// Whether one of the view's squares is at this point.
+pub spec fn View.shows(self, point: Point) -> Bool {
+  any square: Spot { @frame.has_square(square) and @pose.puts(square, point) }
+}
+
+// Whether it looks at the side from outside, upright or tipped, and counts from its upper left.
+pub spec fn View.faces(self, side: Side) -> Bool {
+  down: Side = match side {
+    :top => :front
+    :bottom => :back
+    else => :bottom
+  }
+
+  @pose.facing() == side and @pose.down == down and @frame.low.x == 0 and @frame.low.y == 0
+}
+
+pub fn View.of(bounds: Bounds, side: Side) -> View {
+  // The view shows the whole side, and nothing else.
+  claim every point: Point { result.shows(point) == bounds.has_on_side(side, point) }
+  claim result.faces(side)
+
+  (across, down) = view_axes(side)
+  origin = bounds.corner(side, opposite(across), opposite(down))
+  far_corner = Spot { x: 2 * bounds.length(across), y: 2 * bounds.length(down) }
+  view = View {
+    pose: Pose { origin, across, down },
+    frame: Rectangle { low: Spot { x: 0, y: 0 }, high: far_corner },
+  }
+
+  prove every point: Point {
+    if bounds.has_on_side(side, point) { view.shows(point) }
+  } by {
+    shows_at_square(
+      view,
+      Spot { x: distance(origin, point, across), y: distance(origin, point, down) },
+      point,
+    )
+  }
+
+  view
+}
+
+spec fn distance(from: Point, to: Point, direction: Side) -> Int {
+  (to.x - from.x) * direction.dx + (to.y - from.y) * direction.dy + (to.z - from.z) * direction.dz
+}
+
+proof fn shows_at_square(view: View, square: Spot, point: Point) {
+  require view.frame.has_square(square), view.pose.puts(square, point)
+  claim view.shows(point)
+}
+
+// Whether the point is this many squares straight in from a spot of the view.
+pub spec fn View.looks_at(self, spot: Spot, inset: Int, point: Point) -> Bool {
+  opaque
+
+  out = @pose.facing()
+  @pose.coordinates(spot)
+    == (point.x + 2 * inset * out.dx, point.y + 2 * inset * out.dy, point.z + 2 * inset * out.dz)
+}
+
+pub spec fn View.is_at_inset(self, point: Point, inset: Int) -> Bool {
+  any spot: Spot { @looks_at(spot, inset, point) }
+}
+
+// Whether the point is a whole number of squares further in than the view.
+pub spec fn View.has_whole_inset(self, point: Point) -> Bool {
+  (@pose.origin.reach(@pose.facing()) - point.reach(@pose.facing())) % 2 == 0
+}
+
+// The spot of the view that looks straight at a point, and the point's inset, which is how many
+// squares further in it is.
+pub fn View.locate(self, point: Point) -> (Spot, Int) {
+  claim if @has_whole_inset(point) {
+    every spot: Spot, inset: Int { @looks_at(spot, inset, point) == (result == (spot, inset)) }
+  }
+
+  Pose { origin, across, down } = @pose
+  spot = Spot { x: origin.distance_to(point, across), y: origin.distance_to(point, down) }
+  (spot, point.distance_to(origin, @pose.facing()) / 2)
+}
+
+pub spec fn is_view_of(carton: Carton, side: Side, view: View) -> Bool {
+  opaque
+
+  view == View.of(if side == :top { carton.body.box } else { carton.bounds }, side)
+}
+
+// A wall is seen at its full height, with any headers, and the top is the body's. Each view lies
+// where its side would be without steps.
+pub fn view_of(carton: Carton, side: Side) -> View {
+  claim is_view_of(carton, side, result)
+  claim every point: Point {
+    (result.shows(point) and carton.body.box.has(point)) == carton.body.box.has_on_side(side, point)
+  }
+
+  View.of(if side == :top { carton.body.box } else { carton.bounds }, side)
+}
 
 const page_width = 100
 const gap = 4
@@ -38,10 +148,10 @@ pub fn draw_views(carton: Carton) -> List<Text> {
 
 type Patch = panel(PanelId) | opening | missing
 
-// What a square of a view meets first, and how far in that is.
-data Sight { patch: Patch, depth: Int }
+// What a square of a view meets first, and how many squares further in that is.
+data Sight { patch: Patch, inset: Int }
 
-// Looks straight in through the air. At the same depth, what's met earlier here shows.
+// Looks straight in through the air. At the same inset, what's met earlier here shows.
 fn look(carton: Carton, side: Side, view: View, gaping: [Point]) -> Map<Spot, Sight> {
   var sights = Map<Spot, Sight>()
   for (id, pose) in panels_across(carton, side) {
@@ -53,12 +163,7 @@ fn look(carton: Carton, side: Side, view: View, gaping: [Point]) -> Map<Spot, Si
   for point in gaping { meet(edit sights, view, point, :missing) }
 
   for point in carton.body.squares_on(side) {
-    meet(
-      edit sights,
-      view,
-      point,
-      if is_missing(carton, side, point) { :missing } else { :opening },
-    )
+    meet(edit sights, view, point, if carton.is_missing(side, point) { :missing } else { :opening })
   }
 
   sights
@@ -66,9 +171,9 @@ fn look(carton: Carton, side: Side, view: View, gaping: [Point]) -> Map<Spot, Si
 
 // A square that's seen edge on falls between the view's squares, so it never shows.
 fn meet(edit sights: Map<Spot, Sight>, view: View, point: Point, patch: Patch) {
-  (spot, depth) = view.locate(point)
-  if sights.get(spot) is some(nearer) and nearer.depth <= depth { return }
-  sights[spot] = Sight { patch, depth }
+  (spot, inset) = view.locate(point)
+  if sights.get(spot) is some(nearer) and nearer.inset <= inset { return }
+  sights[spot] = Sight { patch, inset }
 }
 
 // The panels but tabs that face this side or away from it, the likeliest to show first.

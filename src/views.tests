@@ -49,3 +49,16 @@ test "an opening that's too narrow for the word is marked o" {
   views = draw_views(folded("open: top\n+---+---+\n|   :   |\n+---+---+"))
   expect views[views.size - 2] == "| o |    | 1 |"
 }
+
+test "each view looks at its side from outside" (side: Side) {
+  tray = """
+        +-----------+
+        |           |
+    +---+...........+---+
+    |   :   base    :   |
+    +---+...........+---+
+        |           |
+        +-----------+
+    """
+  expect View.of(folded(tray).bounds, side).pose.facing() == side
+}
