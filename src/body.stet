@@ -187,6 +187,8 @@ fn Body.squares_over(self, x: Int, y: Int, side: Side) -> List<Point> {
 pub fn Body.has_on_surface(self, point: Point) -> Bool {
   claim result == any side: Side { @has_on_side(side, point) }
 
+  // Going by cubes would miss the top and the bottom of a body with no height, which has none. Such
+  // a body has no steps, and any body without steps is just its box, which is also quicker to ask.
   if @steps.is_empty() { return @box.has_on_surface(point) }
 
   Side.all.any(side => @holds(point.moved(side, -1)) and not @holds(point.moved(side, 1)))

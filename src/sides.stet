@@ -47,16 +47,11 @@ spec fn is_one_hole(carton: Carton, area: Area) -> Bool {
         }
       }
     })
-    and area.is_whole_side == is_all_of_side(carton, area.side, area.view, area.inset, area.squares)
+    and area.is_whole_side == fills_side(carton, area.side, area.view, area.inset, area.squares)
 }
 
-spec fn is_all_of_side(
-  carton: Carton,
-  side: Side,
-  view: View,
-  inset: Int,
-  squares: [Spot],
-) -> Bool {
+// Whether these squares of the view, at this inset, take up all of the side.
+spec fn fills_side(carton: Carton, side: Side, view: View, inset: Int, squares: [Spot]) -> Bool {
   opaque
 
   every point: Point {
@@ -100,8 +95,7 @@ fn uncovered_on(carton: Carton, side: Side) -> List<Area> {
     }
 
     holes = planes.get(inset) else panic("it's one of the keys")
-    is_bare = is_bare_at(carton, side, view, surface, inset)
-    areas.append(areas_in_plane(carton, side, view, inset, holes, is_bare))
+    areas.append(areas_in_plane(carton, side, view, surface, inset, holes))
   }
 
   areas
@@ -149,10 +143,46 @@ fn holes_by_inset(
   planes
 }
 
-fn is_bare_at(carton: Carton, side: Side, view: View, surface: [Point], inset: Int) -> Bool {
+fn areas_in_plane(
+  carton: Carton,
+  side: Side,
+  view: View,
+  surface: [Point],
+  inset: Int,
+  holes: [Spot],
+) -> List<Area> {
+  proved require is_view_of(carton, side, view)
+  proved require every spot: Spot { holes.has(spot) == has_hole(carton, side, view, spot, inset) }
   proved require every point: Point { surface.has(point) == carton.body.has_on_side(side, point) }
   proved require every point in surface { view.has_whole_inset(point) }
-  claim result == is_bare_plane(carton, side, view, inset)
+  claim every area in result { area.side == side and is_one_hole(carton, area) }
+  claim every point: Point {
+    is_listed(result, side, point)
+      == (is_hole(carton, side, point) and view.is_at_inset(point, inset))
+  }
+
+  groups = connected(holes.sorted_by(hole => (hole.y, hole.x)), _ => false)
+  prove are_holes_in_plane(carton, side, view, inset, groups)
+
+  is_whole_side = groups.size == 1 and all_missing_at(carton, side, view, surface, inset)
+  prove every at, group in groups {
+    is_whole_side == fills_side(carton, side, view, inset, group)
+  } by {
+    only_one_is_whole(carton, side, view, inset, groups, at)
+  }
+
+  prove every spot: Spot, point: Point, there: Point {
+    if view.looks_at(spot, inset, point) and view.looks_at(spot, inset, there) { point == there }
+  }
+
+  groups.map(squares => Area { side, view, inset, squares, is_whole_side })
+}
+
+// Whether every square of the side is missing, and at this inset.
+fn all_missing_at(carton: Carton, side: Side, view: View, surface: [Point], inset: Int) -> Bool {
+  proved require every point: Point { surface.has(point) == carton.body.has_on_side(side, point) }
+  proved require every point in surface { view.has_whole_inset(point) }
+  claim result == has_only_holes_at(carton, side, view, inset)
 
   for done, point in surface {
     invariant every earlier in surface[..done] {
@@ -163,39 +193,4 @@ fn is_bare_at(carton: Carton, side: Side, view: View, surface: [Point], inset: I
   }
 
   true
-}
-
-// `is_bare` says whether these holes are all of the side.
-fn areas_in_plane(
-  carton: Carton,
-  side: Side,
-  view: View,
-  inset: Int,
-  holes: [Spot],
-  is_bare: Bool,
-) -> List<Area> {
-  proved require is_view_of(carton, side, view)
-  proved require every spot: Spot { holes.has(spot) == has_hole(carton, side, view, spot, inset) }
-  proved require is_bare == is_bare_plane(carton, side, view, inset)
-  claim every area in result { area.side == side and is_one_hole(carton, area) }
-  claim every point: Point {
-    is_listed(result, side, point)
-      == (is_hole(carton, side, point) and view.is_at_inset(point, inset))
-  }
-
-  groups = connected(holes.sorted_by(hole => (hole.y, hole.x)), _ => false)
-  prove are_holes_in_plane(carton, side, view, inset, groups)
-
-  is_whole_side = is_bare and groups.size == 1
-  prove every at, group in groups {
-    is_whole_side == is_all_of_side(carton, side, view, inset, group)
-  } by {
-    only_one_is_whole(carton, side, view, inset, groups, at)
-  }
-
-  prove every spot: Spot, point: Point, there: Point {
-    if view.looks_at(spot, inset, point) and view.looks_at(spot, inset, there) { point == there }
-  }
-
-  groups.map(squares => Area { side, view, inset, squares, is_whole_side })
 }

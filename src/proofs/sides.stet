@@ -21,7 +21,7 @@ spec fn are_holes_in_plane(
 }
 
 // Whether all of the side is uncovered, and at this inset.
-spec fn is_bare_plane(carton: Carton, side: Side, view: View, inset: Int) -> Bool {
+spec fn has_only_holes_at(carton: Carton, side: Side, view: View, inset: Int) -> Bool {
   opaque
 
   every point: Point {
@@ -42,8 +42,8 @@ proof fn only_one_is_whole(
 ) {
   require 0 <= at < groups.size, are_apart(groups), every group in groups { group.size > 0 }
   require are_holes_in_plane(carton, side, view, inset, groups)
-  claim is_all_of_side(carton, side, view, inset, groups[at])
-    == (is_bare_plane(carton, side, view, inset) and groups.size == 1)
+  claim fills_side(carton, side, view, inset, groups[at])
+    == (has_only_holes_at(carton, side, view, inset) and groups.size == 1)
 
   prove every spot: Spot, other: Spot, point: Point, there: Point {
     if view.looks_at(spot, inset, point) and view.looks_at(other, inset, there) {
