@@ -124,8 +124,11 @@ pub fn land_openings(pattern: Pattern, poses: Poses, bounds: Bounds, body: Body)
 // One way for an opening to lie, and the corners where it stops lying that way.
 data Guide { pose: Pose, rank: Rank, corners: List<Corner>, follows_header: Bool }
 
-// A fold says where the opening goes, so those come first, and then the longest borders.
-type Rank = (Bool, Int)
+// How much say a guide has. A fold says where the opening goes, so any fold outranks any cut, and
+// then the longer line wins.
+data Rank { is_fold: Bool, length: Int }
+
+Rank is Ordered
 
 // A fold touches this edge of an opening, and the heading leads across that fold's line.
 data Corner { edge: Spot, heading: Heading }
@@ -183,6 +186,7 @@ fn is_beyond(square: Spot, edge: Spot, heading: Heading) -> Bool {
   }
 }
 
+// One for each way that the panels around the opening would lay it, with the highest rank first.
 fn guides_of(pattern: Pattern, poses: Poses, opening: Opening) -> List<Guide> {
   claim every pose: Pose {
     (any guide in result { guide.pose == pose }) == is_guide(pattern, poses, opening, pose)
@@ -198,24 +202,41 @@ fn guides_of(pattern: Pattern, poses: Poses, opening: Opening) -> List<Guide> {
     }
   }
 
-  borders_of = opening.borders.group_by(border => pose_across(pattern, poses, border))
+  guides = borders_by_pose(pattern, poses, opening).map((pose, borders) => Guide {
+    pose,
+    rank: rank_of(borders),
+    corners: corners_along(pattern.drawing, borders),
+    follows_header: borders.any(border => is_beside_header(pattern, poses, border)),
+  })
 
-  // Grouping adds no border.
-  prove every key, group in borders_of {
-    every border in group {
-      opening.borders.has(border) and if key is some(pose) { follows(pattern, poses, border, pose) }
+  guides.sorted_by(guide => guide.rank).reversed()
+}
+
+fn borders_by_pose(pattern: Pattern, poses: Poses, opening: Opening) -> Map<Pose, List<Border>> {
+  claim every pose: Pose { result.has(pose) == is_guide(pattern, poses, opening, pose) }
+  claim every pose, borders in result {
+    every border in borders {
+      opening.borders.has(border) and follows(pattern, poses, border, pose)
     }
   }
 
-  guiding_poses(pattern, poses, opening).map(((rank, pose)) => {
-    borders = borders_of.get(pose) else panic("a guide has a border")
-    Guide {
-      pose,
-      rank,
-      corners: corners_along(pattern.drawing, borders),
-      follows_header: borders.any(border => is_beside_header(pattern, poses, border)),
+  var groups = Map<Pose, List<Border>>()
+  for done, border in opening.borders {
+    invariant every pose: Pose {
+      groups.has(pose)
+        == any earlier in opening.borders[..done] { follows(pattern, poses, earlier, pose) }
     }
-  })
+
+    pose = pose_across(pattern, poses, border) else continue
+    groups.get_or_insert(pose, []).push(border)
+  }
+
+  groups
+}
+
+fn rank_of(borders: [Border]) -> Rank {
+  folds = borders.count(border => border.line is :fold(_))
+  Rank { is_fold: folds > 0, length: if folds > 0 { folds } else { borders.size } }
 }
 
 fn is_beside_header(pattern: Pattern, poses: Poses, border: Border) -> Bool {
@@ -245,37 +266,34 @@ fn corners_along(drawing: Drawing, borders: [Border]) -> List<Corner> {
   corners
 }
 
-// Whether the border is a cut that meets a fold, where its card stops going this way. The fold may
-// be at a right angle to the cut, or in line with it.
+// Whether the border is a cut that meets a fold, where its card stops going this way.
 fn ends_at_fold(drawing: Drawing, border: Border, heading: Heading) -> Bool {
-  card = border.edge.step(border.heading)
-  sideways: [Heading; 2] = if border.edge.is_level_edge() { [:left, :right] } else { [:up, :down] }
-  border.line == :cut and sideways.any(way => match drawing.lines.get(card.step(way)) {
-    some(line) => line is :fold(_) and heading == way
-    none => drawing.lines.get(border.edge.next(way)) is some(:fold(_))
-      and heading == reversed(border.heading)
-  })
+  if border.line != :cut { return false }
+
+  if ways_along(border).has(heading) {
+    meets_fold_at_right_angle(drawing, border, heading)
+  } else {
+    heading == reversed(border.heading) and runs_on_as_fold(drawing, border)
+  }
 }
 
-fn guiding_poses(pattern: Pattern, poses: Poses, opening: Opening) -> List<(Rank, Pose)> {
-  claim every guide: Pose {
-    (any ranked in result { ranked.1 == guide }) == is_guide(pattern, poses, opening, guide)
-  }
+fn ways_along(border: Border) -> [Heading; 2] {
+  if border.edge.is_level_edge() { [:left, :right] } else { [:up, :down] }
+}
 
-  var lengths = Map<(Bool, Pose), Int>()
-  for done, border in opening.borders {
-    invariant every guide: Pose {
-      (lengths.has((false, guide)) or lengths.has((true, guide)))
-        == any earlier in opening.borders[..done] { follows(pattern, poses, earlier, guide) }
-    }
+// Whether the square of card beside the border has a fold at this end of it.
+fn meets_fold_at_right_angle(drawing: Drawing, border: Border, way: Heading) -> Bool {
+  card = border.edge.step(border.heading)
+  drawing.lines.get(card.step(way)) is some(:fold(_))
+}
 
-    pose = pose_across(pattern, poses, border) else continue
-    lengths.increment((border.line is :cut, pose))
-  }
-
-  lengths.entry_list()
-    .map(entry => ((entry.key.0, -entry.value), entry.key.1))
-    .sorted_by(ranked => ranked.0)
+// Whether the card goes on past an end of the border, and has a fold there that's in line with it.
+fn runs_on_as_fold(drawing: Drawing, border: Border) -> Bool {
+  card = border.edge.step(border.heading)
+  ways_along(border).any(
+    way => not drawing.lines.has(card.step(way))
+      and drawing.lines.get(border.edge.next(way)) is some(:fold(_))
+  )
 }
 
 // Across a cut an opening carries straight on from its neighbor, and across a fold it turns.
