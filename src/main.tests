@@ -201,6 +201,14 @@ test "a name that two panels have is refused, and so is a front that's the lid" 
   })
 }
 
+test "a guess that lays the front flat is refused ahead of a chosen front that isn't a wall"
+    with scenarios {
+  with_tool(() => {
+    expect run_command("--front back", input: crate.replace("base", "    ")).stderr
+      .contains("would make panel 4 front face the top")
+  })
+}
+
 test "a panel can't be chosen by its wording" with scenarios {
   with_tool(() => {
     expect run_command(each("--base header", "--front header"), input: sample("quoted-keywords"))

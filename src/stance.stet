@@ -1,6 +1,6 @@
 // Decides how the carton stands: which panel is underneath, and which way it's turned.
 import unicode
-import ./folding { all_folds_are_made, first_tear, fold }
+import ./folding { Poses, all_folds_are_made, first_tear, fold }
 import ./pattern { PanelId, Pattern }
 import ./space { Point, Pose, Side }
 
@@ -30,80 +30,92 @@ pub fn choose(pattern: Pattern, choice: Choice) -> Stance {
   }
 
   // A guess never lays the panel named front flat, unless the carton tears and so has no shape.
-  claim if succeeds and result.is_base_guessed and named(pattern, "front").first() is some(front) {
+  claim if succeeds
+      and result.is_base_guessed
+      and named(pattern, "front").first() is some(named_front) {
     poses = fold(pattern.panels, result.base, result.base_pose)
-    if all_folds_are_made(pattern.panels, poses) and poses.get(front) is some(pose) {
+    if all_folds_are_made(pattern.panels, poses) and poses.get(named_front) is some(pose) {
       pose.facing() is not :top | :bottom
     }
   }
 
-  chosen_base = if choice.base is some(wanted) {
-    find_panel(pattern, wanted)
-  } else {
-    named(pattern, "base").first() else named(pattern, "bottom").first()
-  }
-
+  chosen_base = given_base(pattern, choice)
   base = chosen_base else largest_panel(pattern)
   if pattern.panels[base].is_tab {
     fail BadChoice { message: "the base can't be a glue tab, as panel {pattern.title(base)} is" }
   }
 
-  front = if choice.front is some(wanted) {
-    find_panel(pattern, wanted)
-  } else {
-    named(pattern, "front").first()
-  }
-
-  turned = front.map(id => turn_to_front(pattern, base, id)) else none
-  base_pose = turned else base_poses[0]
-  if chosen_base is none { check_guess(pattern, base, base_pose) }
-
-  if turned is none and choice.front is some(wanted) and not tears(pattern, base) {
-    fail BadChoice { message: "the front has to be a wall, and \"{wanted}\" doesn't fold into one" }
-  }
-
-  Stance {
+  unturned = Stance {
     base,
     is_base_guessed: chosen_base is none,
-    front: if turned is none { none } else { front },
-    base_pose,
+    front: none,
+    base_pose: base_pose_for(:front),
   }
+
+  chosen_front = given_front(pattern, choice) else return unturned
+  (stance, poses) = turn_to_front(pattern, unturned, chosen_front)
+
+  // A carton that tears has no shape to object to, so its tear is reported instead.
+  if objection(pattern, choice, stance, poses) is some(message)
+      and first_tear(pattern.panels, poses) is none {
+    fail BadChoice { message }
+  }
+
+  stance
 }
 
-// If the panel named front would lie flat, the largest panel isn't the base that was meant.
-fn check_guess(pattern: Pattern, base: PanelId, base_pose: Pose) {
-  front = named(pattern, "front").first() else return
-  poses = fold(pattern.panels, base, base_pose)
-  pose = poses.get(front) else return
-  if pose.is_wall() or first_tear(pattern.panels, poses) is not none { return }
+// The panel that the command line chooses as the base, or else the drawing.
+fn given_base(pattern: Pattern, choice: Choice) -> PanelId? {
+  if choice.base is some(wanted) { return find_panel(pattern, wanted) }
+  named(pattern, "base").first() else named(pattern, "bottom").first()
+}
 
-  fail BadChoice {
-    message: "standing on the largest panel would make panel {pattern.title(front)}"
-      + " face the {pose.facing().name}: name a panel \"base\", or use --base",
-  }
+fn given_front(pattern: Pattern, choice: Choice) -> PanelId? {
+  if choice.front is some(wanted) { return find_panel(pattern, wanted) }
+  named(pattern, "front").first()
 }
 
 const corner = Point { x: 0, y: 0, z: 0 }
 
-// The four ways to lie with the print downward. In the first, the base's upper edge is at the
-// front.
-const base_poses = [
-  Pose { origin: corner, across: :right, down: :back },
-  Pose { origin: corner, across: :back, down: :left },
-  Pose { origin: corner, across: :left, down: :front },
-  Pose { origin: corner, across: :front, down: :right },
-]
-
-fn turn_to_front(pattern: Pattern, base: PanelId, front: PanelId) -> Pose? {
-  base_poses.first_where(
-    base_pose => fold(pattern.panels, base, base_pose).get(front) is some(pose)
-      and pose.facing() == :front
-  )
+// How the base lies, print down, to bring a side of the unturned carton round to the front. In the
+// unturned carton, the base's upper edge is at the front. No turn helps the top or the bottom.
+table base_pose_for(side: Side) -> Pose {
+  :front or :top or :bottom => Pose { origin: corner, across: :right, down: :back }
+  :left                     => Pose { origin: corner, across: :back, down: :left }
+  :back                     => Pose { origin: corner, across: :left, down: :front }
+  :right                    => Pose { origin: corner, across: :front, down: :right }
 }
 
-// A carton that tears has no shape, so there's no saying which panels are walls.
-fn tears(pattern: Pattern, base: PanelId) -> Bool {
-  first_tear(pattern.panels, fold(pattern.panels, base, base_poses[0])) is not none
+// Turns the carton so that the panel is its front, unless the panel lies flat or is loose. Returns
+// the stance, and where the panels then are.
+fn turn_to_front(pattern: Pattern, unturned: Stance, panel: PanelId) -> (Stance, Poses) {
+  var stance = unturned, poses = fold(pattern.panels, unturned.base, unturned.base_pose)
+  if poses.get(panel) is some(pose) and pose.facing() is :left | :back | :right {
+    stance.base_pose = base_pose_for(pose.facing())
+    poses = fold(pattern.panels, stance.base, stance.base_pose)
+  }
+
+  if poses.get(panel) is some(pose) and pose.facing() == :front { stance.front = panel }
+  (stance, poses)
+}
+
+// The first reason to refuse a stance, if there's any.
+fn objection(pattern: Pattern, choice: Choice, stance: Stance, poses: Poses) -> Text? {
+  // If the panel named front would lie flat, the largest panel isn't the base that was meant. That
+  // holds even if --front chooses another.
+  if stance.is_base_guessed
+      and named(pattern, "front").first() is some(named_front)
+      and poses.get(named_front) is some(pose)
+      and not pose.is_wall() {
+    return "standing on the largest panel would make panel {pattern.title(named_front)}"
+      + " face the {pose.facing().name}: name a panel \"base\", or use --base"
+  }
+
+  if choice.front is some(wanted) and stance.front is none {
+    return "the front has to be a wall, and \"{wanted}\" doesn't fold into one"
+  }
+
+  none
 }
 
 fn named(pattern: Pattern, name: Str) -> List<PanelId> {
