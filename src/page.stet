@@ -1,7 +1,8 @@
 // Splits the text of a drawing into comments, `open:` lines and the rows of the pattern.
 //
 // This is the one module that knows of spaces other than the plain one. Outside wording, a no-break
-// space is a plain one in every kind of line. Others, such as the thin space, are only in a row.
+// space counts as a plain one in every kind of line. Others, such as the thin space, count as one
+// only in the pattern's rows.
 import unicode
 import ./mistakes { BadDrawing, Position }
 import ./open_lines { names_side, open_keyword, read_sides }
