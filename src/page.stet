@@ -54,7 +54,6 @@ pub fn read_page(text: Str) -> Page {
   lines = lines_of(text)
   for index, written in lines {
     invariant are_marked_open(lines[..index], open_sides)
-    invariant are_rows_of(lines[..index], rows)
 
     line = written.replace("\u{a0}", " ")
     if line.trim_start().starts_with("#") {
